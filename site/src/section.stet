@@ -1,0 +1,62 @@
+// The whole cross-section: sediment that presses on salt, and rides up and down on it.
+import ./measures { X, columns, meter }
+import ./rock { Rock }
+import ./salt { Salt }
+import ./strata { Strata }
+
+// Rock is stiff, so a column's weight is shared with those that are up to twice this far away. That
+// sets the width of the domes, which would otherwise be spikes.
+const stiffness = 5
+
+// Loose sediment slides down any slope that rises by more than this from one column to the next.
+const steepest_slope = 20 * meter
+
+const creeps_per_step = 6
+
+pub data Section { salt: Salt, strata: Strata }
+
+pub fn Section.new(take bedrock: List<Int>, first: Rock) -> Section {
+  Section { salt: Salt(bedrock), strata: Strata(first) }
+}
+
+// The height of the ground, or of the sea floor.
+pub fn Section.surface(self, x: X) -> Int { @salt.top(x) + @strata.stacks[x].thickness }
+
+// What presses on the salt in each column.
+pub fn Section.loads(self) -> List<Int> {
+  averaged(averaged(@strata.stacks.map(stack => stack.load())))
+}
+
+// Replaces each value with the mean of those around it. The section's ends act as mirrors.
+fn averaged(values: [Int]) -> List<Int> {
+  var sum = 0, means = List<Int>()
+  for x in -stiffness..stiffness { sum += values[mirrored(x)] }
+  for x in 0..columns {
+    sum += values[mirrored(x + stiffness)]
+    means.push(sum / (2 * stiffness + 1))
+    sum -= values[mirrored(x - stiffness)]
+  }
+
+  means
+}
+
+fn mirrored(x: Int) -> Int {
+  if x < 0 { -1 - x } else { min(x, 2 * columns - 1 - x) }
+}
+
+pub fn Section.step(edit self) {
+  loads = @loads()
+  for _ in 0..creeps_per_step { @salt.creep(loads) }
+  @slump()
+}
+
+// Whatever slides off a steep slope becomes part of the youngest bed.
+fn Section.slump(edit self) {
+  for x in 1..columns {
+    rise = @surface(x) - @surface(x - 1)
+    excess = rise.abs() - steepest_slope
+    if excess <= 0 { continue }
+    (high, low) = if rise > 0 { (x, x - 1) } else { (x - 1, x) }
+    @strata.deposit(low, @strata.erode(high, excess / 2))
+  }
+}

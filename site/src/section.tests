@@ -1,0 +1,60 @@
+// Level salt under 200 meters of sand.
+pub fn level_section() -> Section {
+  var section = Section(List.filled(columns, 0), :sand)
+  for x in 0..columns { section.strata.deposit(x, 200 * meter) }
+  section
+}
+
+fn sediment_in(section: Section) -> Int { section.strata.stacks.sum(stack => stack.thickness) }
+
+// Fills every hollow to just above the mean height of the ground.
+fn fill_hollows(edit section: Section) {
+  heights = List.filled_by(columns, x => section.surface(x))
+  level = heights.sum() / columns + meter
+  for x, height in heights { section.strata.deposit(x, max(level - height, 0)) }
+}
+
+test "a load is shared evenly to both sides, and none is lost at an end" (x: X) {
+  var section = Section(List.filled(columns, 0), :sand)
+  section.strata.deposit(x, 121 * meter)
+  loads = section.loads()
+  expect loads.sum() == 145_200
+  expect loads.count(load => load > 0) <= 21
+  if 10 <= x < columns - 10 {
+    expect [loads[x - 10], loads[x], loads[x + 10]] == [1200, 13_200, 1200]
+  }
+}
+
+test "a pile sinks into the salt, and lifts the ground beside it" {
+  var section = level_section()
+  for x in 150..170 { section.strata.deposit(x, 100 * meter) }
+  (pile, beside) = (section.surface(160), section.surface(130))
+  for _ in 0..100 { section.step() }
+  expect section.surface(160) < pile - 40 * meter
+  expect section.surface(130) > beside + 5 * meter
+}
+
+test "a tower of sediment slumps into a heap, and none is lost" {
+  var section = level_section()
+  section.strata.deposit(160, 500 * meter)
+  before = sediment_in(section)
+  for _ in 0..100 { section.step() }
+  expect sediment_in(section) == before
+  for x in 1..columns {
+    expect (section.surface(x) - section.surface(x - 1)).abs() < 21 * meter
+  }
+}
+
+test "a basin that's kept filled sinks to the bedrock, between walls of salt" {
+  var section = level_section()
+  for x in 150..170 { section.strata.deposit(x, 100 * meter) }
+  for _ in 0..4000 {
+    section.step()
+    fill_hollows(edit section)
+  }
+
+  thickness = section.salt.thickness
+  expect thickness[160] == 0
+  expect thickness[100..160].any(here => here > 2 * salt.starting_thickness)
+  expect thickness[160..220].any(here => here > 2 * salt.starting_thickness)
+}
