@@ -1,0 +1,72 @@
+// The sea, which rises and falls over the section. Its rivers wear down whatever stands above it,
+// and sediment settles under it, most thickly where it's deepest.
+import ./measures { columns, meter }
+import ./rock { Rock }
+import ./section { Section }
+
+const steps_per_season = 420
+
+// What the rivers bring in each step, for each column.
+const supply = 170
+
+// They stop once the ground is this high on average.
+pub const brim = 2450 * meter
+
+// Each season lays one bed. Every sand has a clay somewhere above it, to make traps for oil.
+const seasons: [Rock; _] = [
+  :sand, :clay, :limestone, :red_sand, :clay, :sand, :limestone, :clay, :red_sand,
+]
+
+// `steps` only counts the time for which the rivers have run.
+pub type Sea { pub readonly level: Int, steps: Size = 0, pub readonly is_spent: Bool = false }
+
+pub fn Sea.new(section: Section) -> Sea { Sea { level: mean_surface(section) + 40 * meter } }
+
+// The rock that's settling now.
+pub fn Sea.rock(self) -> Rock { seasons[@steps / steps_per_season % seasons.size] }
+
+fn mean_surface(section: Section) -> Int {
+  var sum = 0
+  for x in 0..columns { sum += section.surface(x) }
+  sum / columns
+}
+
+// How far above the mean ground the water stands. Clay settles in deep water, and so drapes the
+// hills as well, while sand only reaches the basins.
+table depth_for(rock: Rock) -> Int {
+  :clay      => 130 * meter
+  :limestone => 40 * meter
+  else       => 10 * meter
+}
+
+pub fn Sea.step(edit self, edit section: Section) {
+  ground = mean_surface(section)
+  @is_spent = ground >= brim
+
+  // In the end the sea draws back, and leaves lakes between the hills.
+  goal = ground + (if @is_spent { -25 * meter } else { depth_for(@rock()) })
+  @level += (goal - @level) / 70
+  if @is_spent { return }
+
+  if section.strata.youngest_rock() != @rock() { section.strata.begin_bed(@rock()) }
+  @wear_down_hills(edit section)
+  @settle(edit section)
+  @steps += 1
+}
+
+fn Sea.wear_down_hills(self, edit section: Section) {
+  for x in 0..columns {
+    height = section.surface(x) - @level
+    if height > 0 { _ = section.strata.erode(x, height / 1500) }
+  }
+}
+
+// Shares out the supply in proportion to the water's depth, but never fills a column above it.
+fn Sea.settle(self, edit section: Section) {
+  depths = List.filled_by(columns, x => max(@level - section.surface(x), 0))
+  total = depths.sum()
+  if total == 0 { return }
+  for x, depth in depths {
+    section.strata.deposit(x, min(supply * columns * depth / total, depth))
+  }
+}
