@@ -3,11 +3,11 @@
 // Loads and pressures are given as the height of salt that would weigh as much.
 import ./measures { X, columns, meter }
 
-pub const starting_thickness = 620 * meter
+pub const starting_thickness = 540 * meter
 pub const supply = columns * starting_thickness
 
 // Salt may stand still under a difference in pressure that's smaller than this.
-const least_push = 20
+const least_push = 40
 
 // Salt that's thinner than this drags on its floor and its roof, and flows more slowly.
 const free_thickness = 500 * meter
@@ -116,6 +116,6 @@ fn outflow(force: Int, thickness: Size) -> Int {
   // The pressures never cross over, which would make the salt slosh back and forth.
   claim 2 * result <= force
 
-  thousandths = 50 + 350 * min(thickness, free_thickness) / free_thickness
+  thousandths = 25 + 400 * min(thickness, free_thickness) / free_thickness
   min(force * thousandths / 1000, thickness)
 }

@@ -29,6 +29,6 @@ test "a heavy load squeezes out the very last of the salt" {
 test "salt runs off a step in the bedrock" {
   var salt = Salt(List.filled_by(columns, x => if x < 100 { 100 * meter } else { 0 }))
   salt.creep(pile(0))
-  expect salt.thickness[99] == starting_thickness - 40 * meter
-  expect salt.thickness[100] == starting_thickness + 40 * meter
+  expect salt.thickness[99] == starting_thickness - 42_500
+  expect salt.thickness[100] == starting_thickness + 42_500
 }

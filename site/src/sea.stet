@@ -4,13 +4,13 @@ import ./measures { columns, meter }
 import ./rock { Rock }
 import ./section { Section }
 
-const steps_per_season = 420
+const steps_per_season = 660
 
 // What the rivers bring in each step, for each column.
-const supply = 170
+const supply = 110
 
 // They stop once the ground is this high on average.
-pub const brim = 2450 * meter
+pub const brim = 1750 * meter
 
 // Each season lays one bed. Every sand has a clay somewhere above it, to make traps for oil.
 const seasons: [Rock; _] = [
@@ -34,7 +34,7 @@ fn mean_surface(section: Section) -> Int {
 // How far above the mean ground the water stands. Clay settles in deep water, and so drapes the
 // hills as well, while sand only reaches the basins.
 table depth_for(rock: Rock) -> Int {
-  :clay      => 130 * meter
+  :clay      => 100 * meter
   :limestone => 40 * meter
   else       => 10 * meter
 }
@@ -57,7 +57,7 @@ pub fn Sea.step(edit self, edit section: Section) {
 fn Sea.wear_down_hills(self, edit section: Section) {
   for x in 0..columns {
     height = section.surface(x) - @level
-    if height > 0 { _ = section.strata.erode(x, height / 1500) }
+    if height > 0 { _ = section.strata.erode(x, height / 900) }
   }
 }
 

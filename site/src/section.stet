@@ -6,12 +6,12 @@ import ./strata { Strata }
 
 // Rock is stiff, so a column's weight is shared with those that are up to twice this far away. That
 // sets the width of the domes, which would otherwise be spikes.
-const stiffness = 5
+const stiffness = 6
 
 // Loose sediment slides down any slope that rises by more than this from one column to the next.
 const steepest_slope = 20 * meter
 
-const creeps_per_step = 6
+const creeps_per_step = 7
 
 pub data Section { salt: Salt, strata: Strata }
 

@@ -16,12 +16,12 @@ fn fill_hollows(edit section: Section) {
 
 test "a load is shared evenly to both sides, and none is lost at an end" (x: X) {
   var section = Section(List.filled(columns, 0), :sand)
-  section.strata.deposit(x, 121 * meter)
+  section.strata.deposit(x, 169 * meter)
   loads = section.loads()
-  expect loads.sum() == 145_200
-  expect loads.count(load => load > 0) <= 21
-  if 10 <= x < columns - 10 {
-    expect [loads[x - 10], loads[x], loads[x + 10]] == [1200, 13_200, 1200]
+  expect loads.sum() == 202_800
+  expect loads.count(load => load > 0) <= 25
+  if 12 <= x < columns - 12 {
+    expect [loads[x - 12], loads[x], loads[x + 12]] == [1200, 15_600, 1200]
   }
 }
 

@@ -1,0 +1,54 @@
+// Helpers for the tests that look at the picture.
+import test_tabs { BrowserTab, TestColor, css, open_blank_tab, wait }
+
+// In a window this wide, column x is 3x pixels from the left.
+pub fn open_world() -> BrowserTab {
+  tab = open_blank_tab()
+  tab.add_gpu()
+  tab.resize(957, 600)
+  tab.set_frame_rate(15)
+  tab.visit("/")
+  let_pass(tab, 100ms)
+  tab
+}
+
+// Drawing in software is slow, so this only draws the last two frames.
+pub fn let_pass(tab: BrowserTab, time: Duration) {
+  tab.set_gpu_drawing(false)
+  wait(time)
+  tab.set_gpu_drawing(true)
+  wait(140ms)
+}
+
+pub fn color_at(tab: BrowserTab, x: Int, y: Int) -> TestColor {
+  tab.color_at(css("canvas"), F64(x), F64(y))
+}
+
+pub type Stuff = sand | red_sand | limestone | ironstone | clay | salt | bedrock | other
+
+// What a viewer would take a color for.
+pub fn stuff_of(color: TestColor) -> Stuff {
+  TestColor { r, g, b, .. } = color
+  if r > 195 and b > 165 and r > g and b > g - 15 { return :salt }
+  if r > 170 and 20 < r - g < 55 and g - b > 45 { return :sand }
+  if r > 150 and r - g > 60 and g - b > 20 { return :red_sand }
+  if r > 130 and r - g > 50 and b - g > 20 { return :ironstone }
+  if g > 160 and g - r > 15 and 10 < g - b < 30 { return :limestone }
+  if 65 < r < 110 and 12 < g - r < 30 and 22 < b - g < 45 { return :clay }
+  if 20 < r < 100 and r > g and b > r { return :bedrock }
+  :other
+}
+
+pub fn stuff_at(tab: BrowserTab, x: Int, y: Int) -> Stuff { stuff_of(color_at(tab, x, y)) }
+
+// What's met on the way up a line of the picture, leaving out repeats and blurred edges.
+pub fn core_sample(tab: BrowserTab, x: Int, from: Int, to: Int) -> List<Stuff> {
+  var core = List<Stuff>(), last = Stuff.other
+  for step in 0..(from - to) / 3 {
+    stuff = stuff_at(tab, x, from - 3 * step)
+    if stuff == last and stuff != :other and core.last() != stuff { core.push(stuff) }
+    last = stuff
+  }
+
+  core
+}

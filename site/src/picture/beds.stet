@@ -1,0 +1,69 @@
+// The beds of sediment, each in the pattern that geologists use for its rock.
+import gpu
+import graphics { RenderPass }
+import shading { Rgb, Vec2, abs, floor, fract, noise, random, smoothstep, srgb, vec2 }
+import ../rock { Rock }
+import ../strata { Strata }
+import ../view { View }
+import ./ribbons { Ribbons, Spot }
+
+data Bed { color: Rgb, rock: Rock }
+
+pub fn draw(edit pass: RenderPass, strata: Strata, lines: Ribbons, view: View) {
+  count = strata.bed_count()
+  beds = gpu.Buffer.of(List.filled_by(count, bed => {
+    rock = strata.stacks[0].layers[bed].rock
+    Bed { color: srgb(rock.color) * (0.82 + 0.28 * random(bed)), rock }
+  }))
+
+  pass.draw(
+    :triangle_strip,
+    ribbons.corner_count,
+    count,
+    :alpha,
+    (corner, from_top) => lines.corner(ribbons.first_bed + count - 1 - from_top, corner),
+    (_, spot, from_top) => {
+      if spot.width() <= 0 { return none }
+      spot.paint(beds.items()[count - 1 - from_top].color_at(spot, view), view)
+    },
+  )
+}
+
+fn Bed.color_at(self, spot: Spot, view: View) -> Rgb {
+  // The pattern is measured up from the bed's floor, so it bends and sinks with the bed.
+  on_bed = vec2(spot.at.x, (spot.place.y - spot.floor) * view.scale.y)
+  streaks = noise(vec2(on_bed.x * 0.012, spot.fraction() * 7 + @color.g * 90))
+  marks = pattern(@rock, on_bed / view.zoom()) * smoothstep(0.25, 0.6, spot.squash / view.scale.y)
+
+  // Each bed is paler toward its roof, and a dark line parts it from the one below.
+  grading = 0.8 + 0.26 * spot.fraction()
+  parting = smoothstep(1.4, 0.2, spot.over_floor())
+  @color * (grading * (0.9 + 0.2 * streaks) * (1 - 0.3 * marks) * (1 - 0.45 * parting))
+}
+
+// How much ink there is at a point, from 0.0 to 1.0.
+fn pattern(rock: Rock, at: Vec2) -> F32 {
+  match rock {
+    :sand | :red_sand => dots(at / 5, 0.2)
+    :ironstone => dots(at / 8, 0.26) * 1.5
+    :limestone => bricks(at / vec2(17, 7))
+    :clay => dashes(at / vec2(15, 4.5))
+  }
+}
+
+fn dots(at: Vec2, radius: F32) -> F32 {
+  cell = at.map(floor)
+  seed = (cell.x + cell.y * 997).to_int_clamped(-999_999, 999_999)
+  center = vec2(random(seed), random(seed + 500)) * 0.5 + vec2(0.25, 0.25)
+  smoothstep(radius + 0.06, radius - 0.1, (at - cell - center).length())
+}
+
+fn bricks(at: Vec2) -> F32 {
+  joint = abs(fract(at.x + floor(at.y) * 0.5) - 0.5)
+  max(smoothstep(0.06, 0.01, joint), smoothstep(0.35, 0.48, abs(fract(at.y) - 0.5))) * 0.8
+}
+
+fn dashes(at: Vec2) -> F32 {
+  along = abs(fract(at.x + floor(at.y) * 0.38) - 0.5)
+  smoothstep(0.32, 0.26, along) * smoothstep(0.24, 0.06, abs(fract(at.y) - 0.5))
+}
