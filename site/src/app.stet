@@ -28,7 +28,8 @@ task play {
   run while @screen is some(canvas)
 
   var world = World(:pillows, 1)
-  var last_frame = await Window.next_frame(), unspent = step_ms / 4.0
+  opened_at = await Window.next_frame()
+  var last_frame = opened_at, unspent = step_ms / 4.0
   loop {
     now = await Window.next_frame()
 
@@ -45,7 +46,12 @@ task play {
       unspent -= step_ms
     }
 
-    scene.draw(canvas, world, world.view(size, size.x / F32(canvas.width)), F32(now / 1000.0))
+    scene.draw(
+      canvas,
+      world,
+      world.view(size, size.x / F32(canvas.width)),
+      F32((now - opened_at) / 1000.0),
+    )
   }
 }
 

@@ -1,21 +1,31 @@
 import test_tabs { css, open_tab, wait }
-import ./looking { core_sample, let_pass, open_world, stuff_at }
+import ./looking { color_at, core_sample, let_pass, open_world, stuff_at }
 
 with test_tabs
 
 test "a basin shows its beds in the order they were laid, over salt and bedrock" {
   set_time_limit(2m)
   tab = open_world()
-  expect core_sample(tab, 345, 520, 215)
-    == [:bedrock, :salt, :sand, :clay, :limestone, :red_sand, :clay, :sand, :limestone]
+  expect core_sample(tab, 345, 520, 238)
+    == [:bedrock, :salt, :sand, :clay, :limestone, :red_sand, :clay, :sand]
+}
+
+test "the sea fills the deepest basin, and woods grow on the hill over a dome" {
+  set_time_limit(2m)
+  tab = open_world()
+  expect stuff_at(tab, 605, 233) == :water
+  expect List.filled_by(30, k => stuff_at(tab, 715 + 2 * k, 216)).count(it => it == :plant) > 5
+  expect List.filled_by(30, k => stuff_at(tab, 575 + 2 * k, 216)).count(it => it == :plant) == 0
+  sky = color_at(tab, 400, 40)
+  expect sky.b > 180 and sky.r < 130
 }
 
 test "a dome rises and a basin sinks as the viewer watches" {
   set_time_limit(2m)
   tab = open_world()
-  expect stuff_at(tab, 740, 245) != :salt and stuff_at(tab, 345, 395) == :salt
-  let_pass(tab, 40s)
-  expect stuff_at(tab, 740, 245) == :salt and stuff_at(tab, 345, 395) != :salt
+  expect stuff_at(tab, 740, 262) != :salt and stuff_at(tab, 605, 477) == :salt
+  let_pass(tab, 20s)
+  expect stuff_at(tab, 740, 262) == :salt and stuff_at(tab, 605, 477) != :salt
 }
 
 test "the picture comes back after the GPU has been lost" {

@@ -5,7 +5,7 @@ import ./section { Section }
 
 // `head_start` is how many steps the sea has already had.
 pub table Landscape | label: Str      | head_start: Int | unevenness: F32 {
-  pillows           | "Young pillows" | 4300            | 150
+  pillows           | "Young pillows" | 5700            | 150
 }
 
 // The salt under its first bed of sand. The thicker patches of that are where basins will begin.

@@ -24,11 +24,23 @@ pub fn color_at(tab: BrowserTab, x: Int, y: Int) -> TestColor {
   tab.color_at(css("canvas"), F64(x), F64(y))
 }
 
-pub type Stuff = sand | red_sand | limestone | ironstone | clay | salt | bedrock | other
+pub type Stuff =
+  | sand
+  | red_sand
+  | limestone
+  | ironstone
+  | clay
+  | salt
+  | bedrock
+  | water
+  | plant
+  | other
 
 // What a viewer would take a color for.
 pub fn stuff_of(color: TestColor) -> Stuff {
   TestColor { r, g, b, .. } = color
+  if r < 70 and g > 100 and b > g + 15 and b - r > 100 { return :water }
+  if g > r + 15 and g > b + 20 and g < 200 and b < 110 { return :plant }
   if r > 195 and b > 165 and r > g and b > g - 15 { return :salt }
   if r > 170 and 20 < r - g < 55 and g - b > 45 { return :sand }
   if r > 150 and r - g > 60 and g - b > 20 { return :red_sand }

@@ -4,13 +4,13 @@ import ./measures { columns, meter }
 import ./rock { Rock }
 import ./section { Section }
 
-const steps_per_season = 660
+const steps_per_season = 920
 
 // What the rivers bring in each step, for each column.
-const supply = 110
+const supply = 78
 
 // They stop once the ground is this high on average.
-pub const brim = 1750 * meter
+pub const brim = 1660 * meter
 
 // Each season lays one bed. Every sand has a clay somewhere above it, to make traps for oil.
 const seasons: [Rock; _] = [
@@ -35,8 +35,8 @@ fn mean_surface(section: Section) -> Int {
 // hills as well, while sand only reaches the basins.
 table depth_for(rock: Rock) -> Int {
   :clay      => 100 * meter
-  :limestone => 40 * meter
-  else       => 10 * meter
+  :limestone => 30 * meter
+  else       => 20 * meter
 }
 
 pub fn Sea.step(edit self, edit section: Section) {
@@ -44,8 +44,8 @@ pub fn Sea.step(edit self, edit section: Section) {
   @is_spent = ground >= brim
 
   // In the end the sea draws back, and leaves lakes between the hills.
-  goal = ground + (if @is_spent { -25 * meter } else { depth_for(@rock()) })
-  @level += (goal - @level) / 70
+  goal = ground + (if @is_spent { -8 * meter } else { depth_for(@rock()) })
+  @level += (goal - @level) / 90
   if @is_spent { return }
 
   if section.strata.youngest_rock() != @rock() { section.strata.begin_bed(@rock()) }
@@ -57,16 +57,19 @@ pub fn Sea.step(edit self, edit section: Section) {
 fn Sea.wear_down_hills(self, edit section: Section) {
   for x in 0..columns {
     height = section.surface(x) - @level
-    if height > 0 { _ = section.strata.erode(x, height / 900) }
+    if height > 0 { _ = section.strata.erode(x, height / 1800) }
   }
 }
 
-// Shares out the supply in proportion to the water's depth, but never fills a column above it.
+// Waves sweep the shallows, so a column's share of the supply goes by the square of its depth. None
+// is filled above the water.
 fn Sea.settle(self, edit section: Section) {
   depths = List.filled_by(columns, x => max(@level - section.surface(x), 0))
-  total = depths.sum()
+  total = depths.sum(share_for)
   if total == 0 { return }
   for x, depth in depths {
-    section.strata.deposit(x, min(supply * columns * depth / total, depth))
+    section.strata.deposit(x, min(supply * columns * share_for(depth) / total, depth))
   }
 }
+
+fn share_for(depth: Int) -> Int { depth * depth / (10 * meter) }

@@ -38,5 +38,5 @@ test "once the section is full, the sea draws back and lays nothing more" {
   before = section.strata
   for _ in 0..1000 { sea.step(edit section) }
   expect sea.is_spent and section.strata == before
-  expect section.surface(10) < sea.level < section.surface(150)
+  expect section.surface(10) < sea.level < mean_surface(section) < section.surface(310)
 }

@@ -11,7 +11,7 @@ const stiffness = 6
 // Loose sediment slides down any slope that rises by more than this from one column to the next.
 const steepest_slope = 20 * meter
 
-const creeps_per_step = 7
+const creeps_per_step = 5
 
 pub data Section { salt: Salt, strata: Strata }
 

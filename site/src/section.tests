@@ -48,7 +48,7 @@ test "a tower of sediment slumps into a heap, and none is lost" {
 test "a basin that's kept filled sinks to the bedrock, between walls of salt" {
   var section = level_section()
   for x in 150..170 { section.strata.deposit(x, 100 * meter) }
-  for _ in 0..4000 {
+  for _ in 0..5600 {
     section.step()
     fill_hollows(edit section)
   }

@@ -1,6 +1,7 @@
 // Everything that changes as time passes. None of it is kept on the GPU.
 import shading { Vec2, mix }
 import ./landscape { Landscape }
+import ./meadow { Meadow }
 import ./measures { columns, meter }
 import ./sea { Sea }
 import ./section { Section }
@@ -10,17 +11,23 @@ import ./view { View, meters }
 const headroom = 750
 
 // `top` is the height in meters that the window reaches up to.
-pub type World { pub readonly section: Section, pub readonly sea: Sea, top: F32 }
+pub type World {
+  pub readonly section: Section,
+  pub readonly sea: Sea,
+  pub readonly meadow: Meadow,
+  top: F32,
+}
 
 pub fn World.new(landscape: Landscape, seed: Int) -> World {
   var section = landscape.first_bed(seed)
-  var sea = Sea(section)
+  var sea = Sea(section), meadow = Meadow()
   for _ in 0..landscape.head_start {
     sea.step(edit section)
     section.step()
+    meadow.step(section, sea.level)
   }
 
-  World { top: height_to_show(section), section, sea }
+  World { top: height_to_show(section), section, sea, meadow }
 }
 
 fn height_to_show(section: Section) -> F32 {
@@ -33,6 +40,7 @@ fn height_to_show(section: Section) -> F32 {
 pub fn World.step(edit self) {
   @sea.step(edit @section)
   @section.step()
+  @meadow.step(@section, @sea.level)
   @top = mix(@top, height_to_show(@section), 0.01)
 }
 

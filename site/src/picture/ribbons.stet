@@ -1,7 +1,8 @@
-// The bedrock, the salt and each bed are ribbons that run across the section, each between two
-// lines. The roof of one is the floor of the next.
+// The bedrock, the salt, each bed and the turf are ribbons that run across the section, each
+// between two lines. The roof of one is the floor of the next.
 import gpu
 import shading { Rgb, Rgba, Vec2, Vec4, saturate, sqrt, vec2 }
+import ../meadow { Meadow }
 import ../measures { columns }
 import ../section { Section }
 import ../view { View, meters }
@@ -13,14 +14,16 @@ pub const first_bed = 2
 // A ribbon is a strip of triangles, with a corner at its floor and at its roof in each column.
 pub const corner_count = 2 * columns
 
-// `heights` has one line after another, in meters.
-pub type Ribbons { heights: gpu.Buffer<F32>, view: View }
+const turf_pixels = 3.5
+
+// `heights` has one line after another, in meters. `turf` is the number of the uppermost ribbon.
+pub type Ribbons { heights: gpu.Buffer<F32>, pub readonly turf: Int, view: View }
 
 // What a shader knows of its pixel. `place`, `floor` and `roof` are in the section's units.
 // `squash` is the pixels to a meter across the ribbon, which are fewer where it's steep.
 pub data Spot { at: Vec2, place: Vec2, floor: F32, roof: F32, squash: F32 }
 
-pub fn Ribbons.new(section: Section, view: View) -> Ribbons {
+pub fn Ribbons.new(section: Section, meadow: Meadow, view: View) -> Ribbons {
   var heights = List.filled(columns, view.to_section(view.size).y)
   for height in section.salt.bedrock { heights.push(meters(height)) }
   for x in 0..columns { heights.push(meters(section.salt.top(x))) }
@@ -30,7 +33,13 @@ pub fn Ribbons.new(section: Section, view: View) -> Ribbons {
     }
   }
 
-  Ribbons { heights: gpu.Buffer.of(heights), view }
+  for growth in meadow.growth {
+    heights.push(
+      heights[heights.size - columns] + saturate(growth * 3) * turf_pixels / view.scale.y
+    )
+  }
+
+  Ribbons { heights: gpu.Buffer.of(heights), turf: first_bed + section.strata.bed_count(), view }
 }
 
 fn Ribbons.height(self, line: Int, x: Int) -> F32 {

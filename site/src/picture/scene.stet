@@ -1,21 +1,42 @@
 // Draws the world, from back to front.
 import browser
-import graphics { Frame }
-import shading { srgb }
-import ../view { View }
+import graphics { Frame, RenderPass }
+import shading { black, srgb, vec2 }
+import ../view { View, meters }
 import ../world { World }
 import ./bedrock
 import ./beds
+import ./daylight { Daylight }
+import ./plants
 import ./ribbons { Ribbons }
 import ./salt_body
+import ./sky
+import ./water { Water }
 
 // `time` is in seconds, and only moves things that are just for show.
 pub fn draw(canvas: HTMLCanvasElement, world: World, view: View, time: F32) {
-  lines = Ribbons(world.section, view)
-  Frame.new(canvas).render_to_screen(srgb(0x9cc8e8), (edit pass) => {
+  day = Daylight(time)
+  lines = Ribbons(world.section, world.meadow, view)
+  Frame.new(canvas).render_to_screen(black, (edit pass) => {
     pass.camera = view.camera()
+    draw_backdrop(edit pass, world, view, day)
+    plants.draw_trees(edit pass, world.section, world.meadow, view, day)
+    plants.draw_turf(edit pass, lines, view, day)
     beds.draw(edit pass, world.section.strata, lines, view)
     salt_body.draw(edit pass, world.section.salt, lines, view, time)
     bedrock.draw(edit pass, lines, view)
+  })
+}
+
+fn draw_backdrop(edit pass: RenderPass, world: World, view: View, day: Daylight) {
+  water = Water {
+    level: view.to_picture(vec2(0, meters(world.sea.level))).y,
+    silt: srgb(world.sea.rock().color).with_alpha(if world.sea.is_spent { 0 } else { 0.9 }),
+  }
+
+  pass.fill(pixel => {
+    at = pixel.position_2d()
+    behind = if at.y < water.level + 3 { sky.color_at(at, water.level, view, day) } else { black }
+    water.over(behind, at, view, day)
   })
 }
