@@ -1,12 +1,16 @@
-// The page: it steps the world 60 times a second, and draws it on each frame.
+// The page: it passes input to the world, ticks it 60 times a second, and draws it on each frame.
 import browser
 import gpu
 import graphics
 import shading { vec2 }
+import ./controls
 import ./picture/scene
+import ./tool { advice_for }
+import ./toolbar { Toolbar }
+import ./view { View }
 import ./world { World }
 
-const step_ms = 1000.0 / 60.0
+const tick_ms = 1000.0 / 60.0
 
 var screen: HTMLCanvasElement? = none
 var has_gpu: Bool? = none
@@ -29,39 +33,52 @@ task play {
 
   var world = World(:pillows, 1)
   opened_at = await Window.next_frame()
-  var last_frame = opened_at, unspent = step_ms / 4.0
+  var last_frame = opened_at, unspent = tick_ms / 4.0
   loop {
     now = await Window.next_frame()
 
-    // Steps are all the same length. A hidden tab gets no frames, so the gap is limited.
-    unspent = min(unspent + now - last_frame, 4.25 * step_ms)
+    // Ticks are all the same length. A hidden tab gets no frames, so the gap is limited.
+    unspent = min(unspent + now - last_frame, 4.25 * tick_ms)
     last_frame = now
 
     // The world waits for a GPU that's been lost, and then goes on from where it was.
     if @has_gpu != true { continue }
     graphics.resize_to_display(canvas)
     size = vec2(F32(max(canvas.client_width, 1)), F32(max(canvas.client_height, 1)))
-    while unspent >= step_ms {
-      world.step()
-      unspent -= step_ms
+    view = world.view(size, pixel: size.x / F32(canvas.width))
+    while unspent >= tick_ms {
+      tick(edit world, view)
+      unspent -= tick_ms
     }
 
-    scene.draw(
-      canvas,
-      world,
-      world.view(size, size.x / F32(canvas.width)),
-      F32((now - opened_at) / 1000.0),
-    )
+    scene.draw(canvas, world, view, F32((now - opened_at) / 1000.0))
   }
 }
 
+fn tick(edit world: World, view: View) {
+  if controls.take_press() is some(at) { world.press(controls.tool, view.to_section(at)) }
+  world.tick()
+  for _ in 0..controls.pace.steps_per_tick { world.step(has_rivers: controls.has_rivers) }
+}
+
 view Page() {
-  <main>
+  <main class="dark">
     <canvas
       role="img"
       aria-label="A cross-section of colored beds of rock, bent by domes of salt."
       on.mount={@screen = element}
+      on.pointerdown={controls.press_pointer(event)}
+      on.pointermove={controls.move_pointer(event)}
+      on.pointerup={controls.lift_pointer()}
+      on.pointercancel={controls.lose_pointer()}
+      on.pointerleave={controls.lose_pointer()}
     ></canvas>
-    if @has_gpu == false { <p>"This page needs WebGPU."</p> }
+    <header class="panel title">
+      <h1>"Salt Under the Hills"</h1>
+      <p role="status">
+        if @has_gpu == false { "This page needs WebGPU." } else { {advice_for(controls.tool)} }
+      </p>
+    </header>
+    <Toolbar/>
   </main>
 }

@@ -1,5 +1,5 @@
 import test_tabs { css, open_tab, wait }
-import ./looking { color_at, core_sample, let_pass, open_world, stuff_at }
+import ./looking { color_at, core_sample, hold_at, let_pass, open_world, stuff_at }
 
 with test_tabs
 
@@ -24,7 +24,8 @@ test "a dome rises and a basin sinks as the viewer watches" {
   set_time_limit(2m)
   tab = open_world()
   expect stuff_at(tab, 740, 262) != :salt and stuff_at(tab, 605, 477) == :salt
-  let_pass(tab, 20s)
+  tab.click("Fast")
+  let_pass(tab, 4s)
   expect stuff_at(tab, 740, 262) == :salt and stuff_at(tab, 605, 477) != :salt
 }
 
@@ -37,4 +38,34 @@ test "the picture comes back after the GPU has been lost" {
   let_pass(tab, 4s)
   expect not tab.is_visible("This page needs WebGPU.")
   expect stuff_at(tab, 735, 400) == :salt
+}
+
+test "poured rock falls from the pointer, and makes a heap even while time is stopped" {
+  set_time_limit(2m)
+  tab = open_world()
+  tab.click("Pause")
+  tab.click("Ironstone")
+  hold_at(tab, 250, 130, 1500ms)
+  expect stuff_at(tab, 250, 145) == :ironstone and stuff_at(tab, 290, 145) != :ironstone
+  tab.pointer_up()
+  let_pass(tab, 1s)
+  expect stuff_at(tab, 250, 145) != :ironstone and stuff_at(tab, 250, 215) == :ironstone
+
+  // The dome under the heap only gives way once time runs again.
+  expect stuff_at(tab, 250, 342) == :salt
+  tab.click("Fast")
+  let_pass(tab, 1s)
+  expect stuff_at(tab, 250, 342) == :sand
+}
+
+test "the sea lays nothing while the rivers are off" {
+  set_time_limit(2m)
+  tab = open_world()
+  tab.click("Fast")
+  tab.click("Rivers")
+  let_pass(tab, 2s)
+  expect stuff_at(tab, 60, 231) == :water
+  tab.click("Rivers")
+  let_pass(tab, 2s)
+  expect stuff_at(tab, 60, 231) == :limestone
 }

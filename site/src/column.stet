@@ -19,6 +19,9 @@ pub fn Column.new() -> Column { Column {} }
 // The height of salt that would weigh as much as the column does.
 pub fn Column.load(self) -> Int { @weight / 100 }
 
+// The thickness of the youngest bed.
+pub fn Column.loose(self) -> Size { @layers.last()?.thickness else 0 }
+
 pub fn Column.begin_bed(edit self, rock: Rock) { @layers.push(Layer { rock }) }
 
 // Adds to the youngest bed.

@@ -20,6 +20,13 @@ pub fn let_pass(tab: BrowserTab, time: Duration) {
   wait(140ms)
 }
 
+// Holds the pointer down at a place in the picture.
+pub fn hold_at(tab: BrowserTab, x: Int, y: Int, time: Duration) {
+  tab.point_at(css("canvas"), F64(x), F64(y))
+  tab.pointer_down()
+  let_pass(tab, time)
+}
+
 pub fn color_at(tab: BrowserTab, x: Int, y: Int) -> TestColor {
   tab.color_at(css("canvas"), F64(x), F64(y))
 }

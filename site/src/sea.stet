@@ -18,7 +18,12 @@ const seasons: [Rock; _] = [
 ]
 
 // `steps` only counts the time for which the rivers have run.
-pub type Sea { pub readonly level: Int, steps: Size = 0, pub readonly is_spent: Bool = false }
+pub type Sea {
+  pub readonly level: Int,
+  steps: Size = 0,
+  pub readonly is_spent: Bool = false,
+  pub readonly is_settling: Bool = false,
+}
 
 pub fn Sea.new(section: Section) -> Sea { Sea { level: mean_surface(section) + 40 * meter } }
 
@@ -39,16 +44,18 @@ table depth_for(rock: Rock) -> Int {
   else       => 20 * meter
 }
 
-pub fn Sea.step(edit self, edit section: Section) {
+// The level follows the ground even while the rivers are stopped.
+pub fn Sea.step(edit self, edit section: Section, has_rivers: Bool = true) {
   ground = mean_surface(section)
   @is_spent = ground >= brim
 
   // In the end the sea draws back, and leaves lakes between the hills.
   goal = ground + (if @is_spent { -8 * meter } else { depth_for(@rock()) })
   @level += (goal - @level) / 90
-  if @is_spent { return }
+  @is_settling = has_rivers and not @is_spent
+  if not @is_settling { return }
 
-  if section.strata.youngest_rock() != @rock() { section.strata.begin_bed(@rock()) }
+  section.strata.lay(@rock())
   @wear_down_hills(edit section)
   @settle(edit section)
   @steps += 1

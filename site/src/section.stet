@@ -8,8 +8,10 @@ import ./strata { Strata }
 // sets the width of the domes, which would otherwise be spikes.
 const stiffness = 6
 
-// Loose sediment slides down any slope that rises by more than this from one column to the next.
-const steepest_slope = 20 * meter
+// The ground slides where it rises by more than this from one column to the next. The youngest bed
+// is still loose, and slides sooner.
+const steepest_rock = 20 * meter
+const steepest_loose = 7 * meter
 
 const creeps_per_step = 5
 
@@ -51,12 +53,12 @@ pub fn Section.step(edit self) {
 }
 
 // Whatever slides off a steep slope becomes part of the youngest bed.
-fn Section.slump(edit self) {
+pub fn Section.slump(edit self) {
   for x in 1..columns {
     rise = @surface(x) - @surface(x - 1)
-    excess = rise.abs() - steepest_slope
-    if excess <= 0 { continue }
+    if rise.abs() <= steepest_loose { continue }
     (high, low) = if rise > 0 { (x, x - 1) } else { (x - 1, x) }
-    @strata.deposit(low, @strata.erode(high, excess / 2))
+    loose = min((rise.abs() - steepest_loose) / 2, @strata.stacks[high].loose())
+    @strata.deposit(low, @strata.erode(high, max(loose, (rise.abs() - steepest_rock) / 2)))
   }
 }

@@ -41,7 +41,7 @@ test "a tower of sediment slumps into a heap, and none is lost" {
   for _ in 0..100 { section.step() }
   expect sediment_in(section) == before
   for x in 1..columns {
-    expect (section.surface(x) - section.surface(x - 1)).abs() < 21 * meter
+    expect (section.surface(x) - section.surface(x - 1)).abs() < 8 * meter
   }
 }
 

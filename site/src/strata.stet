@@ -16,7 +16,9 @@ pub fn Strata.bed_count(self) -> Size { @stacks[0].layers.size }
 
 pub fn Strata.youngest_rock(self) -> Rock { @stacks[0].layers[@bed_count() - 1].rock }
 
-pub fn Strata.begin_bed(edit self, rock: Rock) {
+// Makes new sediment be of this rock, by beginning a bed if the youngest is of another.
+pub fn Strata.lay(edit self, rock: Rock) {
+  if @youngest_rock() == rock { return }
   for edit stack in @stacks { stack.begin_bed(rock) }
 }
 

@@ -3,31 +3,34 @@ import shading { Vec2, mix }
 import ./landscape { Landscape }
 import ./meadow { Meadow }
 import ./measures { columns, meter }
+import ./pour { Pour, spout_for }
 import ./sea { Sea }
 import ./section { Section }
-import ./view { View, meters }
+import ./tool { Tool }
+import ./view { View, meters, nearest_column }
 
 // The window keeps this many meters of sky above the highest ground.
 const headroom = 750
+
+// The rivers wait for this many ticks after a pour, so that a few quick ones make a single bed.
+const lull_after_pouring = 75
 
 // `top` is the height in meters that the window reaches up to.
 pub type World {
   pub readonly section: Section,
   pub readonly sea: Sea,
-  pub readonly meadow: Meadow,
-  top: F32,
+  pub readonly meadow: Meadow = Meadow(),
+  pub readonly pour: Pour = Pour(),
+  lull: Int = 0,
+  top: F32 = 0,
 }
 
 pub fn World.new(landscape: Landscape, seed: Int) -> World {
-  var section = landscape.first_bed(seed)
-  var sea = Sea(section), meadow = Meadow()
-  for _ in 0..landscape.head_start {
-    sea.step(edit section)
-    section.step()
-    meadow.step(section, sea.level)
-  }
-
-  World { top: height_to_show(section), section, sea, meadow }
+  section = landscape.first_bed(seed)
+  var world = World { sea: Sea(section), section }
+  for _ in 0..landscape.head_start { world.step() }
+  world.top = height_to_show(world.section)
+  world
 }
 
 fn height_to_show(section: Section) -> F32 {
@@ -36,12 +39,30 @@ fn height_to_show(section: Section) -> F32 {
   meters(highest) + headroom
 }
 
-// The page calls this 60 times for each second that passes.
-pub fn World.step(edit self) {
-  @sea.step(edit @section)
+pub fn World.view(self, size: Vec2, pixel: F32 = 1) -> View { View(size, @top, pixel) }
+
+// One step of geological time, which the student can stop or hurry.
+pub fn World.step(edit self, has_rivers: Bool = true) {
+  @sea.step(edit @section, has_rivers: has_rivers and @lull == 0)
   @section.step()
   @meadow.step(@section, @sea.level)
+}
+
+// A sixtieth of a second of the student's own time, which never stops.
+pub fn World.tick(edit self) {
+  @lull = if @pour.grains.is_empty() { max(@lull - 1, 0) } else { lull_after_pouring }
+  @pour.step(edit @section, @sea.level)
+  @section.slump()
   @top = mix(@top, height_to_show(@section), 0.01)
 }
 
-pub fn World.view(self, size: Vec2, pixel: F32 = 1) -> View { View(size, @top, pixel) }
+// The page calls this before each tick for which the pointer is down.
+pub fn World.press(edit self, tool: Tool, place: Vec2) {
+  match tool {
+    :pour(rock) => {
+      @section.strata.lay(rock)
+      @pour.release(spout_for(place, @section))
+      @meadow.disturb(nearest_column(place.x))
+    }
+  }
+}

@@ -30,8 +30,8 @@ pub fn draw(edit pass: RenderPass, strata: Strata, lines: Ribbons, view: View) {
 }
 
 fn Bed.color_at(self, spot: Spot, view: View) -> Rgb {
-  // The pattern is measured up from the bed's floor, so it bends and sinks with the bed.
-  on_bed = vec2(spot.at.x, (spot.place.y - spot.floor) * view.scale.y)
+  // The pattern is measured from the middle of the bed, so it bends and sinks with the bed.
+  on_bed = vec2(spot.at.x, (spot.place.y - (spot.floor + spot.roof) / 2) * view.scale.y)
   streaks = noise(vec2(on_bed.x * 0.012, spot.fraction() * 7 + @color.g * 90))
   marks = pattern(@rock, on_bed / view.zoom()) * smoothstep(0.25, 0.6, spot.squash / view.scale.y)
 

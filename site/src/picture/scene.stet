@@ -7,6 +7,7 @@ import ../world { World }
 import ./bedrock
 import ./beds
 import ./daylight { Daylight }
+import ./grains
 import ./plants
 import ./ribbons { Ribbons }
 import ./salt_body
@@ -21,6 +22,7 @@ pub fn draw(canvas: HTMLCanvasElement, world: World, view: View, time: F32) {
     pass.camera = view.camera()
     draw_backdrop(edit pass, world, view, day)
     plants.draw_trees(edit pass, world.section, world.meadow, view, day)
+    grains.draw(edit pass, world.pour, world.section.strata.youngest_rock(), view)
     plants.draw_turf(edit pass, lines, view, day)
     beds.draw(edit pass, world.section.strata, lines, view)
     salt_body.draw(edit pass, world.section.salt, lines, view, time)
@@ -31,7 +33,7 @@ pub fn draw(canvas: HTMLCanvasElement, world: World, view: View, time: F32) {
 fn draw_backdrop(edit pass: RenderPass, world: World, view: View, day: Daylight) {
   water = Water {
     level: view.to_picture(vec2(0, meters(world.sea.level))).y,
-    silt: srgb(world.sea.rock().color).with_alpha(if world.sea.is_spent { 0 } else { 0.9 }),
+    silt: srgb(world.sea.rock().color).with_alpha(if world.sea.is_settling { 0.9 } else { 0 }),
   }
 
   pass.fill(pixel => {

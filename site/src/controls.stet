@@ -1,0 +1,46 @@
+// What the student has chosen, and where her pointer is.
+import shading { Vec2, vec2 }
+import ./tool { Tool }
+
+pub table Pace | label: Str | steps_per_tick: Int {
+  paused       | "Pause"    | 0
+  steady       | "Play"     | 1
+  fast         | "Fast"     | 5
+}
+
+pub var tool = Tool.pour(:red_sand)
+pub var pace = Pace.steady
+pub var has_rivers = true
+
+// This is in pixels, and is none when the pointer isn't over the picture.
+pub var pointer: Vec2? = none
+var is_down = false
+
+// A press is remembered until it's been used, since a quick one can fall between two frames.
+var unused_press: Vec2? = none
+
+pub fn choose_tool(tool_to_use: Tool) { @tool = tool_to_use }
+pub fn choose_pace(new_pace: Pace) { @pace = new_pace }
+pub fn toggle_rivers() { @has_rivers = not @has_rivers }
+
+pub fn move_pointer(event: PointerEvent) { @pointer = vec2(F32(event.x), F32(event.y)) }
+
+pub fn press_pointer(event: PointerEvent) {
+  if event.button != 0 { return }
+  move_pointer(event)
+  (@is_down, @unused_press) = (true, @pointer)
+}
+
+pub fn lift_pointer() { @is_down = false }
+
+pub fn lose_pointer() { (@is_down, @pointer) = (false, none) }
+
+// Where the tool should be used in this tick, if anywhere.
+pub fn take_press() -> Vec2? {
+  if @unused_press is some(at) {
+    @unused_press = none
+    return at
+  }
+
+  if @is_down { @pointer } else { none }
+}

@@ -1,0 +1,64 @@
+// The sediment that the student pours, on its way down. A grain is of the youngest bed's rock.
+import shading { Vec2, random, vec2 }
+import ./measures { columns, meter }
+import ./section { Section }
+import ./view { meters, nearest_column }
+
+// A grain that lands on ground this high blows away.
+pub const ceiling = 2600 * meter
+
+const grains_per_step = 16
+
+// What one grain adds to the columns around it, which keeps a heap smooth.
+const footprint: [Size; _] = [50, 150, 300, 400, 450, 400, 300, 150, 50]
+
+// Places are in columns and meters, and velocities are per step. `look` is a random number.
+pub data Grain { place: Vec2, velocity: Vec2, look: F32 }
+
+pub type Pour { pub readonly grains: List<Grain>, poured: Int = 0 }
+
+pub fn Pour.new() -> Pour { Pour { grains: [] } }
+
+// Sediment falls from the pointer, or from above the ground if the pointer is under it.
+pub fn spout_for(place: Vec2, section: Section) -> Vec2 {
+  vec2(place.x, max(place.y, meters(section.surface(nearest_column(place.x))) + 220))
+}
+
+pub fn Pour.release(edit self, spout: Vec2) {
+  for _ in 0..grains_per_step {
+    @poured += 1
+    seed = 4 * @poured
+    aside = random(seed) + random(seed + 1) - 1
+    @grains.push(Grain {
+      place: spout + vec2(aside * 1.8, 0),
+      velocity: vec2(aside * 0.2, -1 - 5 * random(seed + 2)),
+      look: random(seed + 3),
+    })
+  }
+}
+
+pub fn Pour.step(edit self, edit section: Section, sea_level: Int) {
+  for edit grain in @grains { grain.fall(meters(sea_level)) }
+  for grain in replace(edit @grains, []) {
+    if grain.has_landed(section) { grain.land(edit section) } else { @grains.push(grain) }
+  }
+}
+
+// Water slows a grain, and spreads the stream out.
+fn Grain.fall(edit self, sea_level: F32) {
+  @velocity.y -= 0.4
+  if @place.y < sea_level { @velocity = vec2(@velocity.x * 1.02, @velocity.y * 0.86) }
+  @place += @velocity
+}
+
+fn Grain.has_landed(self, section: Section) -> Bool {
+  @place.y <= meters(section.surface(nearest_column(@place.x)))
+}
+
+fn Grain.land(self, edit section: Section) {
+  center = nearest_column(@place.x)
+  if section.surface(center) >= ceiling { return }
+  for k, amount in footprint {
+    section.strata.deposit((center + k - footprint.size / 2).clamp(0, columns - 1), amount)
+  }
+}

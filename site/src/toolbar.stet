@@ -1,0 +1,47 @@
+// The row of tools and switches that lies over the bedrock.
+import icons { Icon }
+import ./controls { Pace }
+import ./tool { Tool, tools }
+
+pub view Toolbar() {
+  <footer class="toolbar">
+    <div class="panel tools" role="group" aria-label="Tools">
+      for k, tool in tools key k { <ToolButton tool={tool}/> }
+    </div>
+    <div class="panel switches" role="group" aria-label="World">
+      for pace in Pace.all { <PaceButton pace={pace}/> }
+      <button class="plain" aria-pressed={controls.has_rivers} on.click={controls.toggle_rivers()}>
+        <Icon name={icons.waves}/>"Rivers"
+      </button>
+    </div>
+  </footer>
+}
+
+view ToolButton(tool: Tool) {
+  <button class="plain" aria-pressed={controls.tool == tool} on.click={controls.choose_tool(tool)}>
+    match tool {
+      :pour(rock) => <Heap color={rock.color}/>
+    }
+    {tool.label()}
+  </button>
+}
+
+view Heap(color: u32) {
+  <svg viewBox="0 0 24 24" aria-hidden="true">
+    <path
+      d="M1 21C6 19 8 5 12 5S18 19 23 21Z"
+      fill="rgb({color >> 16} {(color >> 8) & 255} {color & 255})"
+    />
+  </svg>
+}
+
+view PaceButton(pace: Pace) {
+  <button class="plain" aria-pressed={controls.pace == pace} on.click={controls.choose_pace(pace)}>
+    match pace {
+      :paused => <Icon name={icons.pause}/>
+      :steady => <Icon name={icons.play}/>
+      :fast => <Icon name={icons.fast_forward}/>
+    }
+    {pace.label}
+  </button>
+}

@@ -1,0 +1,57 @@
+import shading { vec2 }
+import ./rock { Rock }
+
+pub fn run(edit world: World, ticks: Int, has_rivers: Bool = false) {
+  for _ in 0..ticks {
+    world.tick()
+    world.step(has_rivers: has_rivers)
+  }
+}
+
+pub fn hold(edit world: World, tool: Tool, place: Vec2, ticks: Int, has_rivers: Bool = false) {
+  for _ in 0..ticks {
+    world.press(tool, place)
+    run(edit world, 1, has_rivers: has_rivers)
+  }
+}
+
+fn amount_of(world: World, rock: Rock) -> Int {
+  world.section.strata.stacks.sum(stack => {
+    stack.layers.sum(layer => if layer.rock == rock { layer.thickness } else { 0 })
+  })
+}
+
+test "all that's poured lands, even at an end or from underground" {
+  place = each(vec2(20, 1800), vec2(-5, 1800), vec2(330, 200))
+  var world = World(:pillows, 1)
+  hold(edit world, :pour(:ironstone), place, 10)
+  run(edit world, 150)
+  expect world.pour.grains.is_empty()
+  expect amount_of(world, :ironstone) == 10 * 16 * 2250
+}
+
+test "the salt leaves the columns that are poured on" {
+  var poured = World(:pillows, 1)
+  var untouched = copy poured
+  hold(edit poured, :pour(:sand), vec2(82, 1800), 120)
+  run(edit poured, 240)
+  run(edit untouched, 360)
+  expect poured.section.salt.thickness[82] < untouched.section.salt.thickness[82] - 80 * meter
+  expect poured.section.salt.thickness[50] > untouched.section.salt.thickness[50] + 10 * meter
+}
+
+test "a pour makes one bed, and the rivers begin another after it" {
+  var world = World(:pillows, 1)
+  beds = world.section.strata.bed_count()
+  hold(edit world, :pour(:ironstone), vec2(80, 1800), 200, has_rivers: true)
+  expect world.section.strata.bed_count() == beds + 1
+  run(edit world, 300, has_rivers: true)
+  expect world.section.strata.bed_count() == beds + 2
+}
+
+test "however long she pours, the heap stays in the window" {
+  var world = World(:pillows, 1)
+  hold(edit world, :pour(:sand), vec2(200, 1800), 5000)
+  for x in 0..columns { expect world.section.surface(x) < 2650 * meter }
+  expect world.view(vec2(960, 600)).to_picture(vec2(200, 2650)).y > 50
+}
