@@ -1,17 +1,24 @@
 // One column of sediment, from the top of the salt up to the ground.
+import ./layer { Layer }
 import ./rock { Rock }
 
-// The part of one bed that's in one column. Where the bed is missing, its thickness is 0.
-pub data Layer { rock: Rock, thickness: Size = 0 }
+// A quarter of a layer's oil can rise into the next one in each step.
+const steps_to_rise = 4
 
 // The layers are in the order they were laid down, so a bed has the same number in every column.
 // The totals are kept because every step needs them.
 pub type Column {
   pub readonly layers: List<Layer> = [],
   pub readonly thickness: Int = 0,
+  pub readonly oil: Int = 0,
   weight: Int = 0,
 }
+  // There's never any oil in clay, or more in a layer than it can hold.
+  claim every layer in @layers {
+    layer.oil <= layer.thickness and (layer.rock != :clay or layer.oil == 0)
+  }
   claim @thickness == @layers.sum(layer => layer.thickness)
+  claim @oil == @layers.sum(layer => layer.oil)
   claim @weight == @layers.sum(layer => layer.thickness * layer.rock.density)
 
 pub fn Column.new() -> Column { Column {} }
@@ -35,14 +42,79 @@ pub fn Column.deposit(edit self, amount: Size) {
   @weight += amount * @layers[youngest].rock.density
 }
 
-// Wears away the layer that's at the surface, and returns how much of it went.
+// Wears away the layer that's at the surface, and returns how much of it went. Any oil that no
+// longer fits is lost.
 pub fn Column.erode(edit self, most: Size) -> Size {
   claim result <= most and @thickness == old @thickness - result
 
   bed = @layers.find_last_where(layer => layer.thickness > 0) else return 0
   amount = min(most, @layers[bed].thickness)
+  spilled = max(amount - (@layers[bed].thickness - @layers[bed].oil), 0)
+  @layers[bed].oil -= spilled
+  @oil -= spilled
   @layers[bed].thickness -= amount
   @thickness -= amount
   @weight -= amount * @layers[bed].rock.density
   amount
+}
+
+pub spec fn Column.oil_under(self, bed: Int) -> Int { @layers[..bed].sum(layer => layer.oil) }
+
+pub spec fn Column.has_same_rock(self, other: Column) -> Bool {
+  @layers.size == other.layers.size and every bed, layer in other.layers {
+    @layers[bed].rock == layer.rock and @layers[bed].thickness == layer.thickness
+  }
+}
+
+// Puts oil into a layer, or takes it out if the amount is negative.
+pub fn Column.change_oil(edit self, bed: Size, amount: Int) {
+  require bed < @layers.size and -@layers[bed].oil <= amount <= @layers[bed].room()
+  claim every other in 0..=@layers.size {
+    @oil_under(other) == (old self).oil_under(other) + (if bed < other { amount } else { 0 })
+  }
+
+  @layers[bed].oil += amount
+  @oil += amount
+}
+
+// Lets oil rise from each layer into the one that lies on it. Returns how much reached the ground
+// and got away.
+pub fn Column.let_oil_rise(edit self) -> Size {
+  claim @oil == old @oil - result and @has_same_rock(old self)
+
+  // No oil gets past clay, in either direction.
+  claim every bed, layer in old @layers {
+    if layer.is_seal() { @oil_under(bed) == (old self).oil_under(bed) }
+  }
+
+  // Oil never sinks.
+  claim every bed in 0..@layers.size { @oil_under(bed) <= (old self).oil_under(bed) }
+
+  // Going from the top down keeps oil from rising twice in one step.
+  var escaped = 0, above: Size? = none
+  for bed in reverse 0..@layers.size {
+    invariant @oil == old @oil - escaped and @has_same_rock(old self)
+    invariant if above is some(upper) { bed <= upper < @layers.size } else { escaped == 0 }
+    invariant every between in bed..(above else @layers.size) { @layers[between].thickness == 0 }
+    invariant every k, layer in old @layers {
+      if layer.is_seal() { @oil_under(k) == (old self).oil_under(k) }
+    }
+
+    invariant every k in 0..@layers.size { @oil_under(k) <= (old self).oil_under(k) }
+
+    if @layers[bed].thickness == 0 { continue }
+    rising = @layers[bed].oil.ceil_div(steps_to_rise)
+    if above is some(upper) {
+      amount = min(rising, @layers[upper].room())
+      @change_oil(bed, -amount)
+      @change_oil(upper, amount)
+    } else {
+      @change_oil(bed, -rising)
+      escaped = rising
+    }
+
+    above = bed
+  }
+
+  escaped
 }

@@ -1,0 +1,63 @@
+// A bed of sand that's 100 meters thick, under a bed of `lid`.
+fn covered_sand(lid: Rock) -> Strata {
+  var strata = Strata(:sand)
+  for x in 0..columns { strata.deposit(x, 100 * meter) }
+  strata.lay(lid)
+  for x in 0..columns { strata.deposit(x, 10 * meter) }
+  strata
+}
+
+// An arch whose crest is at column 100, and whose sides drop by 10 meters in each column.
+fn arch() -> List<Int> { List.filled_by(columns, x => -10 * meter * (x - 100).abs()) }
+
+fn seep_for(edit strata: Strata, floors: [Int], steps: Int) {
+  for _ in 0..steps { _ = strata.seep(floors) }
+}
+
+fn strip(edit strata: Strata, x: X) {
+  while strata.erode(x, 1000 * meter) > 0 {}
+}
+
+test "oil climbs an arch from either side, and makes a pool with a level underside" {
+  var strata = covered_sand(:clay)
+  _ = strata.release_oil(each(70, 130), 0, 65 * meter)
+  seep_for(edit strata, arch(), 1000)
+  for x, expected in [0, 5, 15, 25, 15, 5, 0] {
+    expect (strata.layer(97 + x, 0).oil - expected * meter).abs() < 20
+  }
+
+  expect strata.escaped == 0
+}
+
+test "under a porous lid, the oil all escapes" {
+  var strata = covered_sand(:limestone)
+  _ = strata.release_oil(70, 0, 90 * meter)
+  seep_for(edit strata, arch(), 1000)
+  expect strata.oil() == 0 and strata.escaped == 90 * meter
+}
+
+test "oil gathers against salt that has cut through its bed" {
+  var strata = covered_sand(:clay)
+  strip(edit strata, 90)
+  _ = strata.release_oil(70, 0, 30 * meter)
+  seep_for(edit strata, arch(), 1000)
+  expect (strata.layer(89, 0).oil - 20 * meter).abs() < 20
+  expect strata.stacks[90..].all(stack => stack.oil == 0)
+}
+
+test "a hole in the clay drains the trap, at the hole" {
+  var strata = covered_sand(:clay)
+  _ = strata.release_oil(100, 0, 90 * meter)
+  seep_for(edit strata, arch(), 200)
+  _ = strata.erode(100, 10 * meter)
+  leaks = strata.seep(arch())
+  expect leaks[100] == leaks.sum() > 0
+  seep_for(edit strata, arch(), 2000)
+  expect strata.oil() < 100
+}
+
+test "no oil can be released into clay, and no more than fits into sand" {
+  var strata = covered_sand(:clay)
+  expect strata.release_oil(5, 1, meter) == 0
+  expect strata.release_oil(5, 0, 500 * meter) == 100 * meter
+}
