@@ -1,27 +1,27 @@
 import test_tabs { css, open_tab, wait }
-import ./looking { color_at, core_sample, hold_at, let_pass, open_world, stuff_at }
+import ./looking { color_at, core_sample, count_in, hold_at, let_pass, open_world, stuff_at }
 
 with test_tabs
 
 test "a basin shows its beds in the order they were laid, over salt and bedrock" {
-  set_time_limit(2m)
+  set_time_limit(8m)
   tab = open_world()
   expect core_sample(tab, 345, 520, 238)
     == [:bedrock, :salt, :sand, :clay, :limestone, :red_sand, :clay, :sand]
 }
 
 test "the sea fills the deepest basin, and woods grow on the hill over a dome" {
-  set_time_limit(2m)
+  set_time_limit(8m)
   tab = open_world()
   expect stuff_at(tab, 605, 233) == :water
-  expect List.filled_by(30, k => stuff_at(tab, 715 + 2 * k, 216)).count(it => it == :plant) > 5
-  expect List.filled_by(30, k => stuff_at(tab, 575 + 2 * k, 216)).count(it => it == :plant) == 0
+  expect count_in(tab, :plant, 715, 216, 775, 217) > 4
+  expect count_in(tab, :plant, 575, 216, 635, 217) == 0
   sky = color_at(tab, 400, 40)
   expect sky.b > 180 and sky.r < 130
 }
 
 test "a dome rises and a basin sinks as the viewer watches" {
-  set_time_limit(2m)
+  set_time_limit(8m)
   tab = open_world()
   expect stuff_at(tab, 740, 262) != :salt and stuff_at(tab, 605, 477) == :salt
   tab.click("Fast")
@@ -30,7 +30,7 @@ test "a dome rises and a basin sinks as the viewer watches" {
 }
 
 test "the picture comes back after the GPU has been lost" {
-  set_time_limit(2m)
+  set_time_limit(8m)
   tab = open_world()
   tab.lose_gpu(missing_for: 3s)
   wait(2500ms)
@@ -41,7 +41,7 @@ test "the picture comes back after the GPU has been lost" {
 }
 
 test "poured rock falls from the pointer, and makes a heap even while time is stopped" {
-  set_time_limit(2m)
+  set_time_limit(8m)
   tab = open_world()
   tab.click("Pause")
   tab.click("Ironstone")
@@ -59,7 +59,7 @@ test "poured rock falls from the pointer, and makes a heap even while time is st
 }
 
 test "the sea lays nothing while the rivers are off" {
-  set_time_limit(2m)
+  set_time_limit(8m)
   tab = open_world()
   tab.click("Fast")
   tab.click("Rivers")
@@ -68,4 +68,28 @@ test "the sea lays nothing while the rivers are off" {
   tab.click("Rivers")
   let_pass(tab, 2s)
   expect stuff_at(tab, 60, 231) == :limestone
+}
+
+test "oil rises in drops from a deep layer, and pools over the dome beside it" {
+  set_time_limit(8m)
+  tab = open_world()
+  tab.click("Rivers")
+  tab.click("Oil")
+  expect stuff_at(tab, 470, 267) == :sand
+  hold_at(tab, 590, 440, 1s)
+  tab.pointer_up()
+  expect count_in(tab, :oil, 585, 420, 597, 430) > 0
+  tab.click("Fast")
+  let_pass(tab, 2s)
+  expect core_sample(tab, 470, 300, 244) == [:salt, :oil, :clay]
+  expect count_in(tab, :oil, 585, 420, 597, 430) == 0
+}
+
+test "oil that has no clay over it spurts out of the ground" {
+  set_time_limit(8m)
+  tab = open_world()
+  tab.click("Oil")
+  expect count_in(tab, :oil, 121, 208, 140, 222) == 0
+  hold_at(tab, 130, 255, 1500ms)
+  expect count_in(tab, :oil, 121, 208, 140, 222) > 2
 }

@@ -29,6 +29,19 @@ pub fn Column.load(self) -> Int { @weight / 100 }
 // The thickness of the youngest bed.
 pub fn Column.loose(self) -> Size { @layers.last()?.thickness else 0 }
 
+// These two are heights above the column's floor. The underside is where the oil meets the water.
+pub fn Column.roof(self, bed: Size) -> Int { @layers[..=bed].sum(layer => layer.thickness) }
+pub fn Column.underside(self, bed: Size) -> Int { @roof(bed) - @layers[bed].oil }
+
+// The bed that lies directly on this one, or none if this one is at the surface.
+pub fn Column.bed_above(self, bed: Size) -> Size? {
+  for upper in bed + 1..@layers.size {
+    if @layers[upper].thickness > 0 { return upper }
+  }
+
+  none
+}
+
 pub fn Column.begin_bed(edit self, rock: Rock) { @layers.push(Layer { rock }) }
 
 // Adds to the youngest bed.

@@ -7,6 +7,7 @@ pub fn open_world() -> BrowserTab {
   tab.add_gpu()
   tab.resize(957, 600)
   tab.set_frame_rate(15)
+  tab.set_gpu_drawing(false)
   tab.visit("/")
   let_pass(tab, 100ms)
   tab
@@ -14,10 +15,10 @@ pub fn open_world() -> BrowserTab {
 
 // Drawing in software is slow, so this only draws the last two frames.
 pub fn let_pass(tab: BrowserTab, time: Duration) {
-  tab.set_gpu_drawing(false)
   wait(time)
   tab.set_gpu_drawing(true)
   wait(140ms)
+  tab.set_gpu_drawing(false)
 }
 
 // Holds the pointer down at a place in the picture.
@@ -41,11 +42,13 @@ pub type Stuff =
   | bedrock
   | water
   | plant
+  | oil
   | other
 
 // What a viewer would take a color for.
 pub fn stuff_of(color: TestColor) -> Stuff {
   TestColor { r, g, b, .. } = color
+  if r < 75 and g < 45 and b < 32 and r > b { return :oil }
   if r < 70 and g > 100 and b > g + 15 and b - r > 100 { return :water }
   if g > r + 15 and g > b + 20 and g < 200 and b < 110 { return :plant }
   if r > 195 and b > 165 and r > g and b > g - 15 { return :salt }
@@ -59,6 +62,25 @@ pub fn stuff_of(color: TestColor) -> Stuff {
 }
 
 pub fn stuff_at(tab: BrowserTab, x: Int, y: Int) -> Stuff { stuff_of(color_at(tab, x, y)) }
+
+// How many of a rectangle's pixels show something, trying one in every nine.
+pub fn count_in(
+  tab: BrowserTab,
+  stuff: Stuff,
+  left: Int,
+  top: Int,
+  right: Int,
+  bottom: Int,
+) -> Int {
+  var count = 0
+  for y in top..bottom by 3 {
+    for x in left..right by 3 {
+      if stuff_at(tab, x, y) == stuff { count += 1 }
+    }
+  }
+
+  count
+}
 
 // What's met on the way up a line of the picture, leaving out repeats and blurred edges.
 pub fn core_sample(tab: BrowserTab, x: Int, from: Int, to: Int) -> List<Stuff> {

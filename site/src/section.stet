@@ -1,8 +1,10 @@
 // The whole cross-section: sediment that presses on salt, and rides up and down on it.
+import shading { Vec2, vec2 }
 import ./measures { X, columns, meter }
 import ./rock { Rock }
 import ./salt { Salt }
 import ./strata { Strata }
+import ./view { meters, nearest_column }
 
 // Rock is stiff, so a column's weight is shared with those that are up to twice this far away. That
 // sets the width of the domes, which would otherwise be spikes.
@@ -17,12 +19,45 @@ const creeps_per_step = 5
 
 pub data Section { salt: Salt, strata: Strata }
 
+// One layer, by its column and its bed.
+pub data Site { x: X, bed: Size }
+
 pub fn Section.new(take bedrock: List<Int>, first: Rock) -> Section {
   Section { salt: Salt(bedrock), strata: Strata(first) }
 }
 
+// ## Finding places
+
 // The height of the ground, or of the sea floor.
 pub fn Section.surface(self, x: X) -> Int { @salt.top(x) + @strata.stacks[x].thickness }
+
+pub fn Section.ground(self, x: X) -> Vec2 { vec2(F32(x), meters(@surface(x))) }
+
+pub fn Section.roof(self, x: X, bed: Size) -> Int { @salt.top(x) + @strata.stacks[x].roof(bed) }
+
+// The height at which a layer's oil meets the water below it.
+pub fn Section.underside(self, x: X, bed: Size) -> Int {
+  @salt.top(x) + @strata.stacks[x].underside(bed)
+}
+
+pub fn Section.middle_of(self, site: Site) -> Vec2 {
+  half = @strata.layer(site.x, site.bed).thickness / 2
+  vec2(F32(site.x), meters(@roof(site.x, site.bed) - half))
+}
+
+// The layer that could hold oil which is nearest to a place, straight above or below it.
+pub fn Section.porous_site_near(self, place: Vec2) -> Site? {
+  x = nearest_column(place.x)
+  List
+    .filled_by(@strata.bed_count(), bed => Site { x, bed })
+    .filter(site => @strata.layer(x, site.bed).holds_oil())
+    .min_by(site => {
+      from_middle = (@middle_of(site).y - place.y).abs()
+      (from_middle - meters(@strata.layer(x, site.bed).thickness) / 2).to_int_clamped()
+    })
+}
+
+// ## Moving
 
 // What presses on the salt in each column.
 pub fn Section.loads(self) -> List<Int> {
@@ -50,6 +85,11 @@ pub fn Section.step(edit self) {
   loads = @loads()
   for _ in 0..creeps_per_step { @salt.creep(loads) }
   @slump()
+}
+
+// Returns how much oil escaped from each column.
+pub fn Section.seep(edit self) -> List<Size> {
+  @strata.seep(List.filled_by(columns, x => @salt.top(x)))
 }
 
 // Whatever slides off a steep slope becomes part of the youngest bed.

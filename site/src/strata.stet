@@ -7,7 +7,7 @@ import ./rock { Rock }
 
 // Oil runs along a bed at its fastest where its underside slopes by this much in a column. It then
 // takes `steps_to_cross` steps to cross one.
-const full_slope = 24 * meter
+const full_slope = 12 * meter
 const steps_to_cross = 6
 
 pub type Strata {
@@ -125,47 +125,86 @@ fn Strata.let_oil_rise(edit self) -> List<Size> {
   leaks
 }
 
+// The oil has only moved along its own beds, and none has crossed a wall.
+spec fn Strata.is_sideways_from(self, before: Strata) -> Bool {
+  @has_same_rock(before)
+    and @released == before.released
+    and @escaped == before.escaped
+    and (every bed in 0..before.bed_count() { @oil_under(bed) == before.oil_under(bed) })
+    and (every x in 0..columns {
+      if before.is_wall(x) { @oil_left_of(x) == before.oil_left_of(x) }
+    })
+}
+
 fn Strata.spread_along_beds(edit self, floors: [Int]) {
-  claim @has_same_rock(old self) and @released == old @released and @escaped == old @escaped
-  claim every bed in 0..old @bed_count() { @oil_under(bed) == (old self).oil_under(bed) }
-  claim every x in 0..columns {
-    if (old self).is_wall(x) { @oil_left_of(x) == (old self).oil_left_of(x) }
-  }
+  claim @is_sideways_from(old self)
 
   for x in 1..columns {
     if @stacks[x - 1].oil + @stacks[x].oil > 0 { @spread_between(x, floors[x] - floors[x - 1]) }
+  }
+
+  for bed in 0..@bed_count() { @level_pools(bed, floors) }
+}
+
+// Where a bed is full of oil, as over a crest, it acts as a pipe between the layers at
+// either end. Without this, a pool would hang down one side of a dome.
+fn Strata.level_pools(edit self, bed: Size, floors: [Int]) {
+  require bed < @bed_count()
+  claim @is_sideways_from(old self)
+
+  var inlet: X? = none
+  for x in 0..columns {
+    invariant @is_sideways_from(old self)
+    invariant if inlet is some(left) {
+      left < x and every between in left..x { (old @stacks)[between].layers[bed].holds_oil() }
+    }
+
+    if not @layer(x, bed).holds_oil() {
+      inlet = none
+    } else if not @layer(x, bed).is_nearly_full() {
+      if inlet is some(left) and left + 1 < x {
+        rise = floors[x] + @stacks[x].underside(bed) - floors[left] - @stacks[left].underside(bed)
+        @exchange(bed, left, x, rise)
+      }
+
+      inlet = x
+    }
   }
 }
 
 // Moves oil between column x and the one on its left, whose floor is lower by `floor_rise`.
 fn Strata.spread_between(edit self, x: X, floor_rise: Int) {
   require x > 0
-  claim @has_same_rock(old self) and @released == old @released and @escaped == old @escaped
-
-  // Oil stays in its own bed, and doesn't move where that's missing or is clay on either side.
-  claim every bed in 0..old @bed_count() { @oil_under(bed) == (old self).oil_under(bed) }
-  claim every bed in 0..old @bed_count() {
-    (left, right) = ((old @stacks)[x - 1].layers[bed], (old @stacks)[x].layers[bed])
-    if not (left.holds_oil() and right.holds_oil()) {
-      @stacks[x - 1].layers[bed] == left and @stacks[x].layers[bed] == right
-    }
-  }
-
-  claim every other in 0..columns {
-    if other != x or (old self).is_wall(x) { @oil_left_of(other) == (old self).oil_left_of(other) }
-  }
+  claim @is_sideways_from(old self)
 
   var roof_rise = floor_rise
   for bed in 0..@bed_count() {
     (left, right) = (@layer(x - 1, bed), @layer(x, bed))
     roof_rise += right.thickness - left.thickness
-
-    // Oil moves toward the side where its underside is higher, so a pool ends up level.
-    rise = roof_rise - right.oil + left.oil
-    flow = if rise > 0 { flow_up(left, right, rise) } else { -flow_up(right, left, -rise) }
-    @stacks[x - 1].change_oil(bed, -flow)
-    @stacks[x].change_oil(bed, flow)
+    if left.holds_oil() and right.holds_oil() {
+      @exchange(bed, x - 1, x, roof_rise - right.oil + left.oil)
+    }
   }
+}
+
+// Oil moves toward the side where its underside is higher, so a pool ends up level. `rise` is how
+// much higher it is on the right.
+fn Strata.exchange(edit self, bed: Size, left: X, right: X, rise: Int) {
+  require bed < @bed_count() and left < right
+
+  // This is the only way that oil moves sideways, and its bed has to be there all the way.
+  proved require every x in left..=right { @stacks[x].layers[bed].holds_oil() }
+  claim @is_sideways_from(old self)
+
+  (on_left, on_right) = (@layer(left, bed), @layer(right, bed))
+  flow = if rise > 0 {
+    flow_up(on_left, on_right, rise)
+  } else {
+    -flow_up(on_right, on_left, -rise)
+  }
+
+  @stacks[left].change_oil(bed, -flow)
+  @stacks[right].change_oil(bed, flow)
 }
 
 fn flow_up(from: Layer, to: Layer, rise: Int) -> Int {

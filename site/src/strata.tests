@@ -29,6 +29,14 @@ test "oil climbs an arch from either side, and makes a pool with a level undersi
   expect strata.escaped == 0
 }
 
+test "a pool that fills the crest is pushed over it, and stands level on both sides" {
+  var strata = covered_sand(:clay)
+  for x in 100..130 { _ = strata.release_oil(x, 0, 100 * meter) }
+  seep_for(edit strata, arch(), 1500)
+  expect strata.layer(100, 0).room() == 0
+  for x in [85, 115] { expect (strata.layer(x, 0).oil - 50 * meter).abs() < meter }
+}
+
 test "under a porous lid, the oil all escapes" {
   var strata = covered_sand(:limestone)
   _ = strata.release_oil(70, 0, 90 * meter)

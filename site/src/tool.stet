@@ -1,13 +1,14 @@
 // What a press on the section does.
 import ./rock { Rock }
 
-pub type Tool = pour(Rock)
+pub type Tool = pour(Rock) | oil
 
-pub const tools: List<Tool> = Rock.all.map(rock => Tool.pour(rock))
+pub const tools: List<Tool> = Rock.all.map(rock => Tool.pour(rock)) + [:oil]
 
 pub fn Tool.label(self) -> Str {
   match self {
     :pour(rock) => rock.label
+    :oil => "Oil"
   }
 }
 
@@ -15,4 +16,5 @@ pub table advice_for(tool: Tool) -> Str {
   :pour(:clay)      => "Hold to pour clay. Oil can't get through it, so it makes the lid of a trap."
   :pour(:ironstone) => "Hold to pour ironstone. It's the heaviest, and drives the salt out fastest."
   :pour(_)          => "Press and hold to pour. The salt creeps out from under the load."
+  :oil              => "Press on a deep layer to release oil. It seeps upward until clay or salt stops it."
 }

@@ -21,6 +21,7 @@ view ToolButton(tool: Tool) {
   <button class="plain" aria-pressed={controls.tool == tool} on.click={controls.choose_tool(tool)}>
     match tool {
       :pour(rock) => <Heap color={rock.color}/>
+      :oil => <Icon name={icons.droplet}/>
     }
     {tool.label()}
   </button>

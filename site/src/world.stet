@@ -3,9 +3,11 @@ import shading { Vec2, mix }
 import ./landscape { Landscape }
 import ./meadow { Meadow }
 import ./measures { columns, meter }
+import ./oilfield { Oilfield }
 import ./pour { Pour, spout_for }
 import ./sea { Sea }
 import ./section { Section }
+import ./spray { Spray }
 import ./tool { Tool }
 import ./view { View, meters, nearest_column }
 
@@ -21,6 +23,8 @@ pub type World {
   pub readonly sea: Sea,
   pub readonly meadow: Meadow = Meadow(),
   pub readonly pour: Pour = Pour(),
+  pub readonly oilfield: Oilfield = Oilfield(),
+  pub readonly spray: Spray = Spray(),
   lull: Int = 0,
   top: F32 = 0,
 }
@@ -45,6 +49,7 @@ pub fn World.view(self, size: Vec2, pixel: F32 = 1) -> View { View(size, @top, p
 pub fn World.step(edit self, has_rivers: Bool = true) {
   @sea.step(edit @section, has_rivers: has_rivers and @lull == 0)
   @section.step()
+  @oilfield.step(edit @section, edit @spray)
   @meadow.step(@section, @sea.level)
 }
 
@@ -53,6 +58,7 @@ pub fn World.tick(edit self) {
   @lull = if @pour.grains.is_empty() { max(@lull - 1, 0) } else { lull_after_pouring }
   @pour.step(edit @section, @sea.level)
   @section.slump()
+  @spray.tick(@section)
   @top = mix(@top, height_to_show(@section), 0.01)
 }
 
@@ -64,5 +70,6 @@ pub fn World.press(edit self, tool: Tool, place: Vec2) {
       @pour.release(spout_for(place, @section))
       @meadow.disturb(nearest_column(place.x))
     }
+    :oil => if @section.porous_site_near(place) is some(site) { @oilfield.open_spring(site) }
   }
 }

@@ -55,3 +55,39 @@ test "however long she pours, the heap stays in the window" {
   for x in 0..columns { expect world.section.surface(x) < 2650 * meter }
   expect world.view(vec2(960, 600)).to_picture(vec2(200, 2650)).y > 50
 }
+
+test "oil that's released in the deepest basin ends up over a dome, in the same bed" {
+  var world = World(:pillows, 1)
+  hold(edit world, :oil, vec2(195, 200), 1)
+  run(edit world, 900)
+  strata = world.section.strata
+  expect strata.released == 240 * 5 * meter and strata.escaped == 0
+  expect strata.stacks[140..175].sum(stack => stack.layers[0].oil) > strata.released * 95 / 100
+  expect world.oilfield.springs.is_empty()
+}
+
+test "a press on the salt, on clay or in the sky releases oil in the nearest porous layer" {
+  // The lowest clay in this column runs from 777 to 846 meters.
+  section = World(:pillows, 1).section
+  bed_near = [-500, 300, 790, 830, 5000].map(
+    height => section.porous_site_near(vec2(F32(82), F32(height)))?.bed
+  )
+  expect bed_near == [0, 0, 0, 2, 6]
+}
+
+test "a drop stays above the salt and below the uppermost clay" {
+  var world = World(:pillows, 1)
+  place = each(vec2(195, 200), vec2(205, 450), vec2(110, 680))
+  hold(edit world, :oil, place, 1)
+  for _ in 0..40 {
+    run(edit world, 5)
+    expect not world.oilfield.drops.is_empty()
+    for drop in world.oilfield.drops {
+      at = drop.place(world.section)
+      x = at.x.to_int_clamped(0, columns - 2)
+      (left, right) = (world.section.roof(x, 3), world.section.roof(x + 1, 3))
+      expect at.y <= meters(max(left, right))
+      expect at.y >= meters(min(world.section.salt.top(x), world.section.salt.top(x + 1)))
+    }
+  }
+}

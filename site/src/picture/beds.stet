@@ -4,18 +4,20 @@ import graphics { RenderPass }
 import shading { Rgb, Vec2, abs, floor, fract, noise, random, smoothstep, srgb, vec2 }
 import ../rock { Rock }
 import ../strata { Strata }
-import ../view { View }
-import ./ribbons { Ribbons, Spot }
+import ../view { View, meters }
+import ./oil
+import ./ribbons { Ribbons, Spot, value_at }
 
 data Bed { color: Rgb, rock: Rock }
 
-pub fn draw(edit pass: RenderPass, strata: Strata, lines: Ribbons, view: View) {
+pub fn draw(edit pass: RenderPass, strata: Strata, lines: Ribbons, view: View, time: F32) {
   count = strata.bed_count()
   beds = gpu.Buffer.of(List.filled_by(count, bed => {
     rock = strata.stacks[0].layers[bed].rock
     Bed { color: srgb(rock.color) * (0.82 + 0.28 * random(bed)), rock }
   }))
 
+  oils = gpu.Buffer.of(oil_by_bed(strata))
   pass.draw(
     :triangle_strip,
     ribbons.corner_count,
@@ -24,9 +26,20 @@ pub fn draw(edit pass: RenderPass, strata: Strata, lines: Ribbons, view: View) {
     (corner, from_top) => lines.corner(ribbons.first_bed + count - 1 - from_top, corner),
     (_, spot, from_top) => {
       if spot.width() <= 0 { return none }
-      spot.paint(beds.items()[count - 1 - from_top].color_at(spot, view), view)
+      bed = count - 1 - from_top
+      rock = beds.items()[bed].color_at(spot, view)
+      spot.paint(oil.soak(rock, value_at(oils, spot.place.x, row: bed), spot, view, time), view)
     },
   )
+}
+
+fn oil_by_bed(strata: Strata) -> List<F32> {
+  var oils = List<F32>()
+  for bed in 0..strata.bed_count() {
+    for stack in strata.stacks { oils.push(meters(stack.layers[bed].oil)) }
+  }
+
+  oils
 }
 
 fn Bed.color_at(self, spot: Spot, view: View) -> Rgb {

@@ -8,6 +8,7 @@ import ./bedrock
 import ./beds
 import ./daylight { Daylight }
 import ./grains
+import ./oil
 import ./plants
 import ./ribbons { Ribbons }
 import ./salt_body
@@ -22,11 +23,14 @@ pub fn draw(canvas: HTMLCanvasElement, world: World, view: View, time: F32) {
     pass.camera = view.camera()
     draw_backdrop(edit pass, world, view, day)
     plants.draw_trees(edit pass, world.section, world.meadow, view, day)
-    grains.draw(edit pass, world.pour, world.section.strata.youngest_rock(), view)
+    grains.draw_pour(edit pass, world.pour, world.section.strata.youngest_rock(), view)
+    grains.draw_spray(edit pass, world.spray, view)
     plants.draw_turf(edit pass, lines, view, day)
-    beds.draw(edit pass, world.section.strata, lines, view)
+    beds.draw(edit pass, world.section.strata, lines, view, time)
+    oil.draw_drops(edit pass, world.oilfield, world.section, view)
     salt_body.draw(edit pass, world.section.salt, lines, view, time)
     bedrock.draw(edit pass, lines, view)
+    oil.draw_springs(edit pass, world.oilfield, world.section, view, time)
   })
 }
 

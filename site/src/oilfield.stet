@@ -1,0 +1,62 @@
+// The oil that the student releases, from the springs where it comes in to the seeps where it's
+// lost.
+import shading { random, vec2 }
+import ./drops { Drop }
+import ./measures { columns }
+import ./section { Section, Site }
+import ./spray { Spray }
+import ./view { meters }
+
+pub const oil_color: u32 = 0x1c1009
+
+// A spring gives this much oil in each step, and runs on for a while after it's let go.
+const spring_flow = 5000
+const spring_steps = 240
+
+// A spring that's opened within this many columns of another takes its place, so one can be
+// dragged.
+const spring_spacing = 12
+
+pub data Spring { site: Site, steps_left: Int }
+
+pub type Oilfield {
+  pub readonly springs: List<Spring> = [],
+  pub readonly drops: List<Drop> = [],
+  steps: Int = 0,
+}
+
+pub fn Oilfield.new() -> Oilfield { Oilfield {} }
+
+pub fn Oilfield.open_spring(edit self, site: Site) {
+  @springs.retain(spring => (spring.site.x - site.x).abs() > spring_spacing)
+  @springs.push(Spring { site, steps_left: spring_steps })
+}
+
+pub fn Oilfield.step(edit self, edit section: Section, edit spray: Spray) {
+  @steps += 1
+  @run_springs(edit section)
+  if section.strata.oil() > 0 { @show_leaks(section.seep(), section, edit spray) }
+  for edit drop in @drops { drop.step(section) }
+  @drops.retain(drop => drop.life > 0)
+}
+
+fn Oilfield.run_springs(edit self, edit section: Section) {
+  for edit spring in @springs {
+    spring.steps_left -= 1
+    given = section.strata.release_oil(spring.site.x, spring.site.bed, spring_flow)
+    if given > 0 and @steps % 5 == 0 {
+      @drops.push(Drop(spring.site, section, @steps + spring.site.x))
+    }
+  }
+
+  @springs.retain(spring => spring.steps_left > 0)
+}
+
+// The faster oil is leaking from a column, the more often it spurts.
+fn Oilfield.show_leaks(self, leaks: [Size], section: Section, edit spray: Spray) {
+  for x in 0..columns {
+    if leaks[x] > 0 and random(@steps * columns + x) < meters(leaks[x]) * 0.7 {
+      spray.throw(section.ground(x), oil_color, vec2(0.1, 8))
+    }
+  }
+}
