@@ -93,3 +93,32 @@ test "oil that has no clay over it spurts out of the ground" {
   hold_at(tab, 130, 255, 1500ms)
   expect count_in(tab, :oil, 121, 208, 140, 222) > 2
 }
+
+test "a well has a pipe and a derrick, and its flare only burns once it finds oil" {
+  set_time_limit(8m)
+  tab = open_world()
+  tab.click("Rivers")
+  tab.click("Well")
+  hold_at(tab, 252, 318, 2s)
+  tab.pointer_up()
+  expect color_at(tab, 252, 292).g > 215 and stuff_at(tab, 258, 292) != :other
+  expect color_at(tab, 259, 222).r > 190 and color_at(tab, 259, 222).g < 90
+  expect color_at(tab, 252, 187).r < 200
+  tab.click("Oil")
+  hold_at(tab, 252, 318, 2s)
+  expect color_at(tab, 252, 187).r > 235
+}
+
+test "digging throws up spoil, and uncovers the salt" {
+  set_time_limit(8m)
+  tab = open_world()
+  tab.click("Pause")
+  tab.click("Dig")
+  expect count_in(tab, :clay, 720, 190, 770, 205) == 0
+  hold_at(tab, 745, 200, 150ms)
+  expect count_in(tab, :clay, 720, 190, 770, 205) > 0
+  let_pass(tab, 3s)
+  tab.pointer_up()
+  let_pass(tab, 1500ms)
+  expect core_sample(tab, 745, 300, 230) == [:salt, :water]
+}

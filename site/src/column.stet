@@ -26,6 +26,8 @@ pub fn Column.new() -> Column { Column {} }
 // The height of salt that would weigh as much as the column does.
 pub fn Column.load(self) -> Int { @weight / 100 }
 
+pub fn Column.surface_rock(self) -> Rock? { @layers.last_where(layer => layer.thickness > 0)?.rock }
+
 // The thickness of the youngest bed.
 pub fn Column.loose(self) -> Size { @layers.last()?.thickness else 0 }
 

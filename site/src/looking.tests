@@ -15,10 +15,10 @@ pub fn open_world() -> BrowserTab {
 
 // Drawing in software is slow, so this only draws the last two frames.
 pub fn let_pass(tab: BrowserTab, time: Duration) {
+  tab.set_gpu_drawing(false)
   wait(time)
   tab.set_gpu_drawing(true)
   wait(140ms)
-  tab.set_gpu_drawing(false)
 }
 
 // Holds the pointer down at a place in the picture.

@@ -1,11 +1,12 @@
-// The oil that the student releases, from the springs where it comes in to the seeps where it's
-// lost.
+// The oil that the student releases, from the springs where it comes in to the seeps and wells
+// where it leaves.
 import shading { random, vec2 }
 import ./drops { Drop }
-import ./measures { columns }
+import ./measures { X, columns }
 import ./section { Section, Site }
 import ./spray { Spray }
 import ./view { meters }
+import ./well { Well }
 
 pub const oil_color: u32 = 0x1c1009
 
@@ -13,29 +14,40 @@ pub const oil_color: u32 = 0x1c1009
 const spring_flow = 5000
 const spring_steps = 240
 
-// A spring that's opened within this many columns of another takes its place, so one can be
-// dragged.
-const spring_spacing = 12
+// A new spring or well takes the place of any that's within this many columns, so it can be dragged.
+const spacing = 10
 
 pub data Spring { site: Site, steps_left: Int }
 
 pub type Oilfield {
   pub readonly springs: List<Spring> = [],
   pub readonly drops: List<Drop> = [],
+  pub readonly wells: List<Well> = [],
   steps: Int = 0,
 }
 
 pub fn Oilfield.new() -> Oilfield { Oilfield {} }
 
 pub fn Oilfield.open_spring(edit self, site: Site) {
-  @springs.retain(spring => (spring.site.x - site.x).abs() > spring_spacing)
+  @springs.retain(spring => (spring.site.x - site.x).abs() > spacing)
   @springs.push(Spring { site, steps_left: spring_steps })
+}
+
+pub fn Oilfield.drill(edit self, site: Site) {
+  if @wells.any(well => well.site == site) { return }
+  @remove_wells_near(site.x)
+  @wells.push(Well(site))
+}
+
+pub fn Oilfield.remove_wells_near(edit self, x: X) {
+  @wells.retain(well => (well.site.x - x).abs() > spacing)
 }
 
 pub fn Oilfield.step(edit self, edit section: Section, edit spray: Spray) {
   @steps += 1
   @run_springs(edit section)
   if section.strata.oil() > 0 { @show_leaks(section.seep(), section, edit spray) }
+  for edit well in @wells { well.step(edit section) }
   for edit drop in @drops { drop.step(section) }
   @drops.retain(drop => drop.life > 0)
 }

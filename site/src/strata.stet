@@ -14,10 +14,11 @@ pub type Strata {
   pub readonly stacks: List<Column>,
   pub readonly released: Int = 0,
   pub readonly escaped: Int = 0,
+  pub readonly pumped: Int = 0,
 } where stacks.size == columns
   claim every stack in @stacks { stack.layers.size == @stacks[0].layers.size > 0 }
-  // All the oil that's been released is still underground, or has escaped.
-  claim @released == @stacks.sum(stack => stack.oil) + @escaped
+  // All the oil that's been released is still underground, has escaped or has been pumped out.
+  claim @released == @stacks.sum(stack => stack.oil) + @escaped + @pumped
 
 // There's always a youngest bed, which is where new sediment goes.
 pub fn Strata.new(first: Rock) -> Strata {
@@ -63,6 +64,16 @@ pub fn Strata.release_oil(edit self, x: X, bed: Size, most: Size) -> Size {
   amount
 }
 
+// Takes oil out of a layer through a well, and returns how much there was to take.
+pub fn Strata.pump_oil(edit self, x: X, bed: Size, most: Size) -> Size {
+  require bed < @bed_count()
+
+  amount = min(most, @layer(x, bed).oil)
+  @stacks[x].change_oil(bed, -amount)
+  @pumped += amount
+  amount
+}
+
 spec fn Strata.oil_under(self, bed: Int) -> Int { @stacks.sum(stack => stack.oil_under(bed)) }
 spec fn Strata.oil_left_of(self, x: Int) -> Int { @stacks[..x].sum(stack => stack.oil) }
 spec fn Strata.oil_right_of(self, x: Int) -> Int { @stacks[x..].sum(stack => stack.oil) }
@@ -84,7 +95,7 @@ spec fn Strata.has_same_rock(self, other: Strata) -> Bool {
 // result is how much oil escaped from each.
 pub fn Strata.seep(edit self, floors: [Int]) -> List<Size> {
   require floors.size == columns
-  claim @has_same_rock(old self) and @released == old @released
+  claim @has_same_rock(old self) and @released == old @released and @pumped == old @pumped
 
   // Oil never gets through an unbroken bed of clay.
   claim every bed in 0..old @bed_count() {
@@ -108,7 +119,7 @@ pub fn Strata.seep(edit self, floors: [Int]) -> List<Size> {
 }
 
 fn Strata.let_oil_rise(edit self) -> List<Size> {
-  claim @has_same_rock(old self) and @released == old @released
+  claim @has_same_rock(old self) and @released == old @released and @pumped == old @pumped
   claim every x in 0..columns { @oil_left_of(x) <= (old self).oil_left_of(x) }
   claim every x in 0..columns { @oil_right_of(x) <= (old self).oil_right_of(x) }
   claim every bed in 0..old @bed_count() {
@@ -128,7 +139,7 @@ fn Strata.let_oil_rise(edit self) -> List<Size> {
 // The oil has only moved along its own beds, and none has crossed a wall.
 spec fn Strata.is_sideways_from(self, before: Strata) -> Bool {
   @has_same_rock(before)
-    and @released == before.released
+    and @released == before.released and @pumped == before.pumped
     and @escaped == before.escaped
     and (every bed in 0..before.bed_count() { @oil_under(bed) == before.oil_under(bed) })
     and (every x in 0..columns {

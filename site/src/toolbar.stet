@@ -21,7 +21,9 @@ view ToolButton(tool: Tool) {
   <button class="plain" aria-pressed={controls.tool == tool} on.click={controls.choose_tool(tool)}>
     match tool {
       :pour(rock) => <Heap color={rock.color}/>
+      :dig => <Icon name={icons.shovel}/>
       :oil => <Icon name={icons.droplet}/>
+      :well => <Derrick/>
     }
     {tool.label()}
   </button>
@@ -33,6 +35,12 @@ view Heap(color: u32) {
       d="M1 21C6 19 8 5 12 5S18 19 23 21Z"
       fill="rgb({color >> 16} {(color >> 8) & 255} {color & 255})"
     />
+  </svg>
+}
+
+view Derrick() {
+  <svg viewBox="0 0 24 24" aria-hidden="true" fill="none" stroke="currentColor" stroke-width="1.8" stroke-linejoin="round">
+    <path d="M3 22H21M6 22L11 2H13L18 22M6 22L16 14H8L14.5 8H9.5"/>
   </svg>
 }
 

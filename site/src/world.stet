@@ -1,8 +1,8 @@
 // Everything that changes as time passes. None of it is kept on the GPU.
-import shading { Vec2, mix }
+import shading { Vec2, mix, vec2 }
 import ./landscape { Landscape }
 import ./meadow { Meadow }
-import ./measures { columns, meter }
+import ./measures { X, columns, meter }
 import ./oilfield { Oilfield }
 import ./pour { Pour, spout_for }
 import ./sea { Sea }
@@ -16,6 +16,9 @@ const headroom = 750
 
 // The rivers wait for this many ticks after a pour, so that a few quick ones make a single bed.
 const lull_after_pouring = 75
+
+// A hole reaches this many columns to each side.
+const dig_radius = 9
 
 // `top` is the height in meters that the window reaches up to.
 pub type World {
@@ -70,6 +73,20 @@ pub fn World.press(edit self, tool: Tool, place: Vec2) {
       @pour.release(spout_for(place, @section))
       @meadow.disturb(nearest_column(place.x))
     }
+    :dig => @dig(nearest_column(place.x))
+    :well => if @section.porous_site_near(place) is some(site) { @oilfield.drill(site) }
     :oil => if @section.porous_site_near(place) is some(site) { @oilfield.open_spring(site) }
   }
+}
+
+// Scoops out a bowl. Salt is never dug, since its amount mustn't change.
+fn World.dig(edit self, center: X) {
+  for x in max(center - dig_radius, 0)..min(center + dig_radius + 1, columns) {
+    rock = @section.strata.stacks[x].surface_rock() else continue
+    _ = @section.strata.erode(x, 35 * (dig_radius.pow(2) - (x - center).pow(2)))
+    if (x - center) % 4 == 0 { @spray.throw(@section.ground(x), rock.color, vec2(0.35, 11)) }
+  }
+
+  @meadow.disturb(center)
+  @oilfield.remove_wells_near(center)
 }

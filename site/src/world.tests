@@ -1,5 +1,6 @@
 import shading { vec2 }
 import ./rock { Rock }
+import ./section { Site }
 
 pub fn run(edit world: World, ticks: Int, has_rivers: Bool = false) {
   for _ in 0..ticks {
@@ -90,4 +91,35 @@ test "a drop stays above the salt and below the uppermost clay" {
       expect at.y >= meters(min(world.section.salt.top(x), world.section.salt.top(x + 1)))
     }
   }
+}
+
+// A world with a pool in its lowest bed, over the dome at column 157.
+pub fn world_with_pool() -> World {
+  var world = World(:pillows, 1)
+  hold(edit world, :oil, vec2(157, 900), 1)
+  run(edit world, 400)
+  world
+}
+
+test "a well drains the pool that it ends in, and not one that it stops short of" {
+  var world = world_with_pool()
+  hold(edit world, :well, world.section.middle_of(Site { x: 157, bed: 2 }), 5)
+  run(edit world, 300)
+  expect world.section.strata.pumped == 0
+
+  hold(edit world, :well, vec2(157, 900), 5)
+  run(edit world, 2000)
+  expect world.oilfield.wells.size == 1
+  expect world.section.strata.pumped > world.section.strata.released * 9 / 10
+}
+
+test "digging lets the salt rise, lays it bare and drains the trap, but takes no salt" {
+  var world = world_with_pool()
+  top = world.section.salt.top(157)
+  hold(edit world, :well, vec2(157, 900), 1)
+  hold(edit world, :dig, vec2(157, 900), 400)
+  expect world.oilfield.wells.is_empty()
+  expect world.section.strata.stacks[157].thickness < 5 * meter
+  expect world.section.salt.top(157) > top + 100 * meter
+  expect world.section.strata.escaped > world.section.strata.released / 2
 }

@@ -7,6 +7,7 @@ import ../world { World }
 import ./bedrock
 import ./beds
 import ./daylight { Daylight }
+import ./derricks
 import ./grains
 import ./oil
 import ./plants
@@ -30,6 +31,7 @@ pub fn draw(canvas: HTMLCanvasElement, world: World, view: View, time: F32) {
     oil.draw_drops(edit pass, world.oilfield, world.section, view)
     salt_body.draw(edit pass, world.section.salt, lines, view, time)
     bedrock.draw(edit pass, lines, view)
+    derricks.draw(edit pass, world, view, time)
     oil.draw_springs(edit pass, world.oilfield, world.section, view, time)
   })
 }
