@@ -51,7 +51,7 @@ task play {
       unspent -= tick_ms
     }
 
-    scene.draw(canvas, world, view, F32((now - opened_at) / 1000.0))
+    scene.draw(canvas, world, view, F32((now - opened_at) / 1000.0), controls.shows_pressure)
   }
 }
 

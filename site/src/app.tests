@@ -1,4 +1,4 @@
-import test_tabs { css, open_tab, wait }
+import test_tabs { BrowserTab, css, open_tab, wait }
 import ./looking { color_at, core_sample, count_in, hold_at, let_pass, open_world, stuff_at }
 
 with test_tabs
@@ -121,4 +121,24 @@ test "digging throws up spoil, and uncovers the salt" {
   tab.pointer_up()
   let_pass(tab, 1500ms)
   expect core_sample(tab, 745, 300, 230) == [:salt, :water]
+}
+
+// How far along the upper arm of the arrow at (x, y) its ink is, which is toward its tail.
+fn tail_side(tab: BrowserTab, x: Int, y: Int) -> Int {
+  darkest = [-3, -2, -1, 0, 1, 2, 3].min_by(dx => color_at(tab, x + dx, y - 3).g) else 0
+  tip = [-3, -2, -1, 0, 1, 2, 3].min_by(dx => color_at(tab, x + dx, y).g) else 0
+  (darkest - tip).clamp(-1, 1)
+}
+
+test "the pressure shows warm under a heap and cool in a dome, with arrows that lead away" {
+  set_time_limit(8m)
+  tab = open_world()
+  tab.click("Pause")
+  hold_at(tab, 250, 130, 1500ms)
+  tab.pointer_up()
+  tab.click("Pressure")
+  let_pass(tab, 1s)
+  (under_heap, in_dome) = (color_at(tab, 250, 425), color_at(tab, 745, 365))
+  expect under_heap.r > under_heap.b + 100 and in_dome.b > in_dome.r + 40
+  expect tail_side(tab, 204, 454) == 1 and tail_side(tab, 300, 442) == -1
 }

@@ -11,6 +11,7 @@ pub table Pace | label: Str | steps_per_tick: Int {
 pub var tool = Tool.pour(:red_sand)
 pub var pace = Pace.steady
 pub var has_rivers = true
+pub var shows_pressure = false
 
 // This is in pixels, and is none when the pointer isn't over the picture.
 pub var pointer: Vec2? = none
@@ -22,6 +23,7 @@ var unused_press: Vec2? = none
 pub fn choose_tool(tool_to_use: Tool) { @tool = tool_to_use }
 pub fn choose_pace(new_pace: Pace) { @pace = new_pace }
 pub fn toggle_rivers() { @has_rivers = not @has_rivers }
+pub fn toggle_pressure() { @shows_pressure = not @shows_pressure }
 
 pub fn move_pointer(event: PointerEvent) { @pointer = vec2(F32(event.x), F32(event.y)) }
 

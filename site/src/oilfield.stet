@@ -14,7 +14,8 @@ pub const oil_color: u32 = 0x1c1009
 const spring_flow = 5000
 const spring_steps = 240
 
-// A new spring or well takes the place of any that's within this many columns, so it can be dragged.
+// A new spring or well takes the place of any that's within this many columns, so it can be
+// dragged.
 const spacing = 10
 
 pub data Spring { site: Site, steps_left: Int }

@@ -64,6 +64,11 @@ pub fn Section.loads(self) -> List<Int> {
   averaged(averaged(@strata.stacks.map(stack => stack.load())))
 }
 
+pub fn Section.pressures(self) -> List<Int> {
+  loads = @loads()
+  List.filled_by(columns, x => @salt.pressure(x, loads[x]))
+}
+
 // Replaces each value with the mean of those around it. The section's ends act as mirrors.
 fn averaged(values: [Int]) -> List<Int> {
   var sum = 0, means = List<Int>()

@@ -139,7 +139,8 @@ fn Strata.let_oil_rise(edit self) -> List<Size> {
 // The oil has only moved along its own beds, and none has crossed a wall.
 spec fn Strata.is_sideways_from(self, before: Strata) -> Bool {
   @has_same_rock(before)
-    and @released == before.released and @pumped == before.pumped
+    and @released == before.released
+    and @pumped == before.pumped
     and @escaped == before.escaped
     and (every bed in 0..before.bed_count() { @oil_under(bed) == before.oil_under(bed) })
     and (every x in 0..columns {

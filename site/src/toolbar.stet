@@ -13,6 +13,13 @@ pub view Toolbar() {
       <button class="plain" aria-pressed={controls.has_rivers} on.click={controls.toggle_rivers()}>
         <Icon name={icons.waves}/>"Rivers"
       </button>
+      <button
+        class="plain"
+        aria-pressed={controls.shows_pressure}
+        on.click={controls.toggle_pressure()}
+      >
+        <Icon name={icons.gauge}/>"Pressure"
+      </button>
     </div>
   </footer>
 }
@@ -39,7 +46,14 @@ view Heap(color: u32) {
 }
 
 view Derrick() {
-  <svg viewBox="0 0 24 24" aria-hidden="true" fill="none" stroke="currentColor" stroke-width="1.8" stroke-linejoin="round">
+  <svg
+    viewBox="0 0 24 24"
+    aria-hidden="true"
+    fill="none"
+    stroke="currentColor"
+    stroke-width="1.8"
+    stroke-linejoin="round"
+  >
     <path d="M3 22H21M6 22L11 2H13L18 22M6 22L16 14H8L14.5 8H9.5"/>
   </svg>
 }

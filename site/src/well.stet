@@ -30,6 +30,7 @@ pub fn Well.deck(self, section: Section, sea_level: Int) -> Vec2 {
 
 // The pipe ends just under the layer's roof, where the oil gathers.
 pub fn Well.tip(self, section: Section) -> Vec2 {
-  goal = vec2(F32(@site.x), meters(section.roof(@site.x, @site.bed))).mix(section.middle_of(@site), 0.3)
+  goal =
+    vec2(F32(@site.x), meters(section.roof(@site.x, @site.bed))).mix(section.middle_of(@site), 0.3)
   section.ground(@site.x).mix(goal, F32(@drilled) / F32(steps_to_drill))
 }

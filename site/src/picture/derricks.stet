@@ -43,7 +43,8 @@ pub fn draw(edit pass: RenderPass, world: World, view: View, time: F32) {
 
 // Slugs of oil run up the pipe while the well is pumping.
 fn Derrick.pipe(self, at: Vec2, length: F32, time: F32) -> Rgba {
-  slug = smoothstep(0.35, 0.3, abs(fract(at.y / 14 + time * 2.5) - 0.5)) * smoothstep(0.05, 0.3, @flow)
+  slug =
+    smoothstep(0.35, 0.3, abs(fract(at.y / 14 + time * 2.5) - 0.5)) * smoothstep(0.05, 0.3, @flow)
   color = steel.mix(crude, max(slug, smoothstep(1.1, 1.9, abs(at.x))))
   color.with_alpha(line(at.x, 2.2) * smoothstep(1, 0, at.y - length))
 }
@@ -52,7 +53,12 @@ fn Derrick.pipe(self, at: Vec2, length: F32, time: F32) -> Rgba {
 fn tower(at: Vec2) -> Rgba {
   half_width = 9 - 7.2 * at.y / tower_height
   legs = line(at.x - half_width, 1)
-  braces = if at.x < half_width { line(at.x - half_width * abs(2 * fract(at.y / 10) - 1), 0.9) } else { 0 }
+  braces = if at.x < half_width {
+    line(at.x - half_width * abs(2 * fract(at.y / 10) - 1), 0.9)
+  } else {
+    0
+  }
+
   deck = line(at.y, 1.6) * line(at.x, 13)
   color = if at.y < 2 or fract(at.y / 20) > 0.5 { red_paint } else { steel }
   color.with_alpha(max(max(legs, braces), deck))
@@ -62,7 +68,8 @@ fn Derrick.flare(self, at: Vec2, time: F32) -> Rgba {
   up = at.y / (flame_height * max(@flow, 0.01))
   across = at.x + (noise(vec2(up * 2 - time * 7, @deck.x)) - 0.5) * 7 * min(up, 1)
   inside = 14 * up * (1 - up) * (1.3 - up) - abs(across)
-  flame.mix(steel, smoothstep(1, 4, inside)).with_alpha(if up < 1 { smoothstep(-0.5, 0.5, inside) } else { 0 })
+  flame.mix(steel, smoothstep(1, 4, inside))
+    .with_alpha(if up < 1 { smoothstep(-0.5, 0.5, inside) } else { 0 })
 }
 
 fn line(distance: F32, half_width: F32) -> F32 {

@@ -1,25 +1,64 @@
 // The salt, whose bands are carried along as it flows, and so crumple up inside the domes.
 import gpu
 import graphics { RenderPass }
-import shading { Rgb, Vec2, exp, floor, noise, random, sin, smoothstep, srgb, vec2, white }
-import ../salt { Salt, starting_thickness }
-import ../view { View }
+import shading { Rgb, Vec2, exp, floor, noise, random, sin, smoothstep, srgb, tanh, vec2, white }
+import ../salt { Salt, starting_thickness, supply }
+import ../section { Section }
+import ../view { View, meters }
+import ./currents
 import ./ribbons { Ribbons, Spot, value_at }
 
 const clear = srgb(0xfdf3ee)
 const rosy = srgb(0xf0bcc0)
 const shadowed = srgb(0xc79ab8)
+const squeezed = srgb(0xff6a3d)
+const slack = srgb(0x4db8ff)
 
-pub fn draw(edit pass: RenderPass, salt: Salt, lines: Ribbons, view: View, time: F32) {
-  origins = gpu.Buffer.of(origins_of(salt))
+pub fn draw(
+  edit pass: RenderPass,
+  section: Section,
+  lines: Ribbons,
+  shows_pressure: Bool,
+  view: View,
+  time: F32,
+) {
+  pressures = section.pressures().map(meters)
+  origins = gpu.Buffer.of(origins_of(section.salt))
+  stresses = gpu.Buffer.of(stresses_of(section.salt, pressures))
   pass.draw(
     :triangle_strip,
     ribbons.corner_count,
     1,
     :alpha,
     (corner, _) => lines.corner(ribbons.salt, corner),
-    (_, spot, _) => spot.paint(color_at(spot, value_at(origins, spot.place.x), time), view),
+    (_, spot, _) => {
+      color = color_at(spot, value_at(origins, spot.place.x), time)
+      spot.paint(
+        if shows_pressure { stained(color, value_at(stresses, spot.place.x)) } else { color },
+        view,
+      )
+    },
   )
+
+  currents.draw(
+    edit pass,
+    section.salt,
+    pressures,
+    if shows_pressure { 0.3 } else { 1.3 },
+    view,
+    time,
+  )
+}
+
+// How each pressure compares with that of the salt as a whole, from -1.0 to 1.0.
+fn stresses_of(salt: Salt, pressures: [F32]) -> List<F32> {
+  var mean: F32 = 0
+  for x, pressure in pressures { mean += pressure * F32(salt.thickness[x]) / F32(supply) }
+  pressures.map(pressure => tanh((pressure - mean) / 22))
+}
+
+fn stained(color: Rgb, stress: F32) -> Rgb {
+  white.mix(if stress > 0 { squeezed } else { slack }, stress.abs()) * (0.55 + 0.45 * color.g)
 }
 
 // The column that each column's salt began in. Salt is never lost and never overtakes, so that

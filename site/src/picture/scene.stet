@@ -17,7 +17,7 @@ import ./sky
 import ./water { Water }
 
 // `time` is in seconds, and only moves things that are just for show.
-pub fn draw(canvas: HTMLCanvasElement, world: World, view: View, time: F32) {
+pub fn draw(canvas: HTMLCanvasElement, world: World, view: View, time: F32, shows_pressure: Bool) {
   day = Daylight(time)
   lines = Ribbons(world.section, world.meadow, view)
   Frame.new(canvas).render_to_screen(black, (edit pass) => {
@@ -29,7 +29,7 @@ pub fn draw(canvas: HTMLCanvasElement, world: World, view: View, time: F32) {
     plants.draw_turf(edit pass, lines, view, day)
     beds.draw(edit pass, world.section.strata, lines, view, time)
     oil.draw_drops(edit pass, world.oilfield, world.section, view)
-    salt_body.draw(edit pass, world.section.salt, lines, view, time)
+    salt_body.draw(edit pass, world.section, lines, shows_pressure, view, time)
     bedrock.draw(edit pass, lines, view)
     derricks.draw(edit pass, world, view, time)
     oil.draw_springs(edit pass, world.oilfield, world.section, view, time)
