@@ -12,6 +12,20 @@ canvas { position: fixed; inset: 0; width: 100%; height: 100%; touch-action: non
 .title h1 { margin: 0; font: 600 22px/1.3 Georgia, "Iowan Old Style", serif; }
 .title p { margin: 2px 0 0; font-size: 14px; line-height: 1.35; }
 
+.figures { position: fixed; top: 14px; right: 14px; padding: 10px 16px; pointer-events: none; }
+.figures dl { display: grid; grid-template-columns: auto auto; gap: 1px 14px; margin: 0; font-size: 13px; font-variant-numeric: tabular-nums; }
+.figures dt { color: #d9d2e2; }
+.figures dd { margin: 0; text-align: right; }
+
+/* These are centered on --x, but kept clear of the window's sides. */
+.label, .note { position: fixed; left: clamp(var(--margin), var(--x), 100vw - var(--margin)); white-space: nowrap; pointer-events: none; }
+.label { --margin: 3em; font: italic 13px/1.3 Georgia, "Iowan Old Style", serif; animation: appear 1s; }
+.label.dome { translate: -50% -50%; color: #6d2c52; }
+.label.weld { --margin: 4em; translate: -50% 2px; color: #e6d5ea; }
+.label.trap { translate: -50% calc(-100% - 3px); padding: 0 6px; border-radius: 8px; color: #ffc670; background: rgb(28 16 9 / 0.8); }
+.note { --margin: 7.5em; translate: -50% 18px; padding: 2px 9px; border-radius: 8px; font-size: 12px; background: rgb(20 18 38 / 0.85); }
+@keyframes appear { from { opacity: 0; } }
+
 .toolbar { position: fixed; inset: auto 8px 14px; display: flex; justify-content: center; gap: 8px 12px; pointer-events: none; }
 .toolbar .panel { display: flex; gap: 2px; min-width: 0; padding: 5px; box-shadow: 0 0 0 1px rgb(255 255 255 / 0.09); pointer-events: auto; }
 .toolbar .panel > button {
@@ -24,8 +38,14 @@ canvas { position: fixed; inset: 0; width: 100%; height: 100%; touch-action: non
 .toolbar .panel > button[aria-pressed="true"] { color: white; background: rgb(255 255 255 / 0.16); box-shadow: inset 0 -2px #e8c078; }
 .toolbar .panel > button svg { width: 24px; height: 24px; }
 
+@media (width < 900px) {
+  .toolbar .panel > button { font-size: 10.5px; }
+}
+
 @media (width < 760px) {
+  .figures { top: 104px; right: 8px; }
+  .label { font-size: 10px; }
   .title { top: 8px; left: 8px; right: 8px; max-width: none; }
   .toolbar { flex-direction: column; }
-  .toolbar .panel > button { flex: 1 1 auto; width: auto; font-size: 10.5px; }
+  .toolbar .panel > button { flex: 1 1 auto; width: auto; }
 }

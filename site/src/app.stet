@@ -5,6 +5,8 @@ import graphics
 import shading { vec2 }
 import ./controls
 import ./picture/scene
+import ./readout { Figures, Labels }
+import ./survey { Survey }
 import ./tool { advice_for }
 import ./toolbar { Toolbar }
 import ./view { View }
@@ -14,6 +16,7 @@ const tick_ms = 1000.0 / 60.0
 
 var screen: HTMLCanvasElement? = none
 var has_gpu: Bool? = none
+var survey = Survey {}
 
 // A browser may take its GPU away, as after a long sleep, and then have none for a while.
 task find_gpu {
@@ -51,6 +54,7 @@ task play {
       unspent -= tick_ms
     }
 
+    @survey = Survey(world, view, controls.hover)
     scene.draw(canvas, world, view, F32((now - opened_at) / 1000.0), controls.shows_pressure)
   }
 }
@@ -73,12 +77,14 @@ view Page() {
       on.pointercancel={controls.lose_pointer()}
       on.pointerleave={controls.lose_pointer()}
     ></canvas>
+    <Labels survey={@survey}/>
     <header class="panel title">
       <h1>"Salt Under the Hills"</h1>
       <p role="status">
         if @has_gpu == false { "This page needs WebGPU." } else { {advice_for(controls.tool)} }
       </p>
     </header>
+    <aside class="panel figures"><Figures survey={@survey}/></aside>
     <Toolbar/>
   </main>
 }

@@ -142,3 +142,28 @@ test "the pressure shows warm under a heap and cool in a dome, with arrows that 
   expect under_heap.r > under_heap.b + 100 and in_dome.b > in_dome.r + 40
   expect tail_side(tab, 204, 454) == 1 and tail_side(tab, 300, 442) == -1
 }
+
+test "the figures, the labels and the note under the pointer can be read" {
+  set_time_limit(8m)
+  tab = open_world()
+  expect tab.texts(css("dt")) == ["Age", "Salt"]
+  expect tab.texts(css("dd")) == ["22.9 million years", "6.912 km³"]
+  expect tab.texts(css(".label")) == ["Salt dome", "Salt dome"]
+  for box in tab.bounding_boxes(css(".label")) {
+    expect stuff_at(tab, (box.x + box.width / 2).to_int_clamped(), box.y.to_int_clamped() - 60)
+      == :salt
+  }
+
+  tab.point_at(css("canvas"), 605, 345)
+  let_pass(tab, 0s)
+  expect tab.texts(css(".note"))[0].starts_with("Red sand, 45")
+
+  tab.click("Oil")
+  hold_at(tab, 470, 267, 0s)
+  tab.pointer_up()
+  tab.click("Fast")
+  let_pass(tab, 4s)
+  expect tab.texts(css("dd"))[1..] == ["6.912 km³", "62 million barrels"]
+  expect tab.texts(css(".label")).sorted()
+    == ["Oil trap", "Salt dome", "Salt dome", "Salt has run out"]
+}

@@ -14,11 +14,14 @@ pub var has_rivers = true
 pub var shows_pressure = false
 
 // This is in pixels, and is none when the pointer isn't over the picture.
-pub var pointer: Vec2? = none
+var pointer: Vec2? = none
 var is_down = false
 
 // A press is remembered until it's been used, since a quick one can fall between two frames.
 var unused_press: Vec2? = none
+
+// Where the pointer rests, unless it's using a tool.
+pub live hover = if @is_down { none } else { @pointer }
 
 pub fn choose_tool(tool_to_use: Tool) { @tool = tool_to_use }
 pub fn choose_pace(new_pace: Pace) { @pace = new_pace }

@@ -5,6 +5,7 @@ import ./drops { Drop }
 import ./measures { X, columns }
 import ./section { Section, Site }
 import ./spray { Spray }
+import ./strata { Strata }
 import ./view { meters }
 import ./well { Well }
 
@@ -56,13 +57,30 @@ pub fn Oilfield.step(edit self, edit section: Section, edit spray: Spray) {
 fn Oilfield.run_springs(edit self, edit section: Section) {
   for edit spring in @springs {
     spring.steps_left -= 1
-    given = section.strata.release_oil(spring.site.x, spring.site.bed, spring_flow)
-    if given > 0 and @steps % 5 == 0 {
-      @drops.push(Drop(spring.site, section, @steps + spring.site.x))
-    }
+    outlet = outlet_for(spring.site, section.strata) else continue
+    _ = section.strata.release_oil(outlet.x, outlet.bed, spring_flow)
+    if outlet == spring.site and @steps % 5 == 0 { @drops.push(Drop(outlet, section, @steps + outlet.x)) }
   }
 
   @springs.retain(spring => spring.steps_left > 0)
+}
+
+// A spring that's drowned in its own oil pushes it out at the nearest edge of the pool, which it can
+// only reach along its own bed.
+fn outlet_for(site: Site, strata: Strata) -> Site? {
+  edges = [-1, 1].filter_map(direction => edge_of_pool(site, direction, strata))
+  Site { x: try edges.min_by(x => (x - site.x).abs()), bed: site.bed }
+}
+
+fn edge_of_pool(site: Site, direction: Int, strata: Strata) -> X? {
+  for distance in 0..columns {
+    x = try X.of(site.x + distance * direction)
+    layer = strata.layer(x, site.bed)
+    if not layer.holds_oil() { return none }
+    if layer.room() >= spring_flow or layer.oil == 0 { return x }
+  }
+
+  none
 }
 
 // The faster oil is leaking from a column, the more often it spurts.

@@ -28,6 +28,7 @@ pub type World {
   pub readonly pour: Pour = Pour(),
   pub readonly oilfield: Oilfield = Oilfield(),
   pub readonly spray: Spray = Spray(),
+  pub readonly steps: Int = 0,
   lull: Int = 0,
   top: F32 = 0,
 }
@@ -50,6 +51,7 @@ pub fn World.view(self, size: Vec2, pixel: F32 = 1) -> View { View(size, @top, p
 
 // One step of geological time, which the student can stop or hurry.
 pub fn World.step(edit self, has_rivers: Bool = true) {
+  @steps += 1
   @sea.step(edit @section, has_rivers: has_rivers and @lull == 0)
   @section.step()
   @oilfield.step(edit @section, edit @spray)

@@ -123,3 +123,15 @@ test "digging lets the salt rise, lays it bare and drains the trap, but takes no
   expect world.section.salt.top(157) > top + 100 * meter
   expect world.section.strata.escaped > world.section.strata.released / 2
 }
+
+test "a spring that's held open fills its own side of a bare dome, and never the other" {
+  var world = World(:pillows, 1)
+  hold(edit world, :dig, vec2(157, 900), 400)
+  for _ in 0..1500 {
+    world.press(:dig, vec2(157, 900))
+    hold(edit world, :oil, vec2(175, 0), 1)
+  }
+
+  expect world.section.strata.released == 1500 * 5 * meter
+  expect world.section.strata.stacks[..150].all(stack => stack.oil == 0)
+}

@@ -1,0 +1,27 @@
+import ./world { World, hold, run }
+
+fn columns_of(kind: Kind, world: World) -> List<Int> {
+  find(world.section)
+    .filter(it => it.kind == kind)
+    .map(it => (it.place.x / 10).round().to_int_clamped() * 10)
+}
+
+test "the two tall domes are labeled, and the basin between them once it has grounded" {
+  var world = World(:pillows, 1)
+  expect columns_of(:dome, world) == [160, 250] and columns_of(:weld, world) == []
+  run(edit world, 1200, has_rivers: true)
+  expect columns_of(:weld, world) == [200]
+}
+
+test "oil is only called a trap once it has come to rest" {
+  var world = World(:pillows, 1)
+  hold(edit world, :oil, vec2(195, 200), 100)
+  expect world.section.strata.oil() > 400 * meter and columns_of(:trap, world) == []
+  run(edit world, 2000)
+  expect columns_of(:trap, world) == [160]
+}
+
+test "stretches are found at both ends" {
+  expect stretches(x => x < 2 or x == 5 or x > 317).map(it => (it.from, it.to))
+    == [(0, 2), (5, 6), (318, 320)]
+}

@@ -1,0 +1,67 @@
+// The figures and the words that the page shows about the world.
+import shading { Vec2 }
+import ./landmarks { Kind }
+import ./measures { column_width, meter }
+import ./section { Section }
+import ./view { View, meters, nearest_column }
+import ./world { World }
+
+const years_per_step = 4000
+
+// Volumes are for a slice of the world that's a kilometer thick. A millimeter of oil in one column
+// is then 40 cubic meters of rock, a fifth of which is pores.
+const barrels_per_millimeter = 50
+
+// `at` is a place in the picture.
+pub data Label { kind: Kind, at: Vec2 }
+pub data Note { text: Text, at: Vec2 }
+
+pub data Survey { figures: List<(Text, Text)> = [], labels: List<Label> = [], note: Note? = none }
+
+pub fn Survey.new(world: World, view: View, pointer: Vec2?) -> Survey {
+  labels =
+    landmarks.find(world.section).map(it => Label { kind: it.kind, at: view.to_picture(it.place) })
+  Survey { figures: figures(world), labels, note: note_for(world.section, view, pointer) }
+}
+
+// The salt is added up afresh each time, so that the student can see that it doesn't change.
+fn figures(world: World) -> List<(Text, Text)> {
+  strata = world.section.strata
+  salt = F64(world.section.salt.thickness.sum() * column_width) / F64((1000 * meter).pow(2))
+  var rows: List<(Text, Text)> = [
+    ("Age", "{(F64(world.steps * years_per_step) / 1e6).to_fixed(1)} million years"),
+    ("Salt", "{salt.to_fixed(3)} km³"),
+  ]
+
+  if strata.released > 0 { rows.push(("Oil in the rock", barrels(strata.oil()))) }
+  if strata.escaped > 0 { rows.push(("Leaked", barrels(strata.escaped))) }
+  if strata.pumped > 0 { rows.push(("Pumped", barrels(strata.pumped))) }
+  rows
+}
+
+fn barrels(oil: Int) -> Text {
+  "{(F64(oil * barrels_per_millimeter) / 1e6).to_fixed(0)} million barrels"
+}
+
+fn note_for(section: Section, view: View, pointer: Vec2?) -> Note? {
+  at = try pointer
+  Note { text: try describe(section, view.to_section(at)), at }
+}
+
+// What's at a place, if it's in the salt or the sediment.
+fn describe(section: Section, place: Vec2) -> Text? {
+  x = nearest_column(place.x)
+  if place.y < meters(section.salt.bedrock[x]) { return none }
+  if place.y < meters(section.salt.top(x)) {
+    return "Salt, {(section.salt.thickness[x] / meter).with_commas()} m thick"
+  }
+
+  for bed, layer in section.strata.stacks[x].layers {
+    if place.y >= meters(section.roof(x, bed)) { continue }
+    depth = (meters(section.surface(x)) - place.y).to_int_clamped()
+    soaked = if place.y > meters(section.underside(x, bed)) { " with oil" } else { "" }
+    return "{layer.rock.label}{soaked}, {depth.with_commas()} m down"
+  }
+
+  none
+}
