@@ -8,14 +8,19 @@ canvas { position: fixed; inset: 0; width: 100%; height: 100%; touch-action: non
 .panel { border-radius: 14px; background: rgb(20 18 38 / 0.62); }
 
 /* Sediment can be poured from behind the text, so it lets the pointer through. */
-.title { position: fixed; top: 14px; left: 14px; max-width: 330px; padding: 10px 16px 12px; pointer-events: none; }
-.title h1 { margin: 0; font: 600 22px/1.3 Georgia, "Iowan Old Style", serif; }
-.title p { margin: 2px 0 0; font-size: 14px; line-height: 1.35; }
+.title { position: fixed; top: 14px; left: 14px; display: grid; grid-template-columns: 1fr auto auto; align-items: center; width: 340px; padding: 8px 10px 12px 16px; pointer-events: none; }
+.title h1 { margin: 0; font: 600 21px/1.3 Georgia, "Iowan Old Style", serif; }
+.title button { color: inherit; pointer-events: auto; }
+.title p { grid-column: 1 / -1; margin: 2px 0 0; font-size: 14px; line-height: 1.35; }
 
 .figures { position: fixed; top: 14px; right: 14px; padding: 10px 16px; pointer-events: none; }
 .figures dl { display: grid; grid-template-columns: auto auto; gap: 1px 14px; margin: 0; font-size: 13px; font-variant-numeric: tabular-nums; }
 .figures dt { color: #d9d2e2; }
 .figures dd { margin: 0; text-align: right; }
+
+.help { user-select: text; }
+.help p { margin: 0.6em 0; color: inherit; }
+.help dl.shortcuts { columns: 2; display: block; }
 
 /* These are centered on --x, but kept clear of the window's sides. */
 .label, .note { position: fixed; left: clamp(var(--margin), var(--x), 100vw - var(--margin)); white-space: nowrap; pointer-events: none; }
@@ -45,7 +50,7 @@ canvas { position: fixed; inset: 0; width: 100%; height: 100%; touch-action: non
 @media (width < 760px) {
   .figures { top: 104px; right: 8px; }
   .label { font-size: 10px; }
-  .title { top: 8px; left: 8px; right: 8px; max-width: none; }
+  .title { top: 8px; left: 8px; right: 8px; width: auto; }
   .toolbar { flex-direction: column; }
   .toolbar .panel > button { flex: 1 1 auto; width: auto; }
 }

@@ -3,7 +3,10 @@ import browser
 import gpu
 import graphics
 import shading { vec2 }
+import widgets/tooltips
+import ./commands
 import ./controls
+import ./header { Header }
 import ./picture/scene
 import ./readout { Figures, Labels }
 import ./survey { Survey }
@@ -46,6 +49,7 @@ task play {
 
     // The world waits for a GPU that's been lost, and then goes on from where it was.
     if @has_gpu != true { continue }
+    if controls.take_landscape() is some(landscape) { world = World(landscape, Random.below(1000)) }
     graphics.resize_to_display(canvas)
     size = vec2(F32(max(canvas.client_width, 1)), F32(max(canvas.client_height, 1)))
     view = world.view(size, pixel: size.x / F32(canvas.width))
@@ -66,7 +70,7 @@ fn tick(edit world: World, view: View) {
 }
 
 view Page() {
-  <main class="dark">
+  <main class="dark" on.keydown={commands.press(event)}>
     <canvas
       role="img"
       aria-label="A cross-section of colored beds of rock, bent by domes of salt."
@@ -78,13 +82,11 @@ view Page() {
       on.pointerleave={controls.lose_pointer()}
     ></canvas>
     <Labels survey={@survey}/>
-    <header class="panel title">
-      <h1>"Salt Under the Hills"</h1>
-      <p role="status">
-        if @has_gpu == false { "This page needs WebGPU." } else { {advice_for(controls.tool)} }
-      </p>
-    </header>
+    <Header
+      advice={if @has_gpu == false { "This page needs WebGPU." } else { advice_for(controls.tool) }}
+    />
     <aside class="panel figures"><Figures survey={@survey}/></aside>
     <Toolbar/>
+    <tooltips.Tooltips/>
   </main>
 }

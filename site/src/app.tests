@@ -1,4 +1,4 @@
-import test_tabs { BrowserTab, css, open_tab, wait }
+import test_tabs { BrowserTab, css, open_blank_tab, open_tab, wait }
 import ./looking { color_at, core_sample, count_in, hold_at, let_pass, open_world, stuff_at }
 
 with test_tabs
@@ -166,4 +166,47 @@ test "the figures, the labels and the note under the pointer can be read" {
   expect tab.texts(css("dd"))[1..] == ["6.912 km³", "62 million barrels"]
   expect tab.texts(css(".label")).sorted()
     == ["Oil trap", "Salt dome", "Salt dome", "Salt has run out"]
+}
+
+test "on bare salt, nothing happens until the student pours" {
+  set_time_limit(8m)
+  tab = open_world()
+  tab.click("New landscape")
+  tab.click("Bare salt, all yours")
+  let_pass(tab, 1s)
+  expect core_sample(tab, 605, 520, 350) == [:bedrock, :salt] and stuff_at(tab, 605, 359) == :water
+  expect tab.texts(css("dd")) == ["0.3 million years", "6.912 km³"]
+  expect tab.count(css(".label")) == 0
+  hold_at(tab, 605, 200, 3s)
+  expect stuff_at(tab, 605, 385) == :red_sand
+}
+
+test "the keys choose tools and open the help" {
+  tab = open_tab("/")
+  tab.press("7")
+  tab.press("p")
+  tab.press("r")
+  expect tab.texts(css("[aria-pressed=true]")) == ["Oil", "Pause"]
+  tab.press("?")
+  expect tab.is_visible("How it works")
+  tab.click("Close")
+  expect not tab.is_visible("How it works")
+}
+
+test "on a phone, the tools fit and a finger pours" {
+  set_time_limit(8m)
+  tab = open_blank_tab()
+  tab.add_gpu()
+  tab.add_touch_screen()
+  tab.resize(390, 800)
+  tab.set_frame_rate(15)
+  tab.visit("/")
+  for box in tab.bounding_boxes(css("button")) {
+    expect box.x >= 0 and box.x + box.width <= 390 and box.y + box.height <= 800
+  }
+
+  expect not tab.bounding_box(css(".title")).overlaps(tab.bounding_box(css(".figures")))
+  tab.finger_down(css("canvas"), 100, 380)
+  let_pass(tab, 1s)
+  expect count_in(tab, :red_sand, 97, 384, 104, 400) > 3
 }

@@ -1,5 +1,6 @@
 // What the student has chosen, and where her pointer is.
 import shading { Vec2, vec2 }
+import ./landscape { Landscape }
 import ./tool { Tool }
 
 pub table Pace | label: Str | steps_per_tick: Int {
@@ -12,6 +13,10 @@ pub var tool = Tool.pour(:red_sand)
 pub var pace = Pace.steady
 pub var has_rivers = true
 pub var shows_pressure = false
+pub var shows_help = false
+
+// This waits here until the next frame makes it.
+var next_landscape: Landscape? = none
 
 // This is in pixels, and is none when the pointer isn't over the picture.
 var pointer: Vec2? = none
@@ -27,6 +32,13 @@ pub fn choose_tool(tool_to_use: Tool) { @tool = tool_to_use }
 pub fn choose_pace(new_pace: Pace) { @pace = new_pace }
 pub fn toggle_rivers() { @has_rivers = not @has_rivers }
 pub fn toggle_pressure() { @shows_pressure = not @shows_pressure }
+pub fn toggle_help() { @shows_help = not @shows_help }
+
+pub fn begin(landscape: Landscape) {
+  (@next_landscape, @has_rivers, @pace) = (landscape, landscape.has_rivers, :steady)
+}
+
+pub fn take_landscape() -> Landscape? { @next_landscape.take() }
 
 pub fn move_pointer(event: PointerEvent) { @pointer = vec2(F32(event.x), F32(event.y)) }
 

@@ -3,9 +3,12 @@ import shading { noise, vec2 }
 import ./measures { columns, meter }
 import ./section { Section }
 
-// `head_start` is how many steps the sea has already had.
-pub table Landscape | label: Str      | head_start: Int | unevenness: F32 {
-  pillows           | "Young pillows" | 5700            | 150
+// `head_start` is how many steps the sea has already had, and `unevenness` is in meters.
+pub table Landscape | label: Str             | head_start: Int | unevenness: F32 | has_rivers: Bool {
+  bare              | "Bare salt, all yours" | 0               | 0               | false
+  dawn              | "The first sands"      | 0               | 150             | true
+  pillows           | "Young domes"          | 5700            | 150             | true
+  walls             | "Old salt walls"       | 13000           | 190             | true
 }
 
 // The salt under its first bed of sand. The thicker patches of that are where basins will begin.

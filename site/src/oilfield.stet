@@ -59,14 +59,16 @@ fn Oilfield.run_springs(edit self, edit section: Section) {
     spring.steps_left -= 1
     outlet = outlet_for(spring.site, section.strata) else continue
     _ = section.strata.release_oil(outlet.x, outlet.bed, spring_flow)
-    if outlet == spring.site and @steps % 5 == 0 { @drops.push(Drop(outlet, section, @steps + outlet.x)) }
+    if outlet == spring.site and @steps % 5 == 0 {
+      @drops.push(Drop(outlet, section, @steps + outlet.x))
+    }
   }
 
   @springs.retain(spring => spring.steps_left > 0)
 }
 
-// A spring that's drowned in its own oil pushes it out at the nearest edge of the pool, which it can
-// only reach along its own bed.
+// A spring that's drowned in its own oil pushes it out at the nearest edge of the pool, which it
+// can only reach along its own bed.
 fn outlet_for(site: Site, strata: Strata) -> Site? {
   edges = [-1, 1].filter_map(direction => edge_of_pool(site, direction, strata))
   Site { x: try edges.min_by(x => (x - site.x).abs()), bed: site.bed }

@@ -135,3 +135,33 @@ test "a spring that's held open fills its own side of a bare dome, and never the
   expect world.section.strata.released == 1500 * 5 * meter
   expect world.section.strata.stacks[..150].all(stack => stack.oil == 0)
 }
+
+// Something that the student does: a tool, held for some ticks at a place that may be out of
+// bounds.
+data Gesture { tool: Tool, across: u8, up: u8, ticks: Ticks }
+type Ticks = Int where 0 <= it <= 40
+
+test "whatever she does, the salt is all there and the oil is all accounted for" (
+  gestures: [Gesture; 6],
+) {
+  set_time_limit(4m)
+  var world = World(:dawn, 1)
+  for gesture in gestures {
+    place = vec2(F32(gesture.across) * 1.4 - 20, F32(gesture.up) * 12 - 400)
+    hold(edit world, gesture.tool, place, gesture.ticks, has_rivers: true)
+  }
+
+  strata = world.section.strata
+  underground = strata.stacks.sum(stack => stack.layers.sum(layer => layer.oil))
+  expect world.section.salt.thickness.sum() == columns * 540 * meter
+  expect strata.released == underground + strata.escaped + strata.pumped
+}
+
+test "left alone, an old landscape has domes and welds, and comes to rest" {
+  set_time_limit(4m)
+  var world = World(:walls, each(0, 7, 999))
+  run(edit world, 2500, has_rivers: true)
+  thickness = world.section.salt.thickness
+  expect world.sea.is_spent and world.section.strata.bed_count() < 20
+  expect thickness.count(it => it == 0) > 20 and thickness.any(it => it > 2 * 540 * meter)
+}

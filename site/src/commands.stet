@@ -1,0 +1,33 @@
+// The keyboard's shortcuts.
+import widgets/shortcuts { Command }
+import ./controls
+import ./tool { Tool, tools }
+
+pub type Action = choose(Tool) | pause | hurry | rivers | pressure | help
+
+pub const all: List<Command<Action>> = List.filled_by(tools.size, k => Command {
+  id: Action.choose(tools[k]),
+  label: tools[k].label(),
+  keys: "{k + 1}",
+})
+  + [
+    Command { id: :pause, label: "Pause or play", keys: "p" },
+    Command { id: :hurry, label: "Fast or steady", keys: "f" },
+    Command { id: :rivers, label: "Rivers", keys: "r" },
+    Command { id: :pressure, label: "Pressure", keys: "s" },
+    Command { id: :help, label: "Help", keys: "?" },
+  ]
+
+var listener = shortcuts.Listener()
+
+pub fn press(event: KeyEvent) {
+  chosen = @listener.press(event, all) else return
+  match chosen {
+    :choose(tool) => controls.choose_tool(tool)
+    :pause => controls.choose_pace(if controls.pace == :paused { :steady } else { :paused })
+    :hurry => controls.choose_pace(if controls.pace == :fast { :steady } else { :fast })
+    :rivers => controls.toggle_rivers()
+    :pressure => controls.toggle_pressure()
+    :help => controls.toggle_help()
+  }
+}

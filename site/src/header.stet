@@ -1,0 +1,48 @@
+// The title, with a line of advice, and the buttons for a new landscape and for help.
+import icons { Icon }
+import widgets/dialog
+import widgets/menus
+import widgets/shortcuts
+import ./commands
+import ./controls
+import ./landscape { Landscape }
+
+pub view Header(advice: Str) {
+  <header class="panel title">
+    <h1>"Salt Under the Hills"</h1>
+    <menus.Menu class="ghost icon small" aria-label="New landscape" data-tip="New landscape">
+      view label() { <Icon name={icons.mountain}/> }
+      for landscape in Landscape.all {
+        <menus.MenuItem on.click={controls.begin(landscape)}>{landscape.label}</menus.MenuItem>
+      }
+    </menus.Menu>
+    <button
+      class="ghost icon small"
+      aria-label="Help"
+      data-tip="Help"
+      on.click={controls.toggle_help()}
+    >
+      <Icon name={icons.circle_question_mark}/>
+    </button>
+    <p role="status">{advice}</p>
+  </header>
+  if controls.shows_help { <Help/> }
+}
+
+view Help() {
+  <dialog.Dialog class="help" aria-label="How it works" on.close={controls.toggle_help()}>
+    <h2>"How it works"</h2>
+    <p>
+      "Over millions of years, rock salt flows like stiff putty, from greater pressure toward less. "
+      "Sediment is heavier than salt, so a basin sinks, collects more and sinks further, until the "
+      "salt beneath it runs out. The salt that it drives away rises in domes."
+    </p>
+    <p>
+      "Oil floats up through every rock but clay and salt. It gathers where a dome has arched the "
+      "clay, or where its bed ends against clay or salt."
+    </p>
+    <p>"The section is 12.8 km wide, and its heights are exaggerated."</p>
+    <shortcuts.Sheet commands={commands.all}/>
+    <footer><button class="primary" on.click={controls.toggle_help()}>"Close"</button></footer>
+  </dialog.Dialog>
+}
