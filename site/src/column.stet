@@ -26,7 +26,8 @@ pub fn Column.new() -> Column { Column {} }
 // The height of salt that would weigh as much as the column does.
 pub fn Column.load(self) -> Int { @weight / 100 }
 
-pub fn Column.surface_rock(self) -> Rock? { @layers.last_where(layer => layer.thickness > 0)?.rock }
+pub fn Column.surface_bed(self) -> Size? { @layers.find_last_where(layer => layer.thickness > 0) }
+pub fn Column.surface_rock(self) -> Rock? { @layers[try @surface_bed()].rock }
 
 // The thickness of the youngest bed.
 pub fn Column.loose(self) -> Size { @layers.last()?.thickness else 0 }
@@ -46,15 +47,13 @@ pub fn Column.bed_above(self, bed: Size) -> Size? {
 
 pub fn Column.begin_bed(edit self, rock: Rock) { @layers.push(Layer { rock }) }
 
-// Adds to the youngest bed.
-pub fn Column.deposit(edit self, amount: Size) {
-  require not @layers.is_empty()
+pub fn Column.deposit(edit self, bed: Size, amount: Size) {
+  require bed < @layers.size
   claim @thickness == old @thickness + amount
 
-  youngest = @layers.size - 1
-  @layers[youngest].thickness += amount
+  @layers[bed].thickness += amount
   @thickness += amount
-  @weight += amount * @layers[youngest].rock.density
+  @weight += amount * @layers[bed].rock.density
 }
 
 // Wears away the layer that's at the surface, and returns how much of it went. Any oil that no
@@ -62,7 +61,7 @@ pub fn Column.deposit(edit self, amount: Size) {
 pub fn Column.erode(edit self, most: Size) -> Size {
   claim result <= most and @thickness == old @thickness - result
 
-  bed = @layers.find_last_where(layer => layer.thickness > 0) else return 0
+  bed = @surface_bed() else return 0
   amount = min(most, @layers[bed].thickness)
   spilled = max(amount - (@layers[bed].thickness - @layers[bed].oil), 0)
   @layers[bed].oil -= spilled

@@ -4,7 +4,7 @@ pub fn column_of(layers: [(Rock, Size)]) -> Column {
   var column = Column()
   for (rock, thickness) in layers {
     column.begin_bed(rock)
-    column.deposit(thickness)
+    column.deposit(column.layers.size - 1, thickness)
   }
 
   column

@@ -97,13 +97,12 @@ pub fn Section.seep(edit self) -> List<Size> {
   @strata.seep(List.filled_by(columns, x => @salt.top(x)))
 }
 
-// Whatever slides off a steep slope becomes part of the youngest bed.
 pub fn Section.slump(edit self) {
   for x in 1..columns {
     rise = @surface(x) - @surface(x - 1)
     if rise.abs() <= steepest_loose { continue }
     (high, low) = if rise > 0 { (x, x - 1) } else { (x - 1, x) }
     loose = min((rise.abs() - steepest_loose) / 2, @strata.stacks[high].loose())
-    @strata.deposit(low, @strata.erode(high, max(loose, (rise.abs() - steepest_rock) / 2)))
+    @strata.slide(high, low, max(loose, (rise.abs() - steepest_rock) / 2))
   }
 }

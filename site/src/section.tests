@@ -45,6 +45,16 @@ test "a tower of sediment slumps into a heap, and none is lost" {
   }
 }
 
+test "a heap that slumps keeps its rock, whatever is being poured elsewhere" {
+  var section = level_section()
+  section.strata.lay(:red_sand)
+  section.strata.deposit(160, 500 * meter)
+  section.strata.lay(:clay)
+  for _ in 0..100 { section.step() }
+  expect section.strata.layer(162, 1).thickness > 10 * meter
+  expect section.strata.stacks.all(stack => stack.layers[2].thickness == 0)
+}
+
 test "a basin that's kept filled sinks to the bedrock, between walls of salt" {
   var section = level_section()
   for x in 150..170 { section.strata.deposit(x, 100 * meter) }

@@ -43,7 +43,17 @@ pub fn Strata.lay(edit self, rock: Rock) {
   for edit stack in @stacks { stack.begin_bed(rock) }
 }
 
-pub fn Strata.deposit(edit self, x: X, amount: Size) { @stacks[x].deposit(amount) }
+pub fn Strata.deposit(edit self, x: X, amount: Size) {
+  @stacks[x].deposit(@bed_count() - 1, amount)
+}
+
+// Moves rock from the top of one column to the top of another. It stays in its own bed, unless it
+// lands on a younger one, which it then mixes into.
+pub fn Strata.slide(edit self, from: X, to: X, most: Size) {
+  bed = @stacks[from].surface_bed() else return
+  amount = @erode(from, most)
+  @stacks[to].deposit(max(bed, @stacks[to].surface_bed() else 0), amount)
+}
 
 pub fn Strata.erode(edit self, x: X, most: Size) -> Size {
   oil_before = @stacks[x].oil
