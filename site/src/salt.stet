@@ -69,7 +69,7 @@ pub fn Salt.creep(edit self, loads: [Int]) {
   // A column stops sinking when its salt runs out.
   claim @bedrock == old @bedrock
   claim every x in 0..columns {
-    if (old @thickness)[x] == 0 { @top(x) >= (old self).top(x) }
+    if (old @thickness)[x] == 0 { @bedrock[x] + @thickness[x] >= (old @bedrock)[x] }
   }
 
   // Each pressure is read before its column changes, so neither direction gets a head start.
