@@ -27,7 +27,7 @@ canvas { position: fixed; inset: 0; width: 100%; height: 100%; touch-action: non
 .label { --margin: 3em; font: italic 13px/1.3 Georgia, "Iowan Old Style", serif; animation: appear 1s; }
 .label.dome { translate: -50% -50%; color: #6d2c52; }
 .label.weld { --margin: 4em; translate: -50% 2px; color: #e6d5ea; }
-.label.trap { translate: -50% calc(-100% - 3px); padding: 0 6px; border-radius: 8px; color: #ffc670; background: rgb(28 16 9 / 0.8); }
+.label.trap { translate: -50% calc(-100% - 3px); padding: 0 6px; border-radius: 8px; color: #3a1d08; background: rgb(255 244 226 / 0.88); }
 .note { --margin: 7.5em; translate: -50% 18px; padding: 2px 9px; border-radius: 8px; font-size: 12px; background: rgb(20 18 38 / 0.85); }
 @keyframes appear { from { opacity: 0; } }
 

@@ -69,6 +69,14 @@ fn tick(edit world: World, view: View) {
   for _ in 0..controls.pace.steps_per_tick { world.step(has_rivers: controls.has_rivers) }
 }
 
+live advice = if @has_gpu == false {
+  "This page needs WebGPU."
+} else if @survey.is_full and controls.tool is :pour(_) {
+  "The rivers have filled the basins. Try releasing oil into a deep layer, or go on pouring."
+} else {
+  advice_for(controls.tool)
+}
+
 view Page() {
   <main class="dark" on.keydown={commands.press(event)}>
     <canvas
@@ -82,9 +90,7 @@ view Page() {
       on.pointerleave={controls.lose_pointer()}
     ></canvas>
     <Labels survey={@survey}/>
-    <Header
-      advice={if @has_gpu == false { "This page needs WebGPU." } else { advice_for(controls.tool) }}
-    />
+    <Header advice={@advice}/>
     <aside class="panel figures"><Figures survey={@survey}/></aside>
     <Toolbar/>
     <tooltips.Tooltips/>

@@ -210,3 +210,16 @@ test "on a phone, the tools fit and a finger pours" {
   let_pass(tab, 1s)
   expect count_in(tab, :red_sand, 97, 384, 104, 400) > 3
 }
+
+test "once the basins are full, the page suggests releasing oil" {
+  set_time_limit(8m)
+  tab = open_world()
+  expect tab.has_text(css(".title"), "Press and hold to pour.")
+  tab.click("New landscape")
+  tab.click("Old salt walls")
+  tab.click("Fast")
+  let_pass(tab, 2s)
+  expect tab.has_text(css(".title"), "Try releasing oil")
+  tab.click("Oil")
+  expect tab.has_text(css(".title"), "Press on a deep layer")
+}

@@ -48,7 +48,7 @@ fn domes(section: Section) -> List<Landmark> {
 fn welds(section: Section) -> List<Landmark> {
   stretches(x => section.salt.thickness[x] < meter)
     .filter(weld => weld.to - weld.from >= least_weld)
-    .map(weld => Landmark { kind: :weld, place: weld.middle(section.salt.bedrock[weld.from]) })
+    .map(weld => Landmark { kind: :weld, place: weld.middle(section) })
 }
 
 fn traps(section: Section) -> List<Landmark> {
@@ -79,7 +79,11 @@ fn trap_at(pool: Stretch, bed: Size, section: Section) -> Vec2? {
   vec2(F32(crest), meters(section.roof(crest, bed)))
 }
 
-fn Stretch.middle(self, height: Int) -> Vec2 { vec2(F32(@from + @to - 1) / 2, meters(height)) }
+// The top of the bedrock, halfway along.
+fn Stretch.middle(self, section: Section) -> Vec2 {
+  x = (@from + @to) / 2
+  vec2(F32(x), meters(section.salt.bedrock[x]))
+}
 
 // Each run of neighboring columns that pass a test.
 fn stretches(passes: fn(X) -> Bool) -> List<Stretch> {

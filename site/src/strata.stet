@@ -29,7 +29,7 @@ pub fn Strata.new(first: Rock) -> Strata {
 
 pub fn Strata.bed_count(self) -> Size { @stacks[0].layers.size }
 
-pub fn Strata.layer(self, x: X, bed: Size) -> Layer { @stacks[x].layers[bed] }
+pub fn Strata.layer(self, x: X, bed: Size) -> read Layer { @stacks[x].layers[bed] }
 
 pub fn Strata.youngest_rock(self) -> Rock { @layer(0, @bed_count() - 1).rock }
 
@@ -168,8 +168,8 @@ fn Strata.spread_along_beds(edit self, floors: [Int]) {
   for bed in 0..@bed_count() { @level_pools(bed, floors) }
 }
 
-// Where a bed is full of oil, as over a crest, it acts as a pipe between the layers at
-// either end. Without this, a pool would hang down one side of a dome.
+// Where a bed is full of oil, as over a crest, it acts as a pipe between the layers at either end.
+// Without this, a pool would hang down one side of a dome.
 fn Strata.level_pools(edit self, bed: Size, floors: [Int]) {
   require bed < @bed_count()
   claim @is_sideways_from(old self)

@@ -16,12 +16,22 @@ const barrels_per_millimeter = 50
 pub data Label { kind: Kind, at: Vec2 }
 pub data Note { text: Text, at: Vec2 }
 
-pub data Survey { figures: List<(Text, Text)> = [], labels: List<Label> = [], note: Note? = none }
+pub data Survey {
+  figures: List<(Text, Text)> = [],
+  labels: List<Label> = [],
+  note: Note? = none,
+  is_full: Bool = false,
+}
 
 pub fn Survey.new(world: World, view: View, pointer: Vec2?) -> Survey {
   labels =
     landmarks.find(world.section).map(it => Label { kind: it.kind, at: view.to_picture(it.place) })
-  Survey { figures: figures(world), labels, note: note_for(world.section, view, pointer) }
+  Survey {
+    figures: figures(world),
+    labels,
+    note: note_for(world.section, view, pointer),
+    is_full: world.sea.is_spent,
+  }
 }
 
 // The salt is added up afresh each time, so that the student can see that it doesn't change.
