@@ -16,6 +16,7 @@ test "the sea fills the deepest basin, and woods grow on the hill over a dome" {
   expect stuff_at(tab, 605, 233) == :water
   expect count_in(tab, :plant, 715, 216, 775, 217) > 4
   expect count_in(tab, :plant, 575, 216, 635, 217) == 0
+  expect count_in(tab, :plant, 730, 223, 760, 224) == 10  // This is the turf, under the trunks.
   sky = color_at(tab, 400, 40)
   expect sky.b > 180 and sky.r < 130
 }
@@ -79,10 +80,12 @@ test "oil rises in drops from a deep layer, and pools over the dome beside it" {
   hold_at(tab, 590, 440, 1s)
   tab.pointer_up()
   expect count_in(tab, :oil, 585, 420, 597, 430) > 0
+  expect count_in(tab, :spring, 591, 425, 592, 450) > 0
   tab.click("Fast")
   let_pass(tab, 2s)
   expect core_sample(tab, 470, 300, 244) == [:salt, :oil, :clay]
   expect count_in(tab, :oil, 585, 420, 597, 430) == 0
+  expect count_in(tab, :spring, 591, 425, 592, 450) == 0
 }
 
 test "oil that has no clay over it spurts out of the ground" {

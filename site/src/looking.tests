@@ -43,11 +43,13 @@ pub type Stuff =
   | water
   | plant
   | oil
+  | spring
   | other
 
 // What a viewer would take a color for.
 pub fn stuff_of(color: TestColor) -> Stuff {
   TestColor { r, g, b, .. } = color
+  if r > 235 and 135 < g < 170 and b < 60 { return :spring }
   if r < 75 and g < 45 and b < 32 and r > b { return :oil }
   if r < 70 and g > 100 and b > g + 15 and b - r > 100 { return :water }
   if g > r + 15 and g > b + 20 and g < 200 and b < 110 { return :plant }
