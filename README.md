@@ -1,6 +1,6 @@
 # Salt Under the Hills
 
-A cross-section through 12.8 km of the earth, drawn by WebGPU. A sea lays colored beds on a buried bed of salt. The basins sink and collect more, and the salt that they drive aside rises in domes, which bend the beds and lift wooded hills out of the water. Left alone, the section fills in a little over two minutes.
+A cross-section through 12.8 km of the earth, drawn by WebGPU. A sea lays colored beds on a buried bed of salt. The basins sink and collect more, and the salt that they drive aside rises in domes, which bend the beds and lift wooded hills out of the water. Left alone, the section fills in about two minutes.
 
     stet run     # serves it at http://127.0.0.1:8080, for a browser that has WebGPU
     stet prove   # proves the rules
@@ -35,7 +35,7 @@ Of the oil (column.stet and strata.stet):
 - That basins collect sediment and sink to the bedrock, that domes grow, and that heaps slump.
 - All that's shown: the picture, the figures and the labels. Tests in a tab with a GPU look for the rocks, the salt, the sea, the trees, the falling grains, the oil, the wells and the arrows. The drops and flecks are only for show, and hold no oil or rock.
 
-A well is a pipe, so it's the one way for oil to get from under clay that's still there. Sediment isn't conserved, since rivers and the student bring it and take it away. Columns only move up and down, so a dome never overhangs.
+A well is a pipe, and takes oil straight out of its layer whatever lies above. Sediment isn't conserved, since rivers and the student bring it and take it away. Columns only move up and down, so a dome never overhangs.
 
 ## The code
 It's all in site/src. Start with world.stet, which steps everything, and section.stet, which joins the salt to the strata. picture/scene.stet draws it from back to front, and app.stet is the page.

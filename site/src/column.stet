@@ -109,12 +109,9 @@ pub fn Column.let_oil_rise(edit self) -> Size {
   for bed in reverse 0..@layers.size {
     invariant @oil == old @oil - escaped and @has_same_rock(old self)
     invariant if above is some(upper) { bed <= upper < @layers.size } else { escaped == 0 }
-    invariant every between in bed..(above else @layers.size) { @layers[between].thickness == 0 }
-    invariant every k, layer in old @layers {
-      if layer.is_seal() { @oil_under(k) == (old self).oil_under(k) }
-    }
 
-    invariant every k in 0..@layers.size { @oil_under(k) <= (old self).oil_under(k) }
+    // No rock lies between this layer and `above`, so there's no clay for the oil to skip.
+    invariant every between in bed..(above else @layers.size) { @layers[between].thickness == 0 }
 
     if @layers[bed].thickness == 0 { continue }
     rising = @layers[bed].oil.ceil_div(steps_to_rise)

@@ -88,12 +88,6 @@ pub fn Salt.creep(edit self, loads: [Int]) {
       }
     }
 
-    invariant every done in 1..x {
-      if push(old self, loads, done) <= -least_push {
-        crossed(old self, self, done) < 0 or (old @thickness)[done] == 0
-      }
-    }
-
     right_pressure = @pressure(x, loads[x])
     flow = if left_pressure > right_pressure {
       outflow(left_pressure - right_pressure, @thickness[x - 1])

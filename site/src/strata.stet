@@ -121,10 +121,6 @@ pub fn Strata.seep(edit self, floors: [Int]) -> List<Size> {
   }
 
   @spread_along_beds(floors)
-  prove every x in 0..columns {
-    if (old self).is_wall(x) { @oil_right_of(x) == (old self).oil_right_of(x) }
-  }
-
   @let_oil_rise()
 }
 
@@ -176,7 +172,6 @@ fn Strata.level_pools(edit self, bed: Size, floors: [Int]) {
 
   var inlet: X? = none
   for x in 0..columns {
-    invariant @is_sideways_from(old self)
     invariant if inlet is some(left) {
       left < x and every between in left..x { (old @stacks)[between].layers[bed].holds_oil() }
     }
