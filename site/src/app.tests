@@ -126,6 +126,19 @@ test "digging throws up spoil, and uncovers the salt" {
   expect core_sample(tab, 745, 300, 230) == [:salt, :water]
 }
 
+test "digging bares the salt under the sea, and the rivers stay on and fill the hole" {
+  set_time_limit(8m)
+  tab = open_world()
+  tab.click("Dig")
+  hold_at(tab, 246, 300, 6s)
+  expect core_sample(tab, 246, 400, 235) == [:salt, :water]
+  expect tab.texts(css("dd"))[1] == "6.912 km³"
+  tab.pointer_up()
+  let_pass(tab, 5s)
+  expect tab.texts(css("[aria-pressed=true]")) == ["Dig", "Play", "Rivers"]
+  expect core_sample(tab, 246, 400, 235)[..2] == [:salt, :limestone]
+}
+
 // How far along the upper arm of the arrow at (x, y) its ink is, which is toward its tail.
 fn tail_side(tab: BrowserTab, x: Int, y: Int) -> Int {
   darkest = [-3, -2, -1, 0, 1, 2, 3].min_by(dx => color_at(tab, x + dx, y - 3).g) else 0

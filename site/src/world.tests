@@ -2,17 +2,25 @@ import shading { vec2 }
 import ./rock { Rock }
 import ./section { Site }
 
-pub fn run(edit world: World, ticks: Int, has_rivers: Bool = false) {
+// `pace` is the steps to a tick, which is 0 at Pause, 1 at Play and 5 at Fast.
+pub fn run(edit world: World, ticks: Int, has_rivers: Bool = false, pace: Int = 1) {
   for _ in 0..ticks {
     world.tick()
-    world.step(has_rivers: has_rivers)
+    for _ in 0..pace { world.step(has_rivers: has_rivers) }
   }
 }
 
-pub fn hold(edit world: World, tool: Tool, place: Vec2, ticks: Int, has_rivers: Bool = false) {
+pub fn hold(
+  edit world: World,
+  tool: Tool,
+  place: Vec2,
+  ticks: Int,
+  has_rivers: Bool = false,
+  pace: Int = 1,
+) {
   for _ in 0..ticks {
     world.press(tool, place)
-    run(edit world, 1, has_rivers: has_rivers)
+    run(edit world, 1, has_rivers: has_rivers, pace: pace)
   }
 }
 
@@ -122,6 +130,41 @@ test "digging lets the salt rise, lays it bare and drains the trap, but takes no
   expect world.section.strata.stacks[157].thickness < 5 * meter
   expect world.section.salt.top(157) > top + 100 * meter
   expect world.section.strata.escaped > world.section.strata.released / 2
+}
+
+fn rock_at(world: World, x: X) -> Int { world.section.strata.stacks[x].thickness }
+
+test "with the rivers on, digging gets through 400 meters of rock in a few seconds" {
+  pace = each(1, 5)
+  var world = World(:pillows, 1)
+  expect rock_at(world, 82) > 400 * meter
+  hold(edit world, :dig, vec2(82, 900), 120, has_rivers: true, pace: pace)
+  expect rock_at(world, 82) < 140 * meter
+  hold(edit world, :dig, vec2(82, 900), 240, has_rivers: true, pace: pace)
+  expect rock_at(world, 82) < 5 * meter
+  expect world.section.salt.thickness.sum() == columns * 540 * meter
+}
+
+test "with the rivers on, digging breaks a trap open" {
+  var world = World(:pillows, 1)
+  hold(edit world, :oil, world.section.middle_of(Site { x: 157, bed: 0 }), 1, has_rivers: true)
+  run(edit world, 420, has_rivers: true)
+  expect world.section.strata.released == 240 * 5 * meter and world.section.strata.escaped == 0
+  hold(edit world, :dig, vec2(157, 900), 600, has_rivers: true)
+  expect world.section.strata.escaped > world.section.strata.released / 2
+}
+
+test "as soon as she stops digging, the rivers begin to fill the hole" {
+  var world = World(:pillows, 1)
+  before = rock_at(world, 202)
+  hold(edit world, :dig, vec2(202, 900), 120, has_rivers: true)
+  dug = rock_at(world, 202)
+  expect dug < before - 250 * meter
+  run(edit world, 1, has_rivers: true)
+  expect world.sea.is_settling
+  run(edit world, 299, has_rivers: true)
+  expect world.section.strata.stacks[202].surface_rock() == world.sea.rock()
+  expect rock_at(world, 202) > dug + 100 * meter
 }
 
 test "a spring that's held open fills its own side of a bare dome, and never the other" {
