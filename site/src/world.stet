@@ -83,12 +83,22 @@ pub fn World.press(edit self, tool: Tool, place: Vec2) {
 
 // Scoops out a bowl. Salt is never dug, since its amount mustn't change.
 fn World.dig(edit self, center: X) {
+  claim @section.salt == old @section.salt
+
+  // Each column loses the bowl's whole depth, or all that it has, however many beds that takes.
+  claim every x in 0..columns {
+    @section.strata.stacks[x].thickness
+      == max((old @section).strata.stacks[x].thickness - bowl_depth(x, center), 0)
+  }
+
   for x in max(center - dig_radius, 0)..min(center + dig_radius + 1, columns) {
     rock = @section.strata.stacks[x].surface_rock() else continue
-    _ = @section.strata.erode(x, 35 * (dig_radius.pow(2) - (x - center).pow(2)))
+    _ = @section.strata.erode(x, bowl_depth(x, center))
     if (x - center) % 4 == 0 { @spray.throw(@section.ground(x), rock.color, vec2(0.35, 11)) }
   }
 
   @meadow.disturb(center)
   @oilfield.remove_wells_near(center)
 }
+
+fn bowl_depth(x: X, center: X) -> Size { 35 * max(dig_radius.pow(2) - (x - center).pow(2), 0) }

@@ -167,6 +167,45 @@ test "as soon as she stops digging, the rivers begin to fill the hole" {
   expect rock_at(world, 202) > dug + 100 * meter
 }
 
+// How much rock goes from a column while she digs at it.
+fn cut(take world: World, x: X, ticks: Int, has_rivers: Bool, pace: Int) -> Int {
+  before = rock_at(world, x)
+  hold(edit world, :dig, vec2(F32(x), 900), ticks, has_rivers: has_rivers, pace: pace)
+  before - rock_at(world, x)
+}
+
+test "wherever she digs, and for however long, the rivers make no odds to the depth" (
+  digs: [(X, u8); 4],
+  is_fast: Bool,
+) {
+  set_time_limit(4m)
+  world = World(:pillows, 1)
+  pace = if is_fast { 5 } else { 1 }
+  for (x, ticks) in digs {
+    (on, off) = (cut(world, x, ticks, true, pace), cut(world, x, ticks, false, pace))
+    expect (on - off).abs() <= off / 10
+  }
+}
+
+// Level salt under 300 meters of rock, in beds of equal thickness that have all set hard.
+fn world_with_beds(count: Int) -> World {
+  var world = World(:bare, 1)
+  for bed in 0..count {
+    world.section.strata.lay(if bed % 2 == 0 { :sand } else { :clay })
+    for x in 0..columns { world.section.strata.deposit(x, 300 * meter / count) }
+  }
+
+  world.section.strata.lay(:limestone)
+  world
+}
+
+test "many thin beds are dug as quickly as one thick one" {
+  (count, ticks) = (each(10, 300), each(1, 30, 100))
+  thick = cut(world_with_beds(1), 160, ticks, false, 1)
+  thin = cut(world_with_beds(count), 160, ticks, false, 1)
+  expect thick > ticks * 2 * meter and (thin - thick).abs() <= thick / 10
+}
+
 test "a spring that's held open fills its own side of a bare dome, and never the other" {
   var world = World(:pillows, 1)
   hold(edit world, :dig, vec2(157, 900), 400)
