@@ -8,7 +8,7 @@ A cross-section through 12.8 km of the earth, drawn by WebGPU. A sea lays colore
 
 ## What you can do
 - **Pour** sand, red sand, limestone, heavy ironstone or sealing clay, and watch the salt creep out from under it.
-- **Dig,** which lets the salt rise, and can break a trap open.
+- **Dig,** which lets the salt rise, and can break a trap open. The rivers wait while you dig, and fill the hole once you let go. Their switch stays as you set it.
 - **Release oil** into a layer. It seeps upward, and pools under arched clay or against the salt. If nothing stops it, it spurts out of the ground.
 - **Drill a well** into a pool, and pump it dry.
 - Pause or hurry time, stop the rivers, color the salt by its pressure, or begin again from one of four landscapes, down to bare salt. Point at any rock to see what it is, and press `?` for the keys.
@@ -29,10 +29,14 @@ Of the oil (column.stet and strata.stet):
 - So seeping never changes the amount of oil under an unbroken bed of clay. Nor does it add to the oil on either side of a wall, where the salt is bare or has only clay over it.
 - All the oil that's been released is in the rock, has leaked or has been pumped out.
 
+Of digging (world.stet):
+- A scoop takes no salt. It takes the same bowl out of the rock however many beds that cuts through, or all the rock where there's less.
+
 ### Only tested
 - How the loads are worked out. Rock is stiff, so a column's weight is shared with the twelve columns on each side. The sea's weight is left out.
 - That oil moves at all, climbs toward traps and makes level pools, and which layer a press releases it into.
 - That basins collect sediment and sink to the bedrock, that domes grow, and that heaps slump.
+- The size of the bowl, and that a dig cuts as deep with the rivers on as off.
 - All that's shown: the picture, the figures and the labels. Tests in a tab with a GPU look for the rocks, the salt, the sea, the trees, the falling grains, the oil, the wells and the arrows. The drops and flecks are only for show, and hold no oil or rock.
 
 A well is a pipe, and takes oil straight out of its layer whatever lies above. Sediment isn't conserved, since rivers and the student bring it and take it away. Columns only move up and down, so a dome never overhangs.

@@ -62,6 +62,21 @@ pub fn Strata.erode(edit self, x: X, most: Size) -> Size {
   amount
 }
 
+// Takes this depth of rock off a column, through as many beds as that needs, or else all there is.
+pub fn Strata.dig(edit self, x: X, depth: Size) {
+  claim @stacks[x].thickness == max((old @stacks)[x].thickness - depth, 0)
+  claim every other in 0..columns {
+    other == x or @stacks[other].thickness == (old @stacks)[other].thickness
+  }
+
+  floor = max(@stacks[x].thickness - depth, 0)
+  while @stacks[x].thickness > floor {
+    invariant @stacks[x].thickness >= floor
+
+    _ = @erode(x, @stacks[x].thickness - floor)
+  }
+}
+
 // ## Oil
 
 // Puts new oil into a layer, and returns how much of it fitted.

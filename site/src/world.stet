@@ -17,6 +17,10 @@ const headroom = 750
 // The rivers wait for this many ticks after a pour, so that a few quick ones make a single bed.
 const lull_after_pouring = 75
 
+// They wait for a dig too, or they'd fill the hole as fast as it's dug, but only for the tick that
+// it's made in. That tick counts the lull down once before it has any steps.
+const lull_after_digging = 2
+
 // A hole reaches this many columns to each side.
 const dig_radius = 9
 
@@ -92,11 +96,18 @@ fn World.dig(edit self, center: X) {
   }
 
   for x in max(center - dig_radius, 0)..min(center + dig_radius + 1, columns) {
+    invariant every other in 0..columns {
+      depth = if other < x { bowl_depth(other, center) } else { 0 }
+      @section.strata.stacks[other].thickness
+        == max((old @section).strata.stacks[other].thickness - depth, 0)
+    }
+
     rock = @section.strata.stacks[x].surface_rock() else continue
-    _ = @section.strata.erode(x, bowl_depth(x, center))
+    @section.strata.dig(x, bowl_depth(x, center))
     if (x - center) % 4 == 0 { @spray.throw(@section.ground(x), rock.color, vec2(0.35, 11)) }
   }
 
+  @lull = max(@lull, lull_after_digging)
   @meadow.disturb(center)
   @oilfield.remove_wells_near(center)
 }
