@@ -59,6 +59,28 @@ test "poured rock falls from the pointer, and makes a heap even while time is st
   expect stuff_at(tab, 250, 342) == :sand
 }
 
+test "falling sand keeps its color, and makes a heap of sand, while she pours clay" {
+  set_time_limit(8m)
+  tab = open_world()
+  tab.click("New landscape")
+  tab.click("Bare salt, all yours")
+  tab.click("Pause")
+  tab.click("Sand")
+  hold_at(tab, 240, 140, 860ms)
+  tab.pointer_up()
+  tab.press("5")
+  let_pass(tab, 360ms)
+  hold_at(tab, 720, 140, 0s)
+  expect count_in(tab, :sand, 225, 200, 255, 290) > 10
+  expect count_in(tab, :clay, 225, 200, 255, 290) == 0
+  expect count_in(tab, :clay, 714, 141, 727, 150) > 0
+  let_pass(tab, 720ms)
+  tab.pointer_up()
+  let_pass(tab, 3s)
+  expect core_sample(tab, 240, 400, 280) == [:salt, :sand]
+  expect core_sample(tab, 720, 400, 280) == [:salt, :clay]
+}
+
 test "the sea lays nothing while the rivers are off" {
   set_time_limit(8m)
   tab = open_world()

@@ -24,8 +24,8 @@ pub fn hold(
   }
 }
 
-fn amount_of(world: World, rock: Rock) -> Int {
-  world.section.strata.stacks.sum(stack => {
+fn amount_of(world: World, rock: Rock, from: Int = 0, to: Int = columns) -> Int {
+  world.section.strata.stacks[from..to].sum(stack => {
     stack.layers.sum(layer => if layer.rock == rock { layer.thickness } else { 0 })
   })
 }
@@ -37,6 +37,26 @@ test "all that's poured lands, even at an end or from underground" {
   run(edit world, 150)
   expect world.pour.grains.is_empty()
   expect amount_of(world, :ironstone) == 10 * 16 * 2250
+}
+
+test "sand that's still falling lands as sand, though she has begun to pour clay elsewhere" {
+  var world = World(:bare, 1)
+  hold(edit world, :pour(:sand), vec2(80, 1500), 60, pace: 0)
+  run(edit world, 30, pace: 0)
+  hold(edit world, :pour(:clay), vec2(240, 1500), 60, pace: 0)
+  run(edit world, 300, pace: 0)
+  expect [Rock.sand, :clay].map(rock => amount_of(world, rock, to: 160)) == [60 * 16 * 2250, 0]
+  expect [Rock.sand, :clay].map(rock => amount_of(world, rock, from: 160)) == [0, 60 * 16 * 2250]
+}
+
+test "changing the rock halfway through a pour lands as much of each, in one bed each" {
+  var world = World(:bare, 1)
+  hold(edit world, :pour(:sand), vec2(160, 1500), 60, pace: 0)
+  hold(edit world, :pour(:clay), vec2(160, 1500), 60, pace: 0)
+  run(edit world, 300, pace: 0)
+  (sand, clay) = (amount_of(world, :sand), amount_of(world, :clay))
+  expect sand + clay == 120 * 16 * 2250 and (sand - clay).abs() <= clay / 20
+  expect world.section.strata.bed_count() == 2
 }
 
 test "the salt leaves the columns that are poured on" {
