@@ -259,6 +259,33 @@ test "whatever she does, the salt is all there and the oil is all accounted for"
   expect strata.released == underground + strata.escaped + strata.pumped
 }
 
+// One pour, and the wait before the next.
+data Helping { rock: Rock, across: u8, up: u8, ticks: Ticks, gap: Ticks }
+
+// Only the grains move here, since rock that slides may mix into a younger bed.
+test "however her pours overlap, each rock lands in the amount that she poured" (
+  helpings: [Helping; 5],
+) {
+  set_time_limit(4m)
+  var world = World(:bare, 1)
+  for helping in helpings {
+    place = vec2(F32(helping.across) + 32, F32(helping.up) * 10)
+    for tick in 0..helping.ticks + helping.gap {
+      if tick < helping.ticks { world.press(:pour(helping.rock), place) }
+      world.pour.step(edit world.section, world.sea.level)
+    }
+  }
+
+  while not world.pour.grains.is_empty() { world.pour.step(edit world.section, world.sea.level) }
+  for rock in Rock.all {
+    ticks = helpings.sum(helping => if helping.rock == rock { Int(helping.ticks) } else { 0 })
+    expect amount_of(world, rock) == ticks * 16 * 2250
+  }
+
+  // Every bed costs time in every frame, so a pour mustn't make more than one.
+  expect world.section.strata.bed_count() <= 1 + helpings.size
+}
+
 test "left alone, an old landscape has domes and welds, and comes to rest" {
   set_time_limit(4m)
   var world = World(:walls, each(0, 7, 999))
