@@ -7,7 +7,7 @@ A cross-section through 12.8 km of the earth, drawn by WebGPU. A sea lays colore
     stet test    # runs the tests, some of them in Chromium
 
 ## What you can do
-- **Pour** sand, red sand, limestone, heavy ironstone or sealing clay, and watch the salt creep out from under it.
+- **Pour** sand, red sand, limestone, heavy ironstone or sealing clay, and watch the salt creep out from under it. What you pour keeps its rock and its color until it has landed, whatever you choose or pour in the meantime. Where two rocks fall on one spot together, either may end up underneath. Rock that later slides onto a younger bed may mix into that bed.
 - **Dig,** which lets the salt rise, and can break a trap open. The rivers wait while you dig, and fill the hole once you let go. Their switch stays as you set it.
 - **Release oil** into a layer. It seeps upward, and pools under arched clay or against the salt. If nothing stops it, it spurts out of the ground.
 - **Drill a well** into a pool, and pump it dry.
@@ -36,6 +36,7 @@ Of digging (world.stet):
 - How the loads are worked out. Rock is stiff, so a column's weight is shared with the twelve columns on each side. The sea's weight is left out.
 - That oil moves at all, climbs toward traps and makes level pools, and which layer a press releases it into.
 - That basins collect sediment and sink to the bedrock, that domes grow, and that heaps slump.
+- That what's poured lands as the rock that was poured.
 - The size of the bowl, and that a dig cuts as deep with the rivers on as off.
 - All that's shown: the picture, the figures and the labels. Tests in a tab with a GPU look for the rocks, the salt, the sea, the trees, the falling grains, the oil, the wells and the arrows. The drops and flecks are only for show, and hold no oil or rock.
 

@@ -1,6 +1,7 @@
-// The sediment that the student pours, on its way down. A grain is of the youngest bed's rock.
+// The sediment that the student pours, on its way down.
 import shading { Vec2, random, vec2 }
 import ./measures { columns, meter }
+import ./rock { Rock }
 import ./section { Section }
 import ./view { meters, nearest_column }
 
@@ -12,8 +13,9 @@ const grains_per_step = 16
 // What one grain adds to the columns around it, which keeps a heap smooth.
 const footprint: [Size; _] = [50, 150, 300, 400, 450, 400, 300, 150, 50]
 
-// Places are in columns and meters, and velocities are per step. `look` is a random number.
-pub data Grain { place: Vec2, velocity: Vec2, look: F32 }
+// A grain belongs to a bed from the moment that it's poured, and is of that bed's rock. Places are
+// in columns and meters, and velocities are per step. `look` is a random number.
+pub data Grain { bed: Size, place: Vec2, velocity: Vec2, look: F32 }
 
 pub type Pour { pub readonly grains: List<Grain>, poured: Int = 0 }
 
@@ -24,12 +26,14 @@ pub fn spout_for(place: Vec2, section: Section) -> Vec2 {
   vec2(place.x, max(place.y, meters(section.surface(nearest_column(place.x))) + 220))
 }
 
-pub fn Pour.release(edit self, spout: Vec2) {
+pub fn Pour.release(edit self, rock: Rock, spout: Vec2, edit section: Section) {
+  section.strata.lay(rock)
   for _ in 0..grains_per_step {
     @poured += 1
     seed = 4 * @poured
     aside = random(seed) + random(seed + 1) - 1
     @grains.push(Grain {
+      bed: section.strata.youngest_bed(),
       place: spout + vec2(aside * 1.8, 0),
       velocity: vec2(aside * 0.2, -1 - 5 * random(seed + 2)),
       look: random(seed + 3),
@@ -55,10 +59,12 @@ fn Grain.has_landed(self, section: Section) -> Bool {
   @place.y <= meters(section.surface(nearest_column(@place.x)))
 }
 
+// A younger bed may have got here first, and then the grain goes underneath it.
 fn Grain.land(self, edit section: Section) {
   center = nearest_column(@place.x)
   if section.surface(center) >= ceiling { return }
   for k, amount in footprint {
-    section.strata.deposit((center + k - footprint.size / 2).clamp(0, columns - 1), amount)
+    x = (center + k - footprint.size / 2).clamp(0, columns - 1)
+    section.strata.deposit_in(x, @bed, amount)
   }
 }

@@ -31,7 +31,9 @@ pub fn Strata.bed_count(self) -> Size { @stacks[0].layers.size }
 
 pub fn Strata.layer(self, x: X, bed: Size) -> read Layer { @stacks[x].layers[bed] }
 
-pub fn Strata.youngest_rock(self) -> Rock { @layer(0, @bed_count() - 1).rock }
+pub fn Strata.youngest_bed(self) -> Size { @bed_count() - 1 }
+
+pub fn Strata.rock_of(self, bed: Size) -> Rock { @layer(0, bed).rock }
 
 pub fn Strata.oil(self) -> Int { @stacks.sum(stack => stack.oil) }
 
@@ -39,12 +41,16 @@ pub fn Strata.oil(self) -> Int { @stacks.sum(stack => stack.oil) }
 
 // Makes new sediment be of this rock, by beginning a bed if the youngest is of another.
 pub fn Strata.lay(edit self, rock: Rock) {
-  if @youngest_rock() == rock { return }
+  if @rock_of(@youngest_bed()) == rock { return }
   for edit stack in @stacks { stack.begin_bed(rock) }
 }
 
-pub fn Strata.deposit(edit self, x: X, amount: Size) {
-  @stacks[x].deposit(@bed_count() - 1, amount)
+pub fn Strata.deposit(edit self, x: X, amount: Size) { @deposit_in(x, @youngest_bed(), amount) }
+
+pub fn Strata.deposit_in(edit self, x: X, bed: Size, amount: Size) {
+  require bed < @bed_count()
+
+  @stacks[x].deposit(bed, amount)
 }
 
 // Moves rock from the top of one column to the top of another. It stays in its own bed, unless it

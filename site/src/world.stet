@@ -75,8 +75,7 @@ pub fn World.tick(edit self) {
 pub fn World.press(edit self, tool: Tool, place: Vec2) {
   match tool {
     :pour(rock) => {
-      @section.strata.lay(rock)
-      @pour.release(spout_for(place, @section))
+      @pour.release(rock, spout_for(place, @section), edit @section)
       @meadow.disturb(nearest_column(place.x))
     }
     :dig => @dig(nearest_column(place.x))
