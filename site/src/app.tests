@@ -206,6 +206,36 @@ test "the figures, the labels and the note under the pointer can be read" {
     == ["Oil trap", "Salt dome", "Salt dome", "Salt has run out"]
 }
 
+fn has_overlapping_labels(tab: BrowserTab) -> Bool {
+  boxes = tab.bounding_boxes(css(".label"))
+  for k, box in boxes {
+    if boxes[..k].any(other => other.overlaps(box)) { return true }
+  }
+
+  false
+}
+
+fn million_years(tab: BrowserTab) -> F64 {
+  tab.texts(css("dd"))[0].cut(' ').0.to_float() else panic("the age is a number")
+}
+
+test "no labels overlap in 60 million years, and the basin at the right edge keeps one" {
+  set_time_limit(8m)
+  (width, height) = each((1280, 720), (390, 800))
+  tab = open_world()
+  tab.set_gpu_drawing(false)
+  tab.resize(width, height)
+  tab.click("Fast")
+  while million_years(tab) < 60 {
+    wait(200ms)
+    expect not has_overlapping_labels(tab)
+    if 54.5 < million_years(tab) < 55.5 {
+      welds = tab.bounding_boxes(css(".label", text: "Salt has run out"))
+      expect welds.count(box => box.x + box.width > F64(width - 20)) == 1
+    }
+  }
+}
+
 test "on bare salt, nothing happens until the student pours" {
   set_time_limit(8m)
   tab = open_world()
