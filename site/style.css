@@ -22,12 +22,13 @@ canvas { position: fixed; inset: 0; width: 100%; height: 100%; touch-action: non
 .help p { margin: 0.6em 0; color: inherit; }
 .help dl.shortcuts { columns: 2; display: block; }
 
-/* These are centered on --x, but kept clear of the window's sides. */
-.label, .note { position: fixed; left: clamp(var(--margin), var(--x), 100vw - var(--margin)); white-space: nowrap; pointer-events: none; }
-.label { --margin: 3em; font: italic 13px/1.3 Georgia, "Iowan Old Style", serif; animation: appear 1s; }
-.label.dome { translate: -50% -50%; color: #6d2c52; }
-.label.weld { --margin: 4em; translate: -50% 2px; color: #e6d5ea; }
-.label.trap { translate: -50% calc(-100% - 3px); padding: 0 6px; border-radius: 8px; color: #3a1d08; background: rgb(255 244 226 / 0.88); }
+/* These are centered on --x, but kept clear of the window's sides, as Label.new expects. */
+.label, .specimen, .note { position: fixed; left: clamp(var(--margin), var(--x), 100vw - var(--margin)); white-space: nowrap; pointer-events: none; }
+.specimen { --x: 0px; top: 0; visibility: hidden; }
+.label, .specimen { --margin: 3em; font: italic 13px/1.3 Georgia, "Iowan Old Style", serif; animation: appear 1s; }
+.dome { translate: -50% -50%; color: #6d2c52; }
+.weld { --margin: 4em; translate: -50% 2px; color: #e6d5ea; }
+.trap { translate: -50% calc(-100% - 3px); padding: 0 6px; border-radius: 8px; color: #3a1d08; background: rgb(255 244 226 / 0.88); }
 .note { --margin: 7.5em; translate: -50% 18px; padding: 2px 9px; border-radius: 8px; font-size: 12px; background: rgb(20 18 38 / 0.85); }
 @keyframes appear { from { opacity: 0; } }
 
@@ -49,7 +50,7 @@ canvas { position: fixed; inset: 0; width: 100%; height: 100%; touch-action: non
 
 @media (width < 760px) {
   .figures { top: 104px; right: 8px; }
-  .label { font-size: 10px; }
+  .label, .specimen { font-size: 10px; }
   .title { top: 8px; left: 8px; right: 8px; width: auto; }
   .toolbar { flex-direction: column; }
   .toolbar .panel > button { flex: 1 1 auto; width: auto; }

@@ -236,6 +236,35 @@ test "no labels overlap in 60 million years, and the basin at the right edge kee
   }
 }
 
+test "no labels of any kinds overlap in any window, even while the GPU is away" {
+  set_time_limit(8m)
+  tab = open_world()
+  tab.click("Oil")
+  for (x, y) in [(470, 267), (470, 240), (745, 262), (246, 330)] {
+    hold_at(tab, x, y, 0s)
+    tab.pointer_up()
+  }
+
+  tab.set_gpu_drawing(false)
+  tab.click("Fast")
+  while million_years(tab) < 54 { wait(500ms) }
+  tab.click("Pause")
+  for kind in [".trap", ".dome", ".weld"] { expect tab.count(css(".label{kind}")) >= 2 }
+
+  for width in [200, 320, 390, 759, 760, 1280, 2560] {
+    for height in [90, 150, 240, 400, 800] {
+      tab.resize(width, height)
+      wait(140ms)
+      expect not has_overlapping_labels(tab)
+    }
+  }
+
+  tab.lose_gpu(missing_for: 1m)
+  tab.resize(800, 800)
+  wait(140ms)
+  expect not has_overlapping_labels(tab)
+}
+
 test "on bare salt, nothing happens until the student pours" {
   set_time_limit(8m)
   tab = open_world()

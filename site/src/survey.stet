@@ -13,22 +13,22 @@ const years_per_step = 4000
 const barrels_per_millimeter = 50
 
 // `at` is a place in the picture.
-pub data Label { kind: Kind, at: Vec2 }
+pub data Marker { kind: Kind, at: Vec2 }
 pub data Note { text: Text, at: Vec2 }
 
 pub data Survey {
   figures: List<(Text, Text)> = [],
-  labels: List<Label> = [],
+  markers: List<Marker> = [],
   note: Note? = none,
   is_full: Bool = false,
 }
 
 pub fn Survey.new(world: World, view: View, pointer: Vec2?) -> Survey {
-  labels =
-    landmarks.find(world.section).map(it => Label { kind: it.kind, at: view.to_picture(it.place) })
+  markers =
+    landmarks.find(world.section).map(it => Marker { kind: it.kind, at: view.to_picture(it.place) })
   Survey {
     figures: figures(world),
-    labels,
+    markers,
     note: note_for(world.section, view, pointer),
     is_full: world.sea.is_spent,
   }
