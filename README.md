@@ -13,6 +13,8 @@ A cross-section through 12.8 km of the earth, drawn by WebGPU. A sea lays colore
 - **Drill a well** into a pool, and pump it dry.
 - Pause or hurry time, stop the rivers, color the salt by its pressure, or begin again from one of four landscapes, down to bare salt. Point at any rock to see what it is, and press `?` for the keys.
 
+Domes, oil traps and places where the salt has run out are labeled. Where two labels would overlap, one is shown: a trap before a dome, a dome before "Salt has run out", and of two alike, the one on the left.
+
 ## The rules
 The salt, the sediment and the oil are kept in whole millimeters, in 320 columns.
 
@@ -32,12 +34,16 @@ Of the oil (column.stet and strata.stet):
 Of digging (world.stet):
 - A scoop takes no salt. It takes the same bowl out of the rock however many beds that cuts through, or all the rock where there's less.
 
+Of the labels (labels.stet), given the room that each takes up:
+- No two that are shown overlap. One is only left out if it would overlap one that's shown and comes before it.
+
 ### Only tested
 - How the loads are worked out. Rock is stiff, so a column's weight is shared with the twelve columns on each side. The sea's weight is left out.
 - That oil moves at all, climbs toward traps and makes level pools, and which layer a press releases it into.
 - That basins collect sediment and sink to the bedrock, that domes grow, and that heaps slump.
 - That what's poured lands as the rock that was poured.
 - The size of the bowl, and that a dig cuts as deep with the rivers on as off.
+- How much room a label takes up, which the page measures.
 - All that's shown: the picture, the figures and the labels. Tests in a tab with a GPU look for the rocks, the salt, the sea, the trees, the falling grains, the oil, the wells and the arrows. The drops and flecks are only for show, and hold no oil or rock.
 
 A well is a pipe, and takes oil straight out of its layer whatever lies above. Sediment isn't conserved, since rivers and the student bring it and take it away. Columns only move up and down, so a dome never overhangs.

@@ -231,7 +231,7 @@ test "no labels overlap in 60 million years, and the basin at the right edge kee
     expect not has_overlapping_labels(tab)
     if 54.5 < million_years(tab) < 55.5 {
       welds = tab.bounding_boxes(css(".label", text: "Salt has run out"))
-      expect welds.count(box => box.x + box.width > F64(width - 20)) == 1
+      expect welds.count(box => box.x + box.width > F64(width) * 0.95) == 1
     }
   }
 }

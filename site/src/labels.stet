@@ -26,6 +26,12 @@ spec fn may_hide(a: Label, b: Label) -> Bool {
   if a.kind == b.kind { a.x <= b.x } else { a.kind == :trap or b.kind == :weld }
 }
 
+spec fn is_hidden_by(shown: [Label], label: Label) -> Bool {
+  any other in shown {
+    not are_apart(other.frame, label.frame) and may_hide(other, label)
+  }
+}
+
 pub fn to_show(labels: [Label]) -> List<Label> {
   // No label covers another.
   claim every later in 0..result.size {
@@ -35,11 +41,27 @@ pub fn to_show(labels: [Label]) -> List<Label> {
   // None is made up, and one is only left out for a label that's shown, is in its way and comes
   // before it.
   claim every label in result { labels.has(label) }
-  claim every label in labels {
-    result.has(label) or any shown in result {
-      not are_apart(shown.frame, label.frame) and may_hide(shown, label)
-    }
+  claim every label in labels { result.has(label) or is_hidden_by(result, label) }
+
+  ranked = labels.sorted_by(it => (rank(it.kind), it.x))
+  var shown = List<Label>()
+  for k, label in ranked {
+    invariant every other in shown { ranked[..k].has(other) }
+    invariant every done in ranked[..k] { shown.has(done) or is_hidden_by(shown, done) }
+
+    prove every earlier in 0..k { may_hide(ranked[earlier], label) }
+    if not shown.any(it => it.frame.overlaps(label.frame)) { shown.push(label) }
   }
 
-  labels.list()
+  shown
+}
+
+table rank(kind: Kind) -> Int {
+  :trap => 1
+  :dome => 2
+  :weld => 3
+}
+
+fn Frame.overlaps(self, other: Frame) -> Bool {
+  @left < other.right and other.left < @right and @top < other.bottom and other.top < @bottom
 }
