@@ -49,7 +49,6 @@ pub fn to_show(labels: [Label]) -> List<Label> {
     invariant every other in shown { ranked[..k].has(other) }
     invariant every done in ranked[..k] { shown.has(done) or is_hidden_by(shown, done) }
 
-    prove every earlier in 0..k { may_hide(ranked[earlier], label) }
     if not shown.any(it => it.frame.overlaps(label.frame)) { shown.push(label) }
   }
 

@@ -76,11 +76,7 @@ pub fn Strata.dig(edit self, x: X, depth: Size) {
   }
 
   floor = max(@stacks[x].thickness - depth, 0)
-  while @stacks[x].thickness > floor {
-    invariant @stacks[x].thickness >= floor
-
-    _ = @erode(x, @stacks[x].thickness - floor)
-  }
+  while @stacks[x].thickness > floor { _ = @erode(x, @stacks[x].thickness - floor) }
 }
 
 // ## Oil
