@@ -251,6 +251,12 @@ test "no labels of any kinds overlap in any window, even while the GPU is away" 
   tab.click("Pause")
   for kind in [".trap", ".dome", ".weld"] { expect tab.count(css(".label{kind}")) >= 2 }
 
+  // On a phone these labels come close, but none is in another's way.
+  with_room = tab.texts(css(".label"))
+  tab.resize(390, 800)
+  wait(140ms)
+  expect tab.texts(css(".label")) == with_room
+
   for width in [200, 320, 390, 759, 760, 1280, 2560] {
     for height in [90, 150, 240, 400, 800] {
       tab.resize(width, height)
