@@ -1,5 +1,6 @@
 // One column of sediment, from the top of the salt up to the ground.
 import ./layer { Layer }
+import ./pocket { has_floor, has_lid, oil_among }
 import ./rock { Rock }
 
 // A quarter of a layer's oil can rise into the next one in each step.
@@ -87,8 +88,19 @@ pub fn Column.change_oil(edit self, bed: Size, amount: Int) {
     @oil_under(other) == (old self).oil_under(other) + (if bed < other { amount } else { 0 })
   }
 
+  claim every beds: Set<Int> {
+    oil_among(beds, self) == oil_among(beds, old self) + (if beds.has(bed) { amount } else { 0 })
+  }
+
   @layers[bed].oil += amount
   @oil += amount
+}
+
+pub spec fn Column.has_risen_from(self, before: Column) -> Bool {
+  every beds: Set<Int> {
+    (if has_floor(beds, before) { oil_among(beds, self) <= oil_among(beds, before) })
+      and (if has_lid(beds, before) { oil_among(beds, self) >= oil_among(beds, before) })
+  }
 }
 
 // Lets oil rise from each layer into the one that lies on it. Returns how much reached the ground
@@ -103,6 +115,9 @@ pub fn Column.let_oil_rise(edit self) -> Size {
 
   // Oil never sinks.
   claim every bed in 0..@layers.size { @oil_under(bed) <= (old self).oil_under(bed) }
+
+  // It only ever goes into the layer that lies directly on its own, or from the top into the air.
+  claim @has_risen_from(old self)
 
   // Going from the top down keeps oil from rising twice in one step.
   var escaped = 0, above: Size? = none

@@ -3,6 +3,9 @@
 import ./column { Column }
 import ./layer { Layer }
 import ./measures { X, columns, meter }
+import ./pocket {
+  Pocket, changed_in_one_column, no_more_in_any_column, same_rock_same_ways, whole_stretch,
+}
 import ./rock { Rock }
 
 // Oil runs along a bed at its fastest where its underside slopes by this much in a column. It then
@@ -114,7 +117,7 @@ spec fn Strata.is_wall(self, x: Int) -> Bool {
   every layer in @stacks[x].layers { layer.thickness == 0 or layer.rock == :clay }
 }
 
-spec fn Strata.has_same_rock(self, other: Strata) -> Bool {
+pub spec fn Strata.has_same_rock(self, other: Strata) -> Bool {
   every x in 0..columns { @stacks[x].has_same_rock(other.stacks[x]) }
 }
 
@@ -123,6 +126,15 @@ spec fn Strata.has_same_rock(self, other: Strata) -> Bool {
 pub fn Strata.seep(edit self, floors: [Int]) -> List<Size> {
   require floors.size == columns
   claim @has_same_rock(old self) and @released == old @released and @pumped == old @pumped
+
+  // Oil only gets into a pocket, or out of one, by a way that's open to it.
+  claim every pocket: Pocket {
+    if pocket.has_no_way_in(old self) { pocket.oil(@stacks) <= pocket.oil(old @stacks) }
+  }
+
+  claim every pocket: Pocket {
+    if pocket.has_no_way_out(old self) { pocket.oil(@stacks) >= pocket.oil(old @stacks) }
+  }
 
   // Oil never gets through an unbroken bed of clay.
   claim every bed in 0..old @bed_count() {
@@ -138,6 +150,13 @@ pub fn Strata.seep(edit self, floors: [Int]) -> List<Size> {
   }
 
   @spread_along_beds(floors)
+  prove every pocket: Pocket {
+    pocket.has_no_way_in(self) == pocket.has_no_way_in(old self)
+      and pocket.has_no_way_out(self) == pocket.has_no_way_out(old self)
+  } by {
+    same_rock_same_ways(pocket, self, old self)
+  }
+
   @let_oil_rise()
 }
 
@@ -149,8 +168,23 @@ fn Strata.let_oil_rise(edit self) -> List<Size> {
     if (old self).is_unbroken_clay(bed) { @oil_under(bed) == (old self).oil_under(bed) }
   }
 
+  claim every pocket: Pocket {
+    if pocket.has_no_way_in(old self) { pocket.oil(@stacks) <= pocket.oil(old @stacks) }
+  } by {
+    no_more_in_any_column(pocket, @stacks, old @stacks)
+  }
+
+  claim every pocket: Pocket {
+    if pocket.has_no_way_out(old self) { pocket.oil(@stacks) >= pocket.oil(old @stacks) }
+  } by {
+    no_more_in_any_column(pocket, old @stacks, @stacks)
+  }
+
   var leaks = List.filled(columns, Size(0))
   for x in 0..columns {
+    invariant every ahead in x..columns { identical(@stacks[ahead], (old @stacks)[ahead]) }
+    invariant every done in 0..x { @stacks[done].has_risen_from((old @stacks)[done]) }
+
     if @stacks[x].oil == 0 { continue }
     leaks[x] = @stacks[x].let_oil_rise()
     @escaped += leaks[x]
@@ -168,6 +202,9 @@ spec fn Strata.is_sideways_from(self, before: Strata) -> Bool {
     and (every bed in 0..before.bed_count() { @oil_under(bed) == before.oil_under(bed) })
     and (every x in 0..columns {
       if before.is_wall(x) { @oil_left_of(x) == before.oil_left_of(x) }
+    })
+    and (every pocket: Pocket {
+      if pocket.has_walls(before) { pocket.oil(@stacks) == pocket.oil(before.stacks) }
     })
 }
 
@@ -238,7 +275,15 @@ fn Strata.exchange(edit self, bed: Size, left: X, right: X, rise: Int) {
   }
 
   @stacks[left].change_oil(bed, -flow)
+  spec midway = @stacks
   @stacks[right].change_oil(bed, flow)
+  prove every pocket: Pocket {
+    if pocket.has_walls(old self) { pocket.oil(@stacks) == pocket.oil(old @stacks) }
+  } by {
+    whole_stretch(pocket, old self, bed, left, right)
+    changed_in_one_column(pocket, old @stacks, midway, left)
+    changed_in_one_column(pocket, midway, @stacks, right)
+  }
 }
 
 fn flow_up(from: Layer, to: Layer, rise: Int) -> Int {

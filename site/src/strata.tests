@@ -69,3 +69,32 @@ test "no oil can be released into clay, and no more than fits into sand" {
   expect strata.release_oil(5, 1, meter) == 0
   expect strata.release_oil(5, 0, 500 * meter) == 100 * meter
 }
+
+test "oil stops where its bed pinches out, though there's sand under the gap" {
+  var strata = covered_sand(:clay)
+  for x in 0..columns { _ = strata.erode(x, 10 * meter) }
+  for rock in [Rock.red_sand, :clay] {
+    strata.lay(rock)
+    for x in 0..columns {
+      if x != 90 or rock == :clay { strata.deposit(x, 20 * meter) }
+    }
+  }
+
+  // The bed is full right up to the gap, so it would act as a pipe if it could.
+  for x in 80..90 { _ = strata.release_oil(x, 2, 20 * meter) }
+  seep_for(edit strata, arch(), 500)
+  expect strata.stacks[..90].sum(stack => stack.layers[2].oil) == 200 * meter
+}
+
+test "a short lid of the thinnest clay keeps the oil that's under it" {
+  var strata = covered_sand(:clay)
+  for x in 0..columns {
+    _ = strata.erode(x, 10 * meter - (if 90 <= x <= 110 { 1 } else { 0 }))
+  }
+
+  strata.lay(:limestone)
+  for x in 0..columns { strata.deposit(x, 50 * meter) }
+  _ = strata.release_oil(100, 0, 90 * meter)
+  seep_for(edit strata, arch(), 500)
+  expect strata.stacks[90..=110].sum(stack => stack.layers[0].oil) == 90 * meter
+}

@@ -1,0 +1,69 @@
+// Lemmas about pockets, which a reader of the rules can skip.
+part of pocket
+
+pub proof fn changed_in_one_column(pocket: Pocket, before: [Column], after: [Column], x: Int) {
+  require before.size == columns and after.size == columns and 0 <= x < columns
+  require every other in 0..columns { other == x or identical(after[other], before[other]) }
+  claim pocket.oil(after) - pocket.oil(before)
+    == oil_among(pocket.beds[x], after[x]) - oil_among(pocket.beds[x], before[x])
+
+  sum_differs_at(
+    range_list(0, columns),
+    x,
+    k => oil_among(pocket.beds[k], before[k]),
+    k => oil_among(pocket.beds[k], after[k]),
+  )
+}
+
+pub proof fn no_more_in_any_column(pocket: Pocket, less: [Column], more: [Column]) {
+  require less.size == columns and more.size == columns
+  require every x in 0..columns {
+    oil_among(pocket.beds[x], less[x]) <= oil_among(pocket.beds[x], more[x])
+  }
+
+  claim pocket.oil(less) <= pocket.oil(more)
+
+  sum_le(
+    range_list(0, columns),
+    x => oil_among(pocket.beds[x], less[x]),
+    x => oil_among(pocket.beds[x], more[x]),
+  )
+}
+
+pub proof fn same_rock_same_ways(pocket: Pocket, a: Strata, b: Strata) {
+  require a.has_same_rock(b)
+  claim pocket.has_walls(a) == pocket.has_walls(b)
+  claim pocket.has_no_way_in(a) == pocket.has_no_way_in(b)
+  claim pocket.has_no_way_out(a) == pocket.has_no_way_out(b)
+
+  prove every x in 0..columns {
+    has_floor(pocket.beds[x], a.stacks[x]) == has_floor(pocket.beds[x], b.stacks[x])
+      and has_lid(pocket.beds[x], a.stacks[x]) == has_lid(pocket.beds[x], b.stacks[x])
+  } by {
+    same_rock_same_ways_up(pocket.beds[x], a.stacks[x], b.stacks[x])
+  }
+}
+
+proof fn same_rock_same_ways_up(beds: Set<Int>, a: Column, b: Column) {
+  require a.has_same_rock(b)
+  claim has_floor(beds, a) == has_floor(beds, b) and has_lid(beds, a) == has_lid(beds, b)
+
+  prove every bed in 0..a.layers.size { leads_to_the_air(a, bed) == leads_to_the_air(b, bed) }
+  prove every upper in 0..a.layers.size {
+    every lower in 0..upper { leads_up(a, lower, upper) == leads_up(b, lower, upper) }
+  }
+}
+
+// A pocket with walls has all of an unbroken stretch of a bed, or none of it.
+pub proof fn whole_stretch(pocket: Pocket, strata: Strata, bed: Int, left: Int, right: Int) {
+  require 0 <= left <= right < columns and 0 <= bed < strata.bed_count()
+  require pocket.has_walls(strata)
+  require every x in left..=right { is_open(strata.stacks[x].layers[bed]) }
+  decreases right - left
+  claim pocket.has(left, bed) == pocket.has(right, bed)
+
+  if left < right {
+    whole_stretch(pocket, strata, bed, left, right - 1)
+    prove leads_across(strata, right, bed)
+  }
+}
