@@ -87,6 +87,12 @@ pub fn Strata.dig(edit self, x: X, depth: Size) {
 // Puts new oil into a layer, and returns how much of it fitted.
 pub fn Strata.release_oil(edit self, x: X, bed: Size, most: Size) -> Size {
   require bed < @bed_count()
+  claim @has_same_rock(old self)
+  claim every pocket: Pocket {
+    pocket.oil(@stacks) == pocket.oil(old @stacks) + (if pocket.has(x, bed) { result } else { 0 })
+  } by {
+    changed_in_one_column(pocket, old @stacks, @stacks, x)
+  }
 
   amount = min(most, @layer(x, bed).room())
   @stacks[x].change_oil(bed, amount)
@@ -97,6 +103,12 @@ pub fn Strata.release_oil(edit self, x: X, bed: Size, most: Size) -> Size {
 // Takes oil out of a layer through a well, and returns how much there was to take.
 pub fn Strata.pump_oil(edit self, x: X, bed: Size, most: Size) -> Size {
   require bed < @bed_count()
+  claim @has_same_rock(old self)
+  claim every pocket: Pocket {
+    pocket.oil(@stacks) == pocket.oil(old @stacks) - (if pocket.has(x, bed) { result } else { 0 })
+  } by {
+    changed_in_one_column(pocket, old @stacks, @stacks, x)
+  }
 
   amount = min(most, @layer(x, bed).oil)
   @stacks[x].change_oil(bed, -amount)
