@@ -7,11 +7,12 @@ import ./rock { Rock }
 const steps_to_rise = 4
 
 // The layers are in the order they were laid down, so a bed has the same number in every column.
-// The totals are kept because every step needs them.
+// The totals are kept because every step needs them. `worn` is all the rock that it has ever lost.
 pub type Column {
   pub readonly layers: List<Layer> = [],
   pub readonly thickness: Int = 0,
   pub readonly oil: Int = 0,
+  pub readonly worn: Int = 0,
   weight: Int = 0,
 }
   // There's never any oil in clay, or more in a layer than it can hold.
@@ -21,6 +22,36 @@ pub type Column {
   claim @thickness == @layers.sum(layer => layer.thickness)
   claim @oil == @layers.sum(layer => layer.oil)
   claim @weight == @layers.sum(layer => layer.thickness * layer.rock.density)
+  claim every method { @worn == old @worn + max(old @thickness - @thickness, 0) }
+  claim every method except [change_oil, let_oil_rise] { @has_weathered_from(old self) }
+
+// The depth of rock that lies over a bed.
+pub spec fn Column.cover(self, bed: Int) -> Int {
+  require 0 <= bed < @layers.size
+
+  @layers[bed + 1..].sum(layer => layer.thickness)
+}
+
+// More rock has been worn off the column than lay over this bed.
+pub spec fn Column.is_worn_down_to(self, bed: Int, before: Column) -> Bool {
+  require 0 <= bed < before.layers.size
+
+  @worn - before.worn > before.cover(bed)
+}
+
+// Rock may have come and gone, but no oil has moved. No layer has gained any, and a layer has only
+// lost some if the ground was worn down to it.
+pub spec fn Column.has_weathered_from(self, before: Column) -> Bool {
+  @layers.size >= before.layers.size
+    and @worn >= before.worn
+    and (every bed in before.layers.size..@layers.size { @layers[bed].oil == 0 })
+    and every bed, layer in before.layers {
+      @layers[bed].rock == layer.rock
+        and @layers[bed].oil <= layer.oil
+        and (@layers[bed].oil == layer.oil or @is_worn_down_to(bed, before))
+        and @cover(bed) >= before.cover(bed) - (@worn - before.worn)
+    }
+}
 
 pub fn Column.new() -> Column { Column {} }
 
@@ -69,6 +100,7 @@ pub fn Column.erode(edit self, most: Size) -> Size {
   @oil -= spilled
   @layers[bed].thickness -= amount
   @thickness -= amount
+  @worn += amount
   @weight -= amount * @layers[bed].rock.density
   amount
 }
@@ -76,7 +108,7 @@ pub fn Column.erode(edit self, most: Size) -> Size {
 pub spec fn Column.oil_under(self, bed: Int) -> Int { @layers[..bed].sum(layer => layer.oil) }
 
 pub spec fn Column.has_same_rock(self, other: Column) -> Bool {
-  @layers.size == other.layers.size and every bed, layer in other.layers {
+  @layers.size == other.layers.size and @worn == other.worn and every bed, layer in other.layers {
     @layers[bed].rock == layer.rock and @layers[bed].thickness == layer.thickness
   }
 }

@@ -19,8 +19,14 @@ pub spec fn Pocket.has(self, x: Int, bed: Int) -> Bool {
   @beds[x].has(bed)
 }
 
+spec fn oil_if_among(beds: Set<Int>, stack: Column, bed: Int) -> Int {
+  require 0 <= bed < stack.layers.size
+
+  if beds.has(bed) { stack.layers[bed].oil } else { 0 }
+}
+
 pub spec fn oil_among(beds: Set<Int>, stack: Column) -> Int {
-  range_list(0, stack.layers.size).sum(bed => if beds.has(bed) { stack.layers[bed].oil } else { 0 })
+  range_list(0, stack.layers.size).sum(bed => oil_if_among(beds, stack, bed))
 }
 
 pub spec fn Pocket.oil(self, stacks: [Column]) -> Int {
@@ -88,6 +94,17 @@ pub spec fn Pocket.has_no_way_in(self, strata: Strata) -> Bool {
 
 pub spec fn Pocket.has_no_way_out(self, strata: Strata) -> Bool {
   @has_walls(strata) and every x in 0..columns { has_lid(@beds[x], strata.stacks[x]) }
+}
+
+// The ground wasn't worn down to any of the pocket's oil.
+pub spec fn Pocket.stayed_buried(self, before: [Column], after: [Column]) -> Bool {
+  require before.size == columns and after.size == columns
+
+  every x in 0..columns {
+    every bed, layer in before[x].layers {
+      not (@has(x, bed) and layer.oil > 0 and after[x].is_worn_down_to(bed, before[x]))
+    }
+  }
 }
 
 // ## Some pockets that the rules cover

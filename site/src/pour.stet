@@ -42,6 +42,8 @@ pub fn Pour.release(edit self, rock: Rock, spout: Vec2, edit section: Section) {
 }
 
 pub fn Pour.step(edit self, edit section: Section, sea_level: Int) {
+  claim section.strata.has_weathered_from(old section.strata)
+
   for edit grain in @grains { grain.fall(meters(sea_level)) }
   for grain in replace(edit @grains, []) {
     if grain.has_landed(section) { grain.land(edit section) } else { @grains.push(grain) }

@@ -46,6 +46,8 @@ table depth_for(rock: Rock) -> Int {
 
 // The level follows the ground even while the rivers are stopped.
 pub fn Sea.step(edit self, edit section: Section, has_rivers: Bool = true) {
+  claim section.strata.has_weathered_from(old section.strata)
+
   ground = mean_surface(section)
   @is_spent = ground >= brim
 

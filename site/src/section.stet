@@ -98,6 +98,8 @@ pub fn Section.seep(edit self) -> List<Size> {
 }
 
 pub fn Section.slump(edit self) {
+  claim @strata.has_weathered_from(old @strata)
+
   for x in 1..columns {
     rise = @surface(x) - @surface(x - 1)
     if rise.abs() <= steepest_loose { continue }

@@ -68,3 +68,19 @@ test "a basin that's kept filled sinks to the bedrock, between walls of salt" {
   expect thickness[100..160].any(here => here > 2 * salt.starting_thickness)
   expect thickness[160..220].any(here => here > 2 * salt.starting_thickness)
 }
+
+test "oil in rock that slumps is spilled, and isn't carried onto the clay beside it" {
+  var section = level_section()
+  section.strata.lay(:clay)
+  for x in 0..columns { section.strata.deposit(x, meter) }
+  section.strata.lay(:red_sand)
+  section.strata.deposit(160, 100 * meter)
+  _ = section.strata.release_oil(160, 2, 100 * meter)
+  _ = section.strata.release_oil(160, 0, 30 * meter)
+  section.slump()
+
+  tower = section.strata.stacks[160]
+  expect tower.worn == 100 * meter - tower.layers[2].thickness > 50 * meter
+  expect section.strata.escaped == tower.worn and tower.layers[0].oil == 30 * meter
+  expect section.strata.oil() == tower.oil
+}

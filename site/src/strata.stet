@@ -22,6 +22,12 @@ pub type Strata {
   claim every stack in @stacks { stack.layers.size == @stacks[0].layers.size > 0 }
   // All the oil that's been released is still underground, has escaped or has been pumped out.
   claim @released == @stacks.sum(stack => stack.oil) + @escaped + @pumped
+  // Only these three move oil.
+  claim every pub method except [seep, release_oil, pump_oil] { @has_weathered_from(old self) }
+
+pub spec fn Strata.has_weathered_from(self, before: Strata) -> Bool {
+  every x in 0..columns { @stacks[x].has_weathered_from(before.stacks[x]) }
+}
 
 // There's always a youngest bed, which is where new sediment goes.
 pub fn Strata.new(first: Rock) -> Strata {

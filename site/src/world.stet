@@ -4,6 +4,7 @@ import ./landscape { Landscape }
 import ./meadow { Meadow }
 import ./measures { X, columns, meter }
 import ./oilfield { Oilfield }
+import ./pocket { Pocket, same_rock_same_ways, weathered }
 import ./pour { Pour, spout_for }
 import ./sea { Sea }
 import ./section { Section }
@@ -36,6 +37,9 @@ pub type World {
   lull: Int = 0,
   top: F32 = 0,
 }
+  // Only a step moves oil. Pouring, digging and slumping never add to a layer's oil, and only spill
+  // it where they wear the ground down to that layer.
+  claim every pub method except [step] { @section.strata.has_weathered_from(old @section.strata) }
 
 pub fn World.new(landscape: Landscape, seed: Int) -> World {
   section = landscape.first_bed(seed)
@@ -55,10 +59,43 @@ pub fn World.view(self, size: Vec2, pixel: F32 = 1) -> View { View(size, @top, p
 
 // One step of geological time, which the student can stop or hurry.
 pub fn World.step(edit self, has_rivers: Bool = true) {
+  spec before = old @section.strata.stacks
+
+  // Oil never gets into a pocket that salt and clay shut off, unless it has a spring in it.
+  claim every pocket: Pocket {
+    if pocket.has_no_way_in(@section.strata) and not (old @oilfield).has_spring_in(pocket) {
+      pocket.oil(@section.strata.stacks) <= pocket.oil(before)
+    }
+  }
+
+  // Nor does it get out of one, unless that has a well in it or the ground was worn down to its
+  // oil.
+  claim every pocket: Pocket {
+    if pocket.has_no_way_out(@section.strata)
+        and not (old @oilfield).has_well_in(pocket)
+        and pocket.stayed_buried(before, @section.strata.stacks) {
+      pocket.oil(@section.strata.stacks) >= pocket.oil(before)
+    }
+  }
+
   @steps += 1
   @sea.step(edit @section, has_rivers: has_rivers and @lull == 0)
   @section.step()
+  spec shifted = @section.strata
+  prove shifted.has_weathered_from(old @section.strata)
   @oilfield.step(edit @section, edit @spray)
+  prove every pocket: Pocket {
+    pocket.has_no_way_in(@section.strata) == pocket.has_no_way_in(shifted)
+      and pocket.has_no_way_out(@section.strata) == pocket.has_no_way_out(shifted)
+      and pocket.oil(shifted.stacks) <= pocket.oil(before)
+      and if pocket.stayed_buried(before, @section.strata.stacks) {
+        pocket.oil(shifted.stacks) == pocket.oil(before)
+      }
+  } by {
+    same_rock_same_ways(pocket, @section.strata, shifted)
+    weathered(pocket, old @section.strata, shifted)
+  }
+
   @meadow.step(@section, @sea.level)
 }
 

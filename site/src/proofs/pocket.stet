@@ -67,3 +67,47 @@ pub proof fn whole_stretch(pocket: Pocket, strata: Strata, bed: Int, left: Int, 
     prove leads_across(strata, right, bed)
   }
 }
+
+pub proof fn weathered(pocket: Pocket, before: Strata, after: Strata) {
+  require after.has_weathered_from(before)
+  claim pocket.oil(after.stacks) <= pocket.oil(before.stacks)
+  claim if pocket.stayed_buried(before.stacks, after.stacks) {
+    pocket.oil(after.stacks) == pocket.oil(before.stacks)
+  }
+
+  prove every x in 0..columns {
+    oil_among(pocket.beds[x], after.stacks[x]) <= oil_among(pocket.beds[x], before.stacks[x])
+      and if pocket.stayed_buried(before.stacks, after.stacks) {
+        oil_among(pocket.beds[x], after.stacks[x]) == oil_among(pocket.beds[x], before.stacks[x])
+      }
+  } by {
+    weathered_column(pocket.beds[x], before.stacks[x], after.stacks[x])
+  }
+
+  no_more_in_any_column(pocket, after.stacks, before.stacks)
+  if pocket.stayed_buried(before.stacks, after.stacks) {
+    no_more_in_any_column(pocket, before.stacks, after.stacks)
+  }
+}
+
+proof fn weathered_column(beds: Set<Int>, before: Column, after: Column) {
+  require after.has_weathered_from(before)
+  claim oil_among(beds, after) <= oil_among(beds, before)
+  claim if every bed, layer in before.layers {
+    not beds.has(bed) or after.layers[bed].oil == layer.oil
+  } {
+    oil_among(beds, after) == oil_among(beds, before)
+  }
+
+  was = before.layers.size
+  prove every count in was..=after.layers.size {
+    range_list(0, count).sum(bed => oil_if_among(beds, after, bed))
+      == range_list(0, was).sum(bed => oil_if_among(beds, after, bed))
+  }
+
+  sum_le(
+    range_list(0, was),
+    bed => oil_if_among(beds, after, bed),
+    bed => oil_if_among(beds, before, bed),
+  )
+}
