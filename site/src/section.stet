@@ -1,5 +1,6 @@
 // The whole cross-section: sediment that presses on salt, and rides up and down on it.
 import shading { Vec2, vec2 }
+import ./load { loads_under, mean_around, reflected, shared }
 import ./measures { X, columns, meter }
 import ./rock { Rock }
 import ./salt { Salt }
@@ -61,6 +62,8 @@ pub fn Section.porous_site_near(self, place: Vec2) -> Site? {
 
 // What presses on the salt in each column.
 pub fn Section.loads(self) -> List<Int> {
+  claim result == loads_under(@strata)
+
   averaged(averaged(@strata.stacks.map(stack => stack.load())))
 }
 
@@ -71,9 +74,15 @@ pub fn Section.pressures(self) -> List<Int> {
 
 // Replaces each value with the mean of those around it. The section's ends act as mirrors.
 fn averaged(values: [Int]) -> List<Int> {
+  proved require values.size == columns
+  claim result == shared(values)
+
   var sum = 0, means = List<Int>()
   for x in -stiffness..stiffness { sum += values[mirrored(x)] }
   for x in 0..columns {
+    invariant sum == range_list(x - stiffness, x + stiffness).sum(near => reflected(values, near))
+    invariant means.size == x and every done in 0..x { means[done] == mean_around(values, done) }
+
     sum += values[mirrored(x + stiffness)]
     means.push(sum / (2 * stiffness + 1))
     sum -= values[mirrored(x - stiffness)]
