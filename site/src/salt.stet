@@ -66,6 +66,11 @@ pub fn Salt.creep(edit self, loads: [Int]) {
     }
   }
 
+  // What crosses would at most level the two pressures, so the salt doesn't overshoot.
+  claim every x in 1..columns {
+    2 * crossed(old self, self, x).abs() <= push(old self, loads, x).abs()
+  }
+
   // A column stops sinking when its salt runs out.
   claim @bedrock == old @bedrock
   claim every x in 0..columns {
@@ -88,6 +93,10 @@ pub fn Salt.creep(edit self, loads: [Int]) {
       }
     }
 
+    invariant every done in 1..x {
+      2 * crossed(old self, self, done).abs() <= push(old self, loads, done).abs()
+    }
+
     right_pressure = @pressure(x, loads[x])
     flow = if left_pressure > right_pressure {
       outflow(left_pressure - right_pressure, @thickness[x - 1])
@@ -99,6 +108,22 @@ pub fn Salt.creep(edit self, loads: [Int]) {
     @thickness[x] += flow
     left_pressure = right_pressure
   }
+}
+
+// The salt as one step of the world leaves it, which is five creeps under the same loads.
+pub spec fn Salt.after_creeps(self, loads: [Int]) -> Salt {
+  require loads.size == columns
+
+  @crept(loads).crept(loads).crept(loads).crept(loads).crept(loads)
+}
+
+// This is only for claims, which can't make a call that edits.
+fn Salt.crept(self, loads: [Int]) -> Salt {
+  require loads.size == columns
+
+  var salt = self
+  salt.creep(loads)
+  salt
 }
 
 // How much leaves a column of this thickness for a neighbor whose pressure is lower by `force`.

@@ -96,6 +96,8 @@ fn mirrored(x: Int) -> Int {
 }
 
 pub fn Section.step(edit self) {
+  claim @salt == (old @salt).after_creeps((old self).loads())
+
   loads = @loads()
   for _ in 0..creeps_per_step { @salt.creep(loads) }
   @slump()

@@ -40,6 +40,9 @@ pub type World {
   // Only a step moves oil. Pouring, digging and slumping never add to a layer's oil, and only spill
   // it where they wear the ground down to that layer.
   claim every pub method except [step] { @section.strata.has_weathered_from(old @section.strata) }
+  // Only a step moves salt, and nothing moves the bedrock.
+  claim every pub method except [step] { @section.salt == old @section.salt }
+  claim every pub method { @section.salt.bedrock == old @section.salt.bedrock }
 
 pub fn World.new(landscape: Landscape, seed: Int) -> World {
   section = landscape.first_bed(seed)
@@ -60,6 +63,16 @@ pub fn World.view(self, size: Vec2, pixel: F32 = 1) -> View { View(size, @top, p
 // One step of geological time, which the student can stop or hurry.
 pub fn World.step(edit self, has_rivers: Bool = true) {
   spec before = old @section.strata.stacks
+
+  // Salt only moves by creeping under the weight of the rock, as the sea has just left that.
+  claim Sea.step.calls.size == 1
+  claim every Sea.step(_, laid) returned _ {
+    @section.salt == (old @section.salt).after_creeps(laid.loads())
+  }
+
+  claim if not has_rivers {
+    @section.salt == (old @section.salt).after_creeps((old @section).loads())
+  }
 
   // Oil never gets into a pocket that salt and clay shut off, unless it has a spring in it.
   claim every pocket: Pocket {
