@@ -118,7 +118,7 @@ pub spec fn Salt.after_creeps(self, loads: [Int]) -> Salt {
 }
 
 // This is only for claims, which can't make a call that edits.
-fn Salt.crept(self, loads: [Int]) -> Salt {
+pub fn Salt.crept(self, loads: [Int]) -> Salt {
   require loads.size == columns
 
   var salt = self

@@ -2,6 +2,7 @@
 import gpu
 import graphics { RenderPass }
 import shading { Quad, Vec2, abs, fract, sign, smoothstep, srgb, tanh, vec2 }
+import ../gauges { Gauges }
 import ../measures { columns }
 import ../salt { Salt }
 import ../view { View, meters }
@@ -15,17 +16,17 @@ const row_height = 260
 // `strength` is from -1.0 for a hard push to the left to 1.0 for one to the right.
 data Arrow { at: Vec2, strength: F32 }
 
-// `pressures` are in meters of salt. A push of `hard_push` across one column gets a bold arrow.
+// A push of `hard_push` meters of salt across one column gets a bold arrow.
 pub fn draw(
   edit pass: RenderPass,
   salt: Salt,
-  pressures: [F32],
+  gauges: Gauges,
   hard_push: F32,
   view: View,
   time: F32,
 ) {
   pass.draw_quads(
-    gpu.Buffer.of(arrows(salt, pressures, hard_push, view)),
+    gpu.Buffer.of(arrows(salt, gauges, hard_push, view)),
     :alpha,
     arrow => Quad {
       center: arrow.at,
@@ -45,11 +46,11 @@ pub fn draw(
   )
 }
 
-fn arrows(salt: Salt, pressures: [F32], hard_push: F32, view: View) -> List<Arrow> {
+fn arrows(salt: Salt, gauges: Gauges, hard_push: F32, view: View) -> List<Arrow> {
   var found = List<Arrow>()
   for x in spacing / 2..columns - 1 by spacing {
     (floor, thickness) = (meters(salt.bedrock[x]), meters(salt.thickness[x]))
-    push = tanh((pressures[x - 1] - pressures[x + 1]) / (2 * hard_push))
+    push = tanh(meters(gauges.drive[x]) / (2 * hard_push))
 
     // Each arrow fades as the salt's roof comes down to it.
     for row in 0..4 {

@@ -2,7 +2,8 @@
 import gpu
 import graphics { RenderPass }
 import shading { Rgb, Vec2, exp, floor, noise, random, sin, smoothstep, srgb, tanh, vec2, white }
-import ../salt { Salt, starting_thickness, supply }
+import ../gauges { Gauges }
+import ../salt { Salt, starting_thickness }
 import ../section { Section }
 import ../view { View, meters }
 import ./currents
@@ -22,9 +23,9 @@ pub fn draw(
   view: View,
   time: F32,
 ) {
-  pressures = section.pressures().map(meters)
+  gauges = Gauges(section)
   origins = gpu.Buffer.of(origins_of(section.salt))
-  stresses = gpu.Buffer.of(stresses_of(section.salt, pressures))
+  stresses = gpu.Buffer.of(stresses_of(gauges))
   pass.draw(
     :triangle_strip,
     ribbons.corner_count,
@@ -40,21 +41,12 @@ pub fn draw(
     },
   )
 
-  currents.draw(
-    edit pass,
-    section.salt,
-    pressures,
-    if shows_pressure { 0.3 } else { 1.3 },
-    view,
-    time,
-  )
+  currents.draw(edit pass, section.salt, gauges, if shows_pressure { 0.3 } else { 1.3 }, view, time)
 }
 
 // How each pressure compares with that of the salt as a whole, from -1.0 to 1.0.
-fn stresses_of(salt: Salt, pressures: [F32]) -> List<F32> {
-  var mean: F32 = 0
-  for x, pressure in pressures { mean += pressure * F32(salt.thickness[x]) / F32(supply) }
-  pressures.map(pressure => tanh((pressure - mean) / 22))
+fn stresses_of(gauges: Gauges) -> List<F32> {
+  gauges.excess.map(excess => tanh(meters(excess) / 22))
 }
 
 fn stained(color: Rgb, stress: F32) -> Rgb {
