@@ -31,12 +31,19 @@ fn amount_of(world: World, rock: Rock, from: Int = 0, to: Int = columns) -> Int 
 }
 
 test "all that's poured lands, even at an end or from underground" {
+  has_rivers = each(true, false)
   place = each(vec2(20, 1800), vec2(-5, 1800), vec2(330, 200))
   var world = World(:pillows, 1)
-  hold(edit world, :pour(:ironstone), place, 10)
-  run(edit world, 150)
-  expect world.pour.grains.is_empty()
-  expect amount_of(world, :ironstone) == 10 * 16 * 2250
+  hold(edit world, :pour(:ironstone), place, 10, has_rivers: has_rivers)
+
+  // Once the rivers are running again, they may wear some of it away.
+  for _ in 0..150 {
+    run(edit world, 1, has_rivers: has_rivers)
+    if world.sea.is_settling { break }
+    if world.pour.grains.is_empty() { expect amount_of(world, :ironstone) == 10 * 16 * 2250 }
+  }
+
+  expect world.pour.grains.is_empty() and world.sea.is_settling == has_rivers
 }
 
 test "sand that's still falling lands as sand, though she has begun to pour clay elsewhere" {
@@ -60,11 +67,12 @@ test "changing the rock halfway through a pour lands as much of each, in one bed
 }
 
 test "the salt leaves the columns that are poured on" {
+  has_rivers = each(true, false)
   var poured = World(:pillows, 1)
   var untouched = copy poured
-  hold(edit poured, :pour(:sand), vec2(82, 1800), 120)
-  run(edit poured, 240)
-  run(edit untouched, 360)
+  hold(edit poured, :pour(:sand), vec2(82, 1800), 120, has_rivers: has_rivers)
+  run(edit poured, 240, has_rivers: has_rivers)
+  run(edit untouched, 360, has_rivers: has_rivers)
   expect poured.section.salt.thickness[82] < untouched.section.salt.thickness[82] - 80 * meter
   expect poured.section.salt.thickness[50] > untouched.section.salt.thickness[50] + 10 * meter
 }
@@ -79,16 +87,18 @@ test "a pour makes one bed, and the rivers begin another after it" {
 }
 
 test "however long she pours, the heap stays in the window" {
+  has_rivers = each(true, false)
   var world = World(:pillows, 1)
-  hold(edit world, :pour(:sand), vec2(200, 1800), 5000)
+  hold(edit world, :pour(:sand), vec2(200, 1800), 5000, has_rivers: has_rivers)
   for x in 0..columns { expect world.section.surface(x) < 2650 * meter }
   expect world.view(vec2(960, 600)).to_picture(vec2(200, 2650)).y > 50
 }
 
 test "oil that's released in the deepest basin ends up over a dome, in the same bed" {
+  has_rivers = each(true, false)
   var world = World(:pillows, 1)
-  hold(edit world, :oil, vec2(195, 200), 1)
-  run(edit world, 900)
+  hold(edit world, :oil, vec2(195, 200), 1, has_rivers: has_rivers)
+  run(edit world, 900, has_rivers: has_rivers)
   strata = world.section.strata
   expect strata.released == 240 * 5 * meter and strata.escaped == 0
   expect strata.stacks[140..175].sum(stack => stack.layers[0].oil) > strata.released * 95 / 100
@@ -105,11 +115,12 @@ test "a press on the salt, on clay or in the sky releases oil in the nearest por
 }
 
 test "a drop stays above the salt and below the uppermost clay" {
+  has_rivers = each(true, false)
   var world = World(:pillows, 1)
   place = each(vec2(195, 200), vec2(205, 450), vec2(110, 680))
-  hold(edit world, :oil, place, 1)
+  hold(edit world, :oil, place, 1, has_rivers: has_rivers)
   for _ in 0..40 {
-    run(edit world, 5)
+    run(edit world, 5, has_rivers: has_rivers)
     expect not world.oilfield.drops.is_empty()
     for drop in world.oilfield.drops {
       at = drop.place(world.section)
@@ -122,30 +133,38 @@ test "a drop stays above the salt and below the uppermost clay" {
 }
 
 // A world with a pool in its lowest bed, over the dome at column 157.
-pub fn world_with_pool() -> World {
+pub fn world_with_pool(has_rivers: Bool = false) -> World {
   var world = World(:pillows, 1)
-  hold(edit world, :oil, vec2(157, 900), 1)
-  run(edit world, 400)
+  hold(edit world, :oil, vec2(157, 900), 1, has_rivers: has_rivers)
+  run(edit world, 400, has_rivers: has_rivers)
   world
 }
 
 test "a well drains the pool that it ends in, and not one that it stops short of" {
-  var world = world_with_pool()
-  hold(edit world, :well, world.section.middle_of(Site { x: 157, bed: 2 }), 5)
-  run(edit world, 300)
+  has_rivers = each(true, false)
+  var world = world_with_pool(has_rivers: has_rivers)
+  hold(
+    edit world,
+    :well,
+    world.section.middle_of(Site { x: 157, bed: 2 }),
+    5,
+    has_rivers: has_rivers,
+  )
+  run(edit world, 300, has_rivers: has_rivers)
   expect world.section.strata.pumped == 0
 
-  hold(edit world, :well, vec2(157, 900), 5)
-  run(edit world, 2000)
+  hold(edit world, :well, vec2(157, 900), 5, has_rivers: has_rivers)
+  run(edit world, 2000, has_rivers: has_rivers)
   expect world.oilfield.wells.size == 1
   expect world.section.strata.pumped > world.section.strata.released * 9 / 10
 }
 
 test "digging lets the salt rise, lays it bare and drains the trap, but takes no salt" {
-  var world = world_with_pool()
+  has_rivers = each(true, false)
+  var world = world_with_pool(has_rivers: has_rivers)
   top = world.section.salt.top(157)
-  hold(edit world, :well, vec2(157, 900), 1)
-  hold(edit world, :dig, vec2(157, 900), 400)
+  hold(edit world, :well, vec2(157, 900), 1, has_rivers: has_rivers)
+  hold(edit world, :dig, vec2(157, 900), 400, has_rivers: has_rivers)
   expect world.oilfield.wells.is_empty()
   expect world.section.strata.stacks[157].thickness < 5 * meter
   expect world.section.salt.top(157) > top + 100 * meter
@@ -227,11 +246,12 @@ test "many thin beds are dug as quickly as one thick one" {
 }
 
 test "a spring that's held open fills its own side of a bare dome, and never the other" {
+  has_rivers = each(true, false)
   var world = World(:pillows, 1)
-  hold(edit world, :dig, vec2(157, 900), 400)
+  hold(edit world, :dig, vec2(157, 900), 400, has_rivers: has_rivers)
   for _ in 0..1500 {
     world.press(:dig, vec2(157, 900))
-    hold(edit world, :oil, vec2(175, 0), 1)
+    hold(edit world, :oil, vec2(175, 0), 1, has_rivers: has_rivers)
   }
 
   expect world.section.strata.released == 1500 * 5 * meter
