@@ -140,6 +140,18 @@ pub fn world_with_pool(has_rivers: Bool = false) -> World {
   world
 }
 
+// A world whose porous beds are full of oil in patches, so that there's oil beside most barriers.
+pub fn soaked_world(landscape: Landscape) -> World {
+  var world = World(landscape, 1)
+  for x in 0..columns {
+    for bed in 0..world.section.strata.bed_count() {
+      if (x / 30 + bed) % 3 != 0 { _ = world.section.strata.release_oil(x, bed, 1000 * meter) }
+    }
+  }
+
+  world
+}
+
 test "a well drains the pool that it ends in, and not one that it stops short of" {
   has_rivers = each(true, false)
   var world = world_with_pool(has_rivers: has_rivers)
