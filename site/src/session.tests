@@ -1,5 +1,5 @@
-// Plays whole sessions as the page does, and judges each press, tick and step by plain working that
-// shares nothing with the world's code or its claims. So these would notice a slip in either.
+// Plays whole sessions as the page does, and judges each press, tick and step. The working is
+// plain, and uses none of the claims' words, so it doesn't share a slip in those.
 import shading { vec2 }
 import ./landscape { Landscape }
 import ./measures { X, columns, meter }
@@ -150,6 +150,7 @@ fn checked_step(edit world: World, has_rivers: Bool, should_wait: Bool) {
   // The rivers bring at most 78 millimeters for each column, and nothing else adds or takes rock.
   var laid = copy before.section, sea = copy before.sea
   sea.step(edit laid, has_rivers: world.sea.is_settling)
+  expect laid.salt == before.section.salt
   expect rock_in(world) == laid.strata.stacks.sum(stack => stack.thickness)
   expect if world.sea.is_settling {
     rock_in(world) - rock_in(before) <= 78 * columns
