@@ -1,6 +1,7 @@
 // Drops that show which way the oil is going. They hold none of it, but they keep to its paths.
 import shading { Vec2, mix, random, sign, sin, vec2 }
 import ./measures { columns }
+import ./pocket { leads_up }
 import ./section { Section, Site }
 import ./view { meters, nearest_column }
 
@@ -32,6 +33,11 @@ pub fn Drop.place(self, section: Section) -> Vec2 {
 }
 
 pub fn Drop.step(edit self, section: Section) {
+  // A drop only changes its bed by a way that oil could take.
+  claim @bed == old @bed
+    or (old @bed < @bed < section.strata.bed_count()
+      and leads_up(section.strata.stacks[nearest_column(old @column)], old @bed, @bed))
+
   x = nearest_column(@column)
   layer = section.strata.layer(x, @bed)
   @life -= 0.001
