@@ -73,13 +73,7 @@ pub fn Oilfield.step(edit self, edit section: Section, edit spray: Spray) {
 
   @steps += 1
   @run_springs(edit section)
-  prove every pocket: Pocket {
-    pocket.has_no_way_in(section.strata) == pocket.has_no_way_in(before)
-      and pocket.has_no_way_out(section.strata) == pocket.has_no_way_out(before)
-  } by {
-    same_rock_same_ways(pocket, section.strata, before)
-  }
-
+  proof same_rock_same_ways(section.strata, before)
   if section.strata.oil() > 0 { @show_leaks(section.seep(), section, edit spray) }
   @run_wells(edit section)
   for edit drop in @drops { drop.step(section) }

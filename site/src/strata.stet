@@ -168,13 +168,7 @@ pub fn Strata.seep(edit self, floors: [Int]) -> List<Size> {
   }
 
   @spread_along_beds(floors)
-  prove every pocket: Pocket {
-    pocket.has_no_way_in(self) == pocket.has_no_way_in(old self)
-      and pocket.has_no_way_out(self) == pocket.has_no_way_out(old self)
-  } by {
-    same_rock_same_ways(pocket, self, old self)
-  }
-
+  proof same_rock_same_ways(self, old self)
   @let_oil_rise()
 }
 

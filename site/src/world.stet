@@ -4,7 +4,7 @@ import ./landscape { Landscape }
 import ./meadow { Meadow }
 import ./measures { X, columns, meter }
 import ./oilfield { Oilfield }
-import ./pocket { Pocket, same_rock_same_ways, weathered }
+import ./pocket { Pocket, same_rock_same_ways, weathering_moves_no_oil }
 import ./pour { Pour, spout_for }
 import ./sea { Sea }
 import ./section { Section }
@@ -94,21 +94,12 @@ pub fn World.step(edit self, has_rivers: Bool = true) {
   @steps += 1
   @sea.step(edit @section, has_rivers: has_rivers and @lull == 0)
   @section.step()
-  spec shifted = @section.strata
-  prove shifted.has_weathered_from(old @section.strata)
-  @oilfield.step(edit @section, edit @spray)
-  prove every pocket: Pocket {
-    pocket.has_no_way_in(@section.strata) == pocket.has_no_way_in(shifted)
-      and pocket.has_no_way_out(@section.strata) == pocket.has_no_way_out(shifted)
-      and pocket.oil(shifted.stacks) <= pocket.oil(before)
-      and if pocket.stayed_buried(before, @section.strata.stacks) {
-        pocket.oil(shifted.stacks) == pocket.oil(before)
-      }
-  } by {
-    same_rock_same_ways(pocket, @section.strata, shifted)
-    weathered(pocket, old @section.strata, shifted)
-  }
 
+  // The rock has now stopped moving, so the oil seeps through it as the step will leave it.
+  spec shifted = @section.strata
+  proof weathering_moves_no_oil(old @section.strata, shifted)
+  @oilfield.step(edit @section, edit @spray)
+  proof same_rock_same_ways(@section.strata, shifted)
   @meadow.step(@section, @sea.level)
 }
 

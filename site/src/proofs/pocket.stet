@@ -30,9 +30,18 @@ pub proof fn no_more_in_any_column(pocket: Pocket, less: [Column], more: [Column
   )
 }
 
-pub proof fn same_rock_same_ways(pocket: Pocket, a: Strata, b: Strata) {
+pub proof fn same_rock_same_ways(a: Strata, b: Strata) {
   require a.has_same_rock(b)
-  claim pocket.has_walls(a) == pocket.has_walls(b)
+  claim every pocket: Pocket {
+    pocket.has_no_way_in(a) == pocket.has_no_way_in(b)
+      and pocket.has_no_way_out(a) == pocket.has_no_way_out(b)
+  } by {
+    same_ways_for(pocket, a, b)
+  }
+}
+
+proof fn same_ways_for(pocket: Pocket, a: Strata, b: Strata) {
+  require a.has_same_rock(b)
   claim pocket.has_no_way_in(a) == pocket.has_no_way_in(b)
   claim pocket.has_no_way_out(a) == pocket.has_no_way_out(b)
 
@@ -68,7 +77,19 @@ pub proof fn whole_stretch(pocket: Pocket, strata: Strata, bed: Int, left: Int, 
   }
 }
 
-pub proof fn weathered(pocket: Pocket, before: Strata, after: Strata) {
+pub proof fn weathering_moves_no_oil(before: Strata, after: Strata) {
+  require after.has_weathered_from(before)
+  claim every pocket: Pocket {
+    pocket.oil(after.stacks) <= pocket.oil(before.stacks)
+      and if pocket.stayed_buried(before.stacks, after.stacks) {
+        pocket.oil(after.stacks) == pocket.oil(before.stacks)
+      }
+  } by {
+    weathered_pocket(pocket, before, after)
+  }
+}
+
+proof fn weathered_pocket(pocket: Pocket, before: Strata, after: Strata) {
   require after.has_weathered_from(before)
   claim pocket.oil(after.stacks) <= pocket.oil(before.stacks)
   claim if pocket.stayed_buried(before.stacks, after.stacks) {
