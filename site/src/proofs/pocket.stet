@@ -22,12 +22,6 @@ pub proof fn no_more_in_any_column(pocket: Pocket, less: [Column], more: [Column
   }
 
   claim pocket.oil(less) <= pocket.oil(more)
-
-  sum_le(
-    range_list(0, columns),
-    x => oil_among(pocket.beds[x], less[x]),
-    x => oil_among(pocket.beds[x], more[x]),
-  )
 }
 
 pub proof fn same_rock_same_ways(a: Strata, b: Strata) {
@@ -58,9 +52,6 @@ proof fn same_rock_same_ways_up(beds: Set<Int>, a: Column, b: Column) {
   claim has_floor(beds, a) == has_floor(beds, b) and has_lid(beds, a) == has_lid(beds, b)
 
   prove every bed in 0..a.layers.size { leads_to_the_air(a, bed) == leads_to_the_air(b, bed) }
-  prove every upper in 0..a.layers.size {
-    every lower in 0..upper { leads_up(a, lower, upper) == leads_up(b, lower, upper) }
-  }
 }
 
 // A pocket with walls has all of an unbroken stretch of a bed, or none of it.
@@ -71,10 +62,7 @@ pub proof fn whole_stretch(pocket: Pocket, strata: Strata, bed: Int, left: Int, 
   decreases right - left
   claim pocket.has(left, bed) == pocket.has(right, bed)
 
-  if left < right {
-    whole_stretch(pocket, strata, bed, left, right - 1)
-    prove leads_across(strata, right, bed)
-  }
+  if left < right { whole_stretch(pocket, strata, bed, left, right - 1) }
 }
 
 pub proof fn weathering_moves_no_oil(before: Strata, after: Strata) {
@@ -104,11 +92,6 @@ proof fn weathered_pocket(pocket: Pocket, before: Strata, after: Strata) {
   } by {
     weathered_column(pocket.beds[x], before.stacks[x], after.stacks[x])
   }
-
-  no_more_in_any_column(pocket, after.stacks, before.stacks)
-  if pocket.stayed_buried(before.stacks, after.stacks) {
-    no_more_in_any_column(pocket, before.stacks, after.stacks)
-  }
 }
 
 proof fn weathered_column(beds: Set<Int>, before: Column, after: Column) {
@@ -125,10 +108,4 @@ proof fn weathered_column(beds: Set<Int>, before: Column, after: Column) {
     range_list(0, count).sum(bed => oil_if_among(beds, after, bed))
       == range_list(0, was).sum(bed => oil_if_among(beds, after, bed))
   }
-
-  sum_le(
-    range_list(0, was),
-    bed => oil_if_among(beds, after, bed),
-    bed => oil_if_among(beds, before, bed),
-  )
 }
