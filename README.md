@@ -19,10 +19,15 @@ Domes, oil traps and places where the salt has run out are labeled. Where two la
 The salt, the sediment and the oil are kept in whole millimeters, in 320 columns.
 
 ### Proved
-Of the salt (salt.stet), under any loads:
+Of the salt (salt.stet), which moves in short creeps:
 - The amount of salt never changes.
-- Salt only crosses from one column to the next from greater pressure toward less. It always does cross once the difference is worth 4 cm of salt, unless the column that it would leave has run out.
+- In a creep, salt only crosses from one column to the next from greater pressure toward less, and no more crosses than would level the two. It always does cross once the difference is worth 4 cm of salt, unless the column that it would leave has run out.
 - The bedrock never moves, and a column whose salt has run out sinks no further.
+
+Of the salt in the whole world (world.stet, load.stet and gauges.stet):
+- A step of time moves the salt by five creeps and in no other way, with the rivers on or off. Pouring, digging and slumping move none.
+- The loads in those creeps are the weight of the rock, once the rivers have done that step's work. Rock is stiff, so a column's weight is shared with the twelve columns on each side. The weight of the sea and of the oil is left out.
+- The numbers behind Pressure and the arrows are the pressures that a creep would go by, under the rock that's on show. So salt that's about to creep goes from a higher reading to a lower one, and where it passes through a column, it goes the way of the arrow's reading.
 
 Of the oil (column.stet and strata.stet):
 - There's never oil in clay, or more in a layer than fits. The salt has no place to hold any.
@@ -31,24 +36,39 @@ Of the oil (column.stet and strata.stet):
 - So seeping never changes the amount of oil under an unbroken bed of clay. Nor does it add to the oil on either side of a wall, where the salt is bare or has only clay over it.
 - All the oil that's been released is in the rock, has leaked or has been pumped out.
 
+Of the oil in the whole world (world.stet, oilfield.stet and pocket.stet), with its rivers, slumps, springs and wells. A *pocket* is any set of layers, of any shape. The only *ways* for oil are along a porous bed into the next column, and up into the porous layer or the air that lies directly on it.
+- If a step leaves a pocket with no way in, the pocket has gained no oil, unless it has a spring in it. So oil never jumps a gap in its bed, and a drowned spring never sends any across salt or clay.
+- If a step leaves a pocket with no way out, the pocket has lost no oil, unless it has a well in it or the ground was worn down to its oil in that step. So a lid of clay holds, however short it is.
+- Pouring, digging and slumping never add to a layer's oil, and only spill it if more rock is worn off its column than lay over it.
+- A drop that's drawn only changes its bed by a way that oil could take.
+
 Of digging (world.stet):
 - A scoop takes no salt. It takes the same bowl out of the rock however many beds that cuts through, or all the rock where there's less.
 
 Of the labels (labels.stet), given the room that each takes up:
 - No two that are shown overlap. One is only left out if it would overlap one that's shown and comes before it.
 
+### Where the proofs stop
+- The rule of greater pressure toward less is about each creep. A pressure can turn round between two of a step's five, and rock can land between a picture and the next creep.
+- They say where oil may go, and not how much of it goes. A pocket with a spring in it is let off the rule about gaining, and one with a well the rule about losing.
+- They're about calls that return. Indexes, sizes and overflow that aren't proved safe are checked as the page runs, and a failed check is a panic. None of the rules above rests on a check of its own at run time.
+- They end at the numbers. Nothing is proved of what the page draws, or of how it turns the pointer into presses.
+
 ### Only tested
-- How the loads are worked out. Rock is stiff, so a column's weight is shared with the twelve columns on each side. The sea's weight is left out.
-- That oil moves at all, climbs toward traps and makes level pools, and which layer a press releases it into.
-- That basins collect sediment and sink to the bedrock, that domes grow, and that heaps slump.
+- That oil moves at all, climbs toward traps and makes level pools. Which layer a press puts a spring or a well in, how much those give and take, and that a drowned spring finds the nearer edge of its pool.
+- That basins collect sediment and sink to the bedrock, that domes grow, and that heaps slump and lose no rock.
 - That what's poured lands as the rock that was poured.
+- When the rivers wait, and how much they bring.
 - The size of the bowl, and that a dig cuts as deep with the rivers on as off.
 - How much room a label takes up, which the page measures.
+- That the readings become the right colors and arrows. The arrows are compared with the salt's real flow.
 - All that's shown: the picture, the figures and the labels. Tests in a tab with a GPU look for the rocks, the salt, the sea, the trees, the falling grains, the oil, the wells and the arrows. The drops and flecks are only for show, and hold no oil or rock.
+
+session.tests plays drawn sessions from every landscape, at any pace and with the rivers on and off. After each press, tick and step, it checks the oil in each reservoir, the salt's pressures and the amount of rock, without using the claims' words.
 
 A well is a pipe, and takes oil straight out of its layer whatever lies above. Sediment isn't conserved, since rivers and the student bring it and take it away. Columns only move up and down, so a dome never overhangs.
 
 ## The code
-It's all in site/src. Start with world.stet, which steps everything, and section.stet, which joins the salt to the strata. picture/scene.stet draws it from back to front, and app.stet is the page.
+It's all in site/src. Start with world.stet, which steps everything, and section.stet, which joins the salt to the strata. picture/scene.stet draws it from back to front, and app.stet is the page. pocket.stet and load.stet never run, and only define the words that the claims use.
 
 The page uses Stet's look, icons, menus, dialog, tooltips and shortcuts. The figures are a few names and values, and not a table, and the view always shows the whole section, so there's nothing to sort, pan or zoom.
