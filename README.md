@@ -38,7 +38,8 @@ Of the oil (column.stet and strata.stet):
 
 Of the oil in the whole world (world.stet, oilfield.stet and pocket.stet), with its rivers, slumps, springs and wells. A *pocket* is any set of layers, of any shape. The only *ways* for oil are along a porous bed into the next column, and up into the porous layer or the air that lies directly on it.
 - If a step leaves a pocket with no way in, the pocket has gained no oil, unless it has a spring in it. So oil never jumps a gap in its bed, and a drowned spring never sends any across salt or clay.
-- If a step leaves a pocket with no way out, the pocket has lost no oil, unless it has a well in it or the ground was worn down to its oil in that step. So a lid of clay holds, however short it is.
+- If a step leaves a pocket with no way out, the pocket has lost no oil, unless it has a well in it or the ground was worn down to its oil in that step. So a closed trap holds, however short its lid is.
+- In one step, a pocket only gets oil that could run along its bed and then rise into it, whether that was there already or came from a spring. So none goes through a lid that's open at the ends, though it may go round.
 - Pouring, digging and slumping never add to a layer's oil, and only spill it if more rock is worn off its column than lay over it.
 - A drop that's drawn only changes its bed by a way that oil could take.
 

@@ -3,7 +3,7 @@
 import shading { random, vec2 }
 import ./drops { Drop }
 import ./measures { X, columns }
-import ./pocket { Pocket, is_open, same_rock_same_ways, whole_stretch }
+import ./pocket { Pocket, a_part_has_no_more, is_open, same_rock_same_ways, whole_stretch }
 import ./section { Section, Site }
 import ./spray { Spray }
 import ./strata { Strata }
@@ -71,9 +71,18 @@ pub fn Oilfield.step(edit self, edit section: Section, edit spray: Spray) {
     }
   }
 
+  claim every pocket: Pocket {
+    every source: Pocket {
+      if pocket.draws_only_on(source, before) and not (old self).has_spring_in(source) {
+        pocket.oil(section.strata.stacks) <= source.oil(before.stacks)
+      }
+    }
+  }
+
   @steps += 1
   @run_springs(edit section)
   proof same_rock_same_ways(section.strata, before)
+  proof a_part_has_no_more(section.strata.stacks)
   if section.strata.oil() > 0 { @show_leaks(section.seep(), section, edit spray) }
   @run_wells(edit section)
   for edit drop in @drops { drop.step(section) }

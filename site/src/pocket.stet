@@ -88,12 +88,28 @@ pub spec fn has_lid(beds: Set<Int>, stack: Column) -> Bool {
     }
 }
 
+pub spec fn Pocket.has_floors(self, strata: Strata) -> Bool {
+  every x in 0..columns { has_floor(@beds[x], strata.stacks[x]) }
+}
+
 pub spec fn Pocket.has_no_way_in(self, strata: Strata) -> Bool {
-  @has_walls(strata) and every x in 0..columns { has_floor(@beds[x], strata.stacks[x]) }
+  @has_walls(strata) and @has_floors(strata)
 }
 
 pub spec fn Pocket.has_no_way_out(self, strata: Strata) -> Bool {
   @has_walls(strata) and every x in 0..columns { has_lid(@beds[x], strata.stacks[x]) }
+}
+
+// In one step, oil runs along its bed and then rises. So this pocket can only get oil that's
+// already in `source`, even if there's a longer way in, such as round the end of a lid.
+pub spec fn Pocket.draws_only_on(self, source: Pocket, strata: Strata) -> Bool {
+  @is_within(source) and source.has_walls(strata) and @has_floors(strata)
+}
+
+pub spec fn Pocket.is_within(self, other: Pocket) -> Bool {
+  every x in 0..columns {
+    every bed in @beds[x] { other.has(x, bed) }
+  }
 }
 
 // The ground wasn't worn down to any of the pocket's oil.
@@ -136,4 +152,23 @@ pub proof fn beyond_a_gap_has_no_way_in(pocket: Pocket, strata: Strata, bed: Int
   }
 
   claim pocket.has_no_way_in(strata)
+}
+
+// What lies over a lid of clay can't draw on the beds under it, even if the lid is open at both
+// ends.
+pub proof fn over_a_lid_draws_on_younger_beds(
+  over: Pocket,
+  younger: Pocket,
+  strata: Strata,
+  lid: Int,
+) {
+  require 0 <= lid < strata.bed_count()
+  require every x in 0..columns {
+    every bed: Int {
+      younger.has(x, bed) == (lid < bed < strata.bed_count())
+        and over.has(x, bed) == (younger.has(x, bed) and strata.stacks[x].layers[lid].is_seal())
+    }
+  }
+
+  claim over.draws_only_on(younger, strata)
 }

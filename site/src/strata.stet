@@ -4,7 +4,8 @@ import ./column { Column }
 import ./layer { Layer }
 import ./measures { X, columns, meter }
 import ./pocket {
-  Pocket, changed_in_one_column, no_more_in_any_column, same_rock_same_ways, whole_stretch,
+  Pocket, a_part_has_no_more, changed_in_one_column, no_more_in_any_column, same_rock_same_ways,
+  whole_stretch,
 }
 import ./rock { Rock }
 
@@ -154,6 +155,13 @@ pub fn Strata.seep(edit self, floors: [Int]) -> List<Size> {
     if pocket.has_no_way_out(old self) { pocket.oil(@stacks) >= pocket.oil(old @stacks) }
   }
 
+  // Nor does it take a short cut, as through a lid that it could only have got round.
+  claim every pocket: Pocket {
+    every source: Pocket {
+      if pocket.draws_only_on(source, old self) { pocket.oil(@stacks) <= source.oil(old @stacks) }
+    }
+  }
+
   // Oil never gets through an unbroken bed of clay.
   claim every bed in 0..old @bed_count() {
     if (old self).is_unbroken_clay(bed) { @oil_under(bed) == (old self).oil_under(bed) }
@@ -169,6 +177,7 @@ pub fn Strata.seep(edit self, floors: [Int]) -> List<Size> {
 
   @spread_along_beds(floors)
   proof same_rock_same_ways(self, old self)
+  proof a_part_has_no_more(@stacks)
   @let_oil_rise()
 }
 
@@ -181,7 +190,7 @@ fn Strata.let_oil_rise(edit self) -> List<Size> {
   }
 
   claim every pocket: Pocket {
-    if pocket.has_no_way_in(old self) { pocket.oil(@stacks) <= pocket.oil(old @stacks) }
+    if pocket.has_floors(old self) { pocket.oil(@stacks) <= pocket.oil(old @stacks) }
   } by {
     no_more_in_any_column(pocket, @stacks, old @stacks)
   }

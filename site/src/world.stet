@@ -91,6 +91,16 @@ pub fn World.step(edit self, has_rivers: Bool = true) {
     }
   }
 
+  // Nor does it take a short cut, as through a lid that it could only have got round.
+  claim every pocket: Pocket {
+    every source: Pocket {
+      if pocket.draws_only_on(source, @section.strata)
+          and not (old @oilfield).has_spring_in(source) {
+        pocket.oil(@section.strata.stacks) <= source.oil(before)
+      }
+    }
+  }
+
   @steps += 1
   @sea.step(edit @section, has_rivers: has_rivers and @lull == 0)
   @section.step()

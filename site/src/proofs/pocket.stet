@@ -32,10 +32,21 @@ pub proof fn same_rock_same_ways(a: Strata, b: Strata) {
   } by {
     same_ways_for(pocket, a, b)
   }
+
+  claim every pocket: Pocket {
+    every source: Pocket {
+      pocket.draws_only_on(source, a) == pocket.draws_only_on(source, b)
+    }
+  } by {
+    same_ways_for(pocket, a, b)
+    same_ways_for(source, a, b)
+  }
 }
 
 proof fn same_ways_for(pocket: Pocket, a: Strata, b: Strata) {
   require a.has_same_rock(b)
+  claim pocket.has_walls(a) == pocket.has_walls(b)
+  claim pocket.has_floors(a) == pocket.has_floors(b)
   claim pocket.has_no_way_in(a) == pocket.has_no_way_in(b)
   claim pocket.has_no_way_out(a) == pocket.has_no_way_out(b)
 
@@ -107,5 +118,18 @@ proof fn weathered_column(beds: Set<Int>, before: Column, after: Column) {
   prove every count in was..=after.layers.size {
     range_list(0, count).sum(bed => oil_if_among(beds, after, bed))
       == range_list(0, was).sum(bed => oil_if_among(beds, after, bed))
+  }
+}
+
+pub proof fn a_part_has_no_more(stacks: [Column]) {
+  require stacks.size == columns
+  claim every part: Pocket {
+    every whole: Pocket {
+      if part.is_within(whole) { part.oil(stacks) <= whole.oil(stacks) }
+    }
+  } by {
+    prove every x in 0..columns {
+      oil_among(part.beds[x], stacks[x]) <= oil_among(whole.beds[x], stacks[x])
+    }
   }
 }
