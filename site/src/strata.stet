@@ -284,7 +284,7 @@ fn Strata.spread_between(edit self, x: X, floor_rise: Int) {
 fn Strata.exchange(edit self, bed: Size, left: X, right: X, rise: Int) {
   require bed < @bed_count() and left < right
 
-  // This is the only way that oil moves sideways, and its bed has to be there all the way.
+  // The bed has to be there all the way, or oil could cross a pocket's wall.
   proved require every x in left..=right { @stacks[x].layers[bed].holds_oil() }
   claim @is_sideways_from(old self)
 

@@ -37,9 +37,6 @@ pub proof fn same_rock_same_ways(a: Strata, b: Strata) {
     every source: Pocket {
       pocket.draws_only_on(source, a) == pocket.draws_only_on(source, b)
     }
-  } by {
-    same_ways_for(pocket, a, b)
-    same_ways_for(source, a, b)
   }
 }
 
