@@ -115,7 +115,10 @@ pub spec fn Column.has_same_rock(self, other: Column) -> Bool {
 
 // Puts oil into a layer, or takes it out if the amount is negative.
 pub fn Column.change_oil(edit self, bed: Size, amount: Int) {
-  require bed < @layers.size and -@layers[bed].oil <= amount <= @layers[bed].room()
+  require bed < @layers.size
+
+  // This is what keeps oil out of clay, so it isn't left to a check at run time.
+  proved require -@layers[bed].oil <= amount <= @layers[bed].room()
   claim every other in 0..=@layers.size {
     @oil_under(other) == (old self).oil_under(other) + (if bed < other { amount } else { 0 })
   }

@@ -104,10 +104,18 @@ pub fn Salt.creep(edit self, loads: [Int]) {
       -outflow(right_pressure - left_pressure, @thickness[x])
     }
 
-    @thickness[x - 1] -= flow
-    @thickness[x] += flow
+    @pass(x, flow)
     left_pressure = right_pressure
   }
+}
+
+// Moves salt into column x from the one on its left, or the other way if `flow` is negative.
+fn Salt.pass(edit self, x: X, flow: Int) {
+  // No column gives more than it has, so none sinks once its salt has run out.
+  proved require x > 0 and -@thickness[x] <= flow <= @thickness[x - 1]
+
+  @thickness[x - 1] -= flow
+  @thickness[x] += flow
 }
 
 // The salt as one step of the world leaves it, which is five creeps under the same loads.
@@ -132,7 +140,7 @@ fn outflow(force: Int, thickness: Size) -> Int {
   claim 0 <= result <= thickness
   claim if force >= least_push and thickness > 0 { result > 0 }
 
-  // The pressures never cross over, which would make the salt slosh back and forth.
+  // This flow alone can't turn the two pressures round, though those on their far sides may.
   claim 2 * result <= force
 
   thousandths = 25 + 400 * min(thickness, free_thickness) / free_thickness
