@@ -105,6 +105,18 @@ test "oil that's released in the deepest basin ends up over a dome, in the same 
   expect world.oilfield.springs.is_empty()
 }
 
+test "oil under a few centimeters of new sand, and no clay, all gets away" {
+  // She stops the rivers just as they've begun to lay red sand on the limestone.
+  var world = World(:dawn, 1)
+  run(edit world, 2761, has_rivers: true)
+  cover = world.section.strata.layer(160, 3)
+  expect cover.rock == :red_sand and 0 < cover.thickness < 100
+
+  hold(edit world, :oil, world.section.middle_of(Site { x: 160, bed: 2 }), 1)
+  run(edit world, 420)
+  expect world.section.strata.escaped == world.section.strata.released == 240 * 5 * meter
+}
+
 test "a press on the salt, on clay or in the sky releases oil in the nearest porous layer" {
   // The lowest clay in this column runs from 777 to 846 meters.
   section = World(:pillows, 1).section
