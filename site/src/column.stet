@@ -138,6 +138,20 @@ pub spec fn Column.has_risen_from(self, before: Column) -> Bool {
   }
 }
 
+// There's no clay among the beds from `from` up to but not including `to`.
+spec fn Column.is_unsealed(self, from: Int, to: Int) -> Bool {
+  require 0 <= from and to <= @layers.size
+
+  every bed in from..to { not @layers[bed].is_seal() }
+}
+
+// At least a quarter as much oil as a layer held has since gone up through its roof.
+spec fn Column.has_given_up_oil(self, bed: Int, before: Column) -> Bool {
+  require 0 <= bed < before.layers.size == @layers.size
+
+  4 * (before.oil_under(bed + 1) - @oil_under(bed + 1)) >= before.layers[bed].oil
+}
+
 // Lets oil rise from each layer into the one that lies on it. Returns how much reached the ground
 // and got away.
 pub fn Column.let_oil_rise(edit self) -> Size {
@@ -153,6 +167,20 @@ pub fn Column.let_oil_rise(edit self) -> Size {
 
   // It only ever goes into the layer that lies directly on its own, or from the top into the air.
   claim @has_risen_from(old self)
+
+  // Only clay holds oil down. With none over it, oil rises however thin the beds in its way are.
+  claim every bed in 0..@layers.size {
+    if @is_unsealed(bed, @layers.size) { @has_given_up_oil(bed, old self) }
+  }
+
+  // It rises under clay too, until all the rock between it and the clay is full.
+  claim every upper, layer in @layers {
+    every bed in 0..upper {
+      if @is_unsealed(bed, upper + 1) and layer.oil < layer.thickness {
+        @has_given_up_oil(bed, old self)
+      }
+    }
+  }
 
   // Going from the top down keeps oil from rising twice in one step.
   var escaped = 0, above: Size? = none
