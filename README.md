@@ -32,6 +32,7 @@ Of the salt in the whole world (world.stet, load.stet and gauges.stet):
 Of the oil (column.stet and strata.stet):
 - There's never oil in clay, or more in a layer than fits. The salt has no place to hold any.
 - As oil rises in a column, none gets past clay, however thin that is, and none drops into an older bed.
+- Only clay holds it down. Each time that a column's oil rises, at least a quarter of each layer's goes up, however thin the beds in its way are, unless all the rock between it and clay is full.
 - As it moves sideways, it keeps to its own bed, and only goes where that bed is porous and unbroken all the way.
 - So seeping never changes the amount of oil under an unbroken bed of clay. Nor does it add to the oil on either side of a wall, where the salt is bare or has only clay over it.
 - All the oil that's been released is in the rock, has leaked or has been pumped out.
@@ -51,12 +52,12 @@ Of the labels (labels.stet), given the room that each takes up:
 
 ### Where the proofs stop
 - The rule of greater pressure toward less is about each creep. A pressure can turn round between two of a step's five, and rock can land between a picture and the next creep.
-- They say where oil may go, and not how much of it goes. A pocket with a spring in it is let off the rule about gaining, and one with a well the rule about losing.
+- Apart from its rising in a column, they say where oil may go, and not how much of it goes. A pocket with a spring in it is let off the rule about gaining, and one with a well the rule about losing.
 - They're about calls that return. Indexes, sizes and overflow that aren't proved safe are checked as the page runs, and a failed check is a panic. None of the rules above rests on a check of its own at run time.
 - They end at the numbers. Nothing is proved of what the page draws, or of how it turns the pointer into presses.
 
 ### Only tested
-- That oil moves at all, climbs toward traps and makes level pools. Which layer a press puts a spring or a well in, how much those give and take, and that a drowned spring finds the nearer edge of its pool.
+- That each step lets the oil rise, and that it runs along its bed, climbs toward traps and makes level pools. Which layer a press puts a spring or a well in, how much those give and take, and that a drowned spring finds the nearer edge of its pool.
 - That basins collect sediment and sink to the bedrock, that domes grow, and that heaps slump and lose no rock.
 - That what's poured lands as the rock that was poured.
 - When the rivers wait, and how much they bring.

@@ -1,9 +1,9 @@
 // One column of sediment, from the top of the salt up to the ground.
 import ./layer { Layer }
-import ./pocket { has_floor, has_lid, oil_among }
+import ./pocket { has_floor, has_lid, is_open, oil_among }
 import ./rock { Rock }
 
-// A quarter of a layer's oil can rise into the next one in each step.
+// A quarter of a layer's oil can rise out of it in each step.
 const steps_to_rise = 4
 
 // The layers are in the order they were laid down, so a bed has the same number in every column.
@@ -23,7 +23,9 @@ pub type Column {
   claim @oil == @layers.sum(layer => layer.oil)
   claim @weight == @layers.sum(layer => layer.thickness * layer.rock.density)
   claim every method { @worn == old @worn + max(old @thickness - @thickness, 0) }
-  claim every method except [change_oil, let_oil_rise] { @has_weathered_from(old self) }
+  claim every method except [change_oil, let_oil_rise, lift_oil_from] {
+    @has_weathered_from(old self)
+  }
 
 // The depth of rock that lies over a bed.
 pub spec fn Column.cover(self, bed: Int) -> Int {
@@ -152,8 +154,7 @@ spec fn Column.has_given_up_oil(self, bed: Int, before: Column) -> Bool {
   4 * (before.oil_under(bed + 1) - @oil_under(bed + 1)) >= before.layers[bed].oil
 }
 
-// Lets oil rise from each layer into the one that lies on it. Returns how much reached the ground
-// and got away.
+// Lets oil rise from each layer into those above. Returns how much reached the ground and got away.
 pub fn Column.let_oil_rise(edit self) -> Size {
   claim @oil == old @oil - result and @has_same_rock(old self)
 
@@ -165,7 +166,7 @@ pub fn Column.let_oil_rise(edit self) -> Size {
   // Oil never sinks.
   claim every bed in 0..@layers.size { @oil_under(bed) <= (old self).oil_under(bed) }
 
-  // It only ever goes into the layer that lies directly on its own, or from the top into the air.
+  // It only ever goes from a layer into the one that lies on it, or from the top into the air.
   claim @has_risen_from(old self)
 
   // Only clay holds oil down. With none over it, oil rises however thin the beds in its way are.
@@ -183,27 +184,74 @@ pub fn Column.let_oil_rise(edit self) -> Size {
   }
 
   // Going from the top down keeps oil from rising twice in one step.
-  var escaped = 0, above: Size? = none
+  var escaped = 0
   for bed in reverse 0..@layers.size {
     invariant @oil == old @oil - escaped and @has_same_rock(old self)
-    invariant if above is some(upper) { bed <= upper < @layers.size } else { escaped == 0 }
-
-    // No rock lies between this layer and `above`, so there's no clay for the oil to skip.
-    invariant every between in bed..(above else @layers.size) { @layers[between].thickness == 0 }
-
-    if @layers[bed].thickness == 0 { continue }
-    rising = @layers[bed].oil.ceil_div(steps_to_rise)
-    if above is some(upper) {
-      amount = min(rising, @layers[upper].room())
-      @change_oil(bed, -amount)
-      @change_oil(upper, amount)
-    } else {
-      @change_oil(bed, -rising)
-      escaped = rising
+    invariant every lower in 0..bed { @layers[lower].oil == (old @layers)[lower].oil }
+    invariant every done in bed..@layers.size {
+      if @is_unsealed(done, @layers.size) { @has_given_up_oil(done, old self) }
     }
 
-    above = bed
+    invariant every upper, layer in @layers {
+      every done in bed..upper {
+        if @is_unsealed(done, upper + 1) and layer.oil < layer.thickness {
+          @has_given_up_oil(done, old self)
+        }
+      }
+    }
+
+    if @layers[bed].oil > 0 { escaped += @lift_oil_from(bed) }
   }
 
   escaped
+}
+
+// Sends some of a layer's oil upward, to fill each layer in turn until it meets clay. So a thin bed
+// is no bottleneck. Returns how much reached the ground.
+fn Column.lift_oil_from(edit self, bed: Size) -> Size {
+  proved require bed < @layers.size and @layers[bed].oil > 0
+  claim @oil == old @oil - result and @has_same_rock(old self) and @has_risen_from(old self)
+  claim every other in 0..=@layers.size { @oil_under(other) <= (old self).oil_under(other) }
+  claim every other, layer in old @layers {
+    if layer.is_seal() { @oil_under(other) == (old self).oil_under(other) }
+  }
+
+  claim every lower in 0..bed { @layers[lower].oil == (old @layers)[lower].oil }
+  claim every upper in bed + 1..@layers.size { @layers[upper].oil >= (old @layers)[upper].oil }
+  claim if @is_unsealed(bed, @layers.size) { @has_given_up_oil(bed, old self) }
+  claim every upper in bed + 1..@layers.size {
+    if @is_unsealed(bed, upper + 1) and @layers[upper].oil < @layers[upper].thickness {
+      @has_given_up_oil(bed, old self)
+    }
+  }
+
+  rising = @layers[bed].oil.ceil_div(steps_to_rise)
+  var left = rising
+  spec var below = bed
+  for upper in bed + 1..@layers.size {
+    invariant @oil == old @oil and @has_same_rock(old self) and @has_risen_from(old self)
+    invariant 0 <= left <= @layers[bed].oil and @is_unsealed(bed, upper)
+    invariant @oil_under(bed + 1) == (old self).oil_under(bed + 1) - rising + left
+    invariant every done in bed + 1..upper {
+      left == 0 or @layers[done].oil == @layers[done].thickness
+    }
+
+    invariant bed <= below < upper and is_open((old @layers)[below])
+    invariant every between in below + 1..upper { (old @layers)[between].thickness == 0 }
+    invariant every beds: Set<Int> {
+      (if has_floor(beds, old self) and beds.has(below) { beds.has(bed) })
+        and (if has_lid(beds, old self) and beds.has(bed) { beds.has(below) })
+    }
+
+    if @layers[upper].thickness == 0 { continue }
+    if left == 0 or not @layers[upper].rock.is_porous { return 0 }
+    amount = min(left, @layers[upper].room())
+    @change_oil(bed, -amount)
+    @change_oil(upper, amount)
+    left -= amount
+    spec below = upper
+  }
+
+  @change_oil(bed, -left)
+  left
 }
