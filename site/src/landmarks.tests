@@ -1,3 +1,5 @@
+import ./rock { Rock }
+import ./section { Site }
 import ./world { World, hold, run }
 
 fn columns_of(kind: Kind, world: World) -> List<Int> {
@@ -19,6 +21,18 @@ test "oil is only called a trap once it has come to rest" {
   expect world.section.strata.oil() > 400 * meter and columns_of(:trap, world) == []
   run(edit world, 2000)
   expect columns_of(:trap, world) == [160]
+}
+
+test "a trap is labeled though she poured a little limestone between its sand and its clay" {
+  var world = World(:bare, 1)
+  for (rock, ticks) in [(Rock.sand, 240), (:limestone, 2), (:clay, 240)] {
+    hold(edit world, :pour(rock), vec2(160, 900), ticks)
+    run(edit world, 400)
+  }
+
+  hold(edit world, :oil, world.section.middle_of(Site { x: 160, bed: 0 }), 1)
+  run(edit world, 1500)
+  expect world.section.strata.oil() == 1200 * meter and columns_of(:trap, world) == [160]
 }
 
 test "stretches are found at both ends" {
