@@ -35,6 +35,38 @@ test "a trap is labeled though she poured a little limestone between its sand an
   expect world.section.strata.oil() == 1200 * meter and columns_of(:trap, world) == [160]
 }
 
+// Porous beds of these thicknesses, from the bottom up, under a lid. They arch over column 100 and
+// drop by 10 meters in each column, and hold a level pool that's `depth` deep there.
+fn arch_with_pool(thicknesses: [Size], lid: Rock, depth: Int) -> Section {
+  var section = Section(List.filled_by(columns, x => -10 * meter * (x - 100).abs()), :sand)
+  for bed, thickness in thicknesses {
+    section.strata.lay(if bed % 2 == 0 { :sand } else { :limestone })
+    for x in 0..columns { section.strata.deposit(x, thickness) }
+  }
+
+  section.strata.lay(lid)
+  for x in 0..columns {
+    section.strata.deposit(x, 20 * meter)
+    var left = max(depth - 10 * meter * (x - 100).abs(), 0)
+    for bed in reverse 0..thicknesses.size { left -= section.strata.release_oil(x, bed, left) }
+  }
+
+  section
+}
+
+type Depth = Int where 45 * meter <= it <= 300 * meter
+
+test "a pool under clay has one label, at its top, however its rock is divided into beds" (
+  upper_beds: [u16; 6],
+  depth: Depth,
+  is_sealed: Bool,
+) {
+  thicknesses = [Size(50 * meter)] + upper_beds.map(thickness => Size(thickness))
+  section = arch_with_pool(thicknesses, if is_sealed { :clay } else { :ironstone }, depth)
+  top = vec2(100, meters(starting_thickness + thicknesses.sum()))
+  expect traps(section).map(it => it.place) == (if is_sealed { [top] } else { [] })
+}
+
 test "stretches are found at both ends" {
   expect stretches(x => x < 2 or x == 5 or x > 317).map(it => (it.from, it.to))
     == [(0, 2), (5, 6), (318, 320)]
