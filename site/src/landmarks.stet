@@ -1,8 +1,10 @@
 // Finds the things that a geologist would label on the section.
 import shading { Vec2, vec2 }
+import ./column { Column }
 import ./measures { X, columns, meter }
 import ./salt { starting_thickness }
 import ./section { Section }
+import ./strata { Strata }
 import ./view { meters }
 
 pub table Kind | label: Str {
@@ -25,6 +27,9 @@ const most_tilt = 12 * meter
 
 // The columns from `from` up to but not including `to`.
 data Stretch { from: X, to: Int }
+
+// The part of a pool that's in one column, with the first and last of the beds that it's in.
+data Portion { x: X, lowest: Size, highest: Size, oil: Int }
 
 pub fn find(section: Section) -> List<Landmark> { domes(section) + welds(section) + traps(section) }
 
@@ -52,31 +57,75 @@ fn welds(section: Section) -> List<Landmark> {
 }
 
 fn traps(section: Section) -> List<Landmark> {
-  var found = List<Landmark>()
-  for bed in 0..section.strata.bed_count() {
-    for pool in stretches(x => section.strata.layer(x, bed).oil > least_film) {
-      if trap_at(pool, bed, section) is some(place) { found.push(Landmark { kind: :trap, place }) }
+  pools(section.strata)
+    .filter_map(pool => Landmark { kind: :trap, place: try trap_at(pool, section) })
+}
+
+// Each body of oil, whichever beds it's in.
+fn pools(strata: Strata) -> List<List<Portion>> {
+  var waiting = List.filled_by(columns, x => portions_in(strata.stacks[x], x))
+  var found = List<List<Portion>>()
+  for start in 0..columns {
+    while waiting[start].pop() is some(first) {
+      var pool = List<Portion>(), reached: List<Portion> = [first]
+      while reached.pop() is some(portion) {
+        pool.push(portion)
+        for x in [portion.x - 1, portion.x + 1].filter_map(near => X.of(near)) {
+          reached.extend(waiting[x].filter(other => other.shares_a_bed(portion)))
+          waiting[x].retain(other => not other.shares_a_bed(portion))
+        }
+      }
+
+      found.push(pool)
     }
   }
 
   found
 }
 
-// The top of a stretch of oil, if there's enough of it and it has come to rest under clay.
-fn trap_at(pool: Stretch, bed: Size, section: Section) -> Vec2? {
-  xs = List.filled_by(pool.to - pool.from, k => pool.from + k)
-  if xs.sum(x => section.strata.layer(x, bed).oil) < least_pool { return none }
+// A layer's oil joins that of the one under it once it's about full.
+fn portions_in(stack: Column, x: X) -> List<Portion> {
+  var portions = List<Portion>()
+  for bed, layer in stack.layers {
+    if layer.oil == 0 { continue }
+    if layer.is_nearly_full()
+        and portions.last() is some(under)
+        and stack.bed_above(under.highest) == bed {
+      portions[portions.size - 1] = Portion { ..under, highest: bed, oil: under.oil + layer.oil }
+    } else {
+      portions.push(Portion { x, lowest: bed, highest: bed, oil: layer.oil })
+    }
+  }
 
-  crest = try xs.max_by(x => section.roof(x, bed))
-  if section.strata.layer(crest, try section.strata.stacks[crest].bed_above(bed)).holds_oil() {
+  portions.filter(portion => portion.oil > least_film)
+}
+
+fn Portion.shares_a_bed(self, other: Portion) -> Bool {
+  @lowest <= other.highest and other.lowest <= @highest
+}
+
+// The top of a pool, if there's enough of it and it has come to rest under clay.
+fn trap_at(pool: [Portion], section: Section) -> Vec2? {
+  if pool.sum(portion => portion.oil) < least_pool or tilt_of(pool, section) > most_tilt {
     return none
   }
 
-  undersides = xs
-    .filter(x => not section.strata.layer(x, bed).is_nearly_full())
-    .map(x => section.underside(x, bed))
-  if (undersides.max() else 0) - (undersides.min() else 0) > most_tilt { return none }
-  vec2(F32(crest), meters(section.roof(crest, bed)))
+  crest = try pool.max_by(portion => section.roof(portion.x, portion.highest))
+  lid = try section.strata.stacks[crest.x].bed_above(crest.highest)
+  if section.strata.layer(crest.x, lid).holds_oil() { return none }
+  vec2(F32(crest.x), meters(section.roof(crest.x, crest.highest)))
+}
+
+// Each bed's oil finds a level of its own, so this goes by the uppermost in which oil meets water.
+fn tilt_of(pool: [Portion], section: Section) -> Int {
+  afloat = pool.filter(portion => {
+    layer = section.strata.layer(portion.x, portion.lowest)
+    layer.oil > least_film and not layer.is_nearly_full()
+  })
+
+  bed = afloat.map(portion => portion.lowest).max() else return 0
+  undersides = afloat.filter(it => it.lowest == bed).map(it => section.underside(it.x, bed))
+  (undersides.max() else 0) - (undersides.min() else 0)
 }
 
 // The top of the bedrock, halfway along.
