@@ -66,6 +66,21 @@ test "changing the rock halfway through a pour lands as much of each, in one bed
   expect world.section.strata.bed_count() == 2
 }
 
+test "once her heaps have deepened the sea, what she pours into it still lands where she pours" {
+  set_time_limit(4m)
+  var world = World(:bare, 1)
+  for k in 0..20 {
+    hold(edit world, :pour(:sand), vec2(F32(20 + k % 4 * 25), 2000), 300)
+  }
+
+  run(edit world, 300)
+  expect world.sea.level - world.section.surface(240) > 400 * meter
+
+  hold(edit world, :pour(:ironstone), vec2(240, 1500), 20)
+  run(edit world, 300)
+  expect amount_of(world, :ironstone, from: 210, to: 271) == 20 * 16 * 2250
+}
+
 test "the salt leaves the columns that are poured on" {
   has_rivers = each(true, false)
   var poured = World(:pillows, 1)
