@@ -7,7 +7,7 @@ A cross-section through 12.8 km of the earth, drawn by WebGPU. A sea lays colore
     stet test    # runs the tests, some of them in Chromium
 
 ## What you can do
-- **Pour** sand, red sand, limestone, heavy ironstone or sealing clay, and watch the salt creep out from under it. What you pour keeps its rock and its color until it has landed, whatever you choose or pour in the meantime. Where two rocks fall on one spot together, either may end up underneath. Rock that later slides onto a younger bed may mix into that bed.
+- **Pour** sand, red sand, limestone, heavy ironstone or sealing clay, and watch the salt creep out from under it. What you pour keeps its rock and its color until it has landed, whatever you choose or pour in the meantime. Where two rocks fall on one spot together, either may end up underneath. Rock that later slides onto a younger bed may mix into that bed. What lands on ground that's 2,600 m high blows away.
 - **Dig,** which lets the salt rise, and can break a trap open. The rivers wait while you dig, and fill the hole once you let go. Their switch stays as you set it.
 - **Release oil** into a layer. It seeps upward, and pools under arched clay or against the salt. If nothing stops it, it spurts out of the ground.
 - **Drill a well** into a pool, and pump it dry.
@@ -59,10 +59,10 @@ Of the labels (labels.stet), given the room that each takes up:
 ### Only tested
 - That each step lets the oil rise, and that it runs along its bed, climbs toward traps and makes level pools. Which layer a press puts a spring or a well in, how much those give and take, and that a drowned spring finds the nearer edge of its pool.
 - That basins collect sediment and sink to the bedrock, that domes grow, and that heaps slump and lose no rock.
-- That what's poured lands as the rock that was poured.
+- That what's poured lands as the rock that was poured, and near the pointer, however deep the sea is.
 - When the rivers wait, and how much they bring.
 - The size of the bowl, and that a dig cuts as deep with the rivers on as off.
-- How much room a label takes up, which the page measures.
+- Finding the domes, the traps and the places where the salt has run out. How much room a label takes up, which the page measures.
 - That the readings become the right colors and arrows. The arrows are compared with the salt's real flow.
 - All that's shown: the picture, the figures and the labels. Tests in a tab with a GPU look for the rocks, the salt, the sea, the trees, the falling grains, the oil, the wells and the arrows. The drops and flecks are only for show, and hold no oil or rock.
 

@@ -10,6 +10,9 @@ pub const ceiling = 2600 * meter
 
 const grains_per_step = 16
 
+// The waves reach this many meters down.
+const wave_base = 100
+
 // What one grain adds to the columns around it, which keeps a heap smooth.
 const footprint: [Size; _] = [50, 150, 300, 400, 450, 400, 300, 150, 50]
 
@@ -50,10 +53,13 @@ pub fn Pour.step(edit self, edit section: Section, sea_level: Int) {
   }
 }
 
-// Water slows a grain, and spreads the stream out.
+// Water slows a grain. The waves spread the stream out, and below them it sinks straight down.
 fn Grain.fall(edit self, sea_level: F32) {
   @velocity.y -= 0.4
-  if @place.y < sea_level { @velocity = vec2(@velocity.x * 1.02, @velocity.y * 0.86) }
+  if @place.y < sea_level {
+    @velocity = @velocity * vec2(if @place.y > sea_level - wave_base { 1.02 } else { 0.86 }, 0.86)
+  }
+
   @place += @velocity
 }
 
