@@ -296,6 +296,14 @@ test "the keys choose tools and open the help" {
   expect not tab.is_visible("How it works")
 }
 
+test "the world stays paused if she's slow to let go of P" {
+  tab = open_tab("/")
+  tab.key_down("p")
+  tab.key_repeat("p")
+  tab.key_up("p")
+  expect tab.texts(css("[aria-pressed=true]")) == ["Red sand", "Pause", "Rivers"]
+}
+
 test "on a phone, the tools fit and a finger pours" {
   set_time_limit(8m)
   tab = open_blank_tab()
