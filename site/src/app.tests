@@ -304,6 +304,23 @@ test "the world stays paused if she's slow to let go of P" {
   expect tab.texts(css("[aria-pressed=true]")) == ["Red sand", "Pause", "Rivers"]
 }
 
+test "every shortcut acts once, however long its key is held" {
+  set_time_limit(4m)
+  tab = open_tab("/")
+  for command in commands.all {
+    before = tab.screen()
+    tab.key_down(command.keys)
+    pressed = tab.screen()
+    expect pressed != before
+    for _ in 0..3 {
+      tab.key_repeat(command.keys)
+      expect tab.screen() == pressed
+    }
+
+    tab.key_up(command.keys)
+  }
+}
+
 test "on a phone, the tools fit and a finger pours" {
   set_time_limit(8m)
   tab = open_blank_tab()
