@@ -21,6 +21,8 @@ pub const all: List<Command<Action>> = List.filled_by(tools.size, k => Command {
 var listener = shortcuts.Listener()
 
 pub fn press(event: KeyEvent) {
+  // A key that's held would flip its switch back and forth.
+  if event.repeat { return }
   chosen = @listener.press(event, all) else return
   match chosen {
     :choose(tool) => controls.choose_tool(tool)
