@@ -339,6 +339,35 @@ test "on a phone, the tools fit and a finger pours" {
   expect count_in(tab, :red_sand, 97, 384, 104, 400) > 3
 }
 
+// Oil is chosen, and (590, 440) is in the lowest sand.
+fn open_touch_screen() -> BrowserTab {
+  tab = open_blank_tab()
+  tab.add_gpu()
+  tab.add_touch_screen()
+  tab.resize(957, 600)
+  tab.set_frame_rate(15)
+  tab.set_gpu_drawing(false)
+  tab.visit("/")
+  wait(200ms)
+  tab.click("Oil")
+  tab
+}
+
+// A spring gives 15 million barrels a second while it's held, and for four seconds afterward.
+fn million_barrels(tab: BrowserTab) -> Int {
+  tab.texts(css("dd"))[2].cut(' ').0.to_int() else panic("the oil is a number")
+}
+
+test "a finger goes on using its tool when another brushes the screen" {
+  set_time_limit(8m)
+  tab = open_touch_screen()
+  tab.finger_down(css("canvas"), 590, 440)
+  tab.finger_down(css("canvas"), 595, 440, finger: 2)
+  tab.finger_up(finger: 2)
+  wait(6s)
+  expect 88 <= million_barrels(tab) <= 92
+}
+
 test "once the basins are full, the page suggests releasing oil" {
   set_time_limit(8m)
   tab = open_world()
