@@ -368,6 +368,23 @@ test "a finger goes on using its tool when another brushes the screen" {
   expect 88 <= million_barrels(tab) <= 92
 }
 
+test "the tool follows the first finger alone, whether a second rests, moves or lifts" {
+  set_time_limit(8m)
+  (moves, lifts) = (each(false, true), each(false, true))
+  tab = open_touch_screen()
+  tab.finger_down(css("canvas"), 590, 440)
+
+  // Any oil that was released here would leak.
+  tab.finger_down(css("canvas"), 130, 255, finger: 2)
+  if moves { tab.finger_move(css("canvas"), 60, 250, finger: 2) }
+  if lifts { tab.finger_up(finger: 2) }
+  wait(1s)
+  tab.finger_up()
+  wait(5s)
+  expect tab.texts(css("dt")) == ["Age", "Salt", "Oil in the rock"]
+  expect 73 <= million_barrels(tab) <= 77
+}
+
 test "once the basins are full, the page suggests releasing oil" {
   set_time_limit(8m)
   tab = open_world()
