@@ -85,9 +85,9 @@ view Page() {
       on.mount={@screen = element}
       on.pointerdown={controls.press_pointer(event)}
       on.pointermove={controls.move_pointer(event)}
-      on.pointerup={controls.lift_pointer()}
-      on.pointercancel={controls.lose_pointer()}
-      on.pointerleave={controls.lose_pointer()}
+      on.pointerup={controls.lift_pointer(event)}
+      on.pointercancel={controls.lose_pointer(event)}
+      on.pointerleave={controls.lose_pointer(event)}
     ></canvas>
     <Labels survey={@survey}/>
     <Header advice={@advice}/>

@@ -20,13 +20,15 @@ var next_landscape: Landscape? = none
 
 // This is in pixels, and is none when the pointer isn't over the picture.
 var pointer: Vec2? = none
-var is_down = false
+
+// The id of the pointer that's holding the tool down. Any others are ignored until it lets go.
+var holder: Int? = none
 
 // A press is remembered until it's been used, since a quick one can fall between two frames.
 var unused_press: Vec2? = none
 
 // Where the pointer rests, unless it's using a tool.
-pub live hover = if @is_down { none } else { @pointer }
+pub live hover = if @holder is none { @pointer } else { none }
 
 pub fn choose_tool(tool_to_use: Tool) { @tool = tool_to_use }
 pub fn choose_pace(new_pace: Pace) { @pace = new_pace }
@@ -40,17 +42,25 @@ pub fn begin(landscape: Landscape) {
 
 pub fn take_landscape() -> Landscape? { @next_landscape.take() }
 
-pub fn move_pointer(event: PointerEvent) { @pointer = vec2(F32(event.x), F32(event.y)) }
+fn is_free_for(id: Int) -> Bool { @holder is none or @holder == id }
 
-pub fn press_pointer(event: PointerEvent) {
-  if event.button != 0 { return }
-  move_pointer(event)
-  (@is_down, @unused_press) = (true, @pointer)
+pub fn move_pointer(event: PointerEvent) {
+  if is_free_for(event.id) { @pointer = vec2(F32(event.x), F32(event.y)) }
 }
 
-pub fn lift_pointer() { @is_down = false }
+pub fn press_pointer(event: PointerEvent) {
+  if event.button != 0 or not is_free_for(event.id) { return }
+  move_pointer(event)
+  (@holder, @unused_press) = (event.id, @pointer)
+}
 
-pub fn lose_pointer() { (@is_down, @pointer) = (false, none) }
+pub fn lift_pointer(event: PointerEvent) {
+  if is_free_for(event.id) { @holder = none }
+}
+
+pub fn lose_pointer(event: PointerEvent) {
+  if is_free_for(event.id) { (@holder, @pointer) = (none, none) }
+}
 
 // Where the tool should be used in this tick, if anywhere.
 pub fn take_press() -> Vec2? {
@@ -59,5 +69,5 @@ pub fn take_press() -> Vec2? {
     return at
   }
 
-  if @is_down { @pointer } else { none }
+  if @holder is none { none } else { @pointer }
 }
