@@ -321,6 +321,20 @@ test "every shortcut acts once, however long its key is held" {
   }
 }
 
+test "with only a keyboard, she can find out what a rock is, and release oil into it" {
+  set_time_limit(8m)
+  tab = open_world()
+  tab.set_gpu_drawing(false)
+  tab.press("7")
+  tab.press("tab")
+  for _ in 0..3 { tab.press("up") }
+  wait(140ms)
+  expect tab.texts(css(".note")).any(note => note.starts_with("Sand, "))
+  tab.press("space")
+  wait(5s)
+  expect million_barrels(tab) == 60
+}
+
 test "on a phone, the tools fit and a finger pours" {
   set_time_limit(8m)
   tab = open_blank_tab()
