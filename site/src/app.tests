@@ -1,5 +1,8 @@
 import test_tabs { BrowserTab, css, open_blank_tab, open_tab, wait }
-import ./looking { color_at, core_sample, count_in, hold_at, let_pass, open_world, stuff_at }
+import ./looking {
+  color_at, core_sample, count_in, hold_at, let_pass, open_world, stuff_at, visit_world,
+}
+import ./tool
 
 with test_tabs
 
@@ -335,6 +338,44 @@ test "with only a keyboard, she can find out what a rock is, and release oil int
   expect million_barrels(tab) == 60
 }
 
+test "every tool does the same from the keys as from the mouse" {
+  set_time_limit(8m)
+  (mouse, keys) = (open_blank_tab(browser: "mouse"), open_blank_tab(browser: "keys"))
+  for tab in [mouse, keys] { visit_world(tab) }
+  wait(200ms)
+
+  // The keys begin in the middle of the window, and go 12 pixels at a time, or 2 with Shift.
+  keys.press("tab")
+  for key in ["up", "up", "up", "left", "shift+right", "shift+down"] { keys.press(key) }
+  mouse.point_at(css("canvas"), 468.5, 266)
+  for k in 1..=tool.tools.size {
+    for tab in [mouse, keys] { tab.press("{k}") }
+    key = if k % 2 == 0 { "space" } else { "enter" }
+    mouse.pointer_down()
+    keys.key_down(key)
+    wait(200ms)
+    mouse.pointer_up()
+    keys.key_up(key)
+    wait(2s)
+    expect keys.count(css(".note")) == 1
+    expect keys.texts(css(".note, dd")) == mouse.texts(css(".note, dd"))
+  }
+
+  expect keys.texts(css("dt")).has("Pumped")
+}
+
+test "a tool that's held by a key is let go when the focus leaves the section" {
+  set_time_limit(8m)
+  tab = open_world()
+  tab.set_gpu_drawing(false)
+  for key in ["7", "tab", "up", "up", "up"] { tab.press(key) }
+  tab.key_down("space")
+  wait(1s)
+  tab.press("tab")
+  wait(6s)
+  expect 73 <= million_barrels(tab) <= 77
+}
+
 test "on a phone, the tools fit and a finger pours" {
   set_time_limit(8m)
   tab = open_blank_tab()
@@ -356,12 +397,8 @@ test "on a phone, the tools fit and a finger pours" {
 // Oil is chosen, and (590, 440) is in the lowest sand.
 fn open_touch_screen() -> BrowserTab {
   tab = open_blank_tab()
-  tab.add_gpu()
   tab.add_touch_screen()
-  tab.resize(957, 600)
-  tab.set_frame_rate(15)
-  tab.set_gpu_drawing(false)
-  tab.visit("/")
+  visit_world(tab)
   wait(200ms)
   tab.click("Oil")
   tab

@@ -2,13 +2,17 @@
 import test_tabs { BrowserTab, TestColor, css, open_blank_tab, wait }
 
 // In a window this wide, column x is 3x pixels from the left.
-pub fn open_world() -> BrowserTab {
-  tab = open_blank_tab()
+pub fn visit_world(tab: BrowserTab) {
   tab.add_gpu()
   tab.resize(957, 600)
   tab.set_frame_rate(15)
   tab.set_gpu_drawing(false)
   tab.visit("/")
+}
+
+pub fn open_world() -> BrowserTab {
+  tab = open_blank_tab()
+  visit_world(tab)
   let_pass(tab, 100ms)
   tab
 }
