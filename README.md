@@ -12,6 +12,7 @@ A cross-section through 12.8 km of the earth, drawn by WebGPU. A sea lays colore
 - **Release oil** into a layer. It seeps upward, and pools under arched clay or against the salt. If nothing stops it, it spurts out of the ground.
 - **Drill a well** into a pool, and pump it dry.
 - Pause or hurry time, stop the rivers, color the salt by its pressure, or begin again from one of four landscapes, down to bare salt. Point at any rock to see what it is, and press `?` for the keys.
+- Work without a mouse: Tab to the section, move the ring with the arrow keys, and hold Space or Enter.
 
 Domes, oil traps and places where the salt has run out are labeled. Where two labels would overlap, one is shown: a trap before a dome, a dome before "Salt has run out", and of two alike, the one on the left.
 

@@ -3,7 +3,8 @@
 
 html, body { margin: 0; height: 100%; overflow: hidden; background: #1d1828; }
 main { color: #fbf4ee; user-select: none; -webkit-user-select: none; }
-canvas { position: fixed; inset: 0; width: 100%; height: 100%; touch-action: none; cursor: crosshair; }
+canvas { position: fixed; inset: 0; width: 100%; height: 100%; touch-action: none; cursor: crosshair; outline: none; }
+.crosshair { position: fixed; width: 18px; height: 18px; translate: -50% -50%; border: 2px solid white; border-radius: 50%; box-shadow: 0 0 0 2px #1d1828, inset 0 0 0 2px #1d1828; pointer-events: none; }
 
 .panel { border-radius: 14px; background: rgb(20 18 38 / 0.62); }
 
@@ -19,6 +20,7 @@ canvas { position: fixed; inset: 0; width: 100%; height: 100%; touch-action: non
 .figures dd { margin: 0; text-align: right; }
 
 .help { user-select: text; }
+.help h2 { outline: none; }
 .help p { margin: 0.6em 0; color: inherit; }
 .help dl.shortcuts { columns: 2; display: block; }
 

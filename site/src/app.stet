@@ -80,7 +80,8 @@ live advice = if @has_gpu == false {
 view Page() {
   <main class="dark" on.keydown={commands.press(event)}>
     <canvas
-      role="img"
+      role="application"
+      tabindex="0"
       aria-label="A cross-section of colored beds of rock, bent by domes of salt."
       on.mount={@screen = element}
       on.pointerdown={controls.press_pointer(event)}
@@ -88,7 +89,13 @@ view Page() {
       on.pointerup={controls.lift_pointer(event)}
       on.pointercancel={controls.lose_pointer(event)}
       on.pointerleave={controls.lose_pointer(event)}
+      on.keydown={controls.press_key(event)}
+      on.keyup={controls.lift_key(event)}
+      on.blur={controls.lose_focus()}
     ></canvas>
+    if controls.crosshair is some(at) {
+      <span class="crosshair" style.left="{at.x}px" style.top="{at.y}px"></span>
+    }
     <Labels survey={@survey}/>
     <Header advice={@advice}/>
     <aside class="panel figures"><Figures survey={@survey}/></aside>

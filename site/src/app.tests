@@ -293,8 +293,9 @@ test "the keys choose tools and open the help" {
   tab.press("p")
   tab.press("r")
   expect tab.texts(css("[aria-pressed=true]")) == ["Oil", "Pause"]
+  tab.resize(800, 400)
   tab.press("?")
-  expect tab.is_visible("How it works")
+  expect tab.is_visible("How it works") and tab.bounding_box(css("h2")).y > 0
   tab.click("Close")
   expect not tab.is_visible("How it works")
 }
@@ -330,7 +331,10 @@ test "with only a keyboard, she can find out what a rock is, and release oil int
   tab.set_gpu_drawing(false)
   tab.press("7")
   tab.press("tab")
-  for _ in 0..3 { tab.press("up") }
+  for key in ["up", "shift+down"] {
+    for _ in 0..3 { tab.press(key) }
+  }
+
   wait(140ms)
   expect tab.texts(css(".note")).any(note => note.starts_with("Sand, "))
   tab.press("space")
@@ -374,6 +378,22 @@ test "a tool that's held by a key is let go when the focus leaves the section" {
   tab.press("tab")
   wait(6s)
   expect 73 <= million_barrels(tab) <= 77
+}
+
+test "after the mouse has been used, a key first shows the ring, which stays in the window" {
+  set_time_limit(8m)
+  tab = open_world()
+  tab.set_gpu_drawing(false)
+  tab.click("Oil")
+  tab.focus(css("canvas"))
+  tab.point_at(css("canvas"), 100, 100)
+  expect tab.count(css(".crosshair")) == 0
+  tab.press("space")
+  wait(200ms)
+  expect tab.texts(css("dt")) == ["Age", "Salt"]
+  for _ in 0..27 { tab.press("up") }
+  ring = tab.bounding_box(css(".crosshair"))
+  expect (ring.x + ring.width / 2, ring.y + ring.height / 2) == (478.5, 0.0)
 }
 
 test "on a phone, the tools fit and a finger pours" {

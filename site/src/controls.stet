@@ -1,5 +1,5 @@
 // What the student has chosen, and where her pointer is.
-import shading { Vec2, vec2 }
+import shading { Vec2, clamp, vec2 }
 import ./landscape { Landscape }
 import ./tool { Tool }
 
@@ -21,14 +21,24 @@ var next_landscape: Landscape? = none
 // This is in pixels, and is none when the pointer isn't over the picture.
 var pointer: Vec2? = none
 
-// The id of the pointer that's holding the tool down. Any others are ignored until it lets go.
-var holder: Int? = none
+// The keys have a place of their own, which they keep while she's away at the toolbar.
+var keys_place: Vec2? = none
+var is_steered = false
+pub live crosshair = if @is_steered { @keys_place } else { none }
+
+// Where she's pointing, with whichever she used last.
+live aim = if @is_steered { @keys_place } else { @pointer }
+
+type Holder = pointer(id: Int) | keys
+
+// What's holding the tool down. Any others are ignored until it lets go.
+var holder: Holder? = none
 
 // A press is remembered until it's been used, since a quick one can fall between two frames.
 var unused_press: Vec2? = none
 
 // Where the pointer rests, unless it's using a tool.
-pub live hover = if @holder is none { @pointer } else { none }
+pub live hover = if @holder is none { @aim } else { none }
 
 pub fn choose_tool(tool_to_use: Tool) { @tool = tool_to_use }
 pub fn choose_pace(new_pace: Pace) { @pace = new_pace }
@@ -42,24 +52,69 @@ pub fn begin(landscape: Landscape) {
 
 pub fn take_landscape() -> Landscape? { @next_landscape.take() }
 
-fn is_free_for(id: Int) -> Bool { @holder is none or @holder == id }
+fn is_free_for(user: Holder) -> Bool { @holder is none or @holder == user }
+
+fn let_go(user: Holder) {
+  if @holder == user { @holder = none }
+}
 
 pub fn move_pointer(event: PointerEvent) {
-  if is_free_for(event.id) { @pointer = vec2(F32(event.x), F32(event.y)) }
+  if not is_free_for(:pointer(event.id)) { return }
+  (@pointer, @is_steered) = (vec2(F32(event.x), F32(event.y)), false)
 }
 
 pub fn press_pointer(event: PointerEvent) {
-  if event.button != 0 or not is_free_for(event.id) { return }
+  if event.button != 0 or not is_free_for(:pointer(event.id)) { return }
   move_pointer(event)
-  (@holder, @unused_press) = (event.id, @pointer)
+  (@holder, @unused_press) = (Holder.pointer(event.id), @pointer)
 }
 
-pub fn lift_pointer(event: PointerEvent) {
-  if is_free_for(event.id) { @holder = none }
-}
+pub fn lift_pointer(event: PointerEvent) { let_go(:pointer(event.id)) }
 
 pub fn lose_pointer(event: PointerEvent) {
-  if is_free_for(event.id) { (@holder, @pointer) = (none, none) }
+  lift_pointer(event)
+  if @holder is none { @pointer = none }
+}
+
+// The arrows move the crosshair, and Space or Enter holds the tool down.
+pub fn press_key(event: KeyEvent) {
+  if event.ctrl or event.alt or event.meta or not is_free_for(:keys) { return }
+  stride: F32 = if event.shift { 2 } else { 12 }
+  match event.key {
+    "ArrowLeft" => steer(vec2(-stride, 0))
+    "ArrowRight" => steer(vec2(stride, 0))
+    "ArrowUp" => steer(vec2(0, -stride))
+    "ArrowDown" => steer(vec2(0, stride))
+    " " | "Enter" => {
+      // The tool is never used at a place that she hasn't been shown.
+      if @is_steered and not event.repeat { (@holder, @unused_press) = (Holder.keys, @keys_place) }
+      steer(Vec2.zero())
+    }
+    else => return
+  }
+
+  event.prevent_default()
+}
+
+pub fn lift_key(event: KeyEvent) {
+  if event.key is " " | "Enter" { let_go(:keys) }
+
+  // She has just come to the picture, and the crosshair shows that it has the focus.
+  if event.key == "Tab" and @holder is none { steer(Vec2.zero()) }
+}
+
+// A key that's let go elsewhere is never heard of.
+pub fn lose_focus() {
+  let_go(:keys)
+  @is_steered = false
+}
+
+// The crosshair begins in the middle of the window, and stays inside it.
+fn steer(by: Vec2) {
+  (width, height) = Window.size()
+  size = vec2(F32(width), F32(height))
+  to = (@keys_place else size / 2) + by
+  (@keys_place, @is_steered) = (vec2(clamp(to.x, 0, size.x), clamp(to.y, 0, size.y)), true)
 }
 
 // Where the tool should be used in this tick, if anywhere.
@@ -69,5 +124,5 @@ pub fn take_press() -> Vec2? {
     return at
   }
 
-  if @holder is none { none } else { @pointer }
+  if @holder is none { none } else { @aim }
 }

@@ -31,7 +31,8 @@ pub view Header(advice: Str) {
 
 view Help() {
   <dialog.Dialog class="help" aria-label="How it works" on.close={controls.toggle_help()}>
-    <h2>"How it works"</h2>
+    // With the focus on Close, a short window would open it scrolled to the end.
+    <h2 tabindex="-1" autofocus>"How it works"</h2>
     <p>
       "Over millions of years, rock salt flows like stiff putty, from greater pressure toward less. "
       "Sediment is heavier than salt, so a basin sinks, collects more and sinks further, until the "
@@ -42,6 +43,10 @@ view Help() {
       "clay, or where its bed ends against clay or salt."
     </p>
     <p>"The section is 12.8 km wide, and its heights are exaggerated."</p>
+    <p>
+      "Without a mouse, press Tab until a ring appears on the section. The arrow keys move it, in "
+      "small steps with Shift, and Space or Enter holds the tool down there."
+    </p>
     <shortcuts.Sheet commands={commands.all}/>
     <footer><button class="primary" on.click={controls.toggle_help()}>"Close"</button></footer>
   </dialog.Dialog>
