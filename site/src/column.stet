@@ -186,18 +186,9 @@ pub fn Column.let_oil_rise(edit self) -> Size {
   // Going from the top down keeps oil from rising twice in one step.
   var escaped = 0
   for bed in reverse 0..@layers.size {
-    invariant @oil == old @oil - escaped and @has_same_rock(old self)
     invariant every lower in 0..bed { @layers[lower].oil == (old @layers)[lower].oil }
     invariant every done in bed..@layers.size {
       if @is_unsealed(done, @layers.size) { @has_given_up_oil(done, old self) }
-    }
-
-    invariant every upper, layer in @layers {
-      every done in bed..upper {
-        if @is_unsealed(done, upper + 1) and layer.oil < layer.thickness {
-          @has_given_up_oil(done, old self)
-        }
-      }
     }
 
     if @layers[bed].oil > 0 { escaped += @lift_oil_from(bed) }

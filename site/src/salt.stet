@@ -94,6 +94,12 @@ pub fn Salt.creep(edit self, loads: [Int]) {
     }
 
     invariant every done in 1..x {
+      if push(old self, loads, done) <= -least_push {
+        crossed(old self, self, done) < 0 or (old @thickness)[done] == 0
+      }
+    }
+
+    invariant every done in 1..x {
       2 * crossed(old self, self, done).abs() <= push(old self, loads, done).abs()
     }
 
