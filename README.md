@@ -6,6 +6,14 @@ A cross-section through 12.8 km of the earth, drawn by WebGPU. A sea lays colore
     stet prove   # proves the rules
     stet test    # runs the tests, some of them in Chromium
 
+## Questions for the owner
+The spec doesn't settle these.
+1. **Should her world be kept?** A reload loses it, and so does choosing a new landscape, which doesn't ask first. The page could ask, and could save the world in the browser.
+2. **Should a pool fill downward into an older porous bed?** Oil never does, so a big pool in red sand hangs down a dome's sides while the limestone in the crest stays dry, though it's higher. Real oil would find one level in both.
+3. **Should the sea have weight?** It has none, so salt rises under a flooded hole as it would under a dry one. Water is nearly half as heavy as salt.
+4. **Should a column's pressure be its own?** Its load is shared with twelve columns on each side, which keeps domes from being spikes. Judged by the rock directly over it, salt goes the wrong way at about a quarter of the opening landscape's columns.
+5. **Should clay that's too thin to see be a seal?** A millimeter is, so a pool can seem to have no lid. Thin clay could leak, or be drawn thicker than it is.
+
 ## What you can do
 - **Pour** sand, red sand, limestone, heavy ironstone or sealing clay, and watch the salt creep out from under it. What you pour keeps its rock and its color until it has landed, whatever you choose or pour in the meantime. Where two rocks fall on one spot together, either may end up underneath. Rock that later slides onto a younger bed may mix into that bed. What lands on ground that's 2,600 m high blows away.
 - **Dig,** which lets the salt rise, and can break a trap open. The rivers wait while you dig, and fill the hole once you let go. Their switch stays as you set it.
@@ -55,15 +63,17 @@ Of the labels (labels.stet), given the room that each takes up:
 - The rule of greater pressure toward less is about each creep. A pressure can turn round between two of a step's five, and rock can land between a picture and the next creep.
 - Apart from its rising in a column, they say where oil may go, and not how much of it goes. A pocket with a spring in it is let off the rule about gaining, and one with a well the rule about losing.
 - They're about calls that return. Indexes, sizes and overflow that aren't proved safe are checked as the page runs, and a failed check is a panic. None of the rules above rests on a check of its own at run time.
-- They end at the numbers. Nothing is proved of what the page draws, or of how it turns the pointer into presses.
+- They end at the numbers. Nothing is proved of what the page draws, or of how it turns the pointer and the keys into presses.
 
 ### Only tested
-- That each step lets the oil rise, and that it runs along its bed, climbs toward traps and makes level pools. Which layer a press puts a spring or a well in, how much those give and take, and that a drowned spring finds the nearer edge of its pool.
+- That each step lets the oil rise, and that it runs along its bed, climbs toward traps and makes a level pool in each bed. Which layer a press puts a spring or a well in, how much those give and take, and that a drowned spring finds the nearer edge of its pool.
 - That basins collect sediment and sink to the bedrock, that domes grow, and that heaps slump and lose no rock.
 - That what's poured lands as the rock that was poured, and near the pointer, however deep the sea is.
 - When the rivers wait, and how much they bring.
 - The size of the bowl, and that a dig cuts as deep with the rivers on as off.
-- Finding the domes, the traps and the places where the salt has run out. How much room a label takes up, which the page measures.
+- Finding the domes, the traps and the places where the salt has run out. A pool is one trap, however many beds it fills.
+- How much room a label takes up, which the page measures.
+- That the keys do what the mouse does, that a held shortcut acts once, and that a second finger is ignored.
 - That the readings become the right colors and arrows. The arrows are compared with the salt's real flow.
 - All that's shown: the picture, the figures and the labels. Tests in a tab with a GPU look for the rocks, the salt, the sea, the trees, the falling grains, the oil, the wells and the arrows. The drops and flecks are only for show, and hold no oil or rock.
 
