@@ -2,6 +2,7 @@
 // that levels a pool.
 import ./landmarks
 import ./measures { X, columns, meter }
+import ./rock { Rock }
 import ./section { Section, Site }
 import ./tool { Tool }
 import ./world { World, hold, run }
@@ -92,4 +93,207 @@ test "sand that stands far above a pool's underside stays dry, since there's cla
   (_, highest) = undersides(world.section)
   expect world.section.roof(km_6_3, 0) > highest + 70 * meter
   expect world.section.strata.stacks.all(stack => stack.layers[0].oil == 0)
+}
+
+// ## Drawn reservoirs
+
+// The porous layers that touch one, and whose roofs are higher than `level`.
+fn touching_above(section: Section, site: Site, level: Int) -> List<Site> {
+  layers = section.strata.stacks[site.x].layers
+  var sites = [site.x - 1, site.x + 1].filter_map(x => Site { x: try X.of(x), bed: site.bed })
+  if layers[..site.bed].find_last_where(it => it.thickness > 0) is some(bed) {
+    sites.push(Site { x: site.x, bed })
+  }
+
+  if layers[site.bed + 1..].find_where(it => it.thickness > 0) is some(gap) {
+    sites.push(Site { x: site.x, bed: site.bed + 1 + gap })
+  }
+
+  sites.filter(it => {
+    layer = section.strata.layer(it.x, it.bed)
+    layer.thickness > 0 and layer.rock != :clay and section.roof(it.x, it.bed) > level
+  })
+}
+
+// A layer with dry rock that some oil could reach, while staying 5 meters above its own underside.
+// There's none where every pool is level, and fills all that it should.
+fn dry_rock_in_reach(section: Section) -> Site? {
+  oily = List
+    .filled_by(columns * section.strata.bed_count(), k => Site { x: k % columns, bed: k / columns })
+    .filter(site => section.strata.layer(site.x, site.bed).oil > 0)
+
+  // The lowest oil can reach the most, so no layer has to be tried twice.
+  var tried = Set<Site>()
+  for start in oily.sorted_by(site => section.underside(site.x, site.bed)) {
+    level = section.underside(start.x, start.bed) + 5 * meter
+    var waiting: List<Site> = [start]
+    while waiting.pop() is some(site) {
+      if tried.has(site) { continue }
+      tried.add(site)
+      has_room = section.strata.layer(site.x, site.bed).room() > 0
+      if has_room and section.underside(site.x, site.bed) > level { return site }
+      waiting.extend(touching_above(section, site, level))
+    }
+  }
+
+  none
+}
+
+// Salt whose top has a crest at column 100, a trough 150 meters lower at column 115, and a higher
+// crest at column 150. It slopes by 10 meters in each column.
+fn two_arches() -> Section {
+  Section(
+    List.filled_by(columns, x => 10 * meter * max(-(x - 100).abs(), 20 - (x - 150).abs())),
+    :clay,
+  )
+}
+
+fn lay_bed(edit section: Section, rock: Rock, thickness: fn(X) -> Size) {
+  section.strata.lay(rock)
+  for x in 0..columns { section.strata.deposit(x, thickness(x)) }
+}
+
+fn seep_for(edit section: Section, steps: Int) {
+  for _ in 0..steps { _ = section.seep() }
+}
+
+// Thicknesses of beds, from a millimeter to 60 meters.
+const grades: [Size; _] = [1, 3, 10, 30, 100, 300, 1000, 2000, 4000, 8000, 15_000, 30_000, 60_000]
+type Grade = Int where 0 <= it < 13
+type Offset = Int where -15 <= it <= 15
+type Reach = Int where 0 <= it <= 25
+
+// A bed near the lower crest. It thins by 7 meters in each column toward its ends.
+data Lens { rock: Rock, grade: Grade, middle: Offset, reach: Reach }
+
+fn Lens.thickness(self, x: X) -> Size {
+  min(grades[12 - @grade], 7 * meter * max(25 - @reach - (x - 100 - @middle).abs(), 0))
+}
+
+// This grows whenever any oil moves to a higher place.
+fn lift_of(section: Section) -> Int {
+  List
+    .filled_by(columns, x => {
+      List
+        .filled_by(section.strata.bed_count(), bed => {
+          section.strata.layer(x, bed).oil * (section.roof(x, bed) + section.underside(x, bed))
+        })
+        .sum()
+    })
+    .sum()
+}
+
+test "however its beds come and go, a pool never rests with dry rock in reach" (
+  lenses: [Lens; 6],
+  soaked: [(Offset, u8); 8],
+) {
+  set_time_limit(4m)
+  var section = two_arches()
+  for lens in lenses { lay_bed(edit section, lens.rock, x => lens.thickness(x)) }
+  lay_bed(edit section, :clay, _ => meter)
+  for k, (middle, pick) in soaked {
+    bed = (k + pick) % section.strata.bed_count()
+    for x in 97 + middle..=103 + middle { _ = section.strata.release_oil(x, bed, 100 * meter) }
+  }
+
+  // The last of a spill is a trickle, so it may not have ended when the time is up.
+  for _ in 0..20 {
+    before = lift_of(section)
+    seep_for(edit section, second)
+    if dry_rock_in_reach(section) is none { break }
+    expect lift_of(section) > before
+  }
+
+  expect section.strata.escaped == 0
+}
+
+test "a pool finds one level through two beds that only overlap at the crest" (grade: Grade) {
+  set_time_limit(4m)
+  var section = two_arches()
+  lay_bed(edit section, :sand, x => if x < 97 {
+    40 * meter
+  } else if x <= 100 {
+    grades[grade]
+  } else {
+    0
+  })
+
+  lay_bed(edit section, :limestone, x => if x > 103 {
+    40 * meter
+  } else if x >= 100 {
+    grades[grade]
+  } else {
+    0
+  })
+
+  lay_bed(edit section, :clay, _ => meter)
+  for x in 84..=100 { _ = section.strata.release_oil(x, 1, 100 * meter) }
+  seep_for(edit section, 5 * second)
+  expect dry_rock_in_reach(section) is none
+}
+
+// Two arches under 80 meters of porous rock and a lid. The rock is split into a bed of each of
+// these grades, as far as they fit, and the rest of it is one more bed, at the top or the bottom.
+fn split_reservoir(splits: [Grade], is_rest_on_top: Bool = false) -> Section {
+  var thicknesses = List<Size>()
+  for grade in splits {
+    if thicknesses.sum() + grades[grade] < 80 * meter { thicknesses.push(grades[grade]) }
+  }
+
+  thicknesses.insert(
+    if is_rest_on_top { thicknesses.size } else { 0 },
+    80 * meter - thicknesses.sum(),
+  )
+  var section = two_arches()
+  for bed, thickness in thicknesses { lay_bed(edit section, Rock.all[bed % 4], _ => thickness) }
+  lay_bed(edit section, :clay, _ => meter)
+  section
+}
+
+// Fills a column's porous rock from the top.
+fn soak(edit section: Section, x: X) {
+  for bed in 0..section.strata.bed_count() { _ = section.strata.release_oil(x, bed, 80 * meter) }
+}
+
+// The oil that each column would hold if the lower arch had a pool this deep.
+fn pool_of_depth(depth: Int) -> List<Int> {
+  List.filled_by(columns, x => (depth - 10 * meter * (x - 100).abs()).clamp(0, 80 * meter))
+}
+
+fn is_within_5_meters(section: Section, oil: [Int], to: Int = columns) -> Bool {
+  List.filled_by(to, x => section.strata.stacks[x].oil - oil[x]).all(it => it.abs() <= 5 * meter)
+}
+
+test "however a reservoir is split into beds, its pool is that of one bed, as soon" (
+  splits: [Grade; 6],
+  is_rest_on_top: Bool,
+) {
+  set_time_limit(4m)
+  var split = split_reservoir(splits, is_rest_on_top), whole = split_reservoir([])
+  for x in 85..97 {
+    soak(edit split, x)
+    soak(edit whole, x)
+  }
+
+  for _ in 0..10 * second {
+    if is_within_5_meters(whole, pool_of_depth(100 * meter)) { break }
+    seep_for(edit whole, 1)
+    seep_for(edit split, 1)
+  }
+
+  seep_for(edit split, second)
+  expect is_within_5_meters(whole, pool_of_depth(100 * meter))
+  expect is_within_5_meters(split, pool_of_depth(100 * meter))
+}
+
+test "however a reservoir is split into beds, a trap spills no more than it can't hold" (
+  splits: [Grade; 6],
+  is_rest_on_top: Bool,
+) {
+  set_time_limit(4m)
+  var section = split_reservoir(splits, is_rest_on_top)
+  for x in 75..110 { soak(edit section, x) }
+  seep_for(edit section, 30 * second)
+  expect is_within_5_meters(section, pool_of_depth(150 * meter), to: 116)
+  expect dry_rock_in_reach(section) is none
 }
