@@ -70,6 +70,15 @@ pub fn Column.loose(self) -> Size { @layers.last()?.thickness else 0 }
 pub fn Column.roof(self, bed: Size) -> Int { @layers[..=bed].sum(layer => layer.thickness) }
 pub fn Column.underside(self, bed: Size) -> Int { @roof(bed) - @layers[bed].oil }
 
+// The height of every layer's roof, if the column's floor is at this one.
+pub fn Column.roofs(self, floor: Int) -> List<Int> {
+  var height = floor
+  @layers.map(layer => {
+    height += layer.thickness
+    height
+  })
+}
+
 // The bed that lies directly on this one, or none if this one is at the surface.
 pub fn Column.bed_above(self, bed: Size) -> Size? {
   for upper in bed + 1..@layers.size {
@@ -77,6 +86,11 @@ pub fn Column.bed_above(self, bed: Size) -> Size? {
   }
 
   none
+}
+
+// The bed that this one lies directly on, or none if this one lies on the salt.
+pub fn Column.bed_below(self, bed: Size) -> Size? {
+  @layers[..bed].find_last_where(layer => layer.thickness > 0)
 }
 
 pub fn Column.begin_bed(edit self, rock: Rock) { @layers.push(Layer { rock }) }

@@ -7,12 +7,20 @@ import ./pocket {
   Pocket, a_part_has_no_more, changed_in_one_column, no_more_in_any_column, same_rock_same_ways,
   whole_stretch,
 }
+import ./pool { Part }
 import ./rock { Rock }
+import ./section { Site }
 
 // Oil runs along a bed at its fastest where its underside slopes by this much in a column. It then
 // takes `steps_to_cross` steps to cross one.
 const full_slope = 12 * meter
 const steps_to_cross = 6
+const thin_layer = 6 * meter
+
+// No more than this passes through a pool in one step. That's twice what a spring gives, and little
+// enough that a trap isn't siphoned dry over its spill point.
+const most_leveled = 10 * meter
+const most_lead = meter
 
 pub type Strata {
   pub readonly stacks: List<Column>,
@@ -175,6 +183,7 @@ pub fn Strata.seep(edit self, floors: [Int]) -> List<Size> {
     }
   }
 
+  @level_pools(floors)
   @spread_along_beds(floors)
   proof same_rock_same_ways(self, old self)
   proof a_part_has_no_more(@stacks)
@@ -214,6 +223,37 @@ fn Strata.let_oil_rise(edit self) -> List<Size> {
   leaks
 }
 
+// Without this, a pool would hang down one side of a dome, or over dry rock in the bed below.
+fn Strata.level_pools(edit self, floors: [Int]) {
+  for found in pool.find(self, floors) { @level(found) }
+}
+
+// Takes oil from where a pool's underside is lowest, and puts it where that's highest.
+fn Strata.level(edit self, found: [Part]) {
+  parts = found.sorted_by(part => part.underside(self))
+  var low = 0, high = parts.size - 1, left = most_leveled
+  while low < high and left > 0 {
+    (from, to) = (parts[low], parts[high])
+    halfway = (to.underside(self) - from.underside(self)) / 2
+    if halfway <= 0 { return }
+
+    // The water rises evenly, so that it cuts the pool off as soon as it's up to a spill point.
+    past_next = parts[low + 1].underside(self) - from.underside(self) + most_lead
+    given = min(from.layer(self).oil, min(halfway, past_next))
+    taken = min(to.layer(self).room(), halfway)
+    amount = min(min(given, taken), left)
+    @carry(from.site, to.site, amount)
+    left -= amount
+    if amount == given { low += 1 }
+    if amount == taken { high -= 1 }
+  }
+}
+
+fn Strata.carry(edit self, from: Site, to: Site, amount: Size) {
+  @stacks[from.x].change_oil(from.bed, -amount)
+  @stacks[to.x].change_oil(to.bed, amount)
+}
+
 // The oil has only moved along its own beds, and none has crossed a wall.
 spec fn Strata.is_sideways_from(self, before: Strata) -> Bool {
   @has_same_rock(before)
@@ -234,33 +274,6 @@ fn Strata.spread_along_beds(edit self, floors: [Int]) {
 
   for x in 1..columns {
     if @stacks[x - 1].oil + @stacks[x].oil > 0 { @spread_between(x, floors[x] - floors[x - 1]) }
-  }
-
-  for bed in 0..@bed_count() { @level_pools(bed, floors) }
-}
-
-// Where a bed is full of oil, as over a crest, it acts as a pipe between the layers at either end.
-// Without this, a pool would hang down one side of a dome.
-fn Strata.level_pools(edit self, bed: Size, floors: [Int]) {
-  require bed < @bed_count()
-  claim @is_sideways_from(old self)
-
-  var inlet: X? = none
-  for x in 0..columns {
-    invariant if inlet is some(left) {
-      left < x and every between in left..x { (old @stacks)[between].layers[bed].holds_oil() }
-    }
-
-    if not @layer(x, bed).holds_oil() {
-      inlet = none
-    } else if not @layer(x, bed).is_nearly_full() {
-      if inlet is some(left) and left + 1 < x {
-        rise = floors[x] + @stacks[x].underside(bed) - floors[left] - @stacks[left].underside(bed)
-        @exchange(bed, left, x, rise)
-      }
-
-      inlet = x
-    }
   }
 }
 
@@ -311,6 +324,8 @@ fn flow_up(from: Layer, to: Layer, rise: Int) -> Int {
   require rise >= 0
   claim 0 <= result <= min(from.oil, to.room())
 
+  // A thin layer that's full is left as a pipe for its pool, or it would be a bottleneck.
+  if from.oil == from.thickness <= thin_layer { return 0 }
   drawn = (from.oil * min(rise, full_slope)).ceil_div(full_slope * steps_to_cross)
   min(min(drawn, from.oil), min(rise / 3, to.room()))
 }

@@ -70,9 +70,11 @@ test "no oil can be released into clay, and no more than fits into sand" {
   expect strata.release_oil(5, 0, 500 * meter) == 100 * meter
 }
 
-test "oil stops where its bed pinches out, though there's sand under the gap" {
+// Red sand with a gap at column 90, under clay and on sand, with this much clay between the two.
+// The red sand is full right up to the gap, so it would act as a pipe if it could.
+fn soaked_up_to_a_gap(parting: Size) -> Strata {
   var strata = covered_sand(:clay)
-  for x in 0..columns { _ = strata.erode(x, 10 * meter) }
+  for x in 0..columns { _ = strata.erode(x, 10 * meter - parting) }
   for rock in [Rock.red_sand, :clay] {
     strata.lay(rock)
     for x in 0..columns {
@@ -80,10 +82,35 @@ test "oil stops where its bed pinches out, though there's sand under the gap" {
     }
   }
 
-  // The bed is full right up to the gap, so it would act as a pipe if it could.
   for x in 80..90 { _ = strata.release_oil(x, 2, 20 * meter) }
+  strata
+}
+
+test "oil stops where its bed pinches out, if the thinnest clay parts it from the sand below" {
+  var strata = soaked_up_to_a_gap(1)
   seep_for(edit strata, arch(), 500)
   expect strata.stacks[..90].sum(stack => stack.layers[2].oil) == 200 * meter
+}
+
+test "oil gets under a gap in its bed, but only what has filled down to the sand there" {
+  var strata = soaked_up_to_a_gap(0)
+  seep_for(edit strata, arch(), 500)
+  for x, expected in [0, 10, 20, 0] {
+    expect (strata.stacks[87 + x].oil - expected * meter).abs() < 20
+  }
+}
+
+test "oil that doesn't fill its bed never sinks into the sand below" {
+  var strata = covered_sand(:red_sand)
+  strata.lay(:clay)
+  for x in 0..columns { strata.deposit(x, meter) }
+  _ = strata.release_oil(70, 1, 9 * meter)
+  for _ in 0..500 {
+    _ = strata.seep(arch())
+    expect strata.stacks.all(stack => stack.layers[0].oil == 0)
+  }
+
+  expect strata.layer(100, 1).oil == 9 * meter
 }
 
 test "a short lid of the thinnest clay keeps the oil that's under it" {
