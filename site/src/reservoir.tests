@@ -1,5 +1,6 @@
 // Porous beds that touch are one reservoir. The working is plain, and shares nothing with the code
 // that levels a pool.
+import shading { vec2 }
 import ./landmarks
 import ./measures { X, columns, meter }
 import ./rock { Rock }
@@ -296,4 +297,18 @@ test "however a reservoir is split into beds, a trap spills no more than it can'
   seep_for(edit section, 30 * second)
   expect is_within_5_meters(section, pool_of_depth(150 * meter), to: 116)
   expect dry_rock_in_reach(section) is none
+}
+
+// ## Springs
+
+test "a spring in the thin limestone that she poured under her clay gives all of its oil" {
+  var world = World(:bare, 1)
+  for (rock, ticks) in [(Rock.sand, 240), (:limestone, 1), (:clay, 240)] {
+    hold(edit world, :pour(rock), vec2(160, 900), ticks)
+    run(edit world, 400)
+  }
+
+  use(edit world, :oil, 160, 1, 1)
+  run(edit world, 5 * second)
+  expect million_barrels(world.section.strata.oil()) == 60
 }
