@@ -3,8 +3,10 @@
 import shading { vec2 }
 import ./landmarks
 import ./measures { X, columns, meter }
+import ./oilfield { Oilfield }
 import ./rock { Rock }
 import ./section { Section, Site }
+import ./spray { Spray }
 import ./tool { Tool }
 import ./world { World, hold, run }
 
@@ -311,4 +313,44 @@ test "a spring in the thin limestone that she poured under her clay gives all of
   use(edit world, :oil, 160, 1, 1)
   run(edit world, 5 * second)
   expect million_barrels(world.section.strata.oil()) == 60
+}
+
+fn run_field(edit field: Oilfield, edit section: Section, steps: Int) {
+  var spray = Spray()
+  for _ in 0..steps { field.step(edit section, edit spray) }
+}
+
+type Aside = Int where -10 <= it <= 10
+
+test "however a reservoir is split into beds, a spring in any of them makes the same pool" (
+  splits: [Grade; 6],
+  is_rest_on_top: Bool,
+  pick: u8,
+  aside: Aside,
+) {
+  set_time_limit(4m)
+  var section = split_reservoir(splits, is_rest_on_top), field = Oilfield()
+  field.open_spring(Site { x: 100 + aside, bed: 1 + pick % (section.strata.bed_count() - 2) })
+  run_field(edit field, edit section, 6 * second)
+  expect section.strata.released == 1200 * meter
+  expect section.strata.stacks[..115].sum(stack => stack.oil) == 1200 * meter
+  expect is_within_5_meters(section, pool_of_depth(115 * meter))
+}
+
+test "a spring in a short bed fills the reservoir that it touches, though all around it is full" (
+  grade: Grade,
+  is_on_top: Bool,
+) {
+  set_time_limit(4m)
+  var section = two_arches(), field = Oilfield()
+  for is_short in [not is_on_top, is_on_top] {
+    lay_bed(edit section, if is_short { :limestone } else { :sand }, x => {
+      if not is_short { 10 * meter } else if x == 100 { grades[grade] } else { 0 }
+    })
+  }
+
+  lay_bed(edit section, :clay, _ => meter)
+  field.open_spring(Site { x: 100, bed: if is_on_top { 2 } else { 1 } })
+  run_field(edit field, edit section, 4 * second)
+  expect section.strata.oil() == 1200 * meter
 }
