@@ -3,7 +3,8 @@
 import shading { random, vec2 }
 import ./drops { Drop }
 import ./measures { X, columns }
-import ./pocket { Pocket, a_part_has_no_more, is_open, same_rock_same_ways, whole_stretch }
+import ./pocket { Pocket, a_part_has_no_more, same_rock_same_ways }
+import ./pool
 import ./section { Section, Site }
 import ./spray { Spray }
 import ./strata { Strata }
@@ -80,11 +81,11 @@ pub fn Oilfield.step(edit self, edit section: Section, edit spray: Spray) {
   }
 
   @steps += 1
-  @run_springs(edit section)
+  @run_wells(edit section)
   proof same_rock_same_ways(section.strata, before)
   proof a_part_has_no_more(section.strata.stacks)
   if section.strata.oil() > 0 { @show_leaks(section.seep(), section, edit spray) }
-  @run_wells(edit section)
+  @run_springs(edit section)
   for edit drop in @drops { drop.step(section) }
   @drops.retain(drop => drop.life > 0)
 }
@@ -118,57 +119,31 @@ fn Oilfield.run_springs(edit self, edit section: Section) {
 
   for edit spring in @springs {
     spring.steps_left -= 1
-    outlet = outlet_for(spring.site, section.strata) else continue
-    prove every pocket: Pocket {
-      if pocket.has_walls(before) {
-        pocket.has(outlet.x, outlet.bed) == pocket.has(spring.site.x, spring.site.bed)
-      }
-    } by {
-      whole_stretch(
-        pocket,
-        before,
-        outlet.bed,
-        min(outlet.x, spring.site.x),
-        max(outlet.x, spring.site.x),
-      )
-    }
-
-    _ = section.strata.release_oil(outlet.x, outlet.bed, spring_flow)
-    if outlet == spring.site and @steps % 5 == 0 {
-      @drops.push(Drop(outlet, section, @steps + outlet.x))
+    layer = section.strata.layer(spring.site.x, spring.site.bed)
+    if not layer.holds_oil() { continue }
+    is_drowned = layer.oil > 0 and layer.room() < spring_flow
+    well_up(spring.site, edit section.strata)
+    if not is_drowned and @steps % 5 == 0 {
+      @drops.push(Drop(spring.site, section, @steps + spring.site.x))
     }
   }
 
   @springs.retain(spring => spring.steps_left > 0)
 }
 
-// A spring that's drowned in its own oil pushes it out at the nearest edge of the pool, which it
-// can only reach along its own bed.
-fn outlet_for(site: Site, strata: Strata) -> Site? {
-  claim if result is some(outlet) { outlet.bed == site.bed and reaches(site, outlet.x, strata) }
-
-  edges = [-1, 1].filter_map(direction => edge_of_pool(site, direction, strata))
-  Site { x: try edges.min_by(x => (x - site.x).abs()), bed: site.bed }
-}
-
-// The site's bed is open all the way from there to column `to`.
-spec fn reaches(site: Site, to: X, strata: Strata) -> Bool {
-  site.bed < strata.bed_count()
-    and every x in min(site.x, to)..=max(site.x, to) { is_open(strata.stacks[x].layers[site.bed]) }
-}
-
-fn edge_of_pool(site: Site, direction: Int, strata: Strata) -> X? {
-  proved require direction == -1 or direction == 1
-  claim if result is some(edge) { reaches(site, edge, strata) }
-
-  for distance in 0..columns {
-    x = try X.of(site.x + distance * direction)
-    layer = strata.layer(x, site.bed)
-    if not layer.holds_oil() { return none }
-    if layer.room() >= spring_flow or layer.oil == 0 { return x }
+// Gives a spring's oil for one step. What doesn't fit in a layer goes on into those that it touches,
+// and fills each column before the next. So a drowned spring comes out at its pool's nearest edge.
+fn well_up(spring: Site, edit strata: Strata) {
+  var left = spring_flow, filled = Set<Site>(), waiting = Deque.of([spring])
+  while waiting.pop_front() is some(site) {
+    if filled.has(site) { continue }
+    left -= strata.release_oil(site.x, site.bed, left)
+    if left == 0 { return }
+    filled.add(site)
+    for other in pool.touching(strata, site) {
+      if other.x == site.x { waiting.push_front(other) } else { waiting.push_back(other) }
+    }
   }
-
-  none
 }
 
 // The faster oil is leaking from a column, the more often it spurts.

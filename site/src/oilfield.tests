@@ -29,10 +29,9 @@ test "a drowned spring fills its bed as far as a gap or an end, and then gives n
   field.open_spring(Site { x, bed: 0 })
   for _ in 0..60 { field.step(edit section, edit spray) }
 
-  // The last of the room is too little for one step's flow.
   for other, stack in section.strata.stacks {
     if x - left < other < x + right {
-      expect stack.layers[0].room() < spring_flow
+      expect stack.layers[0].room() == 0
     } else {
       expect stack.oil == 0
     }
@@ -45,5 +44,6 @@ test "a drowned spring comes out at the nearer edge of its pool, unless a gap is
   (gap, expected) = each((0, 103), (102, 94), (101, 94))
   var section = sand_with_gaps([gap], false)
   for x in 95..103 { _ = section.strata.release_oil(x, 0, 10 * meter) }
-  expect outlet_for(Site { x: 100, bed: 0 }, section.strata)?.x == expected
+  well_up(Site { x: 100, bed: 0 }, edit section.strata)
+  expect section.strata.stacks[expected].oil == spring_flow
 }
