@@ -1,12 +1,12 @@
 // Porous beds that touch are one reservoir. The working is plain, and shares nothing with the code
 // that levels a pool.
 import shading { vec2 }
-import ./landmarks
 import ./measures { X, columns, meter }
 import ./oilfield { Oilfield }
 import ./rock { Rock }
 import ./section { Section, Site }
 import ./spray { Spray }
+import ./survey { Survey }
 import ./tool { Tool }
 import ./world { World, hold, run }
 
@@ -50,13 +50,15 @@ fn undersides(section: Section) -> (Int, Int) {
   (heights.min() else panic("there's a pool"), heights.max() else panic("there's a pool"))
 }
 
-fn trap_count(section: Section) -> Int { landmarks.find(section).count(it => it.kind == :trap) }
+fn trap_count(world: World) -> Int {
+  Survey(world, world.view(vec2(1280, 720)), none).markers.count(it => it.kind == :trap)
+}
 
 test "a pool fills the red sand and the limestone to one level, whichever it was released in" {
   world = after_a_press(km_6_3, each(red_sand, limestone))
   expect million_barrels(world.section.strata.oil()) == 60
   expect 33 <= million_barrels_in(world, limestone) <= 39
-  expect trap_count(world.section) == 1
+  expect trap_count(world) == 1
 
   (lowest, highest) = undersides(world.section)
   crest = List.filled_by(40, k => world.section.roof(140 + k, red_sand)).max() else 0
@@ -353,4 +355,45 @@ test "a spring in a short bed fills the reservoir that it touches, though all ar
   field.open_spring(Site { x: 100, bed: if is_on_top { 2 } else { 1 } })
   run_field(edit field, edit section, 4 * second)
   expect section.strata.oil() == 1200 * meter
+}
+
+// ## Draining
+
+test "as a well drains a pool, the level rises in both of its beds together" {
+  var world = after_a_press(km_6_3, red_sand)
+  use(edit world, :well, km_6_3 + each(0, -7), each(limestone, red_sand), 1)
+  while million_barrels_in(world, limestone) > 5 {
+    run(edit world, 10)
+    (lowest, highest) = undersides(world.section)
+    expect highest - lowest <= 5 * meter and trap_count(world) == 1
+  }
+}
+
+type Flank = Int where 7 <= it <= 14
+
+test "a pool keeps its one label while a well or a hole in its side drains it" (
+  is_low_dome: Bool,
+  flank: Flank,
+  is_left: Bool,
+  is_well: Bool,
+) {
+  set_time_limit(4m)
+  crest = if is_low_dome { km_3_3 } else { km_6_3 }
+  x = if is_left { crest - flank } else { crest + flank }
+  var world = World(:pillows, 1)
+  use(edit world, :oil, crest, red_sand, 3 * second)
+  run(edit world, 6 * second)
+  if is_well { use(edit world, :well, x, red_sand, 1) }
+  while not is_well and world.section.strata.layer(x, red_sand + 1).thickness > 0 {
+    use(edit world, :dig, x, red_sand, 1)
+  }
+
+  before = world.section.strata.oil()
+  for _ in 0..100 {
+    run(edit world, 12)
+    if million_barrels(world.section.strata.oil()) < 25 { break }
+    expect trap_count(world) == 1
+  }
+
+  expect world.section.strata.oil() < before / 2
 }
