@@ -6,6 +6,7 @@ import ./salt { starting_thickness }
 import ./section { Section }
 import ./strata { Strata }
 import ./view { meters }
+import ./well { Well }
 
 pub table Kind | label: Str {
   dome         | "Salt dome"
@@ -31,7 +32,9 @@ data Stretch { from: X, to: Int }
 // The part of a pool that's in one column, with the first and last of the beds that it's in.
 data Portion { x: X, lowest: Size, highest: Size, oil: Int }
 
-pub fn find(section: Section) -> List<Landmark> { domes(section) + welds(section) + traps(section) }
+pub fn find(section: Section, wells: [Well] = []) -> List<Landmark> {
+  domes(section) + welds(section) + traps(section, wells)
+}
 
 fn domes(section: Section) -> List<Landmark> {
   thickness = section.salt.thickness
@@ -56,9 +59,9 @@ fn welds(section: Section) -> List<Landmark> {
     .map(weld => Landmark { kind: :weld, place: weld.middle(section) })
 }
 
-fn traps(section: Section) -> List<Landmark> {
+fn traps(section: Section, wells: [Well]) -> List<Landmark> {
   pools(section.strata)
-    .filter_map(pool => Landmark { kind: :trap, place: try trap_at(pool, section) })
+    .filter_map(pool => Landmark { kind: :trap, place: try trap_at(pool, section, wells) })
 }
 
 // Each body of oil, whichever beds it's in.
@@ -70,7 +73,7 @@ fn pools(strata: Strata) -> List<List<Portion>> {
       var pool = List<Portion>(), reached: List<Portion> = [first]
       while reached.pop() is some(portion) {
         pool.push(portion)
-        for x in [portion.x - 1, portion.x + 1].filter_map(near => X.of(near)) {
+        for x in portion.beside() {
           reached.extend(waiting[x].filter(other => other.shares_a_bed(portion)))
           waiting[x].retain(other => not other.shares_a_bed(portion))
         }
@@ -105,18 +108,39 @@ fn Portion.shares_a_bed(self, other: Portion) -> Bool {
 }
 
 // The top of a pool, if there's enough of it and it has come to rest under clay.
-fn trap_at(pool: [Portion], section: Section) -> Vec2? {
-  if pool.sum(portion => portion.oil) < least_pool or tilt_of(pool, section) > most_tilt {
-    return none
-  }
-
+fn trap_at(pool: [Portion], section: Section, wells: [Well]) -> Vec2? {
+  if pool.sum(portion => portion.oil) < least_pool { return none }
   crest = try pool.max_by(portion => section.roof(portion.x, portion.highest))
   lid = try section.strata.stacks[crest.x].bed_above(crest.highest)
   if section.strata.layer(crest.x, lid).holds_oil() { return none }
+
+  // A pool that's being drained tilts toward its outlet, though it has nowhere higher to go.
+  is_at_rest = tilt_of(pool, section) <= most_tilt
+    or (crest.is_summit(section) and pool.any(portion => portion.is_by_an_outlet(section.strata, wells)))
+  if not is_at_rest { return none }
   vec2(F32(crest.x), meters(section.roof(crest.x, crest.highest)))
 }
 
-// Each bed's oil finds a level of its own, so this goes by the uppermost in which oil meets water.
+fn Portion.beside(self) -> List<X> { [@x - 1, @x + 1].filter_map(near => X.of(near)) }
+
+// Its bed doesn't climb on to either side.
+fn Portion.is_summit(self, section: Section) -> Bool {
+  @beside().all(x => {
+    not section.strata.layer(x, @highest).holds_oil()
+      or section.roof(x, @highest) <= section.roof(@x, @highest)
+  })
+}
+
+// It's next to a well, or to rock with no clay over it. The outlet's own column may be all but dry.
+fn Portion.is_by_an_outlet(self, strata: Strata, wells: [Well]) -> Bool {
+  wells.any(well => (well.site.x - @x).abs() <= 1 and @lowest <= well.site.bed <= @highest)
+    or @beside().any(x => {
+      layers = strata.stacks[x].layers[@highest..]
+      layers[0].holds_oil() and layers.all(layer => layer.holds_oil() or layer.thickness == 0)
+    })
+}
+
+// This goes by the uppermost bed in which oil meets water, since what's under that may be rising.
 fn tilt_of(pool: [Portion], section: Section) -> Int {
   afloat = pool.filter(portion => {
     layer = section.strata.layer(portion.x, portion.lowest)

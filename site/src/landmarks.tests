@@ -64,7 +64,7 @@ test "a pool under clay has one label, at its top, however its rock is divided i
   thicknesses = [Size(50 * meter)] + upper_beds.map(thickness => Size(thickness))
   section = arch_with_pool(thicknesses, if is_sealed { :clay } else { :ironstone }, depth)
   top = vec2(100, meters(starting_thickness + thicknesses.sum()))
-  expect traps(section).map(it => it.place) == (if is_sealed { [top] } else { [] })
+  expect traps(section, []).map(it => it.place) == (if is_sealed { [top] } else { [] })
 }
 
 test "stretches are found at both ends" {

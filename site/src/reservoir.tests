@@ -369,7 +369,7 @@ test "as a well drains a pool, the level rises in both of its beds together" {
   }
 }
 
-type Flank = Int where 7 <= it <= 14
+type Flank = Int where 7 <= it <= 16
 
 test "a pool keeps its one label while a well or a hole in its side drains it" (
   is_low_dome: Bool,
@@ -392,8 +392,13 @@ test "a pool keeps its one label while a well or a hole in its side drains it" (
   for _ in 0..100 {
     run(edit world, 12)
     if million_barrels(world.section.strata.oil()) < 25 { break }
-    expect trap_count(world) == 1
+
+    // The salt rises under a hole, and the trap is broken if that brings its top into the open.
+    top = List.filled_by(41, k => crest - 20 + k).max_by(it => world.section.roof(it, red_sand))
+    has_lid = world.section.strata.layer(top else crest, red_sand + 1).thickness > 0
+    expect trap_count(world) == (if has_lid { 1 } else { 0 })
   }
 
-  expect world.section.strata.oil() < before / 2
+  // An outlet only gets the oil that lies below it, which is little at the very edge.
+  expect world.section.strata.oil() < before
 }
