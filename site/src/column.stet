@@ -72,11 +72,13 @@ pub fn Column.underside(self, bed: Size) -> Int { @roof(bed) - @layers[bed].oil 
 
 // The height of every layer's roof, if the column's floor is at this one.
 pub fn Column.roofs(self, floor: Int) -> List<Int> {
-  var height = floor
-  @layers.map(layer => {
+  var heights = List.filled(@layers.size, 0), height = floor
+  for bed, layer in @layers {
     height += layer.thickness
-    height
-  })
+    heights[bed] = height
+  }
+
+  heights
 }
 
 // The bed that lies directly on this one, or none if this one is at the surface.

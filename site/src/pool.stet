@@ -16,7 +16,8 @@ pub fn touching(strata: Strata, site: Site) -> List<Site> {
   if X.of(site.x + 1) is some(x) { sites.push(Site { x, bed: site.bed }) }
   if stack.bed_below(site.bed) is some(bed) { sites.push(Site { x: site.x, bed }) }
   if stack.bed_above(site.bed) is some(bed) { sites.push(Site { x: site.x, bed }) }
-  sites.filter(other => strata.layer(other.x, other.bed).holds_oil())
+  sites.retain(other => strata.layer(other.x, other.bed).holds_oil())
+  sites
 }
 
 // One of a pool's layers, with the height of its roof.
@@ -30,7 +31,10 @@ pub fn Part.underside(self, strata: Strata) -> Int { @roof - @layer(strata).oil 
 // Each body of layers that are about full of oil, with the layers at its edges. The full ones act
 // as a pipe between the others, as over a crest. `floors` is the height of the salt's top.
 pub fn find(strata: Strata, floors: [Int]) -> List<List<Part>> {
-  roofs = List.filled_by(columns, x => strata.stacks[x].roofs(floors[x]))
+  roofs = List.filled_by(columns, x => {
+    is_near_oil = strata.stacks[max(x - 1, 0)..min(x + 2, columns)].any(stack => stack.oil > 0)
+    if is_near_oil { strata.stacks[x].roofs(floors[x]) } else { [] }
+  })
 
   // A layer at an edge can be in more than one pool. This has the latest, counted from 1.
   var last_pool = List.filled(columns * strata.bed_count(), 0)
@@ -60,8 +64,9 @@ fn pool_from(
     last_pool[site.bed * columns + site.x] = number
     here = Part { site, roof: roofs[site.x][site.bed] }
     pool.push(here)
+    if here.layer(strata).oil == 0 { continue }
     for other in touching(strata, site) {
-      if goes_on(here, Part { site: other, roof: roofs[other.x][other.bed] }, strata) {
+      if last_pool[other.bed * columns + other.x] != number and goes_on(here, Part { site: other, roof: roofs[other.x][other.bed] }, strata) {
         waiting.push(other)
       }
     }

@@ -230,7 +230,8 @@ fn Strata.level_pools(edit self, floors: [Int]) {
 
 // Takes oil from where a pool's underside is lowest, and puts it where that's highest.
 fn Strata.level(edit self, found: [Part]) {
-  parts = found.sorted_by(part => part.underside(self))
+  highest = found.filter(part => part.layer(self).room() > 0).map(part => part.underside(self)).max() else return
+  parts = found.filter(part => part.underside(self) <= highest).sorted_by(part => part.underside(self))
   var low = 0, high = parts.size - 1, left = most_leveled
   while low < high and left > 0 {
     (from, to) = (parts[low], parts[high])
@@ -286,7 +287,8 @@ fn Strata.spread_between(edit self, x: X, floor_rise: Int) {
   for bed in 0..@bed_count() {
     (left, right) = (@layer(x - 1, bed), @layer(x, bed))
     roof_rise += right.thickness - left.thickness
-    if left.holds_oil() and right.holds_oil() {
+    can_flow = left.oil + right.oil > 0 and left.room() + right.room() > 0
+    if can_flow and left.holds_oil() and right.holds_oil() {
       @exchange(bed, x - 1, x, roof_rise - right.oil + left.oil)
     }
   }
