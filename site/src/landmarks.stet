@@ -116,7 +116,8 @@ fn trap_at(pool: [Portion], section: Section, wells: [Well]) -> Vec2? {
 
   // A pool that's being drained tilts toward its outlet, though it has nowhere higher to go.
   is_at_rest = tilt_of(pool, section) <= most_tilt
-    or (crest.is_summit(section) and pool.any(portion => portion.is_by_an_outlet(section.strata, wells)))
+    or (crest.is_summit(section)
+      and pool.any(portion => portion.is_by_an_outlet(section.strata, wells)))
   if not is_at_rest { return none }
   vec2(F32(crest.x), meters(section.roof(crest.x, crest.highest)))
 }

@@ -3,7 +3,10 @@
 import shading { random, vec2 }
 import ./drops { Drop }
 import ./measures { X, columns }
-import ./pocket { Pocket, a_part_has_no_more, same_rock_same_ways }
+import ./pocket {
+  Pocket, a_part_has_no_more, floors_keep_out, full_layer_feeds, has_no_more_oil, is_fed_by,
+  is_open_at, no_more_ways, stays_fed,
+}
 import ./pool
 import ./section { Section, Site }
 import ./spray { Spray }
@@ -61,38 +64,44 @@ pub fn Oilfield.step(edit self, edit section: Section, edit spray: Spray) {
 
   // Besides the ways that are open to it, oil only comes in at a spring, and goes out at a well.
   claim every pocket: Pocket {
-    if pocket.has_no_way_in(before) and not (old self).has_spring_in(pocket) {
+    if pocket.has_no_way_in(before, section.strata) and not (old self).has_spring_in(pocket) {
       pocket.oil(section.strata.stacks) <= pocket.oil(before.stacks)
     }
   }
 
   claim every pocket: Pocket {
-    if pocket.has_no_way_out(before) and not (old self).has_well_in(pocket) {
+    if pocket.has_no_way_out(before, section.strata) and not (old self).has_well_in(pocket) {
       pocket.oil(section.strata.stacks) >= pocket.oil(before.stacks)
     }
   }
 
   claim every pocket: Pocket {
     every source: Pocket {
-      if pocket.draws_only_on(source, before) and not (old self).has_spring_in(source) {
+      if pocket.draws_only_on(source, before, section.strata)
+          and not (old self).has_spring_in(source) {
         pocket.oil(section.strata.stacks) <= source.oil(before.stacks)
       }
     }
   }
 
+  // Only a full layer lets oil down. Wells go first and springs last, so any that does is full when
+  // the step begins or when it ends.
   @steps += 1
   @run_wells(edit section)
-  proof same_rock_same_ways(section.strata, before)
+  spec pumped = section.strata
   proof a_part_has_no_more(section.strata.stacks)
   if section.strata.oil() > 0 { @show_leaks(section.seep(), section, edit spray) }
+  spec seeped = section.strata
   @run_springs(edit section)
+  proof no_more_ways(pumped, seeped, before, section.strata)
+  proof no_more_ways(section.strata, section.strata, before, section.strata)
   for edit drop in @drops { drop.step(section) }
   @drops.retain(drop => drop.life > 0)
 }
 
 fn Oilfield.run_wells(edit self, edit section: Section) {
   spec before = old section.strata
-  claim section.strata.has_same_rock(before)
+  claim section.strata.has_same_rock(before) and has_no_more_oil(section.strata, before)
   claim every pocket: Pocket {
     pocket.oil(section.strata.stacks) <= pocket.oil(before.stacks)
   }
@@ -106,14 +115,17 @@ fn Oilfield.run_wells(edit self, edit section: Section) {
 
 fn Oilfield.run_springs(edit self, edit section: Section) {
   spec before = old section.strata
-  claim section.strata.has_same_rock(before)
+  claim section.strata.has_same_rock(before) and has_no_more_oil(before, section.strata)
   claim every pocket: Pocket {
     pocket.oil(section.strata.stacks) >= pocket.oil(before.stacks)
   }
 
   claim every pocket: Pocket {
-    if pocket.has_walls(before) and not (old self).has_spring_in(pocket) {
-      pocket.oil(section.strata.stacks) == pocket.oil(before.stacks)
+    every source: Pocket {
+      if pocket.draws_only_on(source, section.strata, section.strata)
+          and not (old self).has_spring_in(source) {
+        pocket.oil(section.strata.stacks) == pocket.oil(before.stacks)
+      }
     }
   }
 
@@ -122,7 +134,9 @@ fn Oilfield.run_springs(edit self, edit section: Section) {
     layer = section.strata.layer(spring.site.x, spring.site.bed)
     if not layer.holds_oil() { continue }
     is_drowned = layer.oil > 0 and layer.room() < spring_flow
+    spec earlier = section.strata
     well_up(spring.site, edit section.strata)
+    proof no_more_ways(earlier, earlier, section.strata, section.strata)
     if not is_drowned and @steps % 5 == 0 {
       @drops.push(Drop(spring.site, section, @steps + spring.site.x))
     }
@@ -131,16 +145,45 @@ fn Oilfield.run_springs(edit self, edit section: Section) {
   @springs.retain(spring => spring.steps_left > 0)
 }
 
-// Gives a spring's oil for one step. What doesn't fit in a layer goes on into those that it touches,
-// and fills each column before the next. So a drowned spring comes out at its pool's nearest edge.
+// Gives a spring's oil for one step. What doesn't fit in a layer goes on into those that it
+// touches, and fills each column before the next. So a drowned spring comes out at its pool's
+// nearest edge.
 fn well_up(spring: Site, edit strata: Strata) {
+  proved require is_open_at(strata, spring)
+  claim strata.has_same_rock(old strata) and has_no_more_oil(old strata, strata)
+  claim every pocket: Pocket { pocket.oil(strata.stacks) >= pocket.oil(old strata.stacks) }
+  claim every pocket: Pocket {
+    every source: Pocket {
+      if pocket.draws_only_on(source, strata, strata) and not source.has(spring.x, spring.bed) {
+        pocket.oil(strata.stacks) == pocket.oil(old strata.stacks)
+      }
+    }
+  }
+
   var left = spring_flow, filled = Set<Site>(), waiting = Deque.of([spring])
   while waiting.pop_front() is some(site) {
+    invariant left > 0 and every next in waiting { is_fed_by(strata, spring, next) }
+    invariant strata.has_same_rock(old strata) and has_no_more_oil(old strata, strata)
+    invariant every pocket: Pocket {
+      every source: Pocket {
+        if pocket.draws_only_on(source, strata, strata) and not source.has(spring.x, spring.bed) {
+          pocket.oil(strata.stacks) == pocket.oil(old strata.stacks)
+        }
+      }
+    }
+
     if filled.has(site) { continue }
+    spec earlier = strata
     left -= strata.release_oil(site.x, site.bed, left)
+    proof no_more_ways(earlier, earlier, strata, strata)
+    proof stays_fed(earlier, strata, spring)
+    proof floors_keep_out(strata, spring, site)
     if left == 0 { return }
     filled.add(site)
     for other in pool.touching(strata, site) {
+      invariant every next in waiting { is_fed_by(strata, spring, next) }
+
+      proof full_layer_feeds(strata, spring, site, other)
       if other.x == site.x { waiting.push_front(other) } else { waiting.push_back(other) }
     }
   }

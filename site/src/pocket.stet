@@ -1,11 +1,16 @@
 // The words in which the oil's rules are stated. None of this runs, and it calls none of the code
 // that moves the oil.
 //
-// Oil has two ways to go: along its own bed into the next column, and up into the layer that lies
-// directly on its own. The rules say that it takes no other, by speaking of every pocket at once.
+// Oil has three ways to go: along its own bed into the next column, up into the layer that lies
+// directly on its own, and, once its own is full, down into the one that lies directly under it.
+// The rules say that it takes no other, by speaking of every pocket at once.
+//
+// Where a word takes `before` and `after`, those are the two ends of a step, and the rock is as the
+// step leaves it.
 import ./column { Column }
 import ./layer { Layer }
 import ./measures { X, columns }
+import ./section { Site }
 import ./strata { Strata }
 
 part proofs/pocket
@@ -53,6 +58,21 @@ pub spec fn leads_up(stack: Column, lower: Int, upper: Int) -> Bool {
     and every between in lower + 1..upper { stack.layers[between].thickness == 0 }
 }
 
+// The layer is full of oil when the step begins, or when it ends.
+pub spec fn brims(before: Column, after: Column, bed: Int) -> Bool {
+  require 0 <= bed < after.layers.size
+
+  after.layers[bed].oil >= after.layers[bed].thickness
+    or (bed < before.layers.size and before.layers[bed].oil >= after.layers[bed].thickness)
+}
+
+// Oil never sinks through water, so the way down is only open from a layer that has none.
+pub spec fn leads_down(before: Column, after: Column, upper: Int, lower: Int) -> Bool {
+  require 0 <= lower < upper < after.layers.size
+
+  leads_up(after, lower, upper) and brims(before, after, upper)
+}
+
 pub spec fn leads_to_the_air(stack: Column, bed: Int) -> Bool {
   require 0 <= bed < stack.layers.size
 
@@ -92,18 +112,41 @@ pub spec fn Pocket.has_floors(self, strata: Strata) -> Bool {
   every x in 0..columns { has_floor(@beds[x], strata.stacks[x]) }
 }
 
-pub spec fn Pocket.has_no_way_in(self, strata: Strata) -> Bool {
-  @has_walls(strata) and @has_floors(strata)
+pub spec fn Pocket.has_lids(self, strata: Strata) -> Bool {
+  every x in 0..columns { has_lid(@beds[x], strata.stacks[x]) }
 }
 
-pub spec fn Pocket.has_no_way_out(self, strata: Strata) -> Bool {
-  @has_walls(strata) and every x in 0..columns { has_lid(@beds[x], strata.stacks[x]) }
+// No way leads down into the pocket, or down out of it.
+pub spec fn Pocket.splits_no_pool(self, before: Strata, after: Strata) -> Bool {
+  every x in 0..columns {
+    every upper in 0..after.bed_count() {
+      every lower in 0..upper {
+        if leads_down(before.stacks[x], after.stacks[x], upper, lower) {
+          @has(x, upper) == @has(x, lower)
+        }
+      }
+    }
+  }
 }
 
-// In one step, oil runs along its bed and then rises. So this pocket can only get oil that's
-// already in `source`, even if there's a longer way in, such as round the end of a lid.
-pub spec fn Pocket.draws_only_on(self, source: Pocket, strata: Strata) -> Bool {
-  @is_within(source) and source.has_walls(strata) and @has_floors(strata)
+// Oil can't get in or out by running along its bed, or by passing through a pool.
+pub spec fn Pocket.has_whole_pools(self, before: Strata, after: Strata) -> Bool {
+  @has_walls(after) and @splits_no_pool(before, after)
+}
+
+pub spec fn Pocket.has_no_way_in(self, before: Strata, after: Strata) -> Bool {
+  @has_whole_pools(before, after) and @has_floors(after)
+}
+
+pub spec fn Pocket.has_no_way_out(self, before: Strata, after: Strata) -> Bool {
+  @has_whole_pools(before, after) and @has_lids(after)
+}
+
+// In one step, oil passes through its pool and along its bed, and then rises. So this pocket can
+// only get oil that's already in `source`, even if there's a longer way in, such as round the end
+// of a lid.
+pub spec fn Pocket.draws_only_on(self, source: Pocket, before: Strata, after: Strata) -> Bool {
+  @is_within(source) and source.has_whole_pools(before, after) and @has_floors(after)
 }
 
 pub spec fn Pocket.is_within(self, other: Pocket) -> Bool {
@@ -128,7 +171,15 @@ pub spec fn Pocket.stayed_buried(self, before: [Column], after: [Column]) -> Boo
 // it hasn't.
 
 // A stretch of one bed that's shut at both ends, and has clay over it, however short the clay is.
-pub proof fn trap_has_no_way_out(pocket: Pocket, strata: Strata, bed: Int, left: X, right: X) {
+// It lies on salt or clay, or else it isn't full.
+pub proof fn trap_has_no_way_out(
+  pocket: Pocket,
+  before: Strata,
+  strata: Strata,
+  bed: Int,
+  left: X,
+  right: X,
+) {
   require 0 <= bed < strata.bed_count() - 1
   require every x in 0..columns {
     every other in 0..strata.bed_count() {
@@ -138,12 +189,24 @@ pub proof fn trap_has_no_way_out(pocket: Pocket, strata: Strata, bed: Int, left:
 
   require every x in [left, right] { strata.stacks[x].layers[bed].thickness == 0 }
   require every x in left + 1..right { strata.stacks[x].layers[bed + 1].is_seal() }
-  claim pocket.has_no_way_out(strata)
+  require every x in left + 1..right {
+    bed == 0
+      or strata.stacks[x].layers[bed - 1].is_seal()
+      or not brims(before.stacks[x], strata.stacks[x], bed)
+  }
+
+  claim pocket.has_no_way_out(before, strata)
 }
 
 // The part of a bed that's beyond a gap in it, with all the older beds, from which oil could rise.
-// It makes no odds what lies over the gap.
-pub proof fn beyond_a_gap_has_no_way_in(pocket: Pocket, strata: Strata, bed: Int, gap: X) {
+// It makes no odds what lies over the gap, so long as no pool fills down into them.
+pub proof fn beyond_a_gap_has_no_way_in(
+  pocket: Pocket,
+  before: Strata,
+  strata: Strata,
+  bed: Int,
+  gap: X,
+) {
   require 0 <= bed < strata.bed_count() and strata.stacks[gap].layers[bed].thickness == 0
   require every x in 0..columns {
     every other in 0..strata.bed_count() {
@@ -151,14 +214,21 @@ pub proof fn beyond_a_gap_has_no_way_in(pocket: Pocket, strata: Strata, bed: Int
     }
   }
 
-  claim pocket.has_no_way_in(strata)
+  require every x in 0..columns {
+    every upper in bed..strata.bed_count() {
+      pocket.has(x, upper) or not fills_down_past(before, strata, x, upper, bed + 1)
+    }
+  }
+
+  claim pocket.has_no_way_in(before, strata)
 }
 
 // What lies over a lid of clay can't draw on the beds under it, even if the lid is open at both
-// ends.
+// ends, until a pool reaches from one side of it to the other.
 pub proof fn over_a_lid_draws_on_younger_beds(
   over: Pocket,
   younger: Pocket,
+  before: Strata,
   strata: Strata,
   lid: Int,
 ) {
@@ -170,5 +240,33 @@ pub proof fn over_a_lid_draws_on_younger_beds(
     }
   }
 
-  claim over.draws_only_on(younger, strata)
+  require every x in 0..columns {
+    every upper in lid + 1..strata.bed_count() {
+      not fills_down_past(before, strata, x, upper, lid + 1)
+    }
+  }
+
+  claim over.draws_only_on(younger, before, strata)
+}
+
+// A way leads down from this layer into a bed that's older than `bed`.
+spec fn fills_down_past(before: Strata, after: Strata, x: Int, upper: Int, bed: Int) -> Bool {
+  require 0 <= x < columns and 0 <= upper < after.bed_count()
+
+  any lower in 0..min(upper, bed) { leads_down(before.stacks[x], after.stacks[x], upper, lower) }
+}
+
+// All that's under an unbroken bed of clay, however full the beds on either side of it are.
+pub proof fn under_clay_has_no_way_in_or_out(
+  pocket: Pocket,
+  before: Strata,
+  strata: Strata,
+  lid: Int,
+) {
+  require 0 <= lid < strata.bed_count() and strata.is_unbroken_clay(lid)
+  require every x in 0..columns {
+    every bed in 0..strata.bed_count() { pocket.has(x, bed) == (bed < lid) }
+  }
+
+  claim pocket.has_no_way_in(before, strata) and pocket.has_no_way_out(before, strata)
 }

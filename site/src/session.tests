@@ -72,6 +72,26 @@ fn check_reservoirs(before: World, after: World) {
     if gain < -1500 * before.oilfield.wells.count(well => body.has(well.site)) {
       expect body.any(site => next_bed(now, site, 1) is none or was_uncovered(site, was, now))
     }
+
+    if not before.oilfield.springs.any(spring => body.has(spring.site)) {
+      check_that_nothing_sank(body, was, now)
+    }
+  }
+}
+
+// Oil only gets into a reservoir's older beds from a full layer that lies on one of them.
+fn check_that_nothing_sank(body: [Site], was: Strata, now: Strata) {
+  var gains = List.filled(now.bed_count(), 0)
+  for site in body { gains[site.bed] += oil_at(now, site) - oil_at(was, site) }
+  for bed in 1..gains.size {
+    expect gains[..bed].sum() <= 0 or body.any(site => {
+      most_oil = max(oil_at(was, site), oil_at(now, site))
+      site.bed >= bed
+        and most_oil >= now.layer(site.x, site.bed).thickness
+        and next_bed(now, site, -1) is some(lower)
+        and lower < bed
+        and is_porous(now, site.x, lower)
+    })
   }
 }
 

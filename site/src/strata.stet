@@ -4,10 +4,10 @@ import ./column { Column }
 import ./layer { Layer }
 import ./measures { X, columns, meter }
 import ./pocket {
-  Pocket, a_part_has_no_more, changed_in_one_column, no_more_in_any_column, same_rock_same_ways,
-  whole_stretch,
+  Pocket, a_part_has_no_more, changed_in_one_column, has_no_more_oil, no_more_in_any_column,
+  no_more_ways, same_rock_same_ways, whole_stretch,
 }
-import ./pool { Part }
+import ./pool { Part, is_one_pool }
 import ./rock { Rock }
 import ./section { Site }
 
@@ -15,11 +15,15 @@ import ./section { Site }
 // takes `steps_to_cross` steps to cross one.
 const full_slope = 12 * meter
 const steps_to_cross = 6
+
+// Running along a layer that's no thicker than this, oil would take too long to level a pool.
 const thin_layer = 6 * meter
 
 // No more than this passes through a pool in one step. That's twice what a spring gives, and little
 // enough that a trap isn't siphoned dry over its spill point.
 const most_leveled = 10 * meter
+
+// In one step, the water under a pool rises no more than this past that in the next lowest layer.
 const most_lead = meter
 
 pub type Strata {
@@ -102,7 +106,8 @@ pub fn Strata.dig(edit self, x: X, depth: Size) {
 // Puts new oil into a layer, and returns how much of it fitted.
 pub fn Strata.release_oil(edit self, x: X, bed: Size, most: Size) -> Size {
   require bed < @bed_count()
-  claim @has_same_rock(old self)
+  claim @has_same_rock(old self) and has_no_more_oil(old self, self)
+  claim result == most or @layer(x, bed).room() == 0
   claim every pocket: Pocket {
     pocket.oil(@stacks) == pocket.oil(old @stacks) + (if pocket.has(x, bed) { result } else { 0 })
   } by {
@@ -135,12 +140,12 @@ spec fn Strata.oil_under(self, bed: Int) -> Int { @stacks.sum(stack => stack.oil
 spec fn Strata.oil_left_of(self, x: Int) -> Int { @stacks[..x].sum(stack => stack.oil) }
 spec fn Strata.oil_right_of(self, x: Int) -> Int { @stacks[x..].sum(stack => stack.oil) }
 
-spec fn Strata.is_unbroken_clay(self, bed: Int) -> Bool {
+pub spec fn Strata.is_unbroken_clay(self, bed: Int) -> Bool {
   every stack in @stacks { stack.layers[bed].is_seal() }
 }
 
 // A wall is a column where the salt reaches the ground, or has only clay over it.
-spec fn Strata.is_wall(self, x: Int) -> Bool {
+pub spec fn Strata.is_wall(self, x: Int) -> Bool {
   every layer in @stacks[x].layers { layer.thickness == 0 or layer.rock == :clay }
 }
 
@@ -156,17 +161,19 @@ pub fn Strata.seep(edit self, floors: [Int]) -> List<Size> {
 
   // Oil only gets into a pocket, or out of one, by a way that's open to it.
   claim every pocket: Pocket {
-    if pocket.has_no_way_in(old self) { pocket.oil(@stacks) <= pocket.oil(old @stacks) }
+    if pocket.has_no_way_in(old self, self) { pocket.oil(@stacks) <= pocket.oil(old @stacks) }
   }
 
   claim every pocket: Pocket {
-    if pocket.has_no_way_out(old self) { pocket.oil(@stacks) >= pocket.oil(old @stacks) }
+    if pocket.has_no_way_out(old self, self) { pocket.oil(@stacks) >= pocket.oil(old @stacks) }
   }
 
   // Nor does it take a short cut, as through a lid that it could only have got round.
   claim every pocket: Pocket {
     every source: Pocket {
-      if pocket.draws_only_on(source, old self) { pocket.oil(@stacks) <= source.oil(old @stacks) }
+      if pocket.draws_only_on(source, old self, self) {
+        pocket.oil(@stacks) <= source.oil(old @stacks)
+      }
     }
   }
 
@@ -184,10 +191,13 @@ pub fn Strata.seep(edit self, floors: [Int]) -> List<Size> {
   }
 
   @level_pools(floors)
+  proof same_rock_same_ways(self, old self)
   @spread_along_beds(floors)
   proof same_rock_same_ways(self, old self)
   proof a_part_has_no_more(@stacks)
-  @let_oil_rise()
+  leaks = @let_oil_rise()
+  proof no_more_ways(old self, old self, old self, self)
+  leaks
 }
 
 fn Strata.let_oil_rise(edit self) -> List<Size> {
@@ -205,7 +215,7 @@ fn Strata.let_oil_rise(edit self) -> List<Size> {
   }
 
   claim every pocket: Pocket {
-    if pocket.has_no_way_out(old self) { pocket.oil(@stacks) >= pocket.oil(old @stacks) }
+    if pocket.has_lids(old self) { pocket.oil(@stacks) >= pocket.oil(old @stacks) }
   } by {
     no_more_in_any_column(pocket, old @stacks, @stacks)
   }
@@ -223,15 +233,43 @@ fn Strata.let_oil_rise(edit self) -> List<Size> {
   leaks
 }
 
+// The oil has only moved within the pools that there were, and none has crossed clay or a wall.
+spec fn Strata.is_leveled_from(self, before: Strata) -> Bool {
+  @has_same_rock(before)
+    and @released == before.released
+    and @pumped == before.pumped
+    and @escaped == before.escaped
+    and (every bed in 0..before.bed_count() {
+      if before.is_unbroken_clay(bed) { @oil_under(bed) == before.oil_under(bed) }
+    })
+    and (every x in 0..columns {
+      if before.is_wall(x) { @oil_left_of(x) == before.oil_left_of(x) }
+    })
+    and (every pocket: Pocket {
+      if pocket.has_whole_pools(before, before) { pocket.oil(@stacks) == pocket.oil(before.stacks) }
+    })
+}
+
 // Without this, a pool would hang down one side of a dome, or over dry rock in the bed below.
 fn Strata.level_pools(edit self, floors: [Int]) {
+  claim @is_leveled_from(old self)
+
   for found in pool.find(self, floors) { @level(found) }
 }
 
 // Takes oil from where a pool's underside is lowest, and puts it where that's highest.
 fn Strata.level(edit self, found: [Part]) {
-  highest = found.filter(part => part.layer(self).room() > 0).map(part => part.underside(self)).max() else return
-  parts = found.filter(part => part.underside(self) <= highest).sorted_by(part => part.underside(self))
+  claim every before: Strata {
+    if is_one_pool(found, before) and (old self).is_leveled_from(before) {
+      @is_leveled_from(before)
+    }
+  }
+
+  // Most of a pool is above all its water, and has nowhere to go.
+  with_room = found.filter(part => part.layer(self).room() > 0)
+  highest = with_room.map(part => part.underside(self)).max() else return
+  parts =
+    found.filter(part => part.underside(self) <= highest).sorted_by(part => part.underside(self))
   var low = 0, high = parts.size - 1, left = most_leveled
   while low < high and left > 0 {
     (from, to) = (parts[low], parts[high])
@@ -251,8 +289,35 @@ fn Strata.level(edit self, found: [Part]) {
 }
 
 fn Strata.carry(edit self, from: Site, to: Site, amount: Size) {
+  require from.bed < @bed_count() and to.bed < @bed_count()
+  proved require amount <= min(@layer(from.x, from.bed).oil, @layer(to.x, to.bed).room())
+  claim @has_same_rock(old self)
+  claim @released == old @released and @pumped == old @pumped and @escaped == old @escaped
+  claim every bed in 0..@bed_count() {
+    if (from.bed < bed) == (to.bed < bed) { @oil_under(bed) == (old self).oil_under(bed) }
+  }
+
+  claim every x in 0..columns {
+    if (from.x < x) == (to.x < x) { @oil_left_of(x) == (old self).oil_left_of(x) }
+  }
+
+  claim every pocket: Pocket {
+    if pocket.has(from.x, from.bed) == pocket.has(to.x, to.bed) {
+      pocket.oil(@stacks) == pocket.oil(old @stacks)
+    }
+  }
+
   @stacks[from.x].change_oil(from.bed, -amount)
+  spec midway = @stacks
   @stacks[to.x].change_oil(to.bed, amount)
+  prove every pocket: Pocket {
+    if pocket.has(from.x, from.bed) == pocket.has(to.x, to.bed) {
+      pocket.oil(@stacks) == pocket.oil(old @stacks)
+    }
+  } by {
+    changed_in_one_column(pocket, old @stacks, midway, from.x)
+    changed_in_one_column(pocket, midway, @stacks, to.x)
+  }
 }
 
 // The oil has only moved along its own beds, and none has crossed a wall.
@@ -324,6 +389,7 @@ fn Strata.exchange(edit self, bed: Size, left: X, right: X, rise: Int) {
 
 fn flow_up(from: Layer, to: Layer, rise: Int) -> Int {
   require rise >= 0
+  proved require to.oil <= to.thickness
   claim 0 <= result <= min(from.oil, to.room())
 
   // A thin layer that's full is left as a pipe for its pool, or it would be a bottleneck.

@@ -24,8 +24,8 @@ pub data Survey {
 }
 
 pub fn Survey.new(world: World, view: View, pointer: Vec2?) -> Survey {
-  markers =
-    landmarks.find(world.section, world.oilfield.wells).map(it => Marker { kind: it.kind, at: view.to_picture(it.place) })
+  markers = landmarks.find(world.section, world.oilfield.wells)
+    .map(it => Marker { kind: it.kind, at: view.to_picture(it.place) })
   Survey {
     figures: figures(world),
     markers,

@@ -4,7 +4,7 @@ import ./landscape { Landscape }
 import ./meadow { Meadow }
 import ./measures { X, columns, meter }
 import ./oilfield { Oilfield }
-import ./pocket { Pocket, same_rock_same_ways, weathering_moves_no_oil }
+import ./pocket { Pocket, no_more_ways, weathering_moves_no_oil }
 import ./pour { Pour, spout_for }
 import ./sea { Sea }
 import ./section { Section }
@@ -76,7 +76,8 @@ pub fn World.step(edit self, has_rivers: Bool = true) {
 
   // Oil never gets into a pocket that salt and clay shut off, unless it has a spring in it.
   claim every pocket: Pocket {
-    if pocket.has_no_way_in(@section.strata) and not (old @oilfield).has_spring_in(pocket) {
+    if pocket.has_no_way_in(old @section.strata, @section.strata)
+        and not (old @oilfield).has_spring_in(pocket) {
       pocket.oil(@section.strata.stacks) <= pocket.oil(before)
     }
   }
@@ -84,7 +85,7 @@ pub fn World.step(edit self, has_rivers: Bool = true) {
   // Nor does it get out of one, unless that has a well in it or the ground was worn down to its
   // oil.
   claim every pocket: Pocket {
-    if pocket.has_no_way_out(@section.strata)
+    if pocket.has_no_way_out(old @section.strata, @section.strata)
         and not (old @oilfield).has_well_in(pocket)
         and pocket.stayed_buried(before, @section.strata.stacks) {
       pocket.oil(@section.strata.stacks) >= pocket.oil(before)
@@ -94,7 +95,7 @@ pub fn World.step(edit self, has_rivers: Bool = true) {
   // Nor does it take a short cut, as through a lid that it could only have got round.
   claim every pocket: Pocket {
     every source: Pocket {
-      if pocket.draws_only_on(source, @section.strata)
+      if pocket.draws_only_on(source, old @section.strata, @section.strata)
           and not (old @oilfield).has_spring_in(source) {
         pocket.oil(@section.strata.stacks) <= source.oil(before)
       }
@@ -109,7 +110,7 @@ pub fn World.step(edit self, has_rivers: Bool = true) {
   spec shifted = @section.strata
   proof weathering_moves_no_oil(old @section.strata, shifted)
   @oilfield.step(edit @section, edit @spray)
-  proof same_rock_same_ways(@section.strata, shifted)
+  proof no_more_ways(shifted, @section.strata, old @section.strata, @section.strata)
   @meadow.step(@section, @sea.level)
 }
 

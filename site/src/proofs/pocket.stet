@@ -27,25 +27,89 @@ pub proof fn no_more_in_any_column(pocket: Pocket, less: [Column], more: [Column
 pub proof fn same_rock_same_ways(a: Strata, b: Strata) {
   require a.has_same_rock(b)
   claim every pocket: Pocket {
-    pocket.has_no_way_in(a) == pocket.has_no_way_in(b)
-      and pocket.has_no_way_out(a) == pocket.has_no_way_out(b)
+    pocket.has_walls(a) == pocket.has_walls(b)
+      and pocket.has_floors(a) == pocket.has_floors(b)
+      and pocket.has_lids(a) == pocket.has_lids(b)
   } by {
     same_ways_for(pocket, a, b)
   }
+}
 
-  claim every pocket: Pocket {
-    every source: Pocket {
-      pocket.draws_only_on(source, a) == pocket.draws_only_on(source, b)
+// A part of a step, from `start` to `end`, has no ways that the whole of it doesn't.
+pub proof fn no_more_ways(start: Strata, end: Strata, before: Strata, after: Strata) {
+  require end.has_same_rock(after)
+  require every x in 0..columns {
+    every bed in 0..after.bed_count() {
+      if brims(start.stacks[x], end.stacks[x], bed) {
+        brims(before.stacks[x], after.stacks[x], bed)
+      }
     }
   }
+
+  claim every pocket: Pocket {
+    (if pocket.has_whole_pools(before, after) { pocket.has_whole_pools(start, end) })
+      and pocket.has_floors(after) == pocket.has_floors(end)
+      and pocket.has_lids(after) == pocket.has_lids(end)
+  }
+
+  same_rock_same_ways(end, after)
+  prove every x in 0..columns {
+    every upper in 0..after.bed_count() {
+      every lower in 0..upper {
+        if leads_down(start.stacks[x], end.stacks[x], upper, lower) {
+          leads_down(before.stacks[x], after.stacks[x], upper, lower)
+        }
+      }
+    }
+  }
+
+  prove every pocket: Pocket {
+    if pocket.splits_no_pool(before, after) { pocket.splits_no_pool(start, end) }
+  }
+}
+
+// Oil could go either way between two layers, by ways that are open now. So there's no clay or wall
+// between them.
+pub spec fn are_joined(strata: Strata, a: Site, b: Site) -> Bool {
+  (every pocket: Pocket {
+    if pocket.has_whole_pools(strata, strata) { pocket.has(a.x, a.bed) == pocket.has(b.x, b.bed) }
+  })
+    and (every bed in 0..strata.bed_count() {
+      if strata.is_unbroken_clay(bed) { (a.bed < bed) == (b.bed < bed) }
+    })
+    and (every x in 0..columns {
+      if strata.is_wall(x) { (a.x < x) == (b.x < x) }
+    })
+}
+
+pub spec fn is_open_at(strata: Strata, site: Site) -> Bool {
+  site.bed < strata.bed_count() and is_open(strata.stacks[site.x].layers[site.bed])
+}
+
+// No layer has more oil in `less` than in `more`.
+pub spec fn has_no_more_oil(less: Strata, more: Strata) -> Bool {
+  less.bed_count() == more.bed_count() and every x in 0..columns {
+    every bed in 0..less.bed_count() {
+      less.stacks[x].layers[bed].oil <= more.stacks[x].layers[bed].oil
+    }
+  }
+}
+
+pub spec fn do_touch(strata: Strata, a: Site, b: Site) -> Bool {
+  is_open_at(strata, a)
+    and is_open_at(strata, b)
+    and if a.bed == b.bed {
+      a.x == b.x + 1 or b.x == a.x + 1
+    } else {
+      a.x == b.x and leads_up(strata.stacks[a.x], min(a.bed, b.bed), max(a.bed, b.bed))
+    }
 }
 
 proof fn same_ways_for(pocket: Pocket, a: Strata, b: Strata) {
   require a.has_same_rock(b)
   claim pocket.has_walls(a) == pocket.has_walls(b)
   claim pocket.has_floors(a) == pocket.has_floors(b)
-  claim pocket.has_no_way_in(a) == pocket.has_no_way_in(b)
-  claim pocket.has_no_way_out(a) == pocket.has_no_way_out(b)
+  claim pocket.has_lids(a) == pocket.has_lids(b)
 
   prove every x in 0..columns {
     has_floor(pocket.beds[x], a.stacks[x]) == has_floor(pocket.beds[x], b.stacks[x])
@@ -127,6 +191,51 @@ pub proof fn a_part_has_no_more(stacks: [Column]) {
   } by {
     prove every x in 0..columns {
       oil_among(part.beds[x], stacks[x]) <= oil_among(whole.beds[x], stacks[x])
+    }
+  }
+}
+
+// ## Springs
+
+spec fn is_or_lies_on_outside(pocket: Pocket, strata: Strata, site: Site) -> Bool {
+  require site.bed < strata.bed_count()
+
+  not pocket.has(site.x, site.bed) or any lower in 0..site.bed {
+    leads_up(strata.stacks[site.x], lower, site.bed) and not pocket.has(site.x, lower)
+  }
+}
+
+// A spring's oil could get to this layer through its pool, with at most one rise at the end.
+pub spec fn is_fed_by(strata: Strata, spring: Site, site: Site) -> Bool {
+  is_open_at(strata, site) and every pocket: Pocket {
+    if pocket.has_whole_pools(strata, strata) and not pocket.has(spring.x, spring.bed) {
+      is_or_lies_on_outside(pocket, strata, site)
+    }
+  }
+}
+
+pub proof fn stays_fed(earlier: Strata, later: Strata, spring: Site) {
+  require later.has_same_rock(earlier) and has_no_more_oil(earlier, later)
+  claim every site: Site {
+    if is_fed_by(earlier, spring, site) { is_fed_by(later, spring, site) }
+  }
+
+  no_more_ways(earlier, earlier, later, later)
+}
+
+pub proof fn full_layer_feeds(strata: Strata, spring: Site, site: Site, other: Site) {
+  require is_fed_by(strata, spring, site) and do_touch(strata, site, other)
+  require strata.layer(site.x, site.bed).room() == 0
+  claim is_fed_by(strata, spring, other)
+}
+
+pub proof fn floors_keep_out(strata: Strata, spring: Site, site: Site) {
+  require is_fed_by(strata, spring, site)
+  claim every pocket: Pocket {
+    every source: Pocket {
+      if pocket.draws_only_on(source, strata, strata) and not source.has(spring.x, spring.bed) {
+        not pocket.has(site.x, site.bed)
+      }
     }
   }
 }
