@@ -1,0 +1,80 @@
+// Any clay at all is a seal, so any clay at all has to be seen.
+import shading { Vec2, vec2 }
+import test_tabs { BrowserTab, css, open_blank_tab, wait }
+import ./looking { Stuff, hold_at, let_pass, stuff_at, visit_world }
+import ./section { Site }
+import ./view { meters }
+import ./world { World, run }
+
+with test_tabs
+
+const km_3_3 = 82
+const top_limestone = 6
+const new_clay = 7
+
+// The page, with the rivers stopped a third of a second after the next clay has begun to settle.
+fn open_with_new_clay(width: Int, height: Int) -> BrowserTab {
+  tab = open_blank_tab()
+  visit_world(tab)
+  tab.resize(width, height)
+  while not tab.texts(css("dd")).has("25.8 million years") { wait(67ms) }
+  wait(333ms)
+  tab.click("Rivers")
+  tab
+}
+
+// The same world some seconds later, give or take a frame. It says where to look.
+fn world_with_new_clay(seconds: Int) -> World {
+  var world = World(:pillows, 1)
+  run(edit world, 760, has_rivers: true)
+  run(edit world, 60 * seconds)
+  world
+}
+
+fn pixel_at(world: World, place: Vec2, width: Int, height: Int) -> (Int, Int) {
+  at = world.view(vec2(F32(width), F32(height))).to_picture(place)
+  (at.x.floor().to_int_clamped(), at.y.floor().to_int_clamped())
+}
+
+// What each pixel shows, from `reach` over one down to `reach` under it.
+fn stuff_around(tab: BrowserTab, x: Int, y: Int, reach: Int) -> List<Stuff> {
+  List.filled_by(2 * reach + 1, k => stuff_at(tab, x, y - reach + k))
+}
+
+fn note_at(tab: BrowserTab, x: Int, y: Int) -> Text {
+  tab.set_gpu_drawing(false)
+  tab.point_at(css("canvas"), F64(x) + 0.5, F64(y) + 0.5)
+  wait(140ms)
+  tab.texts(css(".note")).first() else ""
+}
+
+test "a meter of clay shows as a line between the oil and the sea, until she digs through it" {
+  set_time_limit(8m)
+  (width, height) = each((1280, 720), (390, 800))
+  tab = open_with_new_clay(width, height)
+  early = world_with_new_clay(0)
+  (x, in_limestone) =
+    pixel_at(early, early.section.middle_of(Site { x: km_3_3, bed: top_limestone }), width, height)
+  tab.click("Oil")
+  hold_at(tab, x, in_limestone, 0s)
+  tab.pointer_up()
+  let_pass(tab, 15s)
+  expect tab.texts(css("dt")) == ["Age", "Salt", "Oil in the rock"]
+
+  world = world_with_new_clay(15)
+  (_, ground) = pixel_at(world, world.section.ground(km_3_3), width, height)
+  core = stuff_around(tab, x, ground, 5)
+  expect core.count(it => it == :clay) >= 2
+  line = core.find(:clay) else panic("there's clay")
+  expect core[..line].has(:water) and core[line..].has(:oil)
+  for k, stuff in core {
+    if stuff == :clay { expect note_at(tab, x, ground - 5 + k).starts_with("Clay") }
+  }
+
+  tab.click("Dig")
+  hold_at(tab, x, ground, 110ms)
+  tab.pointer_up()
+  let_pass(tab, 1s)
+  expect not stuff_around(tab, x, ground + 4, 8).has(:clay)
+  expect tab.texts(css("dt")).has("Leaked")
+}
