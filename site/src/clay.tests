@@ -1,7 +1,8 @@
 // Any clay at all is a seal, so any clay at all has to be seen.
 import shading { Vec2, vec2 }
 import test_tabs { BrowserTab, css, open_blank_tab, wait }
-import ./looking { Stuff, hold_at, let_pass, stuff_at, visit_world }
+import ./looking { Stuff, hold_at, let_pass, open_world, stuff_at, visit_world }
+import ./measures { X, columns }
 import ./section { Site }
 import ./view { meters }
 import ./world { World, run }
@@ -77,4 +78,39 @@ test "a meter of clay shows as a line between the oil and the sea, until she dig
   let_pass(tab, 1s)
   expect not stuff_around(tab, x, ground + 4, 8).has(:clay)
   expect tab.texts(css("dt")).has("Leaked")
+}
+
+// The height of each bed of clay that's in this column and all those near it. It's none where clay
+// begins or ends, since a frame more or less could move that place.
+fn clay_floors(world: World, x: X) -> List<F32>? {
+  strata = world.section.strata
+  var floors = List<F32>()
+  for bed, layer in strata.stacks[x].layers {
+    if layer.rock != :clay { continue }
+    near = strata.stacks[max(x - 3, 0)..min(x + 4, columns)].map(it => it.layers[bed].thickness > 0)
+    if near.has(true) and near.has(false) { return none }
+    if layer.thickness > 0 {
+      floors.push(meters(world.section.roof(x, bed) - layer.thickness))
+    }
+  }
+
+  floors
+}
+
+test "in any window, every bed of clay is two pixels thick or more, all across the section" {
+  set_time_limit(8m)
+  tab = open_with_new_clay(957, 600)
+  tab.click("Pause")
+  world = world_with_new_clay(0)
+  expect world.section.strata.stacks.count(it => 0 < it.layers[new_clay].thickness < 2000) > 100
+  for (width, height) in [(1280, 720), (390, 800), (280, 500)] {
+    tab.resize(width, height)
+    let_pass(tab, 0s)
+    for x in 2..columns by 9 {
+      for floor in clay_floors(world, x) else [] {
+        (across, down) = pixel_at(world, vec2(F32(x), floor), width, height)
+        expect stuff_around(tab, across, down - 3, 4).count(it => it == :clay) >= 2
+      }
+    }
+  }
 }

@@ -33,3 +33,37 @@ test "a place is described by what's there" {
       "",
     ]
 }
+
+type Width = Int where 200 <= it <= 3000
+type Height = Int where 200 <= it <= 2000
+type Slope = Int where -60 <= it <= 60
+
+test "in any window and on any slope, the two pixels over the floor of any clay are called clay" (
+  width: Width,
+  height: Height,
+  slope: Slope,
+  thickness: u16,
+  cover: u16,
+) {
+  // The clay is in columns 100 to 119, and has the sea or limestone over it.
+  var section = Section(List.filled_by(columns, x => slope * meter * (x - 110)), :sand)
+  for x in 0..columns { section.strata.deposit(x, 100 * meter) }
+  section.strata.lay(:clay)
+  for x in 100..120 { section.strata.deposit(x, Int(thickness) + 1) }
+  section.strata.lay(:limestone)
+  for x in 0..columns { section.strata.deposit(x, cover) }
+
+  view = View(vec2(F32(width), F32(height)), 2000)
+  left = view.to_picture(vec2(100, meters(section.roof(100, 0))))
+  along = view.to_picture(vec2(101, meters(section.roof(101, 0)))) - left
+  up = vec2(along.y, -along.x).normalize_or_zero()
+  for step in -40..120 {
+    for pixels in [F32(0.1), 1, 2] {
+      at = left + along * (F32(step) / 4 + 0.1) + up * pixels
+      is_clay = note_for(section, view, at)?.text.starts_with("Clay") == true
+      column = view.to_section(at).x
+      if 99.6 < column < 119.4 { expect is_clay }
+      if not 99 < column < 120 { expect not is_clay }
+    }
+  }
+}
