@@ -1,7 +1,7 @@
 // Any clay at all is a seal, so any clay at all has to be seen.
 import shading { Vec2, vec2 }
 import test_tabs { BrowserTab, css, open_blank_tab, wait }
-import ./looking { Stuff, hold_at, let_pass, open_world, stuff_at, visit_world }
+import ./looking { Stuff, hold_at, let_pass, open_world, stuff_of, visit_world }
 import ./measures { X, columns }
 import ./section { Site }
 import ./view { meters }
@@ -39,7 +39,10 @@ fn pixel_at(world: World, place: Vec2, width: Int, height: Int) -> (Int, Int) {
 
 // What each pixel shows, from `reach` over one down to `reach` under it.
 fn stuff_around(tab: BrowserTab, x: Int, y: Int, reach: Int) -> List<Stuff> {
-  List.filled_by(2 * reach + 1, k => stuff_at(tab, x, y - reach + k))
+  List.filled_by(
+    2 * reach + 1,
+    k => stuff_of(tab.color_at(css("canvas"), F64(x) + 0.5, F64(y - reach + k) + 0.5)),
+  )
 }
 
 fn note_at(tab: BrowserTab, x: Int, y: Int) -> Text {
@@ -76,7 +79,8 @@ test "a meter of clay shows as a line between the oil and the sea, until she dig
   hold_at(tab, x, ground, 110ms)
   tab.pointer_up()
   let_pass(tab, 1s)
-  expect not stuff_around(tab, x, ground + 4, 8).has(:clay)
+  floor = stuff_around(tab, x, ground + 4, 8).first_where(it => it != :water and it != :other)
+  expect floor is some(:limestone | :sand | :oil)
   expect tab.texts(css("dt")).has("Leaked")
 }
 
@@ -113,4 +117,31 @@ test "in any window, every bed of clay is two pixels thick or more, all across t
       }
     }
   }
+}
+
+// Each thing that's at least two pixels thick there, from the top down.
+fn bands(tab: BrowserTab, x: Int, y: Int, reach: Int) -> List<Stuff> {
+  var found = List<Stuff>(), last = Stuff.other
+  for stuff in stuff_around(tab, x, y, reach) {
+    if stuff == last and stuff != :other and found.last() != stuff { found.push(stuff) }
+    last = stuff
+  }
+
+  found
+}
+
+test "thin clay shows under a heap and under grass, and none shows on the heap's bare side" {
+  set_time_limit(8m)
+  tab = open_with_new_clay(957, 600)
+  for (rock, time) in [("Sand", 4s), ("Clay", 0s)] {
+    tab.click(rock)
+    hold_at(tab, 120, 130, time)
+    tab.pointer_up()
+    wait(3s)
+  }
+
+  let_pass(tab, 0s)
+  expect bands(tab, 12, 186, 7) == [:plant, :clay, :limestone]
+  expect bands(tab, 95, 236, 44) == [:water, :clay, :sand, :clay, :limestone]
+  expect bands(tab, 162, 220, 18) == [:water, :sand, :clay, :limestone]
 }

@@ -15,4 +15,4 @@ pub fn Layer.room(self) -> Size {
 pub fn Layer.is_nearly_full(self) -> Bool { @room() <= @thickness / 8 }
 
 // Any clay at all is a seal, however thin it is.
-pub spec fn Layer.is_seal(self) -> Bool { @rock == :clay and @thickness > 0 }
+pub fn Layer.is_seal(self) -> Bool { @rock == :clay and @thickness > 0 }

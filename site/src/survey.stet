@@ -2,6 +2,7 @@
 import shading { Vec2 }
 import ./landmarks { Kind }
 import ./measures { column_width, meter }
+import ./seam
 import ./section { Section }
 import ./view { View, meters, nearest_column }
 import ./world { World }
@@ -55,7 +56,16 @@ fn barrels(oil: Int) -> Text {
 
 fn note_for(section: Section, view: View, pointer: Vec2?) -> Note? {
   at = try pointer
-  Note { text: try describe(section, view.to_section(at)), at }
+  place = view.to_section(at)
+  Note { text: try (describe_seam(section, place, view) else describe(section, place)), at }
+}
+
+// A seam is drawn thicker than it is, so this gives the depth of the nearest of its real clay.
+fn describe_seam(section: Section, place: Vec2, view: View) -> Text? {
+  bed = try seam.bed_at(section, place, view)
+  x = nearest_column(place.x)
+  depth = meters(section.surface(x)) - min(place.y, meters(section.roof(x, bed)))
+  "{section.strata.rock_of(bed).label}, {depth.to_int_clamped().with_commas()} m down"
 }
 
 // What's at a place, if it's in the salt or the sediment.

@@ -3,10 +3,14 @@ import gpu
 import graphics { RenderPass }
 import shading { Rgb, Vec2, abs, floor, fract, noise, random, smoothstep, srgb, vec2 }
 import ../rock { Rock }
+import ../seam
 import ../strata { Strata }
 import ../view { View, meters }
 import ./oil
 import ./ribbons { Ribbons, Spot, value_at }
+
+const seam_color = srgb(Rock.clay.color)
+const rim_color = srgb(0xb4c1d8)
 
 data Bed { color: Rgb, rock: Rock }
 
@@ -29,6 +33,38 @@ pub fn draw(edit pass: RenderPass, strata: Strata, lines: Ribbons, view: View, t
       bed = count - 1 - from_top
       rock = beds.items()[bed].color_at(spot, view)
       spot.paint(oil.soak(rock, value_at(oils, spot.place.x, row: bed), spot, view, time), view)
+    },
+  )
+}
+
+// Draws the clay that's too thin to be seen as a bed. It goes over all the rock, salt and oil.
+pub fn draw_seams(edit pass: RenderPass, strata: Strata, lines: Ribbons, view: View) {
+  clays = List.filled_by(strata.bed_count(), bed => bed).filter(bed => strata.rock_of(bed) == :clay)
+  numbers = gpu.Buffer.of(clays.map(bed => ribbons.first_bed + bed))
+  pass.draw(
+    :triangle_strip,
+    ribbons.corner_count,
+    clays.size,
+    :alpha,
+    (corner, k) => lines.seam_corner(numbers.items()[k], corner),
+    (_, spot, k) => {
+      (first, last) = seam.columns_at(spot.place.x, view)
+      var thickness: F32 = 0
+      for x in first..=last {
+        thickness = max(thickness, lines.thickness(numbers.items()[k], x))
+      }
+
+      if thickness == 0 { return none }
+
+      // The seam gives way to the bed itself, once that's thick enough to show its own color.
+      need = smoothstep(2, 1.3, thickness / (spot.roof - spot.floor))
+
+      // Clay is about as dark as the sea, so it has a pale rim where it stands out of the ground.
+      in_rim = view.coverage(spot.width() / 4 - spot.under_roof())
+      is_buried = spot.place.y < lines.ground(spot.place.x)
+      edges = view.coverage(min(spot.under_roof(), spot.over_floor()))
+      if is_buried { return seam_color.with_alpha(need * edges * (1 - in_rim)) }
+      seam_color.mix(rim_color, in_rim).with_alpha(need * edges)
     },
   )
 }

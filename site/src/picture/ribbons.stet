@@ -4,6 +4,7 @@ import gpu
 import shading { Rgb, Rgba, Vec2, Vec4, saturate, sqrt, vec2 }
 import ../meadow { Meadow }
 import ../measures { columns }
+import ../seam
 import ../section { Section }
 import ../view { View, meters }
 
@@ -33,10 +34,12 @@ pub fn Ribbons.new(section: Section, meadow: Meadow, view: View) -> Ribbons {
     }
   }
 
-  for growth in meadow.growth {
-    heights.push(
-      heights[heights.size - columns] + saturate(growth * 3) * turf_pixels / view.scale.y
-    )
+  for x in 0..columns {
+    // The turf has to show over any seam that stands above the ground.
+    ground = heights[heights.size - columns]
+    clay = section.strata.stacks[x].layers.find_last_where(layer => layer.is_seal())
+    hidden = max((clay.map(bed => seam.roof_of(section, x, bed, view)) else ground) - ground, 0)
+    heights.push(ground + saturate(meadow.growth[x] * 3) * (hidden + turf_pixels / view.scale.y))
   }
 
   Ribbons { heights: gpu.Buffer.of(heights), turf: first_bed + section.strata.bed_count(), view }
@@ -46,6 +49,13 @@ fn Ribbons.height(self, line: Int, x: Int) -> F32 {
   @heights.items()[line * columns + x.clamp(0, columns - 1)]
 }
 
+// These two are in meters.
+pub fn Ribbons.ground(self, column: F32) -> F32 { value_at(@heights, column, row: @turf) }
+
+pub fn Ribbons.thickness(self, ribbon: Int, x: Int) -> F32 {
+  @height(ribbon + 1, x) - @height(ribbon, x)
+}
+
 // Each ribbon reaches a little past its lines, to leave room for a smooth edge. So draw them from
 // the top down, and each covers the fringe of the one before.
 pub fn Ribbons.corner(self, ribbon: Int, corner: Size) -> (Vec4, Spot) {
@@ -53,9 +63,20 @@ pub fn Ribbons.corner(self, ribbon: Int, corner: Size) -> (Vec4, Spot) {
   (floor, roof) = (@height(ribbon, x), @height(ribbon + 1, x))
   rise = (@height(ribbon + 1, x + 1) - @height(ribbon + 1, x - 1)) / 2
   slope = rise * @view.scale.y / @view.scale.x
-  squash = @view.scale.y / sqrt(1 + slope * slope)
+  @corner_between(floor, roof, @view.scale.y / sqrt(1 + slope * slope), corner)
+}
+
+// The same for the seam that stands on a ribbon's floor.
+pub fn Ribbons.seam_corner(self, ribbon: Int, corner: Size) -> (Vec4, Spot) {
+  x = corner / 2
+  floor = @height(ribbon, x)
+  height = seam.height(@height(ribbon, x - 1), floor, @height(ribbon, x + 1), @view)
+  @corner_between(floor, floor + height, seam.pixels(@view) / height, corner)
+}
+
+fn Ribbons.corner_between(self, floor: F32, roof: F32, squash: F32, corner: Size) -> (Vec4, Spot) {
   fringe = 1.5 * @view.pixel / squash
-  place = vec2(F32(x), if corner % 2 == 0 { floor - fringe } else { roof + fringe })
+  place = vec2(F32(corner / 2), if corner % 2 == 0 { floor - fringe } else { roof + fringe })
   at = @view.to_picture(place)
   (@view.camera().project(at), Spot { at, place, floor, roof, squash })
 }

@@ -31,6 +31,7 @@ pub fn draw(canvas: HTMLCanvasElement, world: World, view: View, time: F32, show
     oil.draw_drops(edit pass, world.oilfield, world.section, view)
     salt_body.draw(edit pass, world.section, lines, shows_pressure, view, time)
     bedrock.draw(edit pass, lines, view)
+    beds.draw_seams(edit pass, world.section.strata, lines, view)
     derricks.draw(edit pass, world, view, time)
     oil.draw_springs(edit pass, world.oilfield, world.section, view, time)
   })
