@@ -300,6 +300,18 @@ test "the keys choose tools and open the help" {
   expect not tab.is_visible("How it works")
 }
 
+test "the help says what has weight, how it's spread, and what seals" {
+  tab = open_tab("/")
+  tab.click("Help")
+  for words in [
+    "sea's weight is left out",
+    "spreads its load to each side",
+    "thinnest clay seals",
+  ] {
+    expect tab.has_text(css(".help"), words)
+  }
+}
+
 test "the world stays paused if she's slow to let go of P" {
   tab = open_tab("/")
   tab.key_down("p")

@@ -40,7 +40,12 @@ view Help() {
     </p>
     <p>
       "Oil floats up through every rock but clay and salt. It gathers where a dome has arched the "
-      "clay, or where its bed ends against clay or salt."
+      "clay, or where its bed ends against clay or salt. Even the thinnest clay seals, so it's always "
+      "drawn thick enough to see."
+    </p>
+    <p>
+      "The sea's weight is left out, so only rock presses on the salt. Rock is stiff, and spreads its "
+      "load to each side."
     </p>
     <p>"The section is 12.8 km wide, and its heights are exaggerated."</p>
     <p>
