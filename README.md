@@ -6,26 +6,30 @@ A cross-section through 12.8 km of the earth, drawn by WebGPU. A sea lays colore
     stet prove   # proves the rules
     stet test    # runs the tests, some of them in Chromium
 
-## Questions for the owner
-The spec doesn't settle these.
-1. **Should her world be kept?** A reload loses it, and so does choosing a new landscape, which doesn't ask first. The page could ask, and could save the world in the browser.
-2. **Should a pool fill downward into an older porous bed?** Oil never does, so a big pool in red sand hangs down a dome's sides while the limestone in the crest stays dry, though it's higher. Real oil would find one level in both.
-3. **Should the sea have weight?** It has none, so salt rises under a flooded hole as it would under a dry one. Water is nearly half as heavy as salt.
-4. **Should a column's pressure be its own?** Its load is shared with twelve columns on each side, which keeps domes from being spikes. Judged by the rock directly over it, salt goes the wrong way at about a quarter of the opening landscape's columns.
-5. **Should clay that's too thin to see be a seal?** A millimeter is, so a pool can seem to have no lid. Thin clay could leak, or be drawn thicker than it is.
-
 ## What you can do
 - **Pour** sand, red sand, limestone, heavy ironstone or sealing clay, and watch the salt creep out from under it. What you pour keeps its rock and its color until it has landed, whatever you choose or pour in the meantime. Where two rocks fall on one spot together, either may end up underneath. Rock that later slides onto a younger bed may mix into that bed. What lands on ground that's 2,600 m high blows away.
-- **Dig,** which lets the salt rise, and can break a trap open. The rivers wait while you dig, and fill the hole once you let go. Their switch stays as you set it.
-- **Release oil** into a layer. It seeps upward, and pools under arched clay or against the salt. If nothing stops it, it spurts out of the ground.
+- **Dig,** which lets the salt rise, and can break a trap open. The rivers wait across the whole section while you dig, and fill the hole once you let go. Their switch stays as you set it.
+- **Release oil** into a layer. It seeps upward, and pools under arched clay or against the salt. If nothing stops it, it spurts out of the ground. Even the thinnest clay seals.
 - **Drill a well** into a pool, and pump it dry.
 - Pause or hurry time, stop the rivers, color the salt by its pressure, or begin again from one of four landscapes, down to bare salt. Point at any rock to see what it is, and press `?` for the keys.
 - Work without a mouse: Tab to the section, move the ring with the arrow keys, and hold Space or Enter.
 
-Domes, oil traps and places where the salt has run out are labeled. Where two labels would overlap, one is shown: a trap before a dome, a dome before "Salt has run out", and of two alike, the one on the left.
+Domes, oil traps and places where the salt has run out are labeled. Where two labels would overlap, one is shown: a trap before a dome, a dome before "Salt has run out", and of two alike, the one on the left. The note under the pointer isn't a label, and may lie over one.
+
+The world isn't saved, so a reload loses it, and a new landscape begins without asking.
 
 ## The rules
 The salt, the sediment and the oil are kept in whole millimeters, in 320 columns.
+
+The sea has no weight, and a column's load is shared with its neighbors.
+
+Porous beds that touch are one reservoir, whatever their rocks, their order or their thickness.
+- A pool at rest has one level underside, to within 5 m, and fills all the porous rock above that level that it can reach without going below it. It's the same pool whichever bed the oil was released in.
+- A trap spills only once it's full in all its beds.
+- As a well or a leak drains a pool, the level rises in all its beds together. It keeps its one label while its top is under clay, down to about 7 million barrels.
+- Oil goes down into the layer under its own only once its own is full. It never sinks through water.
+
+Any clay at all is drawn at least two pixels thick, in any window, and pointing at it says that it's clay. The line stands on the clay's floor, so it hides a little of what's over it, and it has a pale rim where it stands out of the ground. Where there's no clay, there's no line.
 
 ### Proved
 Of the salt (salt.stet), which moves in short creeps:
@@ -38,18 +42,19 @@ Of the salt in the whole world (world.stet, load.stet and gauges.stet):
 - The loads in those creeps are the weight of the rock, once the rivers have done that step's work. Rock is stiff, so a column's weight is shared with the twelve columns on each side. The weight of the sea and of the oil is left out.
 - The numbers behind Pressure and the arrows are the pressures that a creep would go by, under the rock that's on show. So salt that's about to creep goes from a higher reading to a lower one, and where it passes through a column, it goes the way of the arrow's reading.
 
-Of the oil (column.stet and strata.stet):
+Of the oil (column.stet, pool.stet and strata.stet):
 - There's never oil in clay, or more in a layer than fits. The salt has no place to hold any.
 - As oil rises in a column, none gets past clay, however thin that is, and none drops into an older bed.
 - Only clay holds it down. Each time that a column's oil rises, at least a quarter of each layer's goes up, however thin the beds in its way are, unless all the rock between it and clay is full.
-- As it moves sideways, it keeps to its own bed, and only goes where that bed is porous and unbroken all the way.
+- As it runs along a bed, it keeps to that bed, and only goes where it's porous and unbroken.
+- As a pool finds its level, oil only changes its bed where a full layer lies directly on a porous one.
 - So seeping never changes the amount of oil under an unbroken bed of clay. Nor does it add to the oil on either side of a wall, where the salt is bare or has only clay over it.
 - All the oil that's been released is in the rock, has leaked or has been pumped out.
 
-Of the oil in the whole world (world.stet, oilfield.stet and pocket.stet), with its rivers, slumps, springs and wells. A *pocket* is any set of layers, of any shape. The only *ways* for oil are along a porous bed into the next column, and up into the porous layer or the air that lies directly on it.
-- If a step leaves a pocket with no way in, the pocket has gained no oil, unless it has a spring in it. So oil never jumps a gap in its bed, and a drowned spring never sends any across salt or clay.
+Of the oil in the whole world (world.stet, oilfield.stet and pocket.stet), with its rivers, slumps, springs and wells. A *pocket* is any set of layers, of any shape. The only *ways* for oil are along a porous bed into the next column, up into the porous layer or the air that lies directly on it, and down into the porous layer that lies directly under it. The way down is only open from a layer that's full of oil when the step begins or ends.
+- If a step leaves a pocket with no way in, the pocket has gained no oil, unless it has a spring in it. So oil never sinks through water or jumps a gap in its bed, and a drowned spring never sends any across salt or clay.
 - If a step leaves a pocket with no way out, the pocket has lost no oil, unless it has a well in it or the ground was worn down to its oil in that step. So a closed trap holds, however short its lid is.
-- In one step, a pocket only gets oil that could run along its bed and then rise into it, whether that was there already or came from a spring. So none goes through a lid that's open at the ends, though it may go round.
+- In one step, a pocket only gets oil that could pass through full layers, run along its bed and then rise into it, whether that was there already or came from a spring. So none goes through a lid that's open at the ends, though it may go round.
 - Pouring, digging and slumping never add to a layer's oil, and only spill it if more rock is worn off its column than lay over it.
 - A drop that's drawn only changes its bed by a way that oil could take.
 
@@ -66,22 +71,25 @@ Of the labels (labels.stet), given the room that each takes up:
 - They end at the numbers. Nothing is proved of what the page draws, or of how it turns the pointer and the keys into presses.
 
 ### Only tested
-- That each step lets the oil rise, and that it runs along its bed, climbs toward traps and makes a level pool in each bed. Which layer a press puts a spring or a well in, how much those give and take, and that a drowned spring finds the nearer edge of its pool.
+- That each step lets the oil rise, and that it runs along its bed and climbs toward traps.
+- That a pool finds one level in all its beds, as soon as it would in one, and that a trap spills no more than it can't hold. reservoir.tests draws beds from a millimeter to 60 m thick, and compares each pool with a plain flood fill or with its known shape.
+- Which layer a press puts a spring or a well in, how much those give and take, and that a drowned spring finds the nearer edge of its pool.
 - That basins collect sediment and sink to the bedrock, that domes grow, and that heaps slump and lose no rock.
 - That what's poured lands as the rock that was poured, and near the pointer, however deep the sea is.
 - When the rivers wait, and how much they bring.
 - The size of the bowl, and that a dig cuts as deep with the rivers on as off.
-- Finding the domes, the traps and the places where the salt has run out. A pool is one trap, however many beds it fills.
+- Finding the domes, the traps and the places where the salt has run out. A pool is one trap, however many beds it fills, and while it's drained.
 - How much room a label takes up, which the page measures.
 - That the keys do what the mouse does, that a held shortcut acts once, and that a second finger is ignored.
 - That the readings become the right colors and arrows. The arrows are compared with the salt's real flow.
+- That all clay can be seen and pointed at. The picture is read in windows from 280 to 1,280 pixels wide, and the note is tried in drawn windows and on drawn slopes.
 - All that's shown: the picture, the figures and the labels. Tests in a tab with a GPU look for the rocks, the salt, the sea, the trees, the falling grains, the oil, the wells and the arrows. The drops and flecks are only for show, and hold no oil or rock.
 
-session.tests plays drawn sessions from every landscape, at any pace and with the rivers on and off. After each press, tick and step, it checks the oil in each reservoir, the salt's pressures and the amount of rock, without using the claims' words.
+session.tests plays drawn sessions from every landscape, at any pace and with the rivers on and off. After each press, tick and step, it checks the oil in each reservoir, that none has sunk through water, the salt's pressures and the amount of rock, without using the claims' words.
 
-A well is a pipe, and takes oil straight out of its layer whatever lies above. Sediment isn't conserved, since rivers and the student bring it and take it away. Columns only move up and down, so a dome never overhangs.
+A well is a pipe, and takes oil straight out of its layer whatever lies above. Sediment isn't conserved, since rivers and the student bring it and take it away. Columns only move up and down, so a dome never overhangs. Where the only way up out of a pool is through the end of a bed a few centimeters thick, the oil takes minutes to get through.
 
 ## The code
-It's all in site/src. Start with world.stet, which steps everything, and section.stet, which joins the salt to the strata. picture/scene.stet draws it from back to front, and app.stet is the page. pocket.stet and load.stet never run, and only define the words that the claims use.
+It's all in site/src. Start with world.stet, which steps everything, and section.stet, which joins the salt to the strata. pool.stet finds the pools that strata.stet levels. picture/scene.stet draws it from back to front, seam.stet gives thin clay its shape, and app.stet is the page. pocket.stet and load.stet never run, and only define the words that the claims use.
 
 The page uses Stet's look, icons, menus, dialog, tooltips and shortcuts. The figures are a few names and values, and not a table, and the view always shows the whole section, so there's nothing to sort, pan or zoom.
