@@ -72,7 +72,7 @@ Of the labels (labels.stet), given the room that each takes up:
 
 ### Only tested
 - That each step lets the oil rise, and that it runs along its bed and climbs toward traps.
-- That a pool finds one level in all its beds, as soon as it would in one, and that a trap spills no more than it can't hold. reservoir.tests draws beds from a millimeter to 60 m thick, and compares each pool with a plain flood fill or with its known shape.
+- That a pool finds one level in all its beds, about as soon as it would in one, and that a trap spills no more than it can't hold. reservoir.tests draws beds from a millimeter to 60 m thick, and compares each pool with a plain flood fill or with its known shape.
 - Which layer a press puts a spring or a well in, how much those give and take, and that a drowned spring finds the nearer edge of its pool.
 - That basins collect sediment and sink to the bedrock, that domes grow, and that heaps slump and lose no rock.
 - That what's poured lands as the rock that was poured, and near the pointer, however deep the sea is.

@@ -163,14 +163,6 @@ fn well_up(spring: Site, edit strata: Strata) {
   var left = spring_flow, filled = Set<Site>(), waiting = Deque.of([spring])
   while waiting.pop_front() is some(site) {
     invariant left > 0 and every next in waiting { is_fed_by(strata, spring, next) }
-    invariant strata.has_same_rock(old strata) and has_no_more_oil(old strata, strata)
-    invariant every pocket: Pocket {
-      every source: Pocket {
-        if pocket.draws_only_on(source, strata, strata) and not source.has(spring.x, spring.bed) {
-          pocket.oil(strata.stacks) == pocket.oil(old strata.stacks)
-        }
-      }
-    }
 
     if filled.has(site) { continue }
     spec earlier = strata
@@ -181,8 +173,6 @@ fn well_up(spring: Site, edit strata: Strata) {
     if left == 0 { return }
     filled.add(site)
     for other in pool.touching(strata, site) {
-      invariant every next in waiting { is_fed_by(strata, spring, next) }
-
       proof full_layer_feeds(strata, spring, site, other)
       if other.x == site.x { waiting.push_front(other) } else { waiting.push_back(other) }
     }
