@@ -11,10 +11,11 @@ A cross-section through 12.8 km of the earth, drawn by WebGPU. A sea lays colore
 - **Dig,** which lets the salt rise, and can break a trap open. The rivers wait across the whole section while you dig, and fill the hole once you let go. Their switch stays as you set it.
 - **Release oil** into a layer. It seeps upward, and pools under arched clay or against the salt. If nothing stops it, it spurts out of the ground. Even the thinnest clay seals.
 - **Drill a well** into a pool, and pump it dry.
+- **Map the traps** before you drill. Traps shows each one, how much it can hold and where it spills.
 - Pause or hurry time, stop the rivers, color the salt by its pressure, or begin again from one of four landscapes, down to bare salt. Point at any rock to see what it is, and press `?` for the keys.
 - Work without a mouse: Tab to the section, move the ring with the arrow keys, and hold Space or Enter.
 
-Domes, oil traps and places where the salt has run out are labeled. Where two labels would overlap, one is shown: a trap before a dome, a dome before "Salt has run out", and of two alike, the one on the left. The note under the pointer isn't a label, and may lie over one.
+Domes, oil traps and places where the salt has run out are labeled. Where two labels would overlap, one is shown: a trap before a dome, a dome before "Salt has run out", and of two alike, the one on the left. The note under the pointer isn't a label, and may lie over one. In the figures, a trace of oil that would round to 0 reads "under 1 million barrels".
 
 The world isn't saved, so a reload loses it, and a new landscape begins without asking.
 
@@ -30,6 +31,19 @@ Porous beds that touch are one reservoir, whatever their rocks, their order or t
 - Oil goes down into the layer under its own only once its own is full. It never sinks through water.
 
 Any clay at all is drawn at least two pixels thick, in any window, and pointing at it says that it's clay. The line stands on the clay's floor, so it hides a little of what's over it, and it has a pale rim where it stands out of the ground. Where there's no clay, there's no line.
+
+### Traps
+A *trap* is the porous rock that oil would fill under one crest, in all the beds that touch, down to its *spill point*, where oil would first get out toward another crest or the open. Clay, salt and the section's edges are walls. A crest that's open to the sea or the air is no trap, and a trap with no way out has no spill point.
+- Its *room* is the oil that it holds when full, which wells don't change. Its *oil* is what's inside it now, moving or not. Its height is from its crest down to its spill point, or else to its lowest rock.
+- Two traps that spill into each other at the same point are one while both are at least 98% full. That one has the higher crest, and reaches down to its own spill point.
+- A wrinkle with room for less than 5 million barrels isn't shown. Where it and a neighbor spill into each other, they're one trap, full or not.
+- In rock that stands still, and without wells, a trap keeps any amount up to its room and in time spills the rest, to within 5% or a million barrels.
+
+The Traps switch, or T, starts off and keeps its setting in a new landscape. The world goes exactly the same with it on or off. While it's on:
+- Every trap is tinted, with a level line at its spill point's height and a mark at that point. Pointing inside one makes it stand out, and adds its oil, its room and its height to the note.
+- In place of "Oil trap", each trap with a million barrels or more has a label such as "60 of 146 million barrels". Of the rest, the five with the most room have one such as "Room for 282 million barrels".
+- Labels stay inside the window. Where two would overlap, the order is traps with oil (most oil first), domes, "Salt has run out", and then empty traps (most room first). That goes by the amounts before they're rounded, and ties go to the left.
+- Where there's no trap, the advice under the title says so.
 
 ### Proved
 Of the salt (salt.stet), which moves in short creeps:
