@@ -7,3 +7,7 @@ pub type X = Int where 0 <= it < columns
 
 pub const meter = 1000
 pub const column_width = 40 * meter
+
+// Volumes are for a slice of the world that's a kilometer thick. A millimeter of oil in one column
+// is then 40 cubic meters of rock, a fifth of which is pores, and that's 50 barrels.
+pub const million_barrels = 20 * meter

@@ -1,17 +1,13 @@
 // The figures and the words that the page shows about the world.
 import shading { Vec2 }
 import ./landmarks { Kind }
-import ./measures { column_width, meter }
+import ./measures { column_width, meter, million_barrels }
 import ./seam
 import ./section { Section }
 import ./view { View, meters, nearest_column }
 import ./world { World }
 
 const years_per_step = 4000
-
-// Volumes are for a slice of the world that's a kilometer thick. A millimeter of oil in one column
-// is then 40 cubic meters of rock, a fifth of which is pores.
-const barrels_per_millimeter = 50
 
 // `at` is a place in the picture.
 pub data Marker { kind: Kind, at: Vec2 }
@@ -51,8 +47,12 @@ fn figures(world: World) -> List<(Text, Text)> {
 }
 
 fn barrels(oil: Int) -> Text {
-  "{(F64(oil * barrels_per_millimeter) / 1e6).to_fixed(0)} million barrels"
+  if oil > 0 and millions(oil) == 0 { return "under 1 million barrels" }
+  "{millions(oil)} million barrels"
 }
+
+// The nearest whole number of millions of barrels.
+fn millions(oil: Int) -> Int { (oil + million_barrels / 2) / million_barrels }
 
 fn note_for(section: Section, view: View, pointer: Vec2?) -> Note? {
   at = try pointer

@@ -15,6 +15,22 @@ test "the figures give the age, the salt, and where the oil has gone" {
   ]
 }
 
+// A millimeter is 50 barrels.
+test barrels {
+  0      => "0 million barrels"
+  1      => "under 1 million barrels"
+  9999   => "under 1 million barrels"
+  10_000 => "1 million barrels"
+  29_999 => "1 million barrels"
+  50_000 => "3 million barrels"
+}
+
+test "the first trace of a leak isn't given as 0" {
+  var world = World(:pillows, 1)
+  while world.section.strata.escaped == 0 { hold(edit world, :oil, vec2(43, 1500), 1) }
+  expect figures(world).has(("Leaked", "under 1 million barrels"))
+}
+
 test "a place is described by what's there" {
   var section = Section(List.filled(columns, 100 * meter), :sand)
   section.strata.deposit(7, 200 * meter)
