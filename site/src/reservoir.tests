@@ -13,19 +13,19 @@ import ./world { World, hold, run }
 // ## The opening landscape
 
 // The first two are beds. The others are columns, named for how far they are from the left edge.
-const limestone = 2
-const red_sand = 3
-const km_3_3 = 82
-const km_6_3 = 157
+pub const limestone = 2
+pub const red_sand = 3
+pub const km_3_3 = 82
+pub const km_6_3 = 157
 
-const second = 60
+pub const second = 60
 
-fn use(edit world: World, tool: Tool, x: X, bed: Size, ticks: Int, has_rivers: Bool = false) {
+pub fn use(edit world: World, tool: Tool, x: X, bed: Size, ticks: Int, has_rivers: Bool = false) {
   hold(edit world, tool, world.section.middle_of(Site { x, bed }), ticks, has_rivers: has_rivers)
 }
 
 // The world 15 seconds after one press of Oil.
-fn after_a_press(x: X, bed: Size, has_rivers: Bool = false) -> World {
+pub fn after_a_press(x: X, bed: Size, has_rivers: Bool = false) -> World {
   var world = World(:pillows, 1)
   use(edit world, :oil, x, bed, 1, has_rivers: has_rivers)
   run(edit world, 15 * second, has_rivers: has_rivers)
@@ -103,7 +103,7 @@ test "sand that stands far above a pool's underside stays dry, since there's cla
 // ## Drawn reservoirs
 
 // The porous layers that touch one, and whose roofs are higher than `level`.
-fn touching_above(section: Section, site: Site, level: Int) -> List<Site> {
+pub fn touching_above(section: Section, site: Site, level: Int) -> List<Site> {
   layers = section.strata.stacks[site.x].layers
   var sites = [site.x - 1, site.x + 1].filter_map(x => Site { x: try X.of(x), bed: site.bed })
   if layers[..site.bed].find_last_where(it => it.thickness > 0) is some(bed) {
@@ -153,12 +153,12 @@ fn two_arches() -> Section {
   )
 }
 
-fn lay_bed(edit section: Section, rock: Rock, thickness: fn(X) -> Size) {
+pub fn lay_bed(edit section: Section, rock: Rock, thickness: fn(X) -> Size) {
   section.strata.lay(rock)
   for x in 0..columns { section.strata.deposit(x, thickness(x)) }
 }
 
-fn seep_for(edit section: Section, steps: Int) {
+pub fn seep_for(edit section: Section, steps: Int) {
   for _ in 0..steps { _ = section.seep() }
 }
 
