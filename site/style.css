@@ -32,6 +32,9 @@ canvas { position: fixed; inset: 0; width: 100%; height: 100%; touch-action: non
 .weld { --margin: 4em; translate: -50% 2px; color: #e6d5ea; }
 .trap { translate: -50% calc(-100% - 3px); padding: 0 6px; border-radius: 8px; color: #3a1d08; background: rgb(255 244 226 / 0.88); }
 .note { --margin: 7.5em; translate: -50% 18px; padding: 2px 9px; border-radius: 8px; font-size: 12px; background: rgb(20 18 38 / 0.85); }
+/* A trap's line can be wider than a narrow window, so this note goes by its own width, and wraps. */
+.note.long { left: 0; box-sizing: border-box; max-width: calc(100vw - 8px); translate: clamp(4px, var(--x) - 50%, 100vw - 100% - 4px) 18px; white-space: normal; text-align: center; }
+.note span { display: block; }
 @keyframes appear { from { opacity: 0; } }
 
 .toolbar { position: fixed; inset: auto 8px 14px; display: flex; justify-content: center; gap: 8px 12px; pointer-events: none; }

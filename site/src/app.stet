@@ -12,6 +12,7 @@ import ./readout { Figures, Labels }
 import ./survey { Survey }
 import ./tool { advice_for }
 import ./toolbar { Toolbar }
+import ./traps
 import ./view { View }
 import ./world { World }
 
@@ -58,7 +59,8 @@ task play {
       unspent -= tick_ms
     }
 
-    @survey = Survey(world, view, controls.hover)
+    mapped = if controls.shows_traps { traps.find(world.section) } else { none }
+    @survey = Survey(world, view, controls.hover, traps: mapped)
     scene.draw(canvas, world, view, F32((now - opened_at) / 1000.0), controls.shows_pressure)
   }
 }
@@ -71,6 +73,8 @@ fn tick(edit world: World, view: View) {
 
 live advice = if @has_gpu == false {
   "This page needs WebGPU."
+} else if @survey.lacks_traps {
+  "There's no trap here. A trap needs porous rock under clay."
 } else if @survey.is_full and controls.tool is :pour(_) {
   "The rivers have filled the basins. Try releasing oil into a deep layer, or go on pouring."
 } else {

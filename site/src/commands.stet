@@ -3,7 +3,7 @@ import widgets/shortcuts { Command }
 import ./controls
 import ./tool { Tool, tools }
 
-pub type Action = choose(Tool) | pause | hurry | rivers | pressure | help
+pub type Action = choose(Tool) | pause | hurry | rivers | pressure | traps | help
 
 pub const all: List<Command<Action>> = List.filled_by(tools.size, k => Command {
   id: Action.choose(tools[k]),
@@ -15,6 +15,7 @@ pub const all: List<Command<Action>> = List.filled_by(tools.size, k => Command {
     Command { id: :hurry, label: "Fast or steady", keys: "f" },
     Command { id: :rivers, label: "Rivers", keys: "r" },
     Command { id: :pressure, label: "Pressure", keys: "s" },
+    Command { id: :traps, label: "Traps", keys: "t" },
     Command { id: :help, label: "Help", keys: "?" },
   ]
 
@@ -30,6 +31,7 @@ pub fn press(event: KeyEvent) {
     :hurry => controls.choose_pace(if controls.pace == :fast { :steady } else { :fast })
     :rivers => controls.toggle_rivers()
     :pressure => controls.toggle_pressure()
+    :traps => controls.toggle_traps()
     :help => controls.toggle_help()
   }
 }

@@ -13,6 +13,7 @@ pub var tool = Tool.pour(:red_sand)
 pub var pace = Pace.steady
 pub var has_rivers = true
 pub var shows_pressure = false
+pub var shows_traps = false
 pub var shows_help = false
 
 // This waits here until the next frame makes it.
@@ -44,6 +45,7 @@ pub fn choose_tool(tool_to_use: Tool) { @tool = tool_to_use }
 pub fn choose_pace(new_pace: Pace) { @pace = new_pace }
 pub fn toggle_rivers() { @has_rivers = not @has_rivers }
 pub fn toggle_pressure() { @shows_pressure = not @shows_pressure }
+pub fn toggle_traps() { @shows_traps = not @shows_traps }
 pub fn toggle_help() { @shows_help = not @shows_help }
 
 pub fn begin(landscape: Landscape) {

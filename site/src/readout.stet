@@ -33,8 +33,14 @@ pub view Labels(survey: Survey) {
     }
   }
   if survey.note is some(note) {
-    <span class="note" style.--x="{note.at.x.round()}px" style.top="{note.at.y.round()}px">
+    <span
+      class="note"
+      class.long={note.second_line is not none}
+      style.--x="{note.at.x.round()}px"
+      style.top="{note.at.y.round()}px"
+    >
       {note.text}
+      if note.second_line is some(line) { <span>{line}</span> }
     </span>
   }
 }

@@ -4,6 +4,7 @@ import ./landmarks { Kind }
 import ./measures { column_width, meter, million_barrels }
 import ./seam
 import ./section { Section }
+import ./traps { Trap }
 import ./view { View, meters, nearest_column }
 import ./world { World }
 
@@ -11,24 +12,38 @@ const years_per_step = 4000
 
 // `at` is a place in the picture.
 pub data Marker { kind: Kind, at: Vec2 }
-pub data Note { text: Text, at: Vec2 }
+pub data Note { text: Text, at: Vec2, second_line: Text? = none }
 
+// `pointed` is the number of the trap that she's pointing inside.
 pub data Survey {
   figures: List<(Text, Text)> = [],
   markers: List<Marker> = [],
   note: Note? = none,
+  pointed: Size? = none,
   is_full: Bool = false,
+  lacks_traps: Bool = false,
 }
 
-pub fn Survey.new(world: World, view: View, pointer: Vec2?) -> Survey {
+// `traps` is none unless they're being shown.
+pub fn Survey.new(world: World, view: View, pointer: Vec2?, traps: List<Trap>? = none) -> Survey {
   markers = landmarks.find(world.section, world.oilfield.wells)
     .map(it => Marker { kind: it.kind, at: view.to_picture(it.place) })
-  Survey {
+  var survey = Survey {
     figures: figures(world),
     markers,
     note: note_for(world.section, view, pointer),
     is_full: world.sea.is_spent,
   }
+
+  if traps is some(shown) {
+    survey.lacks_traps = shown.is_empty()
+    survey.pointed = trap_under(pointer, shown, world.section, view)
+    if survey.pointed is some(number) and edit survey.note is some(note) {
+      note.second_line = describe_trap(shown[number])
+    }
+  }
+
+  survey
 }
 
 // The salt is added up afresh each time, so that the student can see that it doesn't change.
@@ -58,6 +73,28 @@ fn note_for(section: Section, view: View, pointer: Vec2?) -> Note? {
   at = try pointer
   place = view.to_section(at)
   Note { text: try (describe_seam(section, place, view) else describe(section, place)), at }
+}
+
+// A seam of clay hides the rock behind it, and is never part of a trap.
+fn trap_under(pointer: Vec2?, traps: [Trap], section: Section, view: View) -> Size? {
+  place = view.to_section(try pointer)
+  if seam.bed_at(section, place, view) is not none { return none }
+  x = nearest_column(place.x)
+  traps.find_where(trap => {
+    place.y >= meters(trap.bottom) and trap.parts.any(part => {
+      part.site.x == x and meters(part.floor(section.strata)) <= place.y < meters(part.roof)
+    })
+  })
+}
+
+fn describe_trap(trap: Trap) -> Text {
+  height = (trap.height() + meter / 2) / meter
+  ending = if trap.spill is none { ", sealed all round" } else { "" }
+  "Trap: {contents(trap)}, {height.with_commas()} m tall{ending}"
+}
+
+fn contents(trap: Trap) -> Text {
+  "{millions(trap.oil)} of {millions(trap.room)} million barrels"
 }
 
 // A seam is drawn thicker than it is, so this gives the depth of the nearest of its real clay.

@@ -1,5 +1,7 @@
 import shading { vec2 }
 import ./measures { columns }
+import ./reservoir { after_a_press, km_3_3, limestone, red_sand }
+import ./traps { the_trap_at }
 import ./world { hold, run, world_with_pool }
 
 test "the figures give the age, the salt, and where the oil has gone" {
@@ -82,4 +84,57 @@ test "in any window and on any slope, the two pixels over the floor of any clay 
       if not 99 < column < 120 { expect not is_clay }
     }
   }
+}
+
+// ## Traps
+
+fn survey_at(world: World, x: Int, height: Int) -> Survey {
+  view = world.view(vec2(1280, 720))
+  pointer = view.to_picture(vec2(F32(x), meters(height)))
+  Survey(world, view, pointer, traps: traps.find(world.section))
+}
+
+test "pointing inside a trap adds a line to the note, whether at its oil or at dry rock" {
+  world = after_a_press(km_3_3, red_sand)
+  for (bed, start) in [(red_sand, "Red sand with oil,"), (limestone, "Limestone,")] {
+    survey = survey_at(world, km_3_3, world.section.roof(km_3_3, bed) - 10 * meter)
+    note = survey.note else panic("there's rock there")
+    expect note.text.starts_with(start)
+    expect note.second_line == "Trap: 60 of 146 million barrels, 88 m tall"
+    expect traps.find(world.section)[survey.pointed else 0] == the_trap_at(world, 3.3, red_sand)
+  }
+}
+
+test "pointing at the clay over a trap, or just below its line, adds nothing" {
+  world = after_a_press(km_3_3, red_sand)
+  trap = the_trap_at(world, 3.3, red_sand)
+  for (x, height, start) in [
+    (km_3_3, trap.crest.roof + meter, "Clay"),
+    (km_3_3, world.section.roof(km_3_3, limestone - 1) - meter, "Clay"),
+    (112, trap.bottom - meter, "Red sand"),
+    (100, trap.bottom - meter, "Red sand"),
+  ] {
+    survey = survey_at(world, x, height)
+    expect survey.note?.text.starts_with(start) == true
+    expect survey.note?.second_line is none and survey.pointed is none
+  }
+
+  expect survey_at(world, 100, trap.bottom + meter).pointed is not none
+}
+
+test "a trap is never named with clay or salt, even where a seam is drawn over it" {
+  var world = World(:pillows, 1)
+  run(edit world, 2360, has_rivers: true, pace: 5)
+  (view, found) = (world.view(vec2(390, 800)), traps.find(world.section))
+  var named = 0
+  for x in 0..390 by 13 {
+    for y in 350..610 by 2 {
+      note = Survey(world, view, vec2(F32(x), F32(y)), traps: found).note else continue
+      if note.second_line is none { continue }
+      named += 1
+      expect not note.text.starts_with("Clay") and not note.text.starts_with("Salt")
+    }
+  }
+
+  expect named > 100
 }

@@ -20,6 +20,9 @@ pub view Toolbar() {
       >
         <Icon name={icons.gauge}/>"Pressure"
       </button>
+      <button class="plain" aria-pressed={controls.shows_traps} on.click={controls.toggle_traps()}>
+        <Icon name={icons.rainbow}/>"Traps"
+      </button>
     </div>
   </footer>
 }

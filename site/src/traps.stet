@@ -38,7 +38,7 @@ pub fn find(section: Section) -> List<Trap> {
   for x in 0..columns { filling.add_column(x, roofs[x], strata) }
   for sill in sills(strata, roofs).sorted_by(it => -it.low.roof) { filling.reach(sill, strata) }
   for hollow in 0..filling.hollows.size {
-    floors = filling.hollows[hollow].map(part => part.roof - part.layer(strata).thickness)
+    floors = filling.hollows[hollow].map(part => part.floor(strata))
     if floors.min() is some(lowest) { filling.stop(hollow, lowest, none, strata) }
   }
 
