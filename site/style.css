@@ -30,7 +30,10 @@ canvas { position: fixed; inset: 0; width: 100%; height: 100%; touch-action: non
 .label, .specimen { --margin: 3em; font: italic 13px/1.3 Georgia, "Iowan Old Style", serif; animation: appear 1s; }
 .dome { translate: -50% -50%; color: #6d2c52; }
 .weld { --margin: 4em; translate: -50% 2px; color: #e6d5ea; }
-.trap { translate: -50% calc(-100% - 3px); padding: 0 6px; border-radius: 8px; color: #3a1d08; background: rgb(255 244 226 / 0.88); }
+.trap, .oily_trap, .empty_trap { translate: -50% calc(-100% - 3px); padding: 0 6px; border-radius: 8px; color: #3a1d08; background: rgb(255 244 226 / 0.88); }
+.empty_trap { color: #0d3f3d; background: rgb(214 250 244 / 0.82); }
+/* Digits vary in width, so a label with figures is made to fill just the room that it was given. */
+.label.oily_trap, .label.empty_trap { box-sizing: border-box; width: var(--width); padding: 0; text-align: center; }
 .note { --margin: 7.5em; translate: -50% 18px; padding: 2px 9px; border-radius: 8px; font-size: 12px; background: rgb(20 18 38 / 0.85); }
 /* A trap's line can be wider than a narrow window, so this note goes by its own width, and wraps. */
 .note.long { left: 0; box-sizing: border-box; max-width: calc(100vw - 8px); translate: clamp(4px, var(--x) - 50%, 100vw - 100% - 4px) 18px; white-space: normal; text-align: center; }

@@ -209,7 +209,7 @@ test "the figures, the labels and the note under the pointer can be read" {
     == ["Oil trap", "Salt dome", "Salt dome", "Salt has run out"]
 }
 
-fn has_overlapping_labels(tab: BrowserTab) -> Bool {
+pub fn has_overlapping_labels(tab: BrowserTab) -> Bool {
   boxes = tab.bounding_boxes(css(".label"))
   for k, box in boxes {
     if boxes[..k].any(other => other.overlaps(box)) { return true }
@@ -218,7 +218,7 @@ fn has_overlapping_labels(tab: BrowserTab) -> Bool {
   false
 }
 
-fn million_years(tab: BrowserTab) -> F64 {
+pub fn million_years(tab: BrowserTab) -> F64 {
   tab.texts(css("dd"))[0].cut(' ').0.to_float() else panic("the age is a number")
 }
 

@@ -1,7 +1,20 @@
-// Each label is 60 pixels wide and 16 high, in a window that's 400 wide.
+// Each label is 60 pixels wide and 16 high, in a window that's 400 by 300.
+const plain = Shape {
+  half_width: 30,
+  top: -8,
+  bottom: 8,
+  margin: 40,
+  window_width: 400,
+  window_height: 300,
+}
+
+fn label_at(kind: Kind, x: Int, y: Int, amount: Int = 0) -> Label {
+  Label(Marker { kind, text: kind.label, x, y, amount }, plain)
+}
+
 fn shown_of(places: [(Kind, Int, Int)]) -> List<(Kind, Int, Int)> {
-  shape = Shape { half_width: 30, top: -8, bottom: 8, margin: 40, window_width: 400 }
-  to_show(places.map(((kind, x, y)) => Label(kind, x, y, shape))).map(it => (it.kind, it.x, it.y))
+  to_show(places.map(((kind, x, y)) => label_at(kind, x, y)))
+    .map(it => (it.marker.kind, it.marker.x, it.marker.y))
 }
 
 test "a trap is shown before a dome, and a dome before a weld, even from the right" {
@@ -22,4 +35,26 @@ test "a label that's left out hides no other" {
 test "labels that only touch are all shown, and one of two in the same place is" {
   expect shown_of([(:trap, 100, 50), (:trap, 160, 50), (:trap, 100, 66)]).size == 3
   expect shown_of([(:trap, 100, 50), (:trap, 100, 50)]) == [(:trap, 100, 50)]
+}
+
+test "traps go by their oil before domes, and by their room after welds, with ties to the left" {
+  in_order = [
+    label_at(:oily_trap, 110, 50, amount: 61),
+    label_at(:oily_trap, 106, 50, amount: 60),
+    label_at(:oily_trap, 108, 50, amount: 60),
+    label_at(:dome, 104, 50),
+    label_at(:weld, 102, 50),
+    label_at(:empty_trap, 100, 50, amount: 300),
+    label_at(:empty_trap, 96, 50, amount: 200),
+    label_at(:empty_trap, 98, 50, amount: 200),
+  ]
+  for k, first in in_order { expect to_show(in_order[k..].reversed()) == [first] }
+}
+
+test "a label grows with its figures, and stays inside the window" {
+  marker = Marker { kind: :oily_trap, text: "390 of 1430 million barrels", x: 0, y: 0 }
+  expect Label(marker, plain, digit_width: 8).frame
+    == Frame { left: 0, top: 0, right: 100, bottom: 16 }
+  expect Label(Marker { ..marker, x: 400, y: 300 }, plain, digit_width: 8).frame
+    == Frame { left: 300, top: 284, right: 400, bottom: 300 }
 }

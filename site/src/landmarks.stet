@@ -8,10 +8,13 @@ import ./strata { Strata }
 import ./view { meters }
 import ./well { Well }
 
+// The last two take the place of `trap` while Traps is on, and have real figures for their zeros.
 pub table Kind | label: Str {
   dome         | "Salt dome"
   weld         | "Salt has run out"
   trap         | "Oil trap"
+  oily_trap    | "0 of 0 million barrels"
+  empty_trap   | "Room for 0 million barrels"
 }
 
 pub data Landmark { kind: Kind, place: Vec2 }
@@ -33,8 +36,10 @@ data Stretch { from: X, to: Int }
 data Portion { x: X, lowest: Size, highest: Size, oil: Int }
 
 pub fn find(section: Section, wells: [Well] = []) -> List<Landmark> {
-  domes(section) + welds(section) + traps(section, wells)
+  in_salt(section) + traps(section, wells)
 }
+
+pub fn in_salt(section: Section) -> List<Landmark> { domes(section) + welds(section) }
 
 fn domes(section: Section) -> List<Landmark> {
   thickness = section.salt.thickness

@@ -1,8 +1,10 @@
 // The Traps switch, and what the page shows while it's on.
 import shading { Vec2, vec2 }
 import test_tabs { BrowserTab, css, open_blank_tab, open_tab, wait }
+import ./app { has_overlapping_labels, million_years }
 import ./looking { visit_world }
-import ./reservoir { km_3_3, red_sand }
+import ./measures { columns }
+import ./reservoir { km_3_3, km_6_3, limestone, red_sand }
 import ./section { Site }
 import ./traps { is_about }
 import ./world { World }
@@ -114,4 +116,93 @@ test "on bare salt the advice says that there's no trap, until she seals some sa
   tab.resize(280, 500)
   point_at(tab, vec2(140, 293))
   expect tab.count(css(".note span")) == 1 and is_inside(tab, ".note", 280, 500)
+}
+
+// ## Labels
+
+// The figures in each label of a kind, and then how many kilometers along its middle is.
+fn labels_of(tab: BrowserTab, kind: Str) -> List<List<F64>> {
+  boxes = tab.bounding_boxes(css(".label.{kind}"))
+  List.filled_by(boxes.size, k => {
+    figures_in(tab.texts(css(".label.{kind}"))[k]) + [(boxes[k].x + boxes[k].width / 2) / 100]
+  })
+}
+
+fn reads(label: [F64], figures: [F64], km: F64) -> Bool {
+  label.size == figures.size + 1
+    and (label[figures.size] - km).abs() <= 0.2
+    and List.filled_by(figures.size, k => is_about(label[k], figures[k])).all(it => it)
+}
+
+test "of the ten empty traps that the page opens with, the five largest have labels" {
+  set_time_limit(8m)
+  tab = open_with_traps()
+  tab.click("Pause")
+  shown = labels_of(tab, "empty_trap")
+  expect shown.size == 5 and tab.count(css(".label")) == 7
+  for (room, km) in [(282.0, 9.9), (240.0, 3.3), (236.0, 6.2), (228.0, 9.9), (200.0, 6.2)] {
+    expect shown.any(label => reads(label, [room], km))
+  }
+}
+
+test "a trap's figures take the place of its old label, until she presses T" {
+  set_time_limit(8m)
+  tab = open_with_traps()
+  use_at(tab, "Oil", place_of(km_3_3, red_sand), 0s)
+  wait(15s)
+  expect tab.texts(css(".label.oily_trap")) == ["60 of 146 million barrels"]
+  expect reads(labels_of(tab, "oily_trap")[0], [60, 146], 3.3)
+  expect not tab.texts(css(".label")).has("Oil trap")
+  tab.press("t")
+  wait(140ms)
+  expect tab.texts(css(".label")).sorted() == ["Oil trap", "Salt dome", "Salt dome"]
+}
+
+test "two full traps have one label, and two again once a well has drained one" {
+  set_time_limit(8m)
+  tab = open_with_traps()
+  use_at(tab, "Oil", place_of(km_6_3, red_sand), 22s)
+  tab.click("Fast")
+  wait(30s)
+  expect labels_of(tab, "oily_trap") is [both] and reads(both, [390, 430], 6.2)
+  use_at(tab, "Well", place_of(km_6_3, limestone), 0s)
+  wait(20s)
+  expect labels_of(tab, "oily_trap") is [full, drained]
+    and reads(full, [145, 145], 3.3)
+    and drained[0] < 15
+    and reads(drained[1..], [200], 6.2)
+}
+
+test "in 70 million years, no labels overlap or leave the window" {
+  set_time_limit(8m)
+  (width, height) = each((1280, 720), (390, 800))
+  tab = open_with_traps(width: width, height: height)
+  tab.click("Rivers")
+  tab.click("Fast")
+  while million_years(tab) < 70 {
+    wait(200ms)
+    expect not has_overlapping_labels(tab) and is_inside(tab, ".label", width, height)
+    expect tab.count(css(".label.empty_trap")) > 0
+  }
+}
+
+test "the labels of traps with oil stay apart and inside any window, even at its edges" {
+  set_time_limit(8m)
+  tab = open_with_traps()
+  for x in [1, km_3_3, km_6_3, columns - 2] {
+    for bed in [0, red_sand] {
+      use_at(tab, "Oil", place_of(x, bed), 0s)
+      wait(500ms)
+    }
+  }
+
+  tab.click("Pause")
+  expect tab.count(css(".label.oily_trap")) == 8
+  for width in [200, 280, 759, 760, 2560] {
+    for height in [100, 240, 800] {
+      tab.resize(width, height)
+      wait(140ms)
+      expect not has_overlapping_labels(tab) and is_inside(tab, ".label", width, height)
+    }
+  }
 }

@@ -12,9 +12,9 @@ pub view Figures(survey: Survey) {
 
 pub view Labels(survey: Survey) {
   var shapes = Map<Kind, Shape>()
+  var digit_width = 0
   live shown = labels.to_show(survey.markers.filter_map(marker => {
-    (x, y) = (marker.at.x.round().to_int_clamped(), marker.at.y.round().to_int_clamped())
-    Label(marker.kind, x, y, try @shapes.get(marker.kind))
+    Label(marker, try @shapes.get(marker.kind), digit_width: @digit_width)
   }))
 
   // A label's size depends on the window and on the reader's fonts, so a hidden one is measured.
@@ -24,11 +24,22 @@ pub view Labels(survey: Survey) {
     observer.observe(document.document_element)
   }
 
+  fn measure_digit(specimen: HTMLElement) {
+    ResizeObserver(_ => @digit_width = width_of(specimen)).observe(specimen)
+  }
+
+  <span class="specimen" on.mount={measure_digit(element)}>"0"</span>
   for kind in Kind.all {
     <span class="specimen {kind.name}" on.mount={measure(kind, element)}>{kind.label}</span>
-    for k, label in @shown.filter(it => it.kind == kind) key k {
-      <span class="label {kind.name}" style.--x="{label.x}px" style.top="{label.y}px">
-        {kind.label}
+    for k, label in @shown.filter(it => it.marker.kind == kind) key k {
+      frame = label.frame
+      <span
+        class="label {kind.name}"
+        style.--x="{(frame.left + frame.right) / 2}px"
+        style.--width="{frame.right - frame.left}px"
+        style.top="{label.y}px"
+      >
+        {label.marker.text}
       </span>
     }
   }
@@ -54,5 +65,10 @@ fn shape_of(specimen: Element) -> Shape {
     bottom: box.bottom.ceil().to_int_clamped(),
     margin: (box.left + box.width / 2).round().to_int_clamped(),
     window_width: document.document_element.client_width,
+    window_height: document.document_element.client_height,
   }
+}
+
+fn width_of(specimen: Element) -> Int {
+  specimen.get_bounding_client_rect().width.ceil().to_int_clamped()
 }

@@ -1,5 +1,6 @@
 // The figures and the words that the page shows about the world.
-import shading { Vec2 }
+import shading { Vec2, vec2 }
+import ./labels { Marker }
 import ./landmarks { Kind }
 import ./measures { column_width, meter, million_barrels }
 import ./seam
@@ -9,9 +10,9 @@ import ./view { View, meters, nearest_column }
 import ./world { World }
 
 const years_per_step = 4000
+const most_empty_labels = 5
 
 // `at` is a place in the picture.
-pub data Marker { kind: Kind, at: Vec2 }
 pub data Note { text: Text, at: Vec2, second_line: Text? = none }
 
 // `pointed` is the number of the trap that she's pointing inside.
@@ -26,11 +27,9 @@ pub data Survey {
 
 // `traps` is none unless they're being shown.
 pub fn Survey.new(world: World, view: View, pointer: Vec2?, traps: List<Trap>? = none) -> Survey {
-  markers = landmarks.find(world.section, world.oilfield.wells)
-    .map(it => Marker { kind: it.kind, at: view.to_picture(it.place) })
   var survey = Survey {
     figures: figures(world),
-    markers,
+    markers: markers(world, view, traps),
     note: note_for(world.section, view, pointer),
     is_full: world.sea.is_spent,
   }
@@ -44,6 +43,38 @@ pub fn Survey.new(world: World, view: View, pointer: Vec2?, traps: List<Trap>? =
   }
 
   survey
+}
+
+fn markers(world: World, view: View, traps: List<Trap>?) -> List<Marker> {
+  found = match traps {
+    some(_) => landmarks.in_salt(world.section)
+    none => landmarks.find(world.section, world.oilfield.wells)
+  }
+
+  found.map(it => marker_at(it.place, view, it.kind, it.kind.label))
+    + trap_markers(traps else [], view)
+}
+
+fn trap_markers(traps: [Trap], view: View) -> List<Marker> {
+  var oily = List<Marker>(), empty = List<Marker>()
+  for trap in traps {
+    crest = vec2(F32(trap.crest.site.x), meters(trap.crest.roof))
+    if trap.oil >= million_barrels {
+      oily.push(marker_at(crest, view, :oily_trap, contents(trap), amount: trap.oil))
+    } else {
+      text = "Room for {barrels(trap.room)}"
+      empty.push(marker_at(crest, view, :empty_trap, text, amount: trap.room))
+    }
+  }
+
+  empty.sort_by(it => (-it.amount, it.x))
+  empty.truncate(most_empty_labels)
+  oily + empty
+}
+
+fn marker_at(place: Vec2, view: View, kind: Kind, text: Str, amount: Int = 0) -> Marker {
+  at = view.to_picture(place)
+  Marker { kind, text, x: at.x.round().to_int_clamped(), y: at.y.round().to_int_clamped(), amount }
 }
 
 // The salt is added up afresh each time, so that the student can see that it doesn't change.

@@ -138,3 +138,19 @@ test "a trap is never named with clay or salt, even where a seam is drawn over i
 
   expect named > 100
 }
+
+test "traps with a million barrels have labels, and so do the five others with the most room" {
+  model = traps.find(World(:pillows, 1).section)[0]
+  found = [
+    (19_999, 9), (20_000, 5), (0, 8), (0, 7), (0, 12), (0, 7), (0, 10), (1_190_000, 146),
+  ].map(((oil, room)) => Trap { ..model, oil, room: room * million_barrels - 1 })
+  expect trap_markers(found, View(vec2(1280, 720), 2000)).map(it => it.text) == [
+    "1 of 5 million barrels",
+    "60 of 146 million barrels",
+    "Room for 12 million barrels",
+    "Room for 10 million barrels",
+    "Room for 9 million barrels",
+    "Room for 8 million barrels",
+    "Room for 7 million barrels",
+  ]
+}
