@@ -61,7 +61,8 @@ task play {
 
     mapped = if controls.shows_traps { traps.find(world.section) } else { none }
     @survey = Survey(world, view, controls.hover, traps: mapped)
-    scene.draw(canvas, world, view, F32((now - opened_at) / 1000.0), controls.shows_pressure)
+    time = F32((now - opened_at) / 1000.0)
+    scene.draw(canvas, world, view, time, controls.shows_pressure, mapped else [], @survey.pointed)
   }
 }
 

@@ -14,7 +14,7 @@ const top_limestone = 6
 const new_clay = 7
 
 // The page, with the rivers stopped a third of a second after the next clay has begun to settle.
-fn open_with_new_clay(width: Int, height: Int) -> BrowserTab {
+pub fn open_with_new_clay(width: Int, height: Int) -> BrowserTab {
   tab = open_blank_tab()
   visit_world(tab)
   tab.resize(width, height)
@@ -25,20 +25,20 @@ fn open_with_new_clay(width: Int, height: Int) -> BrowserTab {
 }
 
 // The same world some seconds later, give or take a frame. It says where to look.
-fn world_with_new_clay(seconds: Int) -> World {
+pub fn world_with_new_clay(seconds: Int) -> World {
   var world = World(:pillows, 1)
   run(edit world, 760, has_rivers: true)
   run(edit world, 60 * seconds)
   world
 }
 
-fn pixel_at(world: World, place: Vec2, width: Int, height: Int) -> (Int, Int) {
+pub fn pixel_at(world: World, place: Vec2, width: Int, height: Int) -> (Int, Int) {
   at = world.view(vec2(F32(width), F32(height))).to_picture(place)
   (at.x.floor().to_int_clamped(), at.y.floor().to_int_clamped())
 }
 
 // What each pixel shows, from `reach` over one down to `reach` under it.
-fn stuff_around(tab: BrowserTab, x: Int, y: Int, reach: Int) -> List<Stuff> {
+pub fn stuff_around(tab: BrowserTab, x: Int, y: Int, reach: Int) -> List<Stuff> {
   List.filled_by(
     2 * reach + 1,
     k => stuff_of(tab.color_at(css("canvas"), F64(x) + 0.5, F64(y - reach + k) + 0.5)),

@@ -1,12 +1,14 @@
 // The Traps switch, and what the page shows while it's on.
 import shading { Vec2, vec2 }
-import test_tabs { BrowserTab, css, open_blank_tab, open_tab, wait }
+import test_tabs { BrowserTab, TestColor, css, open_blank_tab, open_tab, wait }
 import ./app { has_overlapping_labels, million_years }
-import ./looking { visit_world }
+import ./clay { open_with_new_clay, pixel_at, stuff_around, world_with_new_clay }
+import ./looking { color_at, let_pass, stuff_of, visit_world }
 import ./measures { columns }
-import ./reservoir { km_3_3, km_6_3, limestone, red_sand }
+import ./reservoir { after_a_press, km_3_3, km_6_3, limestone, red_sand }
 import ./section { Site }
-import ./traps { is_about }
+import ./traps { Trap, is_about, the_trap_at }
+import ./view { meters }
 import ./world { World }
 
 with test_tabs
@@ -204,5 +206,128 @@ test "the labels of traps with oil stay apart and inside any window, even at its
       wait(140ms)
       expect not has_overlapping_labels(tab) and is_inside(tab, ".label", width, height)
     }
+  }
+}
+
+// ## The picture
+
+fn picture_of(world: World, x: Int, height: Int) -> Vec2 {
+  world.view(vec2(1280, 720)).to_picture(vec2(F32(x), meters(height)))
+}
+
+fn mark_of(world: World, trap: Trap) -> Vec2 {
+  picture_of(world, trap.spill else panic("it spills"), trap.bottom)
+}
+
+// A row of eight pixels, which crosses one stripe of a tint.
+fn row_at(tab: BrowserTab, at: Vec2) -> List<TestColor> {
+  List.filled_by(8, k => tab.color_at(css("canvas"), F64(at.x) + F64(k - 4), F64(at.y)))
+}
+
+fn is_white(color: TestColor) -> Bool { min(color.r, min(color.g, color.b)) > 240 }
+fn is_gold(color: TestColor) -> Bool { color.r > 240 and color.g > 225 and color.b < 110 }
+
+fn blue_in(row: [TestColor]) -> Int { row.sum(color => Int(color.b)) / row.size }
+
+test "every trap is tinted down to its line and has a mark, and nothing else is tinted" {
+  set_time_limit(8m)
+  tab = open_with_traps()
+  tab.click("Pause")
+  world = World(:pillows, 1)
+  found = traps.find(world.section)
+  inside = found.map(it => picture_of(world, it.crest.site.x.clamp(2, 317), it.crest.roof - 9000))
+
+  // These are below a line, in clay, and in rock that's open to the sea.
+  outside = [(113, 0), (113, limestone), (113, red_sand), (km_3_3, 1), (km_3_3, 5)].map(
+    ((x, bed)) => place_of(x, bed)
+  )
+  let_pass(tab, 0s)
+  (tinted, untinted) = (inside.map(at => row_at(tab, at)), outside.map(at => row_at(tab, at)))
+  for trap in found {
+    expect row_at(tab, mark_of(world, trap)).count(is_white) >= 3
+  }
+
+  // This is on the far side of a trap from its mark.
+  line = picture_of(world, 60, the_trap_at(world, 3.3, 0).bottom)
+  expect [F32(-1), 0, 1].any(down => blue_in(row_at(tab, line + vec2(0, down))) > 190)
+
+  tab.press("t")
+  let_pass(tab, 0s)
+  for k, at in inside { expect blue_in(tinted[k]) > blue_in(row_at(tab, at)) + 10 }
+  expect outside.map(at => row_at(tab, at)) == untinted
+  for trap in found { expect not row_at(tab, mark_of(world, trap)).any(is_white) }
+}
+
+test "the trap that she points at stands out with its mark, and its oil is still dark" {
+  set_time_limit(8m)
+  tab = open_with_traps()
+  use_at(tab, "Oil", place_of(km_3_3, red_sand), 0s)
+  wait(15s)
+  world = after_a_press(km_3_3, red_sand)
+  trap = the_trap_at(world, 3.3, red_sand)
+  (oil, dry) = (
+    picture_of(world, km_3_3, trap.crest.roof - 25_000),
+    picture_of(world, 98, trap.bottom + 15_000),
+  )
+  below = picture_of(world, km_3_3, the_trap_at(world, 3.3, 0).crest.roof - 30_000)
+  for is_pointed in [false, true] {
+    point_at(tab, if is_pointed { oil } else { vec2(640, 100) })
+    let_pass(tab, 0s)
+    expect row_at(tab, oil).count(color => stuff_of(color) == :oil) >= 4
+    expect row_at(tab, dry).any(is_gold) == is_pointed
+    expect row_at(tab, mark_of(world, trap)).all(is_gold) == is_pointed
+    expect not row_at(tab, below).any(is_gold)
+  }
+}
+
+test "a tint keeps up with a dig on Pause" {
+  set_time_limit(8m)
+  tab = open_with_traps()
+  tab.click("Pause")
+  flank = place_of(170, red_sand)
+  let_pass(tab, 0s)
+  tinted = blue_in(row_at(tab, flank))
+  use_at(tab, "Dig", place_of(km_6_3, red_sand), 500ms)
+  point_at(tab, vec2(640, 100))
+  let_pass(tab, 0s)
+  expect blue_in(row_at(tab, flank)) < tinted - 10
+}
+
+test "a meter of clay can still be seen over the trap that it makes" {
+  set_time_limit(8m)
+  tab = open_with_new_clay(1280, 720)
+  tab.click("Traps")
+  let_pass(tab, 15s)
+  world = world_with_new_clay(15)
+  (x, ground) = pixel_at(world, world.section.ground(80), 1280, 720)
+  expect stuff_around(tab, x, ground, 5).count(it => it == :clay) >= 2
+  point_at(tab, vec2(F32(x), F32(ground + 2)))
+  expect figures_in(tab.texts(css(".note span"))[0]) is [_, room, _] and 10 <= room <= 20
+}
+
+// ## Looking changes nothing
+
+test "the world goes the same with Traps on as off, for 70 million years" {
+  set_time_limit(8m)
+  tabs = [open_blank_tab(browser: "on"), open_blank_tab(browser: "off")]
+  for tab in tabs {
+    visit_world(tab)
+    tab.click("Fast")
+    tab.click("Oil")
+    tab.point_at(css("canvas"), 470, 267)
+  }
+
+  tabs[0].press("t")
+  for tab in tabs { tab.pointer_down() }
+  wait(5s)
+  for tab in tabs { tab.pointer_up() }
+  while million_years(tabs[0]) < 70 { wait(1s) }
+  for tab in tabs { tab.click("Pause") }
+  tabs[0].press("t")
+  for tab in tabs { tab.set_gpu_drawing(true) }
+  wait(140ms)
+  expect tabs[0].texts(css("dd, .label, .note")) == tabs[1].texts(css("dd, .label, .note"))
+  for y in 150..500 by 11 {
+    for x in 5..950 by 105 { expect color_at(tabs[0], x, y) == color_at(tabs[1], x, y) }
   }
 }

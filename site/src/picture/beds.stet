@@ -8,13 +8,21 @@ import ../strata { Strata }
 import ../view { View, meters }
 import ./oil
 import ./ribbons { Ribbons, Spot, value_at }
+import ./trap_map { Tints }
 
 const seam_color = srgb(Rock.clay.color)
 const rim_color = srgb(0xb4c1d8)
 
 data Bed { color: Rgb, rock: Rock }
 
-pub fn draw(edit pass: RenderPass, strata: Strata, lines: Ribbons, view: View, time: F32) {
+pub fn draw(
+  edit pass: RenderPass,
+  strata: Strata,
+  lines: Ribbons,
+  tints: Tints,
+  view: View,
+  time: F32,
+) {
   count = strata.bed_count()
   beds = gpu.Buffer.of(List.filled_by(count, bed => {
     rock = strata.stacks[0].layers[bed].rock
@@ -32,7 +40,8 @@ pub fn draw(edit pass: RenderPass, strata: Strata, lines: Ribbons, view: View, t
       if spot.width() <= 0 { return none }
       bed = count - 1 - from_top
       rock = beds.items()[bed].color_at(spot, view)
-      spot.paint(oil.soak(rock, value_at(oils, spot.place.x, row: bed), spot, view, time), view)
+      soaked = oil.soak(rock, value_at(oils, spot.place.x, row: bed), spot, view, time)
+      spot.paint(tints.over(soaked, bed, spot, view), view)
     },
   )
 }
