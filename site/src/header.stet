@@ -44,6 +44,12 @@ view Help() {
       "drawn thick enough to see."
     </p>
     <p>
+      "A trap is the porous rock that oil would fill under one crest, down to its spill point, where "
+      "oil would first get out toward another crest or the open. Traps tints each one, and marks its "
+      "spill point and that level. Point inside one to see how much it holds. Two full traps that "
+      "spill into each other become one, and those with room for under 5 million barrels aren't shown."
+    </p>
+    <p>
       "The sea's weight is left out, so only rock presses on the salt. Rock is stiff, and spreads its "
       "load to each side."
     </p>

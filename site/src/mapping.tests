@@ -65,6 +65,13 @@ test "Traps starts off, has the key T, and leaves the other switches and the too
   expect tab.texts(css("[aria-pressed=true]")) == ["Red sand", "Play", "Rivers", "Pressure"]
 }
 
+test "the help explains traps and spill points, and gives the key" {
+  tab = open_tab("/")
+  tab.click("Help")
+  expect tab.has_text(css(".help"), "under one crest, down to its spill point")
+  expect tab.has_text(css(".help dl"), "Traps")
+}
+
 test "every button fits a narrow window, and no switch's name runs over its button" {
   tab = open_tab("/")
   for width in [280, 390, 760, 900] {
