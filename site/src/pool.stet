@@ -29,8 +29,6 @@ pub data Part { site: Site, roof: Int }
 
 pub fn Part.layer(self, strata: Strata) -> read Layer { strata.layer(@site.x, @site.bed) }
 
-pub fn Part.floor(self, strata: Strata) -> Int { @roof - @layer(strata).thickness }
-
 // The height at which a layer's oil meets the water below it.
 pub fn Part.underside(self, strata: Strata) -> Int { @roof - @layer(strata).oil }
 

@@ -106,17 +106,17 @@ fn is_a_divide(section: Section, site: Site) -> Bool {
 }
 
 fn check_trap(section: Section, trap: Trap, found: [Trap]) {
-  sites = trap.parts.map(part => part.site)
+  sites = trap.pieces.map(piece => piece.site)
   roofs = sites.map(site => section.roof(site.x, site.bed))
   expect roofs.max() == section.roof(trap.crest.site.x, trap.crest.site.bed)
   expect roofs.max() == trap.bottom + trap.height() and roofs.all(roof => roof > trap.bottom)
 
-  // It's only in pieces if those meet at the very height of its spill point.
-  pieces = floods_from(section, sites, trap.bottom)
+  // It's only in separate bodies if those meet at the very height of its spill point.
+  bodies = floods_from(section, sites, trap.bottom)
   beyond = flood(section, trap.crest.site, trap.bottom - 1)
-  expect sites.all(site => beyond.sites.has(site)) and sites.size == pieces.sum(it => it.sites.size)
-  expect (trap.room, trap.oil) == (pieces.sum(it => it.room), pieces.sum(it => it.oil))
-  expect trap.room >= 5 * million and not pieces.any(it => it.is_open)
+  expect sites.all(site => beyond.sites.has(site)) and sites.size == bodies.sum(it => it.sites.size)
+  expect (trap.room, trap.oil) == (bodies.sum(it => it.room), bodies.sum(it => it.oil))
+  expect trap.room >= 5 * million and not bodies.any(it => it.is_open)
   expect not sites.any(site => is_a_divide(section, site))
 
   x = trap.spill else {
@@ -148,9 +148,9 @@ fn check_traps(section: Section) {
   var taken = Set<Site>()
   for trap in found {
     check_trap(section, trap, found)
-    for part in trap.parts {
-      expect not taken.has(part.site)
-      taken.add(part.site)
+    for piece in trap.pieces {
+      expect not taken.has(piece.site)
+      taken.add(piece.site)
     }
   }
 
@@ -212,22 +212,22 @@ test "in each landscape, the traps are just those that flood fills find" {
 fn Trap.slack(self) -> Int { max(@room / 20, million) }
 
 fn oil_in(section: Section, trap: Trap) -> Int {
-  floods_from(section, trap.parts.map(part => part.site), trap.bottom).sum(it => it.oil)
+  floods_from(section, trap.pieces.map(piece => piece.site), trap.bottom).sum(it => it.oil)
 }
 
 // This also counts what hangs below its spill point.
 fn oil_in_layers_of(section: Section, trap: Trap) -> Int {
-  trap.parts.sum(part => part.layer(section.strata).oil)
+  trap.pieces.sum(piece => section.strata.layer(piece.site.x, piece.site.bed).oil)
 }
 
 // The oil is put in from the bottom up, so that it has as far as it could to go.
 fn check_that_it_keeps(take section: Section, trap: Trap, amount: Int) {
   var left = amount
-  for part in trap.parts.sorted_by(it => it.roof) {
+  for piece in trap.pieces.sorted_by(it => it.roof) {
     left -= section.strata.release_oil(
-      part.site.x,
-      part.site.bed,
-      min(left, part.roof - trap.bottom),
+      piece.site.x,
+      piece.site.bed,
+      min(left, piece.roof - trap.bottom),
     )
   }
 
@@ -240,11 +240,16 @@ fn check_that_it_keeps(take section: Section, trap: Trap, amount: Int) {
 // away.
 fn check_that_it_spills(take section: Section, trap: Trap) {
   outside = porous_sites(section).filter(site => {
-    not trap.parts.any(part => part.site == site) and section.roof(site.x, site.bed) > trap.bottom
+    not trap.pieces.any(piece => piece.site == site)
+      and section.roof(site.x, site.bed) > trap.bottom
   })
 
-  for part in trap.parts {
-    _ = section.strata.release_oil(part.site.x, part.site.bed, part.roof - trap.bottom + 30 * meter)
+  for piece in trap.pieces {
+    _ = section.strata.release_oil(
+      piece.site.x,
+      piece.site.bed,
+      piece.roof - trap.bottom + 30 * meter,
+    )
   }
 
   // Where the rock is nearly flat, the last of it takes many minutes.
@@ -294,5 +299,5 @@ test "a trap whose way out is long and flat spills the rest in the end" {
     bed_of(:red_sand, knots: [6, 2, 0, 0, 5, 3, 0]),
   ]
   section = Sketch { hills: [0; 13], beds, has_lid: true }.section()
-  check_that_it_spills(section, traps.find(section)[1])
+  for trap in traps.find(section) { check_that_it_spills(section, trap) }
 }

@@ -112,8 +112,8 @@ fn trap_under(pointer: Vec2?, traps: [Trap], section: Section, view: View) -> Si
   if seam.bed_at(section, place, view) is not none { return none }
   x = nearest_column(place.x)
   traps.find_where(trap => {
-    place.y >= meters(trap.bottom) and trap.parts.any(part => {
-      part.site.x == x and meters(part.floor(section.strata)) <= place.y < meters(part.roof)
+    place.y >= meters(trap.bottom) and trap.pieces.any(piece => {
+      piece.site.x == x and meters(piece.floor()) <= place.y < meters(piece.roof)
     })
   })
 }

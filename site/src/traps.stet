@@ -3,73 +3,60 @@
 // Each column's porous rock begins as a hollow under each of its lids. As the level drops past a
 // sill, the hollows on its two sides either become one, or stop there, which is their spill point.
 import ./measures { X, columns, million_barrels }
-import ./pool { Part }
 import ./section { Section, Site }
-import ./strata { Strata }
 
 // A hollow with less room than this is only a wrinkle.
 const least_room = 5 * million_barrels
 
 const full_percent = 98
 
-// A trap is what lies above `bottom` of the layers in `parts`. That's the height of its spill
+// A porous layer, with the height of its roof.
+pub data Piece { site: Site, roof: Int, thickness: Size, oil: Size }
+
+// A trap is what lies above `bottom` of the layers in `pieces`. That's the height of its spill
 // point, which is in the column `spill`, or else of its lowest rock.
-pub data Trap { parts: List<Part>, crest: Part, bottom: Int, spill: X?, room: Int, oil: Int }
+pub data Trap { pieces: List<Piece>, crest: Piece, bottom: Int, spill: X?, room: Int, oil: Int }
+
+pub fn Piece.floor(self) -> Int { @roof - @thickness }
 
 pub fn Trap.height(self) -> Int { @crest.roof - @bottom }
 
-// Where a porous bed runs from one column into the next. Oil gets across once it reaches down to
-// the lower of the two roofs.
-data Sill { low: Part, other: Site }
+// Where a porous bed runs into column x from the one on its left. Oil gets across once it reaches
+// down to the lower of the two roofs, which is at `height` in the column `low`.
+data Sill { x: X, bed: Size, height: Int, low: X }
 
 // `hollows` has the layers of each hollow, and is empty for one that has stopped or is open to the
 // sea or the air. `hollow_at` gives each porous layer's, by its column and its bed.
 type Filling {
-  hollows: List<List<Part>> = [],
+  hollows: List<List<Piece>> = [],
   hollow_at: List<List<Size>> = [],
   traps: List<Trap> = [],
 }
 
-// The traps are in order of their crests, from left to right.
 pub fn find(section: Section) -> List<Trap> {
-  strata = section.strata
-  roofs = List.filled_by(columns, x => strata.stacks[x].roofs(section.salt.top(x)))
-  var filling = Filling {}
-  for x in 0..columns { filling.add_column(x, roofs[x], strata) }
-  for sill in sills(strata, roofs).sorted_by(it => -it.low.roof) { filling.reach(sill, strata) }
+  var filling = Filling {}, sills = List<Sill>()
+  for x in 0..columns { filling.add_column(x, section) }
+  for x in 1..columns { sills.append(filling.sills_left_of(x, section)) }
+  for sill in sills.sorted_by(it => -it.height) { filling.reach(sill) }
   for hollow in 0..filling.hollows.size {
-    floors = filling.hollows[hollow].map(part => part.floor(strata))
-    if floors.min() is some(lowest) { filling.stop(hollow, lowest, none, strata) }
+    lowest = filling.hollows[hollow].min_by(piece => piece.floor()) else continue
+    filling.stop(hollow, lowest.floor(), none)
   }
 
-  filling.traps.sorted_by(trap => (trap.crest.site.x, trap.crest.roof))
+  filling.traps
 }
 
-fn sills(strata: Strata, roofs: [List<Int>]) -> List<Sill> {
-  var found = List<Sill>()
-  for x in 1..columns {
-    for bed in 0..strata.bed_count() {
-      if not (strata.layer(x - 1, bed).holds_oil() and strata.layer(x, bed).holds_oil()) {
-        continue
-      }
-
-      (low, other) = if roofs[x][bed] < roofs[x - 1][bed] { (x, x - 1) } else { (x - 1, x) }
-      found.push(Sill {
-        low: Part { site: Site { x: low, bed }, roof: roofs[low][bed] },
-        other: Site { x: other, bed },
-      })
+fn Filling.add_column(edit self, x: X, section: Section) {
+  stack = section.strata.stacks[x]
+  var numbers = List.filled(stack.layers.size, Size(0)), pieces = List<Piece>()
+  var roof = section.salt.top(x)
+  for bed, layer in stack.layers {
+    roof += layer.thickness
+    numbers[bed] = @hollows.size
+    if layer.is_seal() { @hollows.push(replace(edit pieces, [])) }
+    if layer.holds_oil() {
+      pieces.push(Piece { site: Site { x, bed }, roof, thickness: layer.thickness, oil: layer.oil })
     }
-  }
-
-  found
-}
-
-fn Filling.add_column(edit self, x: X, roofs: [Int], strata: Strata) {
-  var numbers = List<Size>(), parts = List<Part>()
-  for bed, layer in strata.stacks[x].layers {
-    numbers.push(@hollows.size)
-    if layer.holds_oil() { parts.push(Part { site: Site { x, bed }, roof: roofs[bed] }) }
-    if layer.is_seal() { @hollows.push(replace(edit parts, [])) }
   }
 
   // What's left has no clay over it.
@@ -77,53 +64,70 @@ fn Filling.add_column(edit self, x: X, roofs: [Int], strata: Strata) {
   @hollow_at.push(numbers)
 }
 
-fn Filling.hollow_of(self, site: Site) -> Size { @hollow_at[site.x][site.bed] }
+fn Filling.sides_of(self, sill: Sill) -> (Size, Size) {
+  (@hollow_at[sill.x - 1][sill.bed], @hollow_at[sill.x][sill.bed])
+}
 
-fn Filling.reach(edit self, sill: Sill, strata: Strata) {
-  (a, b) = (@hollow_of(sill.low.site), @hollow_of(sill.other))
+// Of the sills between two hollows, only the highest matters.
+fn Filling.sills_left_of(self, x: X, section: Section) -> List<Sill> {
+  (lefts, rights) = (section.strata.stacks[x - 1].layers, section.strata.stacks[x].layers)
+  var sills = List<Sill>(), left_roof = section.salt.top(x - 1), right_roof = section.salt.top(x)
+  for bed in 0..rights.size {
+    left_roof += lefts[bed].thickness
+    right_roof += rights[bed].thickness
+    if not (lefts[bed].holds_oil() and rights[bed].holds_oil()) { continue }
+    low = if right_roof < left_roof { x } else { x - 1 }
+    sill = Sill { x, bed, height: min(left_roof, right_roof), low }
+    if sills.last() is some(under) and @sides_of(under) == @sides_of(sill) { _ = sills.pop() }
+    sills.push(sill)
+  }
+
+  sills
+}
+
+fn Filling.reach(edit self, sill: Sill) {
+  (a, b) = @sides_of(sill)
   if a == b { return }
   (small, large) = if @hollows[a].size <= @hollows[b].size { (a, b) } else { (b, a) }
-  level = sill.low.roof
-  if not @hollows[small].is_empty() and are_one(@hollows[small], @hollows[large], level, strata) {
+  if not @hollows[small].is_empty() and are_one(@hollows[small], @hollows[large], sill.height) {
     @join(small, large)
   } else {
-    @stop(small, level, sill.low.site.x, strata)
-    @stop(large, level, sill.low.site.x, strata)
+    @stop(small, sill.height, sill.low)
+    @stop(large, sill.height, sill.low)
   }
 }
 
 // Whether two hollows that spill into each other at this level are one trap.
-fn are_one(a: [Part], b: [Part], level: Int, strata: Strata) -> Bool {
-  room_in(a, level, strata) < least_room
-    or room_in(b, level, strata) < least_room
-    or (is_full(a, level, strata) and is_full(b, level, strata))
+fn are_one(a: [Piece], b: [Piece], level: Int) -> Bool {
+  room_in(a, level) < least_room
+    or room_in(b, level) < least_room
+    or (is_full(a, level) and is_full(b, level))
 }
 
 fn Filling.join(edit self, from: Size, into: Size) {
-  parts = replace(edit @hollows[from], [])
-  for part in parts { @hollow_at[part.site.x][part.site.bed] = into }
-  @hollows[into].append(parts)
+  pieces = replace(edit @hollows[from], [])
+  for piece in pieces { @hollow_at[piece.site.x][piece.site.bed] = into }
+  @hollows[into].append(pieces)
 }
 
-fn Filling.stop(edit self, hollow: Size, bottom: Int, spill: X?, strata: Strata) {
+fn Filling.stop(edit self, hollow: Size, bottom: Int, spill: X?) {
   if @hollows[hollow].is_empty() { return }
-  parts = replace(edit @hollows[hollow], []).filter(part => part.roof > bottom)
-  room = room_in(parts, bottom, strata)
+  pieces = replace(edit @hollows[hollow], []).filter(piece => piece.roof > bottom)
+  room = room_in(pieces, bottom)
   if room < least_room { return }
-  crest =
-    parts.max_by(part => (part.roof, -part.site.x)) else panic("there's rock where there's room")
-  @traps.push(Trap { crest, bottom, spill, room, oil: oil_in(parts, bottom, strata), parts })
+  crest = pieces.max_by(it => (it.roof, -it.site.x)) else panic("there's rock where there's room")
+  @traps.push(Trap { crest, bottom, spill, room, oil: oil_in(pieces, bottom), pieces })
 }
 
-fn room_in(parts: [Part], level: Int, strata: Strata) -> Int {
-  parts.sum(part => min(part.layer(strata).thickness, max(part.roof - level, 0)))
+fn room_in(pieces: [Piece], level: Int) -> Int {
+  pieces.sum(piece => min(piece.thickness, max(piece.roof - level, 0)))
 }
 
 // Oil floats, so a layer's is at its top.
-fn oil_in(parts: [Part], level: Int, strata: Strata) -> Int {
-  parts.sum(part => min(part.layer(strata).oil, max(part.roof - level, 0)))
+fn oil_in(pieces: [Piece], level: Int) -> Int {
+  pieces.sum(piece => min(piece.oil, max(piece.roof - level, 0)))
 }
 
-fn is_full(parts: [Part], level: Int, strata: Strata) -> Bool {
-  100 * oil_in(parts, level, strata) >= full_percent * room_in(parts, level, strata)
+fn is_full(pieces: [Piece], level: Int) -> Bool {
+  100 * oil_in(pieces, level) >= full_percent * room_in(pieces, level)
 }

@@ -60,7 +60,7 @@ test "two full traps are one, until a well drains one of them" {
   use(edit world, :oil, km_6_3, red_sand, 22 * second)
   run(edit world, 30 * second, pace: 5)
   both = the_trap_at(world, 6.2, red_sand)
-  across = both.parts.map(part => part.site.x)
+  across = both.pieces.map(piece => piece.site.x)
   expect find(world.section).size == 9 and is_at(across.min(), 1.7) and is_at(across.max(), 7.2)
   expect both.has(390, of: 430) and is_about(F64(both.height() / meter), 215)
   expect is_at(both.spill, 1.7)
@@ -111,7 +111,7 @@ test "at 70 million years there are traps over a weld, and where a bed thins out
   expect traps.any(it => {
     it.has(0, of: 81)
       and is_at(it.crest.site.x, 5.5)
-      and it.crest.layer(world.section.strata).rock == :red_sand
+      and world.section.strata.rock_of(it.crest.site.bed) == :red_sand
   })
 }
 
@@ -135,15 +135,17 @@ fn fill(edit section: Section, x: X, meters: Int) {
 
 // Each trap's crest and spill point, and then its oil, its room and its height in meters.
 fn outlines(section: Section) -> List<(Int, Int?, Int, Int, Int)> {
-  find(section).map(
-    it => (
-      Int(it.crest.site.x),
-      it.spill.map(x => Int(x)),
-      it.oil / meter,
-      it.room / meter,
-      it.height() / meter,
+  find(section)
+    .sorted_by(it => it.crest.site.x)
+    .map(
+      it => (
+        Int(it.crest.site.x),
+        it.spill.map(x => Int(x)),
+        it.oil / meter,
+        it.room / meter,
+        it.height() / meter,
+      )
     )
-  )
 }
 
 test "a wrinkle with room for under 5 million barrels is part of its neighbor" {

@@ -29,8 +29,8 @@ pub fn Tints.new(traps: [Trap], pointed: Size?, strata: Strata) -> Tints {
       is_pointed: pointed == number,
     })
 
-    for part in trap.parts {
-      owners[part.site.bed * columns + part.site.x] = u32(number + 1)
+    for piece in trap.pieces {
+      owners[piece.site.bed * columns + piece.site.x] = u32(number + 1)
     }
   }
 
@@ -75,8 +75,8 @@ pub fn spills(traps: [Trap], pointed: Size?, view: View) -> gpu.Buffer<Spill> {
   for number, trap in traps {
     x = trap.spill else continue
     var left = x, right = x
-    for part in trap.parts {
-      (left, right) = (min(left, part.site.x), max(right, part.site.x))
+    for piece in trap.pieces {
+      (left, right) = (min(left, piece.site.x), max(right, piece.site.x))
     }
 
     found.push(Spill {
