@@ -2,8 +2,11 @@
 //
 // Each column's porous rock begins as a hollow under each of its lids. As the level drops past a
 // sill, the hollows on its two sides either become one, or stop there, which is their spill point.
+import ./enclosure { is_measured, is_true_to, times_among }
 import ./measures { X, columns, million_barrels }
 import ./section { Section, Site }
+
+part proofs/traps
 
 // A hollow with less room than this is only a wrinkle.
 const least_room = 5 * million_barrels
@@ -34,23 +37,73 @@ type Filling {
 }
 
 pub fn find(section: Section) -> List<Trap> {
+  // A trap is all porous rock, and its figures are that rock's. No wrinkle is among them.
+  claim every trap in result {
+    is_measured(trap, section) and trap.room >= 5 * million_barrels
+  }
+
+  // No rock is in two traps, or twice in one.
+  claim every site: Site { result.sum(trap => times_among(trap.pieces, site)) <= 1 }
+
+  // None has more oil than room, and together they have no more than is in the rock.
+  claim every trap in result { 0 <= trap.oil <= trap.room }
+  claim result.sum(trap => trap.oil) <= section.strata.oil()
+
   var filling = Filling {}, sills = List<Sill>()
-  for x in 0..columns { filling.add_column(x, section) }
+  for x in 0..columns {
+    invariant filling.is_true_to(section)
+    invariant filling.oil() <= section.strata.stacks[..x].sum(stack => stack.oil)
+    invariant every site: Site {
+      filling.times_it_has(site) <= (if site.x < x { 1 } else { 0 })
+    }
+
+    filling.add_column(x, section)
+  }
+
+  spec whole = filling
   for x in 1..columns { sills.append(filling.sills_left_of(x, section)) }
-  for sill in sills.sorted_by(it => -it.height) { filling.reach(sill) }
+  for sill in sills.sorted_by(it => -it.height) {
+    invariant filling.is_true_to(section) and filling.has_no_more_than(whole)
+
+    filling.reach(sill)
+  }
+
   for hollow in 0..filling.hollows.size {
+    invariant filling.is_true_to(section) and filling.has_no_more_than(whole)
+
     lowest = filling.hollows[hollow].min_by(piece => piece.floor()) else continue
     filling.stop(hollow, lowest.floor(), none)
   }
 
+  prove every site: Site {
+    filling.hollows.sum(hollow => times_among(hollow, site)) >= 0
+  }
+
+  prove every hollow in filling.hollows { hollow.sum(piece => piece.oil) >= 0 }
   filling.traps
 }
 
 fn Filling.add_column(edit self, x: X, section: Section) {
+  claim if (old self).is_true_to(section) { @is_true_to(section) }
+  claim @oil() <= (old self).oil() + section.strata.stacks[x].oil
+  claim every site: Site {
+    @times_it_has(site) <= (old self).times_it_has(site) + (if site.x == x { 1 } else { 0 })
+  }
+
   stack = section.strata.stacks[x]
   var numbers = List.filled(stack.layers.size, Size(0)), pieces = List<Piece>()
   var roof = section.salt.top(x)
   for bed, layer in stack.layers {
+    invariant roof == section.salt.top(x) + stack.layers[..bed].sum(it => it.thickness)
+    invariant every piece in pieces { is_true_to(piece, section) }
+    invariant if (old self).is_true_to(section) { @is_true_to(section) }
+    invariant @oil() + pieces.sum(it => it.oil)
+      <= (old self).oil() + stack.layers[..bed].sum(it => it.oil)
+    invariant every site: Site {
+      @times_it_has(site) + times_among(pieces, site)
+        <= (old self).times_it_has(site) + (if site.x == x and site.bed < bed { 1 } else { 0 })
+    }
+
     roof += layer.thickness
     numbers[bed] = @hollows.size
     if layer.is_seal() { @hollows.push(replace(edit pieces, [])) }
@@ -86,6 +139,11 @@ fn Filling.sills_left_of(self, x: X, section: Section) -> List<Sill> {
 }
 
 fn Filling.reach(edit self, sill: Sill) {
+  claim @has_no_more_than(old self)
+  claim every section: Section {
+    if (old self).is_true_to(section) { @is_true_to(section) }
+  }
+
   (a, b) = @sides_of(sill)
   if a == b { return }
   (small, large) = if @hollows[a].size <= @hollows[b].size { (a, b) } else { (b, a) }
@@ -105,17 +163,34 @@ fn are_one(a: [Piece], b: [Piece], level: Int) -> Bool {
 }
 
 fn Filling.join(edit self, from: Size, into: Size) {
+  claim @has_no_more_than(old self)
+  claim every section: Section {
+    if (old self).is_true_to(section) { @is_true_to(section) }
+  }
+
   pieces = replace(edit @hollows[from], [])
   for piece in pieces { @hollow_at[piece.site.x][piece.site.bed] = into }
   @hollows[into].append(pieces)
 }
 
 fn Filling.stop(edit self, hollow: Size, bottom: Int, spill: X?) {
+  claim @has_no_more_than(old self)
+  claim every section: Section {
+    if (old self).is_true_to(section) { @is_true_to(section) }
+  }
+
   if @hollows[hollow].is_empty() { return }
   pieces = replace(edit @hollows[hollow], []).filter(piece => piece.roof > bottom)
   room = room_in(pieces, bottom)
   if room < least_room { return }
   crest = pieces.max_by(it => (it.roof, -it.site.x)) else panic("there's rock where there's room")
+  prove every section: Section {
+    if (old self).is_true_to(section) {
+      (every piece in pieces { piece.oil <= piece.thickness })
+        and 0 <= oil_in(pieces, bottom) <= room
+    }
+  }
+
   @traps.push(Trap { crest, bottom, spill, room, oil: oil_in(pieces, bottom), pieces })
 }
 
