@@ -309,7 +309,6 @@ fn Filling.join(edit self, from: Size, into: Size) {
 
   pieces = replace(edit @hollows[from], [])
   for k, piece in pieces {
-    invariant @hollow_at.size == old @hollow_at.size
     invariant every site: Site {
       @number_at(site)
         == (if has_site(pieces[..k], site) { into } else { (old self).number_at(site) })

@@ -135,9 +135,6 @@ proof fn sill_is_passed(
   require do_touch(section.strata, left, right) and whole.stands_for(sill, left, right, section)
   require filling.has_together(sill.left, sill.right)
   claim filling.has_together(left, right)
-
-  same_number_is_together(whole, section.strata, left, sill.left)
-  same_number_is_together(whole, section.strata, right, sill.right)
 }
 
 // Once every sill that's above a level has been reached, all that touches above it is together.
@@ -156,14 +153,6 @@ proof fn filled_past_sills(
   }
 
   claim filling.is_filled_to(level, section)
-
-  prove every a: Site {
-    every b: Site {
-      if do_touch(section.strata, a, b) and a.x == b.x { filling.has_together(a, b) }
-    }
-  } by {
-    same_number_is_together(whole, section.strata, a, b)
-  }
 
   prove every left: Site {
     every right: Site {
