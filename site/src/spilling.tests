@@ -2,9 +2,11 @@
 // itself. The working shares nothing with the code that finds them.
 import ./landscape { Landscape }
 import ./measures { X, columns, meter }
+import ./oilfield { Oilfield }
 import ./reservoir { lay_bed, second, seep_for, touching_above }
 import ./rock { Rock }
 import ./section { Section, Site }
+import ./spray { Spray }
 import ./traps { Trap }
 import ./world { World, run, soaked_world }
 
@@ -300,4 +302,34 @@ test "a trap whose way out is long and flat spills the rest in the end" {
   ]
   section = Sketch { hills: [0; 13], beds, has_lid: true }.section()
   for trap in traps.find(section) { check_that_it_spills(section, trap) }
+}
+
+// Runs a spring at the crest until it has given what the trap lacks, at 5 meters in a step.
+fn top_up(edit section: Section, trap: Trap) {
+  var field = Oilfield(), spray = Spray()
+  for _ in 0..(trap.room - oil_in(section, trap)) / (5 * meter) {
+    field.open_spring(trap.crest.site)
+    field.step(edit section, edit spray)
+  }
+
+  seep_for(edit section, 30 * second)
+}
+
+// A spring heaps its oil up below the line of a wide, flat trap. If that's near the spill point,
+// some runs over before the far side has filled. One of the traps at 70 million years is like that.
+test "a spring at its crest fills a trap with just its room, unless it outruns the oil" {
+  set_time_limit(4m)
+  (ticks, outrun) = each((0, 0), (2360, 1))
+  var world = World(:pillows, 1), short = 0
+  run(edit world, ticks, has_rivers: true, pace: 5)
+  for trap in traps.find(world.section) {
+    var section = copy world.section
+    top_up(edit section, trap)
+    if oil_in(section, trap) >= trap.room - trap.slack() { continue }
+    short += 1
+    top_up(edit section, trap)
+    expect oil_in(section, trap) >= trap.room - trap.slack()
+  }
+
+  expect short == outrun
 }
