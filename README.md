@@ -37,10 +37,11 @@ A *trap* is the porous rock that oil would fill under one crest, in all the beds
 - Its *room* is the oil that it holds when full, which wells don't change. Its *oil* is what's inside it now, moving or not. Its height is from its crest down to its spill point, or else to its lowest rock.
 - Two traps that spill into each other at the same point are one while both are at least 98% full. That one has the higher crest, and reaches down to its own spill point.
 - A wrinkle with room for less than 5 million barrels isn't shown. Where it and a neighbor spill into each other, they're one trap, full or not.
-- In rock that stands still, and without wells, a trap keeps any amount up to its room and in time spills the rest, to within 5% or a million barrels.
+- In rock that stands still, and without wells, a trap keeps any amount up to its room and in time spills the rest, to within 5% or a million barrels. That's of oil that's inside it. A spring near the spill point of a wide, flat trap gives oil faster than it can spread, so some runs over before the far side has filled. And over flat rock, the last meter of a spill takes many minutes.
+- Where three bodies of rock meet at the very same height, as at a hole in a thin clay, a wrinkle joins just one of the others.
 
 The Traps switch, or T, starts off and keeps its setting in a new landscape. The world goes exactly the same with it on or off. While it's on:
-- Every trap is tinted, with a level line at its spill point's height and a mark at that point. Pointing inside one makes it stand out, and adds its oil, its room and its height to the note.
+- Every trap is tinted, with a level line at its spill point's height and a mark at that point. The line is dashed where it crosses other rock or salt. Pointing inside one makes it stand out, and adds its oil, its room and its height to the note.
 - In place of "Oil trap", each trap with a million barrels or more has a label such as "60 of 146 million barrels". Of the rest, the five with the most room have one such as "Room for 282 million barrels".
 - Labels stay inside the window. Where two would overlap, the order is traps with oil (most oil first), domes, "Salt has run out", and then empty traps (most room first). That goes by the amounts before they're rounded, and ties go to the left.
 - Where there's no trap, the advice under the title says so.
@@ -75,8 +76,15 @@ Of the oil in the whole world (world.stet, oilfield.stet and pocket.stet), with 
 Of digging (world.stet):
 - A scoop takes no salt. It takes the same bowl out of the rock however many beds that cuts through, or all the rock where there's less.
 
+Of each trap that's found (traps.stet and enclosure.stet):
+- It's all porous rock, in one reservoir, so it never includes or reaches across salt or clay. No rock is in two traps.
+- It's closed. None of it is open to the sea or the air, and it has all the porous rock that it touches above its line.
+- Its room is that of its rock above its line, and is at least 5 million barrels. Its oil is the oil that's in that rock.
+- It has no more oil than room, and all the traps together have no more than is in the rock.
+
 Of the labels (labels.stet), given the room that each takes up:
 - No two that are shown overlap. One is only left out if it would overlap one that's shown and comes before it.
+- Each is inside the window, if it could fit there.
 
 ### Where the proofs stop
 - The rule of greater pressure toward less is about each creep. A pressure can turn round between two of a step's five, and rock can land between a picture and the next creep.
@@ -92,18 +100,22 @@ Of the labels (labels.stet), given the room that each takes up:
 - That what's poured lands as the rock that was poured, and near the pointer, however deep the sea is.
 - When the rivers wait, and how much they bring.
 - The size of the bowl, and that a dig cuts as deep with the rivers on as off.
-- Finding the domes, the traps and the places where the salt has run out. A pool is one trap, however many beds it fills, and while it's drained.
+- Finding the domes, the pools that are labeled "Oil trap" and the places where the salt has run out. A pool has one label, however many beds it fills, and while it's drained.
+- That no trap is missed, that each reaches all the way down to its spill point, where that point is, and when two traps are one. spilling.tests compares them with plain flood fills, in drawn rock and in real landscapes.
+- That a trap holds what it says. spilling.tests fills and overfills traps, and lets the oil run.
+- Which traps have labels, what those and the note say, and which trap is pointed at.
+- That the world goes the same with Traps on or off. The code that finds and draws traps can only read the world, and a test runs two pages side by side for 70 million years.
 - How much room a label takes up, which the page measures.
 - That the keys do what the mouse does, that a held shortcut acts once, and that a second finger is ignored.
 - That the readings become the right colors and arrows. The arrows are compared with the salt's real flow.
 - That all clay can be seen and pointed at. The picture is read in windows from 280 to 1,280 pixels wide, and the note is tried in drawn windows and on drawn slopes.
-- All that's shown: the picture, the figures and the labels. Tests in a tab with a GPU look for the rocks, the salt, the sea, the trees, the falling grains, the oil, the wells and the arrows. The drops and flecks are only for show, and hold no oil or rock.
+- All that's shown: the picture, the figures and the labels. Tests in a tab with a GPU look for the rocks, the salt, the sea, the trees, the falling grains, the oil, the wells, the arrows, and the traps' tints, lines and marks. The drops and flecks are only for show, and hold no oil or rock.
 
 session.tests plays drawn sessions from every landscape, at any pace and with the rivers on and off. After each press, tick and step, it checks the oil in each reservoir, that none has sunk through water, the salt's pressures and the amount of rock, without using the claims' words.
 
 A well is a pipe, and takes oil straight out of its layer whatever lies above. Sediment isn't conserved, since rivers and the student bring it and take it away. Columns only move up and down, so a dome never overhangs. Where the only way up out of a pool is through the end of a bed a few centimeters thick, the oil takes minutes to get through.
 
 ## The code
-It's all in site/src. Start with world.stet, which steps everything, and section.stet, which joins the salt to the strata. pool.stet finds the pools that strata.stet levels. picture/scene.stet draws it from back to front, seam.stet gives thin clay its shape, and app.stet is the page. pocket.stet and load.stet never run, and only define the words that the claims use.
+It's all in site/src. Start with world.stet, which steps everything, and section.stet, which joins the salt to the strata. pool.stet finds the pools that strata.stet levels, and traps.stet finds the traps that picture/trap_map.stet draws. picture/scene.stet draws it from back to front, seam.stet gives thin clay its shape, and app.stet is the page. pocket.stet, enclosure.stet and load.stet never run, and only define the words that the claims use.
 
 The page uses Stet's look, icons, menus, dialog, tooltips and shortcuts. The figures are a few names and values, and not a table, and the view always shows the whole section, so there's nothing to sort, pan or zoom.
