@@ -3,8 +3,7 @@
 // Each column's porous rock begins as a hollow under each of its lids. As the level drops past a
 // sill, the hollows on its two sides either become one, or stop there, which is their spill point.
 import ./enclosure {
-  has_site, is_closed, is_in_one_reservoir, is_measured, is_true_to, roof_at, share_a_reservoir,
-  times_among,
+  has_site, is_closed, is_in_one_reservoir, is_measured, is_true_to, roof_at, times_among,
 }
 import ./measures { X, columns, million_barrels }
 import ./pocket { do_touch, is_open_at, leads_to_the_air }
@@ -295,7 +294,6 @@ fn Filling.join(edit self, from: Size, into: Size) {
   }
 
   claim @hollows.size == old @hollows.size
-
   claim @has_no_more_than(old self)
   claim @has_parted_nothing(old self)
   claim every section: Section {
