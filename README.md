@@ -6,16 +6,22 @@ A cross-section through 12.8 km of the earth, drawn by WebGPU. A sea lays colore
     stet prove   # proves the rules
     stet test    # runs the tests, some of them in Chromium
 
+## An open question
+Should a bed that holds oil be able to become clay? For now Change refuses, even for a trace. Clay never holds oil, and oil that was driven out or lost wouldn't return when she changed the bed back. A well may leave a trace behind, so a bed that's been pumped dry can still be refused.
+
 ## What you can do
 - **Pour** sand, red sand, limestone, heavy ironstone or sealing clay, and watch the salt creep out from under it. What you pour keeps its rock and its color until it has landed, whatever you choose or pour in the meantime. Where two rocks fall on one spot together, either may end up underneath. Rock that later slides onto a younger bed may mix into that bed. What lands on ground that's 2,600 m high blows away.
 - **Dig,** which lets the salt rise, and can break a trap open. The rivers wait across the whole section while you dig, and fill the hole once you let go. Their switch stays as you set it.
 - **Release oil** into a layer. It seeps upward, and pools under arched clay or against the salt. If nothing stops it, it spurts out of the ground. Even the thinnest clay seals.
 - **Drill a well** into a pool, and pump it dry.
+- **Change** a whole bed into another rock, to see what would happen if it were clay, or if a lid were sand.
 - **Map the traps** before you drill. Traps shows each one, how much it can hold and where it spills.
 - Pause or hurry time, stop the rivers, color the salt by its pressure, or begin again from one of four landscapes, down to bare salt. Point at any rock to see what it is, and press `?` for the keys.
 - Work without a mouse: Tab to the section, move the ring with the arrow keys, and hold Space or Enter.
 
 Domes, oil traps and places where the salt has run out are labeled. Where two labels would overlap, one is shown: a trap before a dome, a dome before "Salt has run out", and of two alike, the one on the left. The note under the pointer isn't a label, and may lie over one. In the figures, a trace of oil that would round to 0 reads "under 1 million barrels".
+
+In a window down to 280 pixels wide, all nine tools fit with their names apart, and the advice never overlaps the figures.
 
 The world isn't saved, so a reload loses it, and a new landscape begins without asking.
 
@@ -32,6 +38,16 @@ Porous beds that touch are one reservoir, whatever their rocks, their order or t
 
 Any clay at all is drawn at least two pixels thick, in any window, and pointing at it says that it's clay. The line stands on the clay's floor, so it hides a little of what's over it, and it has a pale rim where it stands out of the ground. Where there's no clay, there's no line.
 
+### Changing a bed
+With Change, or 9, a press on a bed turns that whole bed, across the section, into the rock that you last chose for pouring, which is red sand at first. The button shows that rock's color, and the advice names it.
+- The bed is the one that the note names at that place, even a thin clay. Only clay is drawn thicker than it is, so once a thin clay is another rock, it may be too thin to point at again.
+- One press changes one bed, however long it's held and wherever it's dragged. It works at any pace and on Pause, by mouse, finger or ring.
+- A change moves no rock, no salt and no oil, and no other bed changes its rock. From then on the bed looks, weighs and seals as its new rock does, and the notes and traps follow at once.
+- It stays a bed of its own, even next to one of the same rock. So what the rivers bring or you pour on a changed bed begins another, and so does any of its old rock that's still falling.
+- On Pause, changing a bed and then changing it back leaves the world as it was.
+- Springs and wells stay where they are, but give and take nothing while their bed is clay.
+- Nothing happens on the salt, the bedrock, the sea or the sky, on a bed that's already that rock, or where a bed with any oil in it would become clay. The advice then says why, in place of any other, until your next press on the section or choice of tool.
+
 ### Traps
 A *trap* is the porous rock that oil would fill under one crest, in all the beds that touch, down to its *spill point*, where oil would first get out toward another crest or the open. Clay, salt and the section's edges are walls. A crest that's open to the sea or the air is no trap, and a trap with no way out has no spill point.
 - Its *room* is the oil that it holds when full, which wells don't change. Its *oil* is what's inside it now, moving or not. Its height is from its crest down to its spill point, or else to its lowest rock.
@@ -42,7 +58,7 @@ A *trap* is the porous rock that oil would fill under one crest, in all the beds
 
 The Traps switch, or T, starts off and keeps its setting in a new landscape. The world goes exactly the same with it on or off. While it's on:
 - Every trap is tinted, with a level line at its spill point's height and a mark at that point. The line is dashed where it crosses other rock or salt. Pointing inside one makes it stand out, and adds its oil, its room and its height to the note.
-- In place of "Oil trap", each trap with a million barrels or more has a label such as "60 of 146 million barrels". Of the rest, the five with the most room have one such as "Room for 282 million barrels".
+- In place of "Oil trap", each trap with a million barrels or more has a label such as "60 of 146 million barrels". Of the rest, the five with the most room have one such as "Room for 282 million barrels". That one hangs just under its trap's crest, and the other stands over it.
 - Labels stay inside the window. Where two would overlap, the order is traps with oil (most oil first), domes, "Salt has run out", and then empty traps (most room first). That goes by the amounts before they're rounded, and ties go to the left.
 - Where there's no trap, the advice under the title says so.
 
