@@ -23,7 +23,7 @@ pub type Column {
   claim @oil == @layers.sum(layer => layer.oil)
   claim @weight == @layers.sum(layer => layer.thickness * layer.rock.density)
   claim every method { @worn == old @worn + max(old @thickness - @thickness, 0) }
-  claim every method except [change_oil, let_oil_rise, lift_oil_from] {
+  claim every method except [change_oil, let_oil_rise, lift_oil_from, change_rock] {
     @has_weathered_from(old self)
   }
 
@@ -121,6 +121,14 @@ pub fn Column.erode(edit self, most: Size) -> Size {
   @worn += amount
   @weight -= amount * @layers[bed].rock.density
   amount
+}
+
+pub fn Column.change_rock(edit self, bed: Size, rock: Rock) {
+  require bed < @layers.size
+  proved require rock != :clay or @layers[bed].oil == 0
+
+  @weight += @layers[bed].thickness * (rock.density - @layers[bed].rock.density)
+  @layers[bed].rock = rock
 }
 
 pub spec fn Column.oil_under(self, bed: Int) -> Int { @layers[..bed].sum(layer => layer.oil) }

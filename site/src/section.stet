@@ -23,6 +23,9 @@ pub data Section { salt: Salt, strata: Strata }
 // One layer, by its column and its bed.
 pub data Site { x: X, bed: Size }
 
+// What's at a place. `open` is the sea or the sky.
+pub type Body = bed(Size) | salt | bedrock | open
+
 pub fn Section.new(take bedrock: List<Int>, first: Rock) -> Section {
   Section { salt: Salt(bedrock), strata: Strata(first) }
 }

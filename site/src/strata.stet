@@ -35,8 +35,10 @@ pub type Strata {
   claim every stack in @stacks { stack.layers.size == @stacks[0].layers.size > 0 }
   // All the oil that's been released is still underground, has escaped or has been pumped out.
   claim @released == @stacks.sum(stack => stack.oil) + @escaped + @pumped
-  // Only these three move oil.
-  claim every pub method except [seep, release_oil, pump_oil] { @has_weathered_from(old self) }
+  // Only the first three move oil, and only the last changes a bed's rock.
+  claim every pub method except [seep, release_oil, pump_oil, change_rock] {
+    @has_weathered_from(old self)
+  }
 
 pub spec fn Strata.has_weathered_from(self, before: Strata) -> Bool {
   every x in 0..columns { @stacks[x].has_weathered_from(before.stacks[x]) }
@@ -99,6 +101,15 @@ pub fn Strata.dig(edit self, x: X, depth: Size) {
 
   floor = max(@stacks[x].thickness - depth, 0)
   while @stacks[x].thickness > floor { _ = @erode(x, @stacks[x].thickness - floor) }
+}
+
+pub fn Strata.has_oil_in(self, bed: Size) -> Bool { @stacks.any(stack => stack.layers[bed].oil > 0) }
+
+pub fn Strata.change_rock(edit self, bed: Size, rock: Rock) {
+  require bed < @bed_count()
+  proved require rock != :clay or not @has_oil_in(bed)
+
+  for edit stack in @stacks { stack.change_rock(bed, rock) }
 }
 
 // ## Oil

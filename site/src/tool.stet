@@ -3,6 +3,9 @@ import ./rock { Rock }
 
 pub type Tool = pour(Rock) | dig | oil | well
 
+// Why a press of Change did nothing.
+pub type Refusal = salt | bedrock | open | same_rock | has_oil
+
 pub const tools: List<Tool> = Rock.all.map(rock => Tool.pour(rock)) + [:dig, :oil, :well]
 
 pub fn Tool.label(self) -> Str {

@@ -16,7 +16,7 @@ pub fn is_about(figure: F64, expected: F64) -> Bool {
   (figure - expected).abs() <= max(expected * 0.05, 2)
 }
 
-fn millions(oil: Int) -> F64 { F64(oil) * 50 / 1e6 }
+pub fn millions(oil: Int) -> F64 { F64(oil) * 50 / 1e6 }
 
 fn Trap.has(self, oil: F64, of: F64) -> Bool {
   is_about(millions(@oil), oil) and is_about(millions(@room), of)

@@ -6,10 +6,11 @@ import ./measures { X, columns, meter }
 import ./oilfield { Oilfield }
 import ./pocket { Pocket, no_more_ways, weathering_moves_no_oil }
 import ./pour { Pour, spout_for }
+import ./rock { Rock }
 import ./sea { Sea }
-import ./section { Section }
+import ./section { Body, Section }
 import ./spray { Spray }
-import ./tool { Tool }
+import ./tool { Refusal, Tool }
 import ./view { View, meters, nearest_column }
 
 // The window keeps this many meters of sky above the highest ground.
@@ -38,8 +39,8 @@ pub type World {
   top: F32 = 0,
 }
   // Only a step moves oil. Pouring, digging and slumping never add to a layer's oil, and only spill
-  // it where they wear the ground down to that layer.
-  claim every pub method except [step] { @section.strata.has_weathered_from(old @section.strata) }
+  // it where they wear the ground down to that layer. Nor do they change a bed's rock.
+  claim every pub method except [step, change] { @section.strata.has_weathered_from(old @section.strata) }
   // Only a step moves salt, and nothing moves the bedrock.
   claim every pub method except [step] { @section.salt == old @section.salt }
   claim every pub method { @section.salt.bedrock == old @section.salt.bedrock }
@@ -134,6 +135,46 @@ pub fn World.press(edit self, tool: Tool, place: Vec2) {
     :well => if @section.porous_site_near(place) is some(site) { @oilfield.drill(site) }
     :oil => if @section.porous_site_near(place) is some(site) { @oilfield.open_spring(site) }
   }
+}
+
+// Turns a whole bed into another rock, or else says why not.
+pub fn World.change(edit self, body: Body, rock: Rock) -> Refusal? {
+  require if body is :bed(bed) { bed < @section.strata.bed_count() }
+
+  // The bed is of the new rock all the way across. Every layer keeps its thickness and its oil, and
+  // every other bed keeps its rock.
+  claim @section.strata.bed_count() == (old @section).strata.bed_count()
+  claim every x in 0..columns {
+    every bed, was in (old @section).strata.stacks[x].layers {
+      now = @section.strata.layer(x, bed)
+      now.thickness == was.thickness
+        and now.oil == was.oil
+        and now.rock == (if result is none and body == :bed(bed) { rock } else { was.rock })
+    }
+  }
+
+  // Nothing else is touched, and a press that's refused touches nothing at all.
+  claim identical(self, World { ..old self, section: @section })
+  claim result is none or identical(self, old self)
+
+  // A bed is only refused if it's that rock already, or if that would put oil in clay.
+  claim (result is none) == (body is :bed(bed)
+    and (any stack in (old @section).strata.stacks { stack.layers[bed].rock != rock })
+    and (rock != :clay or every stack in (old @section).strata.stacks { stack.layers[bed].oil == 0 }))
+
+  bed = match body {
+    :bed(number) => number
+    :salt => return :salt
+    :bedrock => return :bedrock
+    :open => return :open
+  }
+
+  if @section.strata.rock_of(bed) == rock { return :same_rock }
+
+  // Oil that was driven out of the bed wouldn't return when she changed it back.
+  if rock == :clay and @section.strata.has_oil_in(bed) { return :has_oil }
+  @section.strata.change_rock(bed, rock)
+  none
 }
 
 // Scoops out a bowl. Salt is never dug, since its amount mustn't change.

@@ -297,6 +297,15 @@ test "a spring that's held open fills its own side of a bare dome, and never the
   expect world.section.strata.stacks[..150].all(stack => stack.oil == 0)
 }
 
+test "a bed with even a trace of oil can be any rock but clay" {
+  var world = World(:pillows, 1)
+  _ = world.section.strata.release_oil(columns - 1, 2, 1)
+  before = copy world
+  expect world.change(:bed(2), :clay) == :has_oil and world == before
+  expect world.change(:bed(2), :ironstone) is none
+  expect world.section.strata.layer(columns - 1, 2).oil == 1
+}
+
 // Something that the student does: a tool, held for some ticks at a place that may be out of
 // bounds.
 data Gesture { tool: Tool, across: u8, up: u8, ticks: Ticks }

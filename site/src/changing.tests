@@ -1,0 +1,101 @@
+// What changing a bed does to the world.
+import ./measures { columns, meter }
+import ./reservoir { after_a_press, km_3_3, limestone, red_sand, second, use }
+import ./rock { Rock }
+import ./section { Site }
+import ./tool { Tool }
+import ./traps { is_about, millions, the_trap_at }
+import ./world { World, run }
+
+pub const lowest_sand = 0
+pub const lower_clay = 1
+pub const upper_clay = 4
+pub const upper_sand = 5
+pub const top_limestone = 6
+pub const km_8_1 = 202
+const km_10 = 250
+
+fn change(edit world: World, bed: Size, rock: Rock) { expect world.change(:bed(bed), rock) is none }
+
+// The beds from the bottom up, which have to be the same in every column.
+fn rocks_of(world: World) -> List<Rock> {
+  cores = world.section.strata.stacks.map(stack => stack.layers.map(layer => layer.rock))
+  expect cores.all(core => core == cores[0])
+  cores[0]
+}
+
+fn has_trap(world: World, km: F64, bed: Size, oil: F64, room: F64) -> Bool {
+  trap = the_trap_at(world, km, bed)
+  is_about(millions(trap.oil), oil) and is_about(millions(trap.room), room)
+}
+
+test "a top bed of clay makes two more traps, and changing it back leaves the world as it was" {
+  paused = World(:pillows, 1)
+  var world = copy paused
+  change(edit world, top_limestone, :clay)
+  expect rocks_of(world) == [:sand, :clay, :limestone, :red_sand, :clay, :sand, :clay]
+  found = traps.find(world.section)
+  expect found.size == 12 and traps.find(paused.section).all(trap => found.has(trap))
+  expect has_trap(world, 0, upper_sand, oil: 0, room: 26)
+  expect has_trap(world, 3.2, upper_sand, oil: 0, room: 38)
+  change(edit world, top_limestone, :limestone)
+  expect world == paused
+}
+
+test "a lid that's turned to sand joins two reservoirs, and is still a bed of its own" {
+  var world = World(:pillows, 1)
+  change(edit world, lower_clay, :sand)
+  expect traps.find(world.section).size == 5
+  for (km, room) in [(0.0, 103.0), (3.2, 158.0), (6.2, 364.0), (9.9, 450.0), (12.8, 11.0)] {
+    expect has_trap(world, km, red_sand, oil: 0, room: room)
+  }
+
+  change(edit world, lower_clay, :ironstone)
+  expect rocks_of(world) == [:sand, :ironstone, :limestone, :red_sand, :clay, :sand, :limestone]
+}
+
+test "a pool leaks away once its lid is sand" {
+  var world = after_a_press(km_3_3, red_sand)
+  change(edit world, upper_clay, :sand)
+  expect traps.find(world.section).map(it => it.crest.site.bed) == List.filled(5, lowest_sand)
+  run(edit world, 15 * second)
+  expect is_about(millions(world.section.strata.escaped), 60)
+}
+
+test "a pool rises to the next lid once its own is limestone" {
+  var world = after_a_press(km_3_3, lowest_sand)
+  change(edit world, lower_clay, :limestone)
+  run(edit world, 15 * second)
+  expect has_trap(world, 3.3, red_sand, oil: 60, room: 145) and world.section.strata.escaped == 0
+
+  // None is left behind, so its old bed can now be clay.
+  change(edit world, lowest_sand, :clay)
+}
+
+test "a bed that's turned to ironstone drives out the last of the salt under it" {
+  set_time_limit(4m)
+  var heavy = World(:pillows, 1)
+  var plain = copy heavy
+  change(edit heavy, upper_sand, :ironstone)
+  run(edit heavy, 20 * second, pace: 5)
+  run(edit plain, 20 * second, pace: 5)
+  (under_heavy, under_plain) = (heavy.section.salt.thickness, plain.section.salt.thickness)
+  expect under_heavy[km_8_1] == 0 and 885 * meter <= under_heavy[km_10] <= 900 * meter
+  expect 25 * meter <= under_plain[km_8_1] <= 35 * meter
+  expect 868 * meter <= under_plain[km_10] <= 878 * meter
+  expect under_heavy.sum() == under_plain.sum() == columns * 540 * meter
+}
+
+test "a spring and a well do nothing while their bed is clay, and go on once it's porous again" {
+  var world = World(:pillows, 1)
+  for tool in [Tool.oil, :well] {
+    world.press(tool, world.section.middle_of(Site { x: km_3_3, bed: red_sand }))
+  }
+
+  change(edit world, red_sand, :clay)
+  run(edit world, 2 * second)
+  expect world.section.strata.released == 0
+  change(edit world, red_sand, :red_sand)
+  run(edit world, second)
+  expect world.section.strata.released == 300 * meter and world.section.strata.pumped > 0
+}
