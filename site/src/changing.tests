@@ -1,11 +1,12 @@
 // What changing a bed does to the world.
+import shading { vec2 }
 import ./measures { columns, meter }
 import ./reservoir { after_a_press, km_3_3, limestone, red_sand, second, use }
 import ./rock { Rock }
 import ./section { Site }
 import ./tool { Tool }
 import ./traps { is_about, millions, the_trap_at }
-import ./world { World, run }
+import ./world { World, amount_of, hold, run }
 
 pub const lowest_sand = 0
 pub const lower_clay = 1
@@ -98,4 +99,52 @@ test "a spring and a well do nothing while their bed is clay, and go on once it'
   change(edit world, red_sand, :red_sand)
   run(edit world, second)
   expect world.section.strata.released == 300 * meter and world.section.strata.pumped > 0
+}
+
+// ## What comes afterward
+
+test "the rivers go on with their own rock, in a new bed" {
+  var world = World(:pillows, 1)
+  change(edit world, top_limestone, :ironstone)
+  run(edit world, 1, has_rivers: true)
+  expect rocks_of(world)[top_limestone..] == [:ironstone, :limestone]
+}
+
+test "what she pours on a changed bed is another, even of the same rock" {
+  rock = each(Rock.clay, :limestone)
+  var world = World(:pillows, 1)
+  change(edit world, top_limestone, :clay)
+  hold(edit world, :pour(rock), vec2(80, 1500), 10, pace: 0)
+  expect rocks_of(world)[top_limestone..] == [:clay, rock]
+}
+
+test "a bed that's been changed back goes on growing as it would have" {
+  var world = World(:pillows, 1)
+  var untouched = copy world
+  for rock in [Rock.clay, :limestone] {
+    change(edit world, top_limestone, rock)
+    run(edit world, second, has_rivers: true, pace: 0)
+  }
+
+  run(edit untouched, 2 * second, has_rivers: true, pace: 0)
+  run(edit world, second, has_rivers: true)
+  run(edit untouched, second, has_rivers: true)
+  expect world == untouched
+}
+
+test "sand that's still falling lands as sand, though its heap has been changed" {
+  var world = World(:bare, 1)
+  hold(edit world, :pour(:sand), vec2(80, 1500), 2 * second, pace: 0)
+  (landed, falling) = (amount_of(world, :sand), world.pour.grains.size * 2250)
+  expect landed > 0 and falling > 0
+  change(edit world, 0, :ironstone)
+
+  // Pouring another rock meanwhile mustn't make a bed for each tick.
+  hold(edit world, :pour(:clay), vec2(240, 1500), second, pace: 0)
+  expect world.section.strata.bed_count() <= 4
+  while not world.pour.grains.is_empty() { run(edit world, 1, pace: 0) }
+
+  // A little of the heap may slide onto the new sand, and mix into it.
+  expect amount_of(world, :ironstone) + amount_of(world, :sand) == landed + falling
+  expect (amount_of(world, :sand) - falling).abs() <= falling / 20
 }

@@ -16,9 +16,9 @@ const wave_base = 100
 // What one grain adds to the columns around it, which keeps a heap smooth.
 const footprint: [Size; _] = [50, 150, 300, 400, 450, 400, 300, 150, 50]
 
-// A grain belongs to a bed from the moment that it's poured, and is of that bed's rock. Places are
-// in columns and meters, and velocities are per step. `look` is a random number.
-pub data Grain { bed: Size, place: Vec2, velocity: Vec2, look: F32 }
+// A grain belongs to a bed of its rock from the moment that it's poured. Places are in columns and
+// meters, and velocities are per step. `look` is a random number.
+pub data Grain { rock: Rock, bed: Size, place: Vec2, velocity: Vec2, look: F32 }
 
 pub type Pour { pub readonly grains: List<Grain>, poured: Int = 0 }
 
@@ -36,6 +36,7 @@ pub fn Pour.release(edit self, rock: Rock, spout: Vec2, edit section: Section) {
     seed = 4 * @poured
     aside = random(seed) + random(seed + 1) - 1
     @grains.push(Grain {
+      rock,
       bed: section.strata.youngest_bed(),
       place: spout + vec2(aside * 1.8, 0),
       velocity: vec2(aside * 0.2, -1 - 5 * random(seed + 2)),
@@ -47,10 +48,21 @@ pub fn Pour.release(edit self, rock: Rock, spout: Vec2, edit section: Section) {
 pub fn Pour.step(edit self, edit section: Section, sea_level: Int) {
   claim section.strata.has_weathered_from(old section.strata)
 
-  for edit grain in @grains { grain.fall(meters(sea_level)) }
+  for edit grain in @grains {
+    grain.keep_its_rock(edit section)
+    grain.fall(meters(sea_level))
+  }
+
   for grain in replace(edit @grains, []) {
     if grain.has_landed(section) { grain.land(edit section) } else { @grains.push(grain) }
   }
+}
+
+// If a grain's bed has been changed under it, it goes to a new one.
+fn Grain.keep_its_rock(edit self, edit section: Section) {
+  if section.strata.rock_of(@bed) == @rock { return }
+  section.strata.lay(@rock)
+  @bed = section.strata.youngest_bed()
 }
 
 // Water slows a grain. The waves spread the stream out, and below them it sinks straight down.

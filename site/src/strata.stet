@@ -26,8 +26,10 @@ const most_leveled = 10 * meter
 // In one step, the water under a pool rises no more than this past that in the next lowest layer.
 const most_lead = meter
 
+// `last_laid` is the rock that the youngest bed was laid as, whatever it's been changed into since.
 pub type Strata {
   pub readonly stacks: List<Column>,
+  last_laid: Rock,
   pub readonly released: Int = 0,
   pub readonly escaped: Int = 0,
   pub readonly pumped: Int = 0,
@@ -48,7 +50,7 @@ pub spec fn Strata.has_weathered_from(self, before: Strata) -> Bool {
 pub fn Strata.new(first: Rock) -> Strata {
   var empty = Column()
   empty.begin_bed(first)
-  Strata { stacks: List.filled(columns, empty) }
+  Strata { stacks: List.filled(columns, empty), last_laid: first }
 }
 
 pub fn Strata.bed_count(self) -> Size { @stacks[0].layers.size }
@@ -63,10 +65,12 @@ pub fn Strata.oil(self) -> Int { @stacks.sum(stack => stack.oil) }
 
 // ## Sediment
 
-// Makes new sediment be of this rock, by beginning a bed if the youngest is of another.
+// Makes new sediment be of this rock, by beginning a bed if the youngest is of another. A bed that
+// has been changed into this rock stays one of its own.
 pub fn Strata.lay(edit self, rock: Rock) {
-  if @rock_of(@youngest_bed()) == rock { return }
+  if @rock_of(@youngest_bed()) == rock and @last_laid == rock { return }
   for edit stack in @stacks { stack.begin_bed(rock) }
+  @last_laid = rock
 }
 
 pub fn Strata.deposit(edit self, x: X, amount: Size) { @deposit_in(x, @youngest_bed(), amount) }
@@ -103,7 +107,9 @@ pub fn Strata.dig(edit self, x: X, depth: Size) {
   while @stacks[x].thickness > floor { _ = @erode(x, @stacks[x].thickness - floor) }
 }
 
-pub fn Strata.has_oil_in(self, bed: Size) -> Bool { @stacks.any(stack => stack.layers[bed].oil > 0) }
+pub fn Strata.has_oil_in(self, bed: Size) -> Bool {
+  @stacks.any(stack => stack.layers[bed].oil > 0)
+}
 
 pub fn Strata.change_rock(edit self, bed: Size, rock: Rock) {
   require bed < @bed_count()

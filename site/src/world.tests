@@ -24,7 +24,7 @@ pub fn hold(
   }
 }
 
-fn amount_of(world: World, rock: Rock, from: Int = 0, to: Int = columns) -> Int {
+pub fn amount_of(world: World, rock: Rock, from: Int = 0, to: Int = columns) -> Int {
   world.section.strata.stacks[from..to].sum(stack => {
     stack.layers.sum(layer => if layer.rock == rock { layer.thickness } else { 0 })
   })

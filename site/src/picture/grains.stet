@@ -4,12 +4,12 @@ import gpu
 import graphics { RenderPass }
 import shading { Quad, Vec2, smoothstep, srgb, vec2 }
 import ../pour { Pour }
+import ../rock { Rock }
 import ../spray { Spray }
-import ../strata { Strata }
 import ../view { View }
 
-pub fn draw_pour(edit pass: RenderPass, pour: Pour, strata: Strata, view: View) {
-  colors = gpu.Buffer.of(List.filled_by(strata.bed_count(), bed => srgb(strata.rock_of(bed).color)))
+pub fn draw_pour(edit pass: RenderPass, pour: Pour, view: View) {
+  colors = gpu.Buffer.of(Rock.all.map(rock => srgb(rock.color)))
   pass.draw_quads(
     gpu.Buffer.of(pour.grains),
     :alpha,
@@ -19,7 +19,7 @@ pub fn draw_pour(edit pass: RenderPass, pour: Pour, strata: Strata, view: View) 
       Quad.stroke(view.to_picture(tail), view.to_picture(head), (1.2 + grain.look) * view.zoom())
     },
     (pixel, grain) => {
-      (colors.items()[grain.bed] * (0.55 + 0.65 * grain.look)).with_alpha(roundness(pixel.uv))
+      (colors.items()[Int(grain.rock)] * (0.55 + 0.65 * grain.look)).with_alpha(roundness(pixel.uv))
     },
   )
 }

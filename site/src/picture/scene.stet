@@ -37,7 +37,7 @@ pub fn draw(
     pass.camera = view.camera()
     draw_backdrop(edit pass, world, view, day)
     plants.draw_trees(edit pass, world.section, world.meadow, view, day)
-    grains.draw_pour(edit pass, world.pour, world.section.strata, view)
+    grains.draw_pour(edit pass, world.pour, view)
     grains.draw_spray(edit pass, world.spray, view)
     plants.draw_turf(edit pass, lines, view, day)
     beds.draw(edit pass, world.section.strata, lines, tints, view, time)
