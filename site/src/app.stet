@@ -2,14 +2,14 @@
 import browser
 import gpu
 import graphics
-import shading { vec2 }
+import shading { Vec2, vec2 }
 import widgets/tooltips
 import ./commands
 import ./controls
 import ./header { Header }
 import ./picture/scene
 import ./readout { Figures, Labels }
-import ./survey { Survey }
+import ./survey { Survey, named_at }
 import ./tool { advice_for }
 import ./toolbar { Toolbar }
 import ./traps
@@ -17,6 +17,7 @@ import ./view { View }
 import ./world { World }
 
 const tick_ms = 1000.0 / 60.0
+const no_trap = "There's no trap here. A trap needs porous rock under clay."
 
 var screen: HTMLCanvasElement? = none
 var has_gpu: Bool? = none
@@ -67,19 +68,31 @@ task play {
 }
 
 fn tick(edit world: World, view: View) {
-  if controls.take_press() is some(at) { world.press(controls.tool, view.to_section(at)) }
+  if controls.take_press() is some(at) { use_tool(edit world, view.to_section(at), view) }
   world.tick()
   for _ in 0..controls.pace.steps_per_tick { world.step(has_rivers: controls.has_rivers) }
 }
 
-live advice = if @has_gpu == false {
+fn use_tool(edit world: World, place: Vec2, view: View) {
+  if controls.tool == :change {
+    controls.report(world.change(named_at(world.section, place, view), controls.rock))
+  } else {
+    world.press(controls.tool, place)
+  }
+}
+
+live advice: Text = if @has_gpu == false {
   "This page needs WebGPU."
+} else if controls.refusal is some(refusal) {
+  refusal.advice(controls.rock)
+} else if @survey.lacks_traps and controls.tool == :change {
+  "{no_trap} {advice_for(controls.tool, controls.rock)}"
 } else if @survey.lacks_traps {
-  "There's no trap here. A trap needs porous rock under clay."
+  no_trap
 } else if @survey.is_full and controls.tool is :pour(_) {
   "The rivers have filled the basins. Try releasing oil into a deep layer, or go on pouring."
 } else {
-  advice_for(controls.tool)
+  advice_for(controls.tool, controls.rock)
 }
 
 view Page() {

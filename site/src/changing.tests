@@ -1,5 +1,6 @@
 // What changing a bed does to the world.
 import shading { vec2 }
+import ./clay { world_with_new_clay }
 import ./measures { columns, meter }
 import ./reservoir { after_a_press, km_3_3, limestone, red_sand, second, use }
 import ./rock { Rock }
@@ -13,7 +14,7 @@ pub const lower_clay = 1
 pub const upper_clay = 4
 pub const upper_sand = 5
 pub const top_limestone = 6
-pub const km_8_1 = 202
+const km_8_1 = 202
 const km_10 = 250
 
 fn change(edit world: World, bed: Size, rock: Rock) { expect world.change(:bed(bed), rock) is none }
@@ -71,6 +72,15 @@ test "a pool rises to the next lid once its own is limestone" {
 
   // None is left behind, so its old bed can now be clay.
   change(edit world, lowest_sand, :clay)
+}
+
+test "once a meter of new clay is sand, the only traps are under the two older clays" {
+  var world = world_with_new_clay(0)
+  before = traps.find(world.section)
+  expect has_trap(world, 3.2, top_limestone, oil: 0, room: 20)
+  change(edit world, top_limestone + 1, :sand)
+  expect rocks_of(world)[top_limestone..] == [:limestone, :sand]
+  expect traps.find(world.section) == before.filter(it => it.crest.site.bed < upper_clay)
 }
 
 test "a bed that's turned to ironstone drives out the last of the salt under it" {

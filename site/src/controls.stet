@@ -1,7 +1,8 @@
 // What the student has chosen, and where her pointer is.
 import shading { Vec2, clamp, vec2 }
 import ./landscape { Landscape }
-import ./tool { Tool }
+import ./rock { Rock }
+import ./tool { Refusal, Tool }
 
 pub table Pace | label: Str | steps_per_tick: Int {
   paused       | "Pause"    | 0
@@ -15,6 +16,12 @@ pub var has_rivers = true
 pub var shows_pressure = false
 pub var shows_traps = false
 pub var shows_help = false
+
+// The rock that she last chose for pouring, which Change turns a bed into.
+pub var rock = Rock.red_sand
+
+// Why her last press changed nothing, until her next press or choice of tool.
+pub var refusal: Refusal? = none
 
 // This waits here until the next frame makes it.
 var next_landscape: Landscape? = none
@@ -41,7 +48,12 @@ var unused_press: Vec2? = none
 // Where the pointer rests, unless it's using a tool.
 pub live hover = if @holder is none { @aim } else { none }
 
-pub fn choose_tool(tool_to_use: Tool) { @tool = tool_to_use }
+pub fn choose_tool(tool_to_use: Tool) {
+  (@tool, @refusal) = (tool_to_use, none)
+  if tool_to_use is :pour(chosen) { @rock = chosen }
+}
+
+pub fn report(outcome: Refusal?) { @refusal = outcome }
 pub fn choose_pace(new_pace: Pace) { @pace = new_pace }
 pub fn toggle_rivers() { @has_rivers = not @has_rivers }
 pub fn toggle_pressure() { @shows_pressure = not @shows_pressure }
@@ -126,5 +138,6 @@ pub fn take_press() -> Vec2? {
     return at
   }
 
-  if @holder is none { none } else { @aim }
+  // Change acts once for each press, however long that's held.
+  if @holder is none or @tool == :change { none } else { @aim }
 }

@@ -14,7 +14,7 @@ import ./world { World }
 with test_tabs
 
 // A new page, with Rivers turned off and Traps turned on at once.
-fn open_with_traps(width: Int = 1280, height: Int = 720) -> BrowserTab {
+pub fn open_with_traps(width: Int = 1280, height: Int = 720) -> BrowserTab {
   tab = open_blank_tab()
   visit_world(tab)
   tab.resize(width, height)
@@ -24,12 +24,12 @@ fn open_with_traps(width: Int = 1280, height: Int = 720) -> BrowserTab {
   tab
 }
 
-fn point_at(tab: BrowserTab, at: Vec2) {
+pub fn point_at(tab: BrowserTab, at: Vec2) {
   tab.point_at(css("canvas"), F64(at.x), F64(at.y))
   wait(140ms)
 }
 
-fn use_at(tab: BrowserTab, tool: Str, at: Vec2, time: Duration) {
+pub fn use_at(tab: BrowserTab, tool: Str, at: Vec2, time: Duration) {
   tab.click(tool)
   tab.point_at(css("canvas"), F64(at.x), F64(at.y))
   tab.pointer_down()
@@ -43,7 +43,7 @@ fn place_of(x: Int, bed: Size) -> Vec2 {
   world.view(vec2(1280, 720)).to_picture(world.section.middle_of(Site { x, bed }))
 }
 
-fn figures_in(text: Str) -> List<F64> { text.words().list().filter_map(word => word.to_float()) }
+pub fn figures_in(text: Str) -> List<F64> { text.words().list().filter_map(word => word.to_float()) }
 
 fn is_inside(tab: BrowserTab, selector: Str, width: Int, height: Int) -> Bool {
   tab.bounding_boxes(css(selector)).all(box => {

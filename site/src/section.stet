@@ -49,6 +49,17 @@ pub fn Section.middle_of(self, site: Site) -> Vec2 {
   vec2(F32(site.x), meters(@roof(site.x, site.bed) - half))
 }
 
+pub fn Section.body_at(self, place: Vec2) -> Body {
+  x = nearest_column(place.x)
+  if place.y < meters(@salt.bedrock[x]) { return :bedrock }
+  if place.y < meters(@salt.top(x)) { return :salt }
+  for bed in 0..@strata.bed_count() {
+    if place.y < meters(@roof(x, bed)) { return :bed(bed) }
+  }
+
+  :open
+}
+
 // The layer that could hold oil which is nearest to a place, straight above or below it.
 pub fn Section.porous_site_near(self, place: Vec2) -> Site? {
   x = nearest_column(place.x)

@@ -4,7 +4,7 @@ import ./labels { Marker }
 import ./landmarks { Kind }
 import ./measures { column_width, meter, million_barrels }
 import ./seam
-import ./section { Section }
+import ./section { Body, Section }
 import ./traps { Trap }
 import ./view { View, meters, nearest_column }
 import ./world { World }
@@ -106,6 +106,11 @@ fn note_for(section: Section, view: View, pointer: Vec2?) -> Note? {
   Note { text: try (describe_seam(section, place, view) else describe(section, place)), at }
 }
 
+// What the note names at a place.
+pub fn named_at(section: Section, place: Vec2, view: View) -> Body {
+  if seam.bed_at(section, place, view) is some(bed) { :bed(bed) } else { section.body_at(place) }
+}
+
 // A seam of clay hides the rock behind it, and is never part of a trap.
 fn trap_under(pointer: Vec2?, traps: [Trap], section: Section, view: View) -> Size? {
   place = view.to_section(try pointer)
@@ -139,17 +144,13 @@ fn describe_seam(section: Section, place: Vec2, view: View) -> Text? {
 // What's at a place, if it's in the salt or the sediment.
 fn describe(section: Section, place: Vec2) -> Text? {
   x = nearest_column(place.x)
-  if place.y < meters(section.salt.bedrock[x]) { return none }
-  if place.y < meters(section.salt.top(x)) {
-    return "Salt, {(section.salt.thickness[x] / meter).with_commas()} m thick"
+  match section.body_at(place) {
+    :bedrock | :open => none
+    :salt => "Salt, {(section.salt.thickness[x] / meter).with_commas()} m thick"
+    :bed(bed) => {
+      depth = (meters(section.surface(x)) - place.y).to_int_clamped()
+      soaked = if place.y > meters(section.underside(x, bed)) { " with oil" } else { "" }
+      "{section.strata.rock_of(bed).label}{soaked}, {depth.with_commas()} m down"
+    }
   }
-
-  for bed, layer in section.strata.stacks[x].layers {
-    if place.y >= meters(section.roof(x, bed)) { continue }
-    depth = (meters(section.surface(x)) - place.y).to_int_clamped()
-    soaked = if place.y > meters(section.underside(x, bed)) { " with oil" } else { "" }
-    return "{layer.rock.label}{soaked}, {depth.with_commas()} m down"
-  }
-
-  none
 }

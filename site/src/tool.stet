@@ -1,12 +1,12 @@
 // What a press on the section does.
 import ./rock { Rock }
 
-pub type Tool = pour(Rock) | dig | oil | well
+pub type Tool = pour(Rock) | dig | oil | well | change
 
 // Why a press of Change did nothing.
 pub type Refusal = salt | bedrock | open | same_rock | has_oil
 
-pub const tools: List<Tool> = Rock.all.map(rock => Tool.pour(rock)) + [:dig, :oil, :well]
+pub const tools: List<Tool> = Rock.all.map(rock => Tool.pour(rock)) + [:dig, :oil, :well, :change]
 
 pub fn Tool.label(self) -> Str {
   match self {
@@ -14,14 +14,33 @@ pub fn Tool.label(self) -> Str {
     :dig => "Dig"
     :oil => "Oil"
     :well => "Well"
+    :change => "Change"
   }
 }
 
-pub table advice_for(tool: Tool) -> Str {
-  :pour(:clay)      => "Hold to pour clay. Oil can't get through it, so it makes the lid of a trap."
-  :pour(:ironstone) => "Hold to pour ironstone. It's the heaviest, and drives the salt out fastest."
-  :pour(_)          => "Press and hold to pour. The salt creeps out from under the load."
-  :dig              => "Hold to dig. Salt rises where the load is taken off, and a broken trap leaks."
-  :well             => "Press on a pool of oil to drill down to it. Dig to take a well away."
-  :oil              => "Press on a deep layer to release oil. It seeps upward until clay or salt stops it."
+// `rock` is the one that she last chose for pouring.
+pub fn advice_for(tool: Tool, rock: Rock) -> Text {
+  match tool {
+    :pour(:clay) => "Hold to pour clay. Oil can't get through it, so it makes the lid of a trap."
+    :pour(:ironstone) => "Hold to pour ironstone. It's the heaviest, and drives the salt out fastest."
+    :pour(_) => "Press and hold to pour. The salt creeps out from under the load."
+    :dig => "Hold to dig. Salt rises where the load is taken off, and a broken trap leaks."
+    :well => "Press on a pool of oil to drill down to it. Dig to take a well away."
+    :oil => "Press on a deep layer to release oil. It seeps upward until clay or salt stops it."
+    :change => "Press on a bed to change all of it into {name_of(rock)}, the rock you last chose."
+  }
 }
+
+pub fn Refusal.advice(self, rock: Rock) -> Text {
+  reason = match self {
+    :salt => "The salt can't be changed."
+    :bedrock => "The bedrock can't be changed."
+    :open => "There's no rock to change in the sea or the sky."
+    :same_rock => return "That bed is {name_of(rock)} already. Choose another rock, and then Change."
+    :has_oil => return "That bed has oil in it, so it can't become clay. Clay can't hold even a trace."
+  }
+
+  "{reason} Press on a bed to change it into {name_of(rock)}."
+}
+
+fn name_of(rock: Rock) -> Text { rock.label.lower_ascii() }

@@ -34,6 +34,7 @@ view ToolButton(tool: Tool) {
       :dig => <Icon name={icons.shovel}/>
       :oil => <Icon name={icons.droplet}/>
       :well => <Derrick/>
+      :change => <Beds color={controls.rock.color}/>
     }
     {tool.label()}
   </button>
@@ -45,6 +46,17 @@ view Heap(color: u32) {
       d="M1 21C6 19 8 5 12 5S18 19 23 21Z"
       fill="rgb({color >> 16} {(color >> 8) & 255} {color & 255})"
     />
+  </svg>
+}
+
+// An arched bed of this color, between two others.
+view Beds(color: u32) {
+  <svg viewBox="0 0 24 24" aria-hidden="true">
+    <path
+      d="M2 11Q12 3 22 11V18Q12 10 2 18Z"
+      fill="rgb({color >> 16} {(color >> 8) & 255} {color & 255})"
+    />
+    <path d="M2 7Q12 -1 22 7M2 22Q12 14 22 22" fill="none" stroke="currentColor" stroke-width="1.8"/>
   </svg>
 }
 

@@ -134,6 +134,9 @@ pub fn World.press(edit self, tool: Tool, place: Vec2) {
     :dig => @dig(nearest_column(place.x))
     :well => if @section.porous_site_near(place) is some(site) { @oilfield.drill(site) }
     :oil => if @section.porous_site_near(place) is some(site) { @oilfield.open_spring(site) }
+
+    // This one isn't held down. The page calls `change` instead, once for each press.
+    :change => {}
   }
 }
 
