@@ -3,6 +3,7 @@
 import shading { vec2 }
 import ./landscape { Landscape }
 import ./measures { X, columns, meter }
+import ./rock { Rock }
 import ./section { Section, Site }
 import ./strata { Strata }
 import ./tool { Tool }
@@ -153,6 +154,33 @@ fn checked_press(edit world: World, tool: Tool, x: Int, height: Int) {
   expect rock_in(world) == rock_in(before) or (tool == :dig and rock_in(world) < rock_in(before))
 }
 
+// Changes whatever is at a place, and tries changing it back.
+fn checked_change(edit world: World, rock: Rock, x: Int, height: Int) {
+  before = copy world
+  body = world.section.body_at(vec2(F32(x), F32(height)))
+  refusal = world.change(body, rock)
+  :bed(bed) = body else {
+    expect refusal is not none and world == before
+    return
+  }
+
+  layers = before.section.strata.stacks.map(stack => stack.layers[bed])
+  if layers[0].rock == rock or (rock == :clay and layers.sum(layer => layer.oil) > 0) {
+    expect refusal is not none and world == before
+    return
+  }
+
+  expect refusal is none and world.section.salt == before.section.salt
+  for column, stack in before.section.strata.stacks {
+    var expected = copy stack.layers
+    expected[bed].rock = rock
+    expect world.section.strata.stacks[column].layers == expected
+  }
+
+  var undone = copy world
+  expect undone.change(body, layers[0].rock) is none and undone == before
+}
+
 // Each grain that lands adds 2.25 meters, and slumping loses none.
 fn checked_tick(edit world: World) {
   before = copy world
@@ -160,6 +188,7 @@ fn checked_tick(edit world: World) {
   check_that_time_stood_still(before, world)
   expect rock_in(world) - rock_in(before)
     == 2250 * (before.pour.grains.size - world.pour.grains.size)
+  expect world.pour.grains.all(grain => world.section.strata.rock_of(grain.bed) == grain.rock)
 }
 
 fn checked_step(edit world: World, has_rivers: Bool, should_wait: Bool) {
@@ -200,8 +229,10 @@ type Pace = Int where 0 <= it <= 5
 
 // The rivers wait during a dig, and from a pour until 75 ticks after its last grain has landed.
 fn play(edit world: World, moves: [Move]) {
-  var since_grains = 75
+  var since_grains = 75, chosen = Rock.red_sand
   for move in moves {
+    if move.tool is :pour(rock) { chosen = rock }
+    if move.tool == :change { checked_change(edit world, chosen, move.x, move.height) }
     for tick in 0..move.held + move.rest {
       is_held = tick < move.held
       if is_held { checked_press(edit world, move.tool, move.x, move.height) }
@@ -234,6 +265,25 @@ test "with the rivers on, a spring beside a bare dome keeps its oil to its own s
   play(edit world, [move(:dig, 157, 900, 200, 0)])
   play(edit world, [move(:oil, 170, 0, 400, 100)])
   expect world.section.strata.stacks[..150].all(stack => stack.oil == 0)
+}
+
+test "with the rivers on, she changes a heap as it falls, a pool's bed and then its lid" {
+  set_time_limit(4m)
+  var world = World(:pillows, 1)
+  var moves: List<Move> = [move(:oil, 82, 750, 1, 120), move(:pour(:sand), 200, 2000, 180, 0)]
+  for (rock, x, height) in [
+    (Rock.clay, 200, 1100),
+    (:clay, 82, 750),
+    (:ironstone, 82, 750),
+    (:limestone, 82, 815),
+  ] {
+    moves.extend([move(:pour(rock), 0, 0, 0, 0), move(:change, x, height, 1, 40)])
+  }
+
+  play(edit world, moves)
+  strata = world.section.strata
+  expect [0, 1, 7, 8].map(bed => strata.rock_of(bed)) == [:ironstone, :limestone, :clay, :sand]
+  expect strata.stacks.sum(stack => stack.layers[3].oil) > 100 * meter
 }
 
 // The two ends, and the basins and domes of the opening landscape.
