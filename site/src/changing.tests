@@ -2,7 +2,7 @@
 import shading { vec2 }
 import ./clay { world_with_new_clay }
 import ./measures { columns, meter }
-import ./reservoir { after_a_press, km_3_3, limestone, red_sand, second, use }
+import ./reservoir { after_a_press, km_3_3, red_sand, second, use }
 import ./rock { Rock }
 import ./section { Site }
 import ./tool { Tool }
@@ -109,6 +109,17 @@ test "a spring and a well do nothing while their bed is clay, and go on once it'
   change(edit world, red_sand, :red_sand)
   run(edit world, second)
   expect world.section.strata.released == 300 * meter and world.section.strata.pumped > 0
+}
+
+test "drops that are left behind in a bed that becomes clay aren't shown, and then go" {
+  var world = World(:pillows, 1)
+  use(edit world, :oil, km_8_1, upper_sand, 1)
+  run(edit world, 5 * second)
+  expect not world.oilfield.drops.any(drop => drop.is_in_clay(world.section))
+  change(edit world, upper_sand, :clay)
+  expect world.oilfield.drops.any(drop => drop.is_in_clay(world.section))
+  run(edit world, 1)
+  expect not world.oilfield.drops.any(drop => drop.is_in_clay(world.section))
 }
 
 // ## What comes afterward

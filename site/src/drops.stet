@@ -32,6 +32,9 @@ pub fn Drop.place(self, section: Section) -> Vec2 {
   vec2(@column, mix(meters(left), meters(right), @column - F32(x)) - @depth)
 }
 
+// A drop can lag behind the oil, and be left in a dry bed that she then changes on Pause.
+pub fn Drop.is_in_clay(self, section: Section) -> Bool { section.strata.rock_of(@bed) == :clay }
+
 pub fn Drop.step(edit self, section: Section) {
   // A drop only changes its bed by a way that oil could take.
   claim @bed == old @bed

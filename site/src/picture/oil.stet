@@ -30,7 +30,7 @@ pub fn soak(rock: Rgb, oil: F32, spot: Spot, view: View, time: F32) -> Rgb {
 }
 
 pub fn draw_drops(edit pass: RenderPass, field: Oilfield, section: Section, view: View) {
-  beads = field.drops.map(drop => {
+  beads = field.drops.filter(drop => not drop.is_in_clay(section)).map(drop => {
     radius = 3 * drop.size * view.zoom() * smoothstep(0, 0.4, drop.life)
     Bead { at: view.to_picture(drop.place(section)) + vec2(0, radius), radius }
   })
