@@ -60,6 +60,13 @@ test "Change comes after Well, has the key 9, and shows the rock that she last c
   expect tab.attribute(swatch, "fill") == "rgb(93 115 151)"
 }
 
+test "the help explains Change, and gives its key" {
+  tab = open_tab("/")
+  tab.click("Help")
+  expect tab.has_text(css(".help"), "Choose a rock, then Change, and press on a bed.")
+  expect tab.has_text(css(".help dl"), "Change") and tab.has_text(css(".help dl"), "9")
+}
+
 test "a bed is clay all across at once, and the page is as it was once she changes it back" {
   set_time_limit(8m)
   tab = open_paused()

@@ -50,6 +50,11 @@ view Help() {
       "spill into each other become one, and those with room for under 5 million barrels aren't shown."
     </p>
     <p>
+      "Change asks “what if this bed were another rock?” Choose a rock, then Change, and press on a "
+      "bed. All of it becomes that rock, and keeps its shape and its place. On Pause, changing it back "
+      "leaves the world as it was. A bed with oil in it can't become clay."
+    </p>
+    <p>
       "The sea's weight is left out, so only rock presses on the salt. Rock is stiff, and spreads its "
       "load to each side."
     </p>
