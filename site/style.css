@@ -44,7 +44,7 @@ canvas { position: fixed; inset: 0; width: 100%; height: 100%; touch-action: non
 .toolbar .panel { display: flex; gap: 2px; min-width: 0; padding: 5px; box-shadow: 0 0 0 1px rgb(255 255 255 / 0.09); pointer-events: auto; }
 .toolbar .panel > button {
   display: flex; flex: 0 1 66px; flex-direction: column; align-items: center; gap: 3px;
-  width: 66px; min-width: 0; padding: 7px 0 5px; border-radius: 10px;
+  width: 66px; min-width: max-content; padding: 7px 2px 5px; border-radius: 10px;
   color: #cfc5d8; font-size: 12px; line-height: 1.3; white-space: nowrap; cursor: pointer;
 }
 .toolbar .switches > button { flex-basis: 56px; width: 56px; }
@@ -57,9 +57,22 @@ canvas { position: fixed; inset: 0; width: 100%; height: 100%; touch-action: non
 }
 
 @media (width < 760px) {
-  .figures { top: 104px; right: 8px; }
+  /* The figures come under the advice, however long that is. */
+  main { display: flex; flex-direction: column; gap: 6px; padding: 8px; }
+  .title, .figures { position: relative; inset: auto; width: auto; }
+  .figures { align-self: end; }
   .label, .specimen { font-size: 10px; }
-  .title { top: 8px; left: 8px; right: 8px; width: auto; }
   .toolbar { flex-direction: column; }
   .toolbar .panel > button { flex: 1 1 auto; width: auto; }
+}
+
+/* The five rocks have a row to themselves. The buttons are lower, so they still lie over the bedrock. */
+@media (width < 420px) {
+  .toolbar { bottom: 8px; gap: 5px; }
+  .toolbar .panel { padding: 3px; }
+  .toolbar .panel > button { gap: 1px; padding-block: 4px; }
+  .toolbar .panel > button svg { width: 20px; height: 20px; }
+  .toolbar .tools { flex-wrap: wrap; row-gap: 1px; }
+  .toolbar .tools::before { content: ""; order: 1; width: 100%; }
+  .toolbar .tools > button:nth-child(n + 6) { order: 2; }
 }

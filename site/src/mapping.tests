@@ -1,6 +1,6 @@
 // The Traps switch, and what the page shows while it's on.
 import shading { Vec2, vec2 }
-import test_tabs { BrowserTab, TestColor, css, open_blank_tab, open_tab, wait }
+import test_tabs { BoundingBox, BrowserTab, TestColor, css, open_blank_tab, open_tab, wait }
 import ./app { has_overlapping_labels, million_years }
 import ./clay { open_with_new_clay, pixel_at, stuff_around, world_with_new_clay }
 import ./looking { color_at, let_pass, stuff_of, visit_world }
@@ -43,7 +43,9 @@ fn place_of(x: Int, bed: Size) -> Vec2 {
   world.view(vec2(1280, 720)).to_picture(world.section.middle_of(Site { x, bed }))
 }
 
-pub fn figures_in(text: Str) -> List<F64> { text.words().list().filter_map(word => word.to_float()) }
+pub fn figures_in(text: Str) -> List<F64> {
+  text.words().list().filter_map(word => word.to_float())
+}
 
 fn is_inside(tab: BrowserTab, selector: Str, width: Int, height: Int) -> Bool {
   tab.bounding_boxes(css(selector)).all(box => {
@@ -79,6 +81,46 @@ test "every button fits a narrow window, and no switch's name runs over its butt
     expect is_inside(tab, "button", width, 600)
     expect tab.bounding_box("Pressure").width >= 42 and tab.bounding_box("Traps").width >= 28
   }
+}
+
+// Every button is in the window, with its name inside it and clear of the next one's.
+fn expect_readable_tools(tab: BrowserTab, width: Int, height: Int) {
+  expect is_inside(tab, "button", width, height)
+  (buttons, names) =
+    (tab.bounding_boxes(css(".tools button")), tab.bounding_boxes(css(".tools span")))
+  expect names.size == 9
+  for k, name in names {
+    expect buttons[k].x <= name.x and name.x + name.width <= buttons[k].x + buttons[k].width
+    spaced = BoundingBox { ..name, x: name.x - 5, width: name.width + 10 }
+    expect not names[..k].any(other => other.overlaps(spaced))
+  }
+}
+
+fn expect_clear_advice(tab: BrowserTab) {
+  expect not tab.bounding_box(css(".title")).overlaps(tab.bounding_box(css(".figures")))
+}
+
+test "the nine tools can be read in any window, and no tool's advice overlaps the figures" {
+  set_time_limit(8m)
+  tab = open_with_traps()
+  for width in [280, 320, 419, 420, 759, 760, 899, 900, 1280] {
+    tab.resize(width, 600)
+    for key in 1..=9 {
+      tab.press("{key}")
+      expect_clear_advice(tab)
+    }
+
+    expect_readable_tools(tab, width, 600)
+  }
+
+  // This is the longest advice. The tools still lie over the bedrock, which is the last 180 pixels.
+  tab.resize(280, 600)
+  tab.click("New landscape")
+  tab.click("Bare salt, all yours")
+  wait(140ms)
+  expect tab.has_text(css(".title"), "no trap")
+  expect_clear_advice(tab)
+  expect tab.bounding_box(css(".tools")).y >= 440
 }
 
 test "the note tells of a trap under the mouse or the ring, and only while Traps is on" {

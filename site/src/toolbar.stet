@@ -36,7 +36,7 @@ view ToolButton(tool: Tool) {
       :well => <Derrick/>
       :change => <Beds color={controls.rock.color}/>
     }
-    {tool.label()}
+    <span>{tool.label()}</span>
   </button>
 }
 
