@@ -31,7 +31,8 @@ canvas { position: fixed; inset: 0; width: 100%; height: 100%; touch-action: non
 .dome { translate: -50% -50%; color: #6d2c52; }
 .weld { --margin: 4em; translate: -50% 2px; color: #e6d5ea; }
 .trap, .oily_trap, .empty_trap { translate: -50% calc(-100% - 3px); padding: 0 6px; border-radius: 8px; color: #3a1d08; background: rgb(255 244 226 / 0.88); }
-.empty_trap { color: #0d3f3d; background: rgb(214 250 244 / 0.82); }
+/* Over its crest, this one could lie on the oil of the trap above, and seem to be about that. */
+.empty_trap { translate: -50% 3px; color: #0d3f3d; background: rgb(214 250 244 / 0.82); }
 /* Digits vary in width, so a label with figures is made to fill just the room that it was given. */
 .label.oily_trap, .label.empty_trap { box-sizing: border-box; width: var(--width); padding: 0; text-align: center; }
 .note { --margin: 7.5em; translate: -50% 18px; padding: 2px 9px; border-radius: 8px; font-size: 12px; background: rgb(20 18 38 / 0.85); }

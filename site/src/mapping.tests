@@ -5,11 +5,12 @@ import ./app { has_overlapping_labels, million_years }
 import ./clay { open_with_new_clay, pixel_at, stuff_around, world_with_new_clay }
 import ./looking { color_at, let_pass, stuff_of, visit_world }
 import ./measures { columns }
-import ./reservoir { after_a_press, km_3_3, km_6_3, limestone, red_sand }
+import ./reservoir { after_a_press, km_3_3, km_6_3, limestone, red_sand, second, use }
 import ./section { Site }
+import ./tool { tools }
 import ./traps { Trap, is_about, the_trap_at }
 import ./view { meters }
-import ./world { World }
+import ./world { World, run }
 
 with test_tabs
 
@@ -222,6 +223,44 @@ test "two full traps have one label, and two again once a well has drained one" 
     and reads(full, [145, 145], 3.3)
     and drained[0] < 15
     and reads(drained[1..], [200], 6.2)
+}
+
+test "an empty trap's label hangs under its crest, clear of the oil in the trap above" {
+  set_time_limit(8m)
+  var world = World(:pillows, 1)
+  use(edit world, :oil, km_6_3, red_sand, 22 * second)
+  run(edit world, 30 * second, pace: 5)
+  (empty, full) = (the_trap_at(world, 6.2, 0), the_trap_at(world, 6.2, red_sand))
+  crest = picture_of(world, empty.crest.site.x, empty.crest.roof)
+  top = picture_of(world, full.crest.site.x, full.crest.roof)
+  under_the_oil = picture_of(world, km_6_3, world.section.roof(km_6_3, limestone - 1))
+
+  tab = open_with_traps()
+  use_at(tab, "Oil", place_of(km_6_3, red_sand), 22s)
+  tab.click("Fast")
+  wait(30s)
+  tab.click("Pause")
+  expect tab.bounding_boxes(css(".label.empty_trap")).any(box => {
+    (box.x + box.width / 2 - F64(crest.x)).abs() <= 20 and 0 <= box.y - F64(crest.y) <= 6
+  })
+
+  over = tab.bounding_box(css(".label.oily_trap"))
+  expect 0 <= F64(top.y) - (over.y + over.height) <= 6
+  oil = BoundingBox {
+    x: F64(top.x) - 20,
+    y: F64(top.y),
+    width: 40,
+    height: F64(under_the_oil.y - top.y),
+  }
+
+  expect not tab.bounding_boxes(css(".label")).any(box => box.overlaps(oil))
+
+  tab.resize(280, 600)
+  for tool in tools {
+    tab.click(tool.label())
+    expect_clear_advice(tab)
+    expect_readable_tools(tab, 280, 600)
+  }
 }
 
 test "in 70 million years, no labels overlap or leave the window" {
