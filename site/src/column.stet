@@ -123,9 +123,19 @@ pub fn Column.erode(edit self, most: Size) -> Size {
   amount
 }
 
+// One layer is now of this rock, and nothing else is different but the weight.
+pub spec fn Column.is_changed_from(self, before: Column, bed: Int, rock: Rock) -> Bool {
+  @layers.size == before.layers.size
+    and @worn == before.worn
+    and every other, was in before.layers {
+      @layers[other] == (if other == bed { Layer { ..was, rock } } else { was })
+    }
+}
+
 pub fn Column.change_rock(edit self, bed: Size, rock: Rock) {
   require bed < @layers.size
   proved require rock != :clay or @layers[bed].oil == 0
+  claim @is_changed_from(old self, bed, rock)
 
   @weight += @layers[bed].thickness * (rock.density - @layers[bed].rock.density)
   @layers[bed].rock = rock

@@ -48,18 +48,32 @@ pub fn Pour.release(edit self, rock: Rock, spout: Vec2, edit section: Section) {
 pub fn Pour.step(edit self, edit section: Section, sea_level: Int) {
   claim section.strata.has_weathered_from(old section.strata)
 
-  for edit grain in @grains {
+  for k, edit grain in @grains {
+    invariant section.strata.has_weathered_from(old section.strata)
+    invariant every done in @grains[..k] { done.has_its_rock(section) }
+
     grain.keep_its_rock(edit section)
     grain.fall(meters(sea_level))
   }
 
-  for grain in replace(edit @grains, []) {
+  falling = replace(edit @grains, [])
+  for grain in falling {
+    invariant section.strata.has_weathered_from(old section.strata)
+    invariant every other in falling { other.has_its_rock(section) }
+
     if grain.has_landed(section) { grain.land(edit section) } else { @grains.push(grain) }
   }
 }
 
+spec fn Grain.has_its_rock(self, section: Section) -> Bool {
+  @bed < section.strata.bed_count() and section.strata.stacks[0].layers[@bed].rock == @rock
+}
+
 // If a grain's bed has been changed under it, it goes to a new one.
 fn Grain.keep_its_rock(edit self, edit section: Section) {
+  claim @has_its_rock(section) and @rock == old @rock
+  claim section.strata.has_weathered_from(old section.strata)
+
   if section.strata.rock_of(@bed) == @rock { return }
   section.strata.lay(@rock)
   @bed = section.strata.youngest_bed()
@@ -81,6 +95,10 @@ fn Grain.has_landed(self, section: Section) -> Bool {
 
 // A younger bed may have got here first, and then the grain goes underneath it.
 fn Grain.land(self, edit section: Section) {
+  // What's poured lands as the rock that was poured, even if its bed was changed as it fell.
+  proved require @has_its_rock(section)
+  claim section.strata.has_weathered_from(old section.strata)
+
   center = nearest_column(@place.x)
   if section.surface(center) >= ceiling { return }
   for k, amount in footprint {

@@ -35,6 +35,10 @@ pub type Strata {
   pub readonly pumped: Int = 0,
 } where stacks.size == columns
   claim every stack in @stacks { stack.layers.size == @stacks[0].layers.size > 0 }
+  // A bed is of one rock, all the way across.
+  claim every stack in @stacks {
+    every bed, layer in stack.layers { layer.rock == @stacks[0].layers[bed].rock }
+  }
   // All the oil that's been released is still underground, has escaped or has been pumped out.
   claim @released == @stacks.sum(stack => stack.oil) + @escaped + @pumped
   // Only the first three move oil, and only the last changes a bed's rock.
@@ -108,12 +112,17 @@ pub fn Strata.dig(edit self, x: X, depth: Size) {
 }
 
 pub fn Strata.has_oil_in(self, bed: Size) -> Bool {
+  require bed < @bed_count()
+  claim result == any stack in @stacks { stack.layers[bed].oil > 0 }
+
   @stacks.any(stack => stack.layers[bed].oil > 0)
 }
 
 pub fn Strata.change_rock(edit self, bed: Size, rock: Rock) {
   require bed < @bed_count()
-  proved require rock != :clay or not @has_oil_in(bed)
+  proved require rock != :clay or every stack in @stacks { stack.layers[bed].oil == 0 }
+  claim identical(self, Strata { ..old self, stacks: @stacks })
+  claim every x in 0..columns { @stacks[x].is_changed_from((old @stacks)[x], bed, rock) }
 
   for edit stack in @stacks { stack.change_rock(bed, rock) }
 }

@@ -22,7 +22,8 @@ pub fn Tool.label(self) -> Str {
 pub fn advice_for(tool: Tool, rock: Rock) -> Text {
   match tool {
     :pour(:clay) => "Hold to pour clay. Oil can't get through it, so it makes the lid of a trap."
-    :pour(:ironstone) => "Hold to pour ironstone. It's the heaviest, and drives the salt out fastest."
+    :pour(:ironstone) =>
+      "Hold to pour ironstone. It's the heaviest, and drives the salt out fastest."
     :pour(_) => "Press and hold to pour. The salt creeps out from under the load."
     :dig => "Hold to dig. Salt rises where the load is taken off, and a broken trap leaks."
     :well => "Press on a pool of oil to drill down to it. Dig to take a well away."
@@ -36,8 +37,10 @@ pub fn Refusal.advice(self, rock: Rock) -> Text {
     :salt => "The salt can't be changed."
     :bedrock => "The bedrock can't be changed."
     :open => "There's no rock to change in the sea or the sky."
-    :same_rock => return "That bed is {name_of(rock)} already. Choose another rock, and then Change."
-    :has_oil => return "That bed has oil in it, so it can't become clay. Clay can't hold even a trace."
+    :same_rock =>
+      return "That bed is {name_of(rock)} already. Choose another rock, and then Change."
+    :has_oil =>
+      return "That bed has oil in it, so it can't become clay. Clay can't hold even a trace."
   }
 
   "{reason} Press on a bed to change it into {name_of(rock)}."

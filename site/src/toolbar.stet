@@ -56,7 +56,12 @@ view Beds(color: u32) {
       d="M2 11Q12 3 22 11V18Q12 10 2 18Z"
       fill="rgb({color >> 16} {(color >> 8) & 255} {color & 255})"
     />
-    <path d="M2 7Q12 -1 22 7M2 22Q12 14 22 22" fill="none" stroke="currentColor" stroke-width="1.8"/>
+    <path
+      d="M2 7Q12 -1 22 7M2 22Q12 14 22 22"
+      fill="none"
+      stroke="currentColor"
+      stroke-width="1.8"
+    />
   </svg>
 }
 

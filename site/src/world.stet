@@ -40,7 +40,9 @@ pub type World {
 }
   // Only a step moves oil. Pouring, digging and slumping never add to a layer's oil, and only spill
   // it where they wear the ground down to that layer. Nor do they change a bed's rock.
-  claim every pub method except [step, change] { @section.strata.has_weathered_from(old @section.strata) }
+  claim every pub method except [step, change] {
+    @section.strata.has_weathered_from(old @section.strata)
+  }
   // Only a step moves salt, and nothing moves the bedrock.
   claim every pub method except [step] { @section.salt == old @section.salt }
   claim every pub method { @section.salt.bedrock == old @section.salt.bedrock }
@@ -161,9 +163,11 @@ pub fn World.change(edit self, body: Body, rock: Rock) -> Refusal? {
   claim result is none or identical(self, old self)
 
   // A bed is only refused if it's that rock already, or if that would put oil in clay.
-  claim (result is none) == (body is :bed(bed)
-    and (any stack in (old @section).strata.stacks { stack.layers[bed].rock != rock })
-    and (rock != :clay or every stack in (old @section).strata.stacks { stack.layers[bed].oil == 0 }))
+  claim (result is none)
+    == (body is :bed(bed)
+      and (any stack in (old @section).strata.stacks { stack.layers[bed].rock != rock })
+      and (rock != :clay
+        or every stack in (old @section).strata.stacks { stack.layers[bed].oil == 0 }))
 
   bed = match body {
     :bed(number) => number
@@ -178,6 +182,20 @@ pub fn World.change(edit self, body: Body, rock: Rock) -> Refusal? {
   if rock == :clay and @section.strata.has_oil_in(bed) { return :has_oil }
   @section.strata.change_rock(bed, rock)
   none
+}
+
+// This is only for claims, which can't make a call that edits.
+fn World.changed(self, bed: Size, rock: Rock) -> World {
+  require bed < @section.strata.bed_count()
+
+  var world = self
+  _ = world.change(:bed(bed), rock)
+  world
+}
+
+pub proof fn changing_back_undoes_a_change(world: World, bed: Size, rock: Rock) {
+  require bed < world.section.strata.bed_count()
+  claim identical(world.changed(bed, rock).changed(bed, world.section.strata.rock_of(bed)), world)
 }
 
 // Scoops out a bowl. Salt is never dug, since its amount mustn't change.
