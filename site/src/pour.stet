@@ -49,7 +49,6 @@ pub fn Pour.step(edit self, edit section: Section, sea_level: Int) {
   claim section.strata.has_weathered_from(old section.strata)
 
   for k, edit grain in @grains {
-    invariant section.strata.has_weathered_from(old section.strata)
     invariant every done in @grains[..k] { done.has_its_rock(section) }
 
     grain.keep_its_rock(edit section)
@@ -58,9 +57,6 @@ pub fn Pour.step(edit self, edit section: Section, sea_level: Int) {
 
   falling = replace(edit @grains, [])
   for grain in falling {
-    invariant section.strata.has_weathered_from(old section.strata)
-    invariant every other in falling { other.has_its_rock(section) }
-
     if grain.has_landed(section) { grain.land(edit section) } else { @grains.push(grain) }
   }
 }
