@@ -58,7 +58,7 @@ A *trap* is the porous rock that oil would fill under one crest, in all the beds
 
 The Traps switch, or T, starts off and keeps its setting in a new landscape. The world goes exactly the same with it on or off. While it's on:
 - Every trap is tinted, with a level line at its spill point's height and a mark at that point. The line is dashed where it crosses other rock or salt. Pointing inside one makes it stand out, and adds its oil, its room and its height to the note.
-- In place of "Oil trap", each trap with a million barrels or more has a label such as "60 of 146 million barrels". Of the rest, the five with the most room have one such as "Room for 282 million barrels". That one hangs just under its trap's crest, and the other stands over it.
+- In place of "Oil trap", each trap with a million barrels or more has a label such as "60 of 146 million barrels". Of the rest, the five with the most room have one such as "Room for 282 million barrels". An empty trap's label hangs just under its crest, and one with oil has its label over it.
 - Labels stay inside the window. Where two would overlap, the order is traps with oil (most oil first), domes, "Salt has run out", and then empty traps (most room first). That goes by the amounts before they're rounded, and ties go to the left.
 - Where there's no trap, the advice under the title says so.
 
@@ -92,6 +92,12 @@ Of the oil in the whole world (world.stet, oilfield.stet and pocket.stet), with 
 Of digging (world.stet):
 - A scoop takes no salt. It takes the same bowl out of the rock however many beds that cuts through, or all the rock where there's less.
 
+Of changing a bed (world.stet, strata.stet and pour.stet), given which bed was pressed:
+- That bed is of the new rock all the way across, and weighs as that rock does. No other bed changes its rock, every layer keeps its thickness and its oil, and no salt moves.
+- A bed is refused just when it's that rock already, or has oil in it and would become clay. Whatever isn't a bed is refused too, and a refusal changes nothing.
+- Changing a bed and then changing it back, with nothing in between, leaves the whole world exactly as it was.
+- A grain only lands in a bed of its own rock, even if the bed that it was poured into has been changed.
+
 Of each trap that's found (traps.stet and enclosure.stet):
 - It's all porous rock, in one reservoir, so it never includes or reaches across salt or clay. No rock is in two traps.
 - It's closed. None of it is open to the sea or the air, and it has all the porous rock that it touches above its line.
@@ -121,13 +127,16 @@ Of the labels (labels.stet), given the room that each takes up:
 - That a trap holds what it says. spilling.tests fills and overfills traps, and lets the oil run.
 - Which traps have labels, what those and the note say, and which trap is pointed at.
 - That the world goes the same with Traps on or off. The code that finds and draws traps can only read the world, and a test runs two pages side by side for 70 million years.
-- How much room a label takes up, which the page measures.
+- That Change takes the bed that the note names and the rock that you last chose, that it acts once for each press, and what the advice says.
+- That what's laid on a changed bed begins another, and that springs and wells are idle in clay.
+- How much room a label takes up, which the page measures, and that an empty trap's hangs under its crest.
+- That the tools can be read and the advice is clear of the figures, in windows from 280 to 1,280 pixels wide.
 - That the keys do what the mouse does, that a held shortcut acts once, and that a second finger is ignored.
 - That the readings become the right colors and arrows. The arrows are compared with the salt's real flow.
 - That all clay can be seen and pointed at. The picture is read in windows from 280 to 1,280 pixels wide, and the note is tried in drawn windows and on drawn slopes.
 - All that's shown: the picture, the figures and the labels. Tests in a tab with a GPU look for the rocks, the salt, the sea, the trees, the falling grains, the oil, the wells, the arrows, and the traps' tints, lines and marks. The drops and flecks are only for show, and hold no oil or rock.
 
-session.tests plays drawn sessions from every landscape, at any pace and with the rivers on and off. After each press, tick and step, it checks the oil in each reservoir, that none has sunk through water, the salt's pressures and the amount of rock, without using the claims' words.
+session.tests plays drawn sessions from every landscape, at any pace and with the rivers on and off. After each press, tick and step, it checks the oil in each reservoir, that none has sunk through water, the salt's pressures and the amount of rock, without using the claims' words. It checks every layer after each change of a bed, and tries changing it back.
 
 A well is a pipe, and takes oil straight out of its layer whatever lies above. Sediment isn't conserved, since rivers and the student bring it and take it away. Columns only move up and down, so a dome never overhangs. Where the only way up out of a pool is through the end of a bed a few centimeters thick, the oil takes minutes to get through.
 
