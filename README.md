@@ -7,7 +7,7 @@ A cross-section through 12.8 km of the earth, drawn by WebGPU. A sea lays colore
     stet test    # runs the tests, some of them in Chromium
 
 ## An open question
-Should a bed that holds oil be able to become clay? For now Change refuses, even for a trace. Clay never holds oil, and oil that was driven out or lost wouldn't return when she changed the bed back. A well may leave a trace behind, so a bed that's been pumped dry can still be refused.
+Should a bed that holds oil be able to become clay? For now Change refuses, even for a trace. Clay never holds oil, and oil that was driven out or lost wouldn't return when she changed the bed back. So a bed that looks dry can be refused, for a trace that's far off or too thin to see.
 
 ## What you can do
 - **Pour** sand, red sand, limestone, heavy ironstone or sealing clay, and watch the salt creep out from under it. What you pour keeps its rock and its color until it has landed, whatever you choose or pour in the meantime. Where two rocks fall on one spot together, either may end up underneath. Rock that later slides onto a younger bed may mix into that bed. What lands on ground that's 2,600 m high blows away.
