@@ -71,7 +71,7 @@ Of the salt (salt.stet), which moves in short creeps:
 Of the salt in the whole world (world.stet, load.stet and gauges.stet):
 - A step of time moves the salt by five creeps and in no other way, with the rivers on or off. Pouring, digging and slumping move none.
 - The loads in those creeps are the weight of the rock, once the rivers have done that step's work. Rock is stiff, so a column's weight is shared with the twelve columns on each side. The weight of the sea and of the oil is left out.
-- The numbers behind Pressure and the arrows are the pressures that a creep would go by, under the rock that's on show. So salt that's about to creep goes from a higher reading to a lower one, and where it passes through a column, it goes the way of the arrow's reading.
+- The readings behind Pressure and the arrows go by the rock that's on show. Salt that's about to creep goes from a higher reading to a lower one, and where it passes through a column, it goes the way that the arrow reads.
 
 Of the oil (column.stet, pool.stet and strata.stet):
 - There's never oil in clay, or more in a layer than fits. The salt has no place to hold any.
@@ -82,10 +82,10 @@ Of the oil (column.stet, pool.stet and strata.stet):
 - So seeping never changes the amount of oil under an unbroken bed of clay. Nor does it add to the oil on either side of a wall, where the salt is bare or has only clay over it.
 - All the oil that's been released is in the rock, has leaked or has been pumped out.
 
-Of the oil in the whole world (world.stet, oilfield.stet and pocket.stet), with its rivers, slumps, springs and wells. A *pocket* is any set of layers, of any shape. The only *ways* for oil are along a porous bed into the next column, up into the porous layer or the air that lies directly on it, and down into the porous layer that lies directly under it. The way down is only open from a layer that's full of oil when the step begins or ends.
-- If a step leaves a pocket with no way in, the pocket has gained no oil, unless it has a spring in it. So oil never sinks through water or jumps a gap in its bed, and a drowned spring never sends any across salt or clay.
-- If a step leaves a pocket with no way out, the pocket has lost no oil, unless it has a well in it or the ground was worn down to its oil in that step. So a closed trap holds, however short its lid is.
-- In one step, a pocket only gets oil that could pass through full layers, run along its bed and then rise into it, whether that was there already or came from a spring. So none goes through a lid that's open at the ends, though it may go round.
+Of the oil in the whole world (world.stet, oilfield.stet and pocket.stet), with its rivers, slumps, springs and wells. A *layer* is the part of a bed that's in one column, and a *pocket* is any set of layers. Oil has three *ways* to go: along a porous bed, up into the porous layer or the air directly over it, and down into the porous layer directly under it. The way down is only open from a layer that's full of oil when the step begins or ends.
+- If a step leaves a pocket with no way in, the pocket has gained no oil, unless it has a spring in it. So oil never sinks through water or jumps a gap in its bed, and no spring sends any across salt or clay.
+- If a step leaves a pocket with no way out, the pocket has lost no oil, unless it has a well in it or the ground was worn down to its oil in that step. So a trap that's sealed all round keeps its oil. That a trap with a spill point does is only tested.
+- Oil may go round a lid that's open at the ends, but never through it. That's proved of its rising, running and leveling, each by itself. Of a whole step, it's proved while the beds that are younger than the lid have no oil or spring, and no pool fills down from them to under it.
 - Pouring, digging and slumping never add to a layer's oil, and only spill it if more rock is worn off its column than lay over it.
 - A drop that's drawn only changes its bed by a way that oil could take.
 
@@ -95,29 +95,29 @@ Of digging (world.stet):
 Of changing a bed (world.stet, strata.stet and pour.stet), given which bed was pressed:
 - That bed is of the new rock all the way across, and weighs as that rock does. No other bed changes its rock, every layer keeps its thickness and its oil, and no salt moves.
 - A bed is refused just when it's that rock already, or has oil in it and would become clay. Whatever isn't a bed is refused too, and a refusal changes nothing.
-- Changing a bed and then changing it back, with nothing in between, leaves the whole world exactly as it was.
-- A grain only lands in a bed of its own rock, even if the bed that it was poured into has been changed.
+- Changing a bed and at once changing it back leaves the whole world exactly as it was. That this holds with a wait on Pause in between is only tested.
+- A falling grain is always bound for a bed of its own rock when it lands, even if the bed that it was poured into has been changed. That it's then added to that bed is only tested.
 
 Of each trap that's found (traps.stet and enclosure.stet):
 - It's all porous rock, in one reservoir, so it never includes or reaches across salt or clay. No rock is in two traps.
-- It's closed. None of it is open to the sea or the air, and it has all the porous rock that it touches above its line.
-- Its room is that of its rock above its line, and is at least 5 million barrels. Its oil is the oil that's in that rock.
+- It has no opening above its spill point. None of it is open to the sea or the air, and it includes all the porous rock that it touches above that level.
+- Its room is that of its rock above that level, and is at least 5 million barrels. Its oil is the oil that's in that rock.
 - It has no more oil than room, and all the traps together have no more than is in the rock.
 
 Of the labels (labels.stet), given the room that each takes up:
 - No two that are shown overlap. One is only left out if it would overlap one that's shown and comes before it.
-- Each is inside the window, if it could fit there.
+- Each is inside the window, if it could fit there. It may still lie under the figures or the tools.
 
 ### Where the proofs stop
 - The rule of greater pressure toward less is about each creep. A pressure can turn round between two of a step's five, and rock can land between a picture and the next creep.
-- Apart from its rising in a column, they say where oil may go, and not how much of it goes. A pocket with a spring in it is let off the rule about gaining, and one with a well the rule about losing.
+- Apart from its rising in a column, the oil's rules say where oil may go, and not how much of it goes, or that it runs uphill. A pocket with a spring in it is let off the rule about gaining, and one with a well the rule about losing.
 - They're about calls that return. Indexes, sizes and overflow that aren't proved safe are checked as the page runs, and a failed check is a panic. None of the rules above rests on a check of its own at run time.
 - They end at the numbers. Nothing is proved of what the page draws, or of how it turns the pointer and the keys into presses.
 
 ### Only tested
 - That each step lets the oil rise, and that it runs along its bed and climbs toward traps.
 - That a pool finds one level in all its beds, about as soon as it would in one, and that a trap spills no more than it can't hold. reservoir.tests draws beds from a millimeter to 60 m thick, and compares each pool with a plain flood fill or with its known shape.
-- Which layer a press puts a spring or a well in, how much those give and take, and that a drowned spring finds the nearer edge of its pool.
+- Which layer a press puts a spring or a well in, how much those give and take, and that a spring inside a pool sends its oil to the pool's nearer edge.
 - That basins collect sediment and sink to the bedrock, that domes grow, and that heaps slump and lose no rock.
 - That what's poured lands as the rock that was poured, and near the pointer, however deep the sea is.
 - When the rivers wait, and how much they bring.
