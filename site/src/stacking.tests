@@ -2,6 +2,10 @@
 import shading { Vec2, vec2 }
 import test_tabs { BrowserTab, css, wait }
 import ./mapping { figures_in, open_with_traps, point_at, use_at }
+import ./measures { column_width, meter }
+import ./section { Site }
+import ./tool { Tool }
+import ./world { level_world }
 
 // The two traps of the dome at 3.3 km.
 const in_lowest_sand = vec2(330, 392)
@@ -74,4 +78,44 @@ test "a press that's dragged from bed to bed carries its spring or its well alon
   drag_up_the_dome(tab, "Well")
   wait(20s)
   expect reads(tab, pumped, [60]) and tab.texts(css(in_traps)).has("60 of 228 million barrels")
+}
+
+// ## Any presses
+
+// A press is dragged through these layers, which are all within 1.2 km of each other.
+data Drag { tool: Kind, path: [Stop; 3], length: Length }
+data Stop { x: Across, bed: Porous }
+type Kind = oil | well | dig
+type Across = Int where 70 <= it <= 100
+type Porous = Int where 0 <= it <= 2
+type Length = Int where 1 <= it <= 3
+
+fn is_within_400_m(a: Site, b: Site) -> Bool { (a.x - b.x).abs() * column_width <= 400 * meter }
+
+fn in_order(sites: [Site]) -> List<Site> { sites.sorted_by(site => (site.x, site.bed)) }
+
+test "a press leaves one spring or well, and only takes others from near it in its own bed" (
+  drags: [Drag; 8],
+) {
+  var world = level_world([:sand, :clay, :limestone, :red_sand])
+  var springs = List<Site>()
+  var wells = List<Site>()
+  for drag in drags {
+    for k, stop in drag.path[..drag.length] {
+      site = Site { x: stop.x, bed: [0, 2, 3][stop.bed] }
+      if drag.tool == :dig {
+        world.press(:dig, world.section.middle_of(site))
+        wells.retain(other => not is_within_400_m(other, site))
+      } else {
+        world.press(if drag.tool == :oil { Tool.oil } else { :well }, world.section.middle_of(site))
+        edit made = if drag.tool == :oil { springs } else { wells }
+        if k > 0 { _ = made.pop() }
+        made.retain(other => other.bed != site.bed or not is_within_400_m(other, site))
+        made.push(site)
+      }
+
+      expect in_order(world.oilfield.springs.map(spring => spring.site)) == in_order(springs)
+      expect in_order(world.oilfield.wells.map(well => well.site)) == in_order(wells)
+    }
+  }
 }

@@ -179,6 +179,17 @@ pub fn soaked_world(landscape: Landscape) -> World {
   world
 }
 
+// Level salt under beds of these rocks, from the bottom up, which are each 100 meters thick.
+pub fn level_world(rocks: [Rock]) -> World {
+  var world = World(:bare, 1)
+  for rock in rocks {
+    world.section.strata.lay(rock)
+    for x in 0..columns { world.section.strata.deposit(x, 100 * meter) }
+  }
+
+  world
+}
+
 test "a well drains the pool that it ends in, and not one that it stops short of" {
   has_rivers = each(true, false)
   var world = world_with_pool(has_rivers: has_rivers)
