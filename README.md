@@ -36,6 +36,9 @@ Porous beds that touch are one reservoir, whatever their rocks, their order or t
 - As a well or a leak drains a pool, the level rises in all its beds together. It keeps its one label while its top is under clay, down to about 7 million barrels.
 - Oil goes down into the layer under its own only once its own is full. It never sinks through water.
 
+A new spring or well replaces any that's within 400 m and in the same bed, and no other. Dig removes every well within 400 m, in any bed.
+- A press has one spring or well, and carries it along as it's dragged, however fast, and from bed to bed. It's a new one at each place on the way, so it replaces those that it passes in their own beds.
+
 Any clay at all is drawn at least two pixels thick, in any window, and pointing at it says that it's clay. The line stands on the clay's floor, so it hides a little of what's over it, and it has a pale rim where it stands out of the ground. Where there's no clay, there's no line.
 
 ### Changing a bed
@@ -89,6 +92,10 @@ Of the oil in the whole world (world.stet, oilfield.stet and pocket.stet), with 
 - Pouring, digging and slumping never add to a layer's oil, and only spill it if more rock is worn off its column than lay over it.
 - A drop that's drawn only changes its bed by a way that oil could take.
 
+Of springs and wells (oilfield.stet), given the layer and which press it is:
+- A press of Oil or Well leaves just one spring or well of its own, in that layer, and no other within 400 m in that bed.
+- It leaves every other press's as it was, if that's in another bed or further off. Oil never touches a well, nor Well a spring.
+
 Of digging (world.stet):
 - A scoop takes no salt. It takes the same bowl out of the rock however many beds that cuts through, or all the rock where there's less.
 
@@ -117,6 +124,7 @@ Of the labels (labels.stet), given the room that each takes up:
 ### Only tested
 - That each step lets the oil rise, and that it runs along its bed and climbs toward traps.
 - That a pool finds one level in all its beds, about as soon as it would in one, and that a trap spills no more than it can't hold. reservoir.tests draws beds from a millimeter to 60 m thick, and compares each pool with a plain flood fill or with its known shape.
+- Telling one press from the next, and which wells Dig removes.
 - Which layer a press puts a spring or a well in, how much those give and take, and that a spring inside a pool sends its oil to the pool's nearer edge.
 - That basins collect sediment and sink to the bedrock, that domes grow, and that heaps slump and lose no rock.
 - That what's poured lands as the rock that was poured, and near the pointer, however deep the sea is.

@@ -77,7 +77,7 @@ fn use_tool(edit world: World, place: Vec2, view: View) {
   if controls.tool == :change {
     controls.report(world.change(named_at(world.section, place, view), controls.rock))
   } else {
-    world.press(controls.tool, place)
+    world.press(controls.tool, place, controls.press_number)
   }
 }
 

@@ -7,7 +7,7 @@ import ./rock { Rock }
 import ./section { Site }
 import ./tool { Tool }
 import ./traps { is_about, millions, the_trap_at }
-import ./world { World, amount_of, hold, run }
+import ./world { World, amount_of, hold, next_press, run }
 
 pub const lowest_sand = 0
 pub const lower_clay = 1
@@ -100,7 +100,7 @@ test "a bed that's turned to ironstone drives out the last of the salt under it"
 test "a spring and a well do nothing while their bed is clay, and go on once it's porous again" {
   var world = World(:pillows, 1)
   for tool in [Tool.oil, :well] {
-    world.press(tool, world.section.middle_of(Site { x: km_3_3, bed: red_sand }))
+    world.press(tool, world.section.middle_of(Site { x: km_3_3, bed: red_sand }), next_press(world))
   }
 
   change(edit world, red_sand, :clay)

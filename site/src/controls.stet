@@ -45,6 +45,9 @@ var holder: Holder? = none
 // A press is remembered until it's been used, since a quick one can fall between two frames.
 var unused_press: Vec2? = none
 
+// The number of the latest press that's been used.
+pub var press_number = 0
+
 // Where the pointer rests, unless it's using a tool.
 pub live hover = if @holder is none { @aim } else { none }
 
@@ -135,6 +138,7 @@ fn steer(by: Vec2) {
 pub fn take_press() -> Vec2? {
   if @unused_press is some(at) {
     @unused_press = none
+    @press_number += 1
     return at
   }
 

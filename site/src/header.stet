@@ -44,6 +44,11 @@ view Help() {
       "drawn thick enough to see."
     </p>
     <p>
+      "A new spring or well replaces any that's within 400 m in the same bed, so traps that lie one "
+      "over another can each have their own. Drag a press to carry its spring or well along. Dig "
+      "removes every well within 400 m."
+    </p>
+    <p>
       "A trap is the porous rock that oil would fill under one crest, down to its spill point, where "
       "oil would first get out toward another crest or the open. Traps tints each one, and marks its "
       "spill point and that level. Point inside one to see how much it holds. Two full traps that "

@@ -2,7 +2,7 @@
 // where it leaves.
 import shading { random, vec2 }
 import ./drops { Drop }
-import ./measures { X, columns }
+import ./measures { X, column_width, columns, meter }
 import ./pocket {
   Pocket, a_part_has_no_more, floors_keep_out, full_layer_feeds, has_no_more_oil, is_fed_by,
   is_open_at, no_more_ways, stays_fed,
@@ -20,11 +20,12 @@ pub const oil_color: u32 = 0x1c1009
 const spring_flow = 5000
 const spring_steps = 240
 
-// A new spring or well takes the place of any that's within this many columns, so it can be
-// dragged.
+// A new spring or well takes the place of any in its own bed that's within this many columns, which
+// is 400 meters. Dig removes wells from as far.
 const spacing = 10
 
-pub data Spring { site: Site, steps_left: Int }
+// `press` is the number of the press that put it there.
+pub data Spring { site: Site, press: Int, steps_left: Int }
 
 pub type Oilfield {
   pub readonly springs: List<Spring> = [],
@@ -35,15 +36,48 @@ pub type Oilfield {
 
 pub fn Oilfield.new() -> Oilfield { Oilfield {} }
 
-pub fn Oilfield.open_spring(edit self, site: Site) {
-  @springs.retain(spring => (spring.site.x - site.x).abs() > spacing)
-  @springs.push(Spring { site, steps_left: spring_steps })
+pub fn Oilfield.open_spring(edit self, site: Site, press: Int) {
+  // The press now has one spring, here, and there's no other near it in this bed.
+  claim @springs.count(spring => spring.press == press) == 1
+  claim every spring in @springs {
+    if spring.press == press { spring.site == site } else { are_apart(spring.site, site) }
+  }
+
+  // It takes nothing else away.
+  claim identical(@wells, old @wells)
+  claim every spring in old @springs {
+    if spring.press != press and are_apart(spring.site, site) { @springs.has(spring) }
+  }
+
+  @springs.retain(spring => spring.press != press and not is_crowding(spring.site, site))
+  @springs.push(Spring { site, press, steps_left: spring_steps })
 }
 
-pub fn Oilfield.drill(edit self, site: Site) {
-  if @wells.any(well => well.site == site) { return }
-  @remove_wells_near(site.x)
-  @wells.push(Well(site))
+pub fn Oilfield.drill(edit self, site: Site, press: Int) {
+  // The same goes for a well.
+  claim @wells.count(well => well.press == press) == 1
+  claim every well in @wells {
+    if well.press == press { well.site == site } else { are_apart(well.site, site) }
+  }
+
+  claim identical(@springs, old @springs)
+  claim every well in old @wells {
+    if well.press != press and are_apart(well.site, site) {
+      any kept in @wells { identical(kept, well) }
+    }
+  }
+
+  // One that's in this very layer isn't drilled all over again.
+  var drilled = @wells.first_where(well => well.site == site) else Well(site, press)
+  drilled.press = press
+  @wells.retain(well => well.press != press and not is_crowding(well.site, site))
+  @wells.push(drilled)
+}
+
+fn is_crowding(a: Site, b: Site) -> Bool { a.bed == b.bed and (a.x - b.x).abs() <= spacing }
+
+spec fn are_apart(a: Site, b: Site) -> Bool {
+  a.bed != b.bed or (a.x - b.x).abs() * column_width > 400 * meter
 }
 
 pub fn Oilfield.remove_wells_near(edit self, x: X) {

@@ -26,7 +26,7 @@ test "a drowned spring fills its bed as far as a gap or an end, and then gives n
   x = each(0, 2, 160, columns - 1)
   var section = sand_with_gaps([x - left, x + right], are_bare)
   var field = Oilfield(), spray = Spray()
-  field.open_spring(Site { x, bed: 0 })
+  field.open_spring(Site { x, bed: 0 }, 1)
   for _ in 0..60 { field.step(edit section, edit spray) }
 
   for other, stack in section.strata.stacks {

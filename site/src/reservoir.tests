@@ -332,7 +332,7 @@ test "however a reservoir is split into beds, a spring in any of them makes the 
 ) {
   set_time_limit(4m)
   var section = split_reservoir(splits, is_rest_on_top), field = Oilfield()
-  field.open_spring(Site { x: 100 + aside, bed: 1 + pick % (section.strata.bed_count() - 2) })
+  field.open_spring(Site { x: 100 + aside, bed: 1 + pick % (section.strata.bed_count() - 2) }, 1)
   run_field(edit field, edit section, 6 * second)
   expect section.strata.released == 1200 * meter
   expect section.strata.stacks[..115].sum(stack => stack.oil) == 1200 * meter
@@ -352,7 +352,7 @@ test "a spring in a short bed fills the reservoir that it touches, though all ar
   }
 
   lay_bed(edit section, :clay, _ => meter)
-  field.open_spring(Site { x: 100, bed: if is_on_top { 2 } else { 1 } })
+  field.open_spring(Site { x: 100, bed: if is_on_top { 2 } else { 1 } }, 1)
   run_field(edit field, edit section, 4 * second)
   expect section.strata.oil() == 1200 * meter
 }

@@ -7,7 +7,7 @@ import ./rock { Rock }
 import ./section { Section, Site }
 import ./strata { Strata }
 import ./tool { Tool }
-import ./world { World, soaked_world }
+import ./world { World, next_press, soaked_world }
 
 // ## Oil
 
@@ -147,9 +147,9 @@ fn check_that_time_stood_still(before: World, after: World) {
   }
 }
 
-fn checked_press(edit world: World, tool: Tool, x: Int, height: Int) {
+fn checked_press(edit world: World, tool: Tool, x: Int, height: Int, number: Int) {
   before = copy world
-  world.press(tool, vec2(F32(x), F32(height)))
+  world.press(tool, vec2(F32(x), F32(height)), number)
   check_that_time_stood_still(before, world)
   expect rock_in(world) == rock_in(before) or (tool == :dig and rock_in(world) < rock_in(before))
 }
@@ -233,9 +233,13 @@ fn play(edit world: World, moves: [Move]) {
   for move in moves {
     if move.tool is :pour(rock) { chosen = rock }
     if move.tool == :change { checked_change(edit world, chosen, move.x, move.height) }
+    number = next_press(world)
     for tick in 0..move.held + move.rest {
       is_held = tick < move.held
-      if is_held { checked_press(edit world, move.tool, move.x, move.height) }
+      if is_held {
+        checked_press(edit world, move.tool, move.x, move.height, number)
+      }
+
       since_grains = if world.pour.grains.is_empty() { since_grains + 1 } else { 0 }
       checked_tick(edit world)
       should_wait = since_grains < 75 or (is_held and move.tool == :dig)

@@ -308,7 +308,7 @@ test "a trap whose way out is long and flat spills the rest in the end" {
 fn top_up(edit section: Section, trap: Trap) {
   var field = Oilfield(), spray = Spray()
   for _ in 0..(trap.room - oil_in(section, trap)) / (5 * meter) {
-    field.open_spring(trap.crest.site)
+    field.open_spring(trap.crest.site, 1)
     field.step(edit section, edit spray)
   }
 

@@ -41,6 +41,7 @@ test "both traps of a dome keep their springs and their wells, until she digs" w
   expect reads(tab, pumped, [120])
 
   use_at(tab, "Dig", vec2(330, 100), 0s)
+  wait(140ms)
   release_oil(tab, [in_lowest_sand, in_red_sand])
   expect reads(tab, in_the_rock, [120]) and reads(tab, pumped, [120])
 }
@@ -100,14 +101,18 @@ test "a press leaves one spring or well, and only takes others from near it in i
   var world = level_world([:sand, :clay, :limestone, :red_sand])
   var springs = List<Site>()
   var wells = List<Site>()
-  for drag in drags {
+  for number, drag in drags {
     for k, stop in drag.path[..drag.length] {
       site = Site { x: stop.x, bed: [0, 2, 3][stop.bed] }
       if drag.tool == :dig {
-        world.press(:dig, world.section.middle_of(site))
+        world.press(:dig, world.section.middle_of(site), number)
         wells.retain(other => not is_within_400_m(other, site))
       } else {
-        world.press(if drag.tool == :oil { Tool.oil } else { :well }, world.section.middle_of(site))
+        world.press(
+          if drag.tool == :oil { Tool.oil } else { :well },
+          world.section.middle_of(site),
+          number,
+        )
         edit made = if drag.tool == :oil { springs } else { wells }
         if k > 0 { _ = made.pop() }
         made.retain(other => other.bed != site.bed or not is_within_400_m(other, site))

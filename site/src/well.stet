@@ -9,10 +9,16 @@ const pump_rate = 1500
 // The deck stands this many meters clear of the ground or the sea.
 const clearance = 14
 
-// `flow` follows how hard the well is pumping, from 0.0 to 1.0.
-pub type Well { pub readonly site: Site, drilled: Int = 0, pub readonly flow: F32 = 0 }
+// `press` is the number of the press that put it there. `flow` follows how hard the well is
+// pumping, from 0.0 to 1.0.
+pub type Well {
+  pub readonly site: Site,
+  pub press: Int,
+  drilled: Int = 0,
+  pub readonly flow: F32 = 0,
+}
 
-pub fn Well.new(site: Site) -> Well { Well { site } }
+pub fn Well.new(site: Site, press: Int) -> Well { Well { site, press } }
 
 pub fn Well.step(edit self, edit section: Section) {
   if @drilled < steps_to_drill {

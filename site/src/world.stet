@@ -126,16 +126,19 @@ pub fn World.tick(edit self) {
   @top = mix(@top, height_to_show(@section), 0.01)
 }
 
-// The page calls this before each tick for which the pointer is down.
-pub fn World.press(edit self, tool: Tool, place: Vec2) {
+// The page calls this before each tick for which the pointer is down. Each press has a number
+// of its own, which it keeps as it's dragged.
+pub fn World.press(edit self, tool: Tool, place: Vec2, number: Int) {
   match tool {
     :pour(rock) => {
       @pour.release(rock, spout_for(place, @section), edit @section)
       @meadow.disturb(nearest_column(place.x))
     }
     :dig => @dig(nearest_column(place.x))
-    :well => if @section.porous_site_near(place) is some(site) { @oilfield.drill(site) }
-    :oil => if @section.porous_site_near(place) is some(site) { @oilfield.open_spring(site) }
+    :well => if @section.porous_site_near(place) is some(site) { @oilfield.drill(site, number) }
+    :oil => if @section.porous_site_near(place) is some(site) {
+      @oilfield.open_spring(site, number)
+    }
 
     // This one isn't held down. The page calls `change` instead, once for each press.
     :change => {}

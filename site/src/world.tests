@@ -10,6 +10,12 @@ pub fn run(edit world: World, ticks: Int, has_rivers: Bool = false, pace: Int = 
   }
 }
 
+// A number for a new press, which no spring or well has.
+pub fn next_press(world: World) -> Int {
+  field = world.oilfield
+  1 + ((field.springs.map(it => it.press) + field.wells.map(it => it.press)).max() else 0)
+}
+
 pub fn hold(
   edit world: World,
   tool: Tool,
@@ -18,8 +24,9 @@ pub fn hold(
   has_rivers: Bool = false,
   pace: Int = 1,
 ) {
+  number = next_press(world)
   for _ in 0..ticks {
-    world.press(tool, place)
+    world.press(tool, place, number)
     run(edit world, 1, has_rivers: has_rivers, pace: pace)
   }
 }
@@ -205,7 +212,7 @@ test "a well drains the pool that it ends in, and not one that it stops short of
 
   hold(edit world, :well, vec2(157, 900), 5, has_rivers: has_rivers)
   run(edit world, 2000, has_rivers: has_rivers)
-  expect world.oilfield.wells.size == 1
+  expect world.oilfield.wells.map(well => well.site.bed) == [2, 0]
   expect world.section.strata.pumped > world.section.strata.released * 9 / 10
 }
 
@@ -300,7 +307,7 @@ test "a spring that's held open fills its own side of a bare dome, and never the
   var world = World(:pillows, 1)
   hold(edit world, :dig, vec2(157, 900), 400, has_rivers: has_rivers)
   for _ in 0..1500 {
-    world.press(:dig, vec2(157, 900))
+    world.press(:dig, vec2(157, 900), next_press(world))
     hold(edit world, :oil, vec2(175, 0), 1, has_rivers: has_rivers)
   }
 
@@ -350,7 +357,7 @@ test "however her pours overlap, each rock lands in the amount that she poured" 
   for helping in helpings {
     place = vec2(F32(helping.across) + 32, F32(helping.up) * 10)
     for tick in 0..helping.ticks + helping.gap {
-      if tick < helping.ticks { world.press(:pour(helping.rock), place) }
+      if tick < helping.ticks { world.press(:pour(helping.rock), place, next_press(world)) }
       world.pour.step(edit world.section, world.sea.level)
     }
   }
