@@ -2,6 +2,7 @@
 import shading { Vec2, vec2 }
 import test_tabs { BrowserTab, css, open_blank_tab, wait }
 import ./looking { Stuff, hold_at, let_pass, open_world, stuff_of, visit_world }
+import ./mapping { open_with_traps, use_at }
 import ./measures { X, columns }
 import ./section { Site }
 import ./view { meters }
@@ -144,4 +145,25 @@ test "thin clay shows under a heap and under grass, and none shows on the heap's
   expect bands(tab, 12, 186, 7) == [:plant, :clay, :limestone]
   expect bands(tab, 95, 236, 44) == [:water, :clay, :sand, :clay, :limestone]
   expect bands(tab, 162, 220, 18) == [:water, :sand, :clay, :limestone]
+}
+
+test "no needle of clay stands on the walls of a deep hole, to be seen, named or changed" {
+  set_time_limit(8m)
+  tab = open_with_traps()
+  for button in ["Traps", "Pause"] { tab.click(button) }
+  use_at(tab, "Dig", vec2(810, 100), 8s)
+  wait(10s)
+  expect note_at(tab, 847, 260) == "" and note_at(tab, 847, 290) == ""
+  for button in ["Ironstone", "Change"] { tab.click(button) }
+  use_at(tab, "Change", vec2(847, 260), 140ms)
+  expect tab.has_text(css(".title"), "There's no rock to change in the sea or the sky.")
+  expect note_at(tab, 170, 340).starts_with("Clay")
+
+  // These rows cross the sea over the top of each wall, and clay has far more red in it than that.
+  let_pass(tab, 0s)
+  for x in 772..849 {
+    for y in [305, 320, 335] {
+      expect tab.color_at(css("canvas"), F64(x) + 0.5, F64(y) + 0.5).r < 45
+    }
+  }
 }
