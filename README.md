@@ -39,7 +39,7 @@ Porous beds that touch are one reservoir, whatever their rocks, their order or t
 A new spring or well replaces any that's within 400 m and in the same bed, and no other. Dig removes every well within 400 m, in any bed.
 - A press has one spring or well, and carries it along as it's dragged, however fast, and from bed to bed. It's a new one at each place on the way, so it replaces those that it passes in their own beds.
 
-Any clay at all is drawn at least two pixels thick, in any window, and pointing at it says that it's clay. The line stands on the clay's floor, so it hides a little of what's over it, and it has a pale rim where it stands out of the ground. Where there's no clay, there's no line.
+Any clay at all is drawn at least two pixels thick, in any window, and pointing at it says that it's clay. The line stands on the clay's floor, so it hides a little of what's over it, and it has a pale rim where it stands out of the ground. Where there's no clay, there's no line, and on any slope it keeps within 8 pixels of its own bed, whatever lies over it.
 
 ### Changing a bed
 With Change, or 9, a press on a bed turns that whole bed, across the section, into the rock that you last chose for pouring, which is red sand at first. The button shows that rock's color, and the advice names it.
@@ -141,7 +141,7 @@ Of the labels (labels.stet), given the room that each takes up:
 - That the tools can be read and the advice is clear of the figures, in windows from 280 to 1,280 pixels wide.
 - That the keys do what the mouse does, that a held shortcut acts once, and that a second finger is ignored.
 - That the readings become the right colors and arrows. The arrows are compared with the salt's real flow.
-- That all clay can be seen and pointed at. The picture is read in windows from 280 to 1,280 pixels wide, and the note is tried in drawn windows and on drawn slopes.
+- That all clay can be seen and pointed at. The picture is read in windows from 280 to 1,280 pixels wide, and the note is tried in drawn windows, and on drawn slopes and cliffs. Those also check that it's only named within 8 pixels of its bed, and the picture is read beside one deep hole.
 - All that's shown: the picture, the figures and the labels. Tests in a tab with a GPU look for the rocks, the salt, the sea, the trees, the falling grains, the oil, the wells, the arrows, and the traps' tints, lines and marks. The drops and flecks are only for show, and hold no oil or rock.
 
 session.tests plays drawn sessions from every landscape, at any pace and with the rivers on and off. After each press, tick and step, it checks the oil in each reservoir, that none has sunk through water, the salt's pressures and the amount of rock, without using the claims' words. It checks every layer after each change of a bed, and tries changing it back.

@@ -167,3 +167,20 @@ test "no needle of clay stands on the walls of a deep hole, to be seen, named or
     }
   }
 }
+
+test "on Pause, a meter of new clay can be seen and pointed at, bare and then under ironstone" {
+  set_time_limit(8m)
+  tab = open_with_new_clay(1280, 720)
+  tab.click("Pause")
+  world = world_with_new_clay(0)
+  (x, ground) = pixel_at(world, world.section.ground(80), 1280, 720)
+  for cover in [Stuff.water, :ironstone] {
+    if cover == :ironstone { use_at(tab, "Ironstone", vec2(320, 240), 500ms) }
+    let_pass(tab, 3s)
+    core = stuff_around(tab, x, ground, 7)
+    expect core[0] == cover and core.count(it => it == :clay) >= 2
+    for k, stuff in core {
+      if stuff == :clay { expect note_at(tab, x, ground - 7 + k).starts_with("Clay") }
+    }
+  }
+}

@@ -75,12 +75,15 @@ test "in any window and on any slope, the two pixels over the floor of any clay 
   left = view.to_picture(vec2(100, meters(section.roof(100, 0))))
   along = view.to_picture(vec2(101, meters(section.roof(101, 0)))) - left
   up = vec2(along.y, -along.x).normalize_or_zero()
+
+  // On a steep slope, the line doesn't follow the ground on past the clay's first and last columns.
+  (start, end) = if along.y.abs() <= 3 { (-4, 80) } else { (0, 76) }
   for step in -40..120 {
     for pixels in [F32(0.1), 1, 2] {
       at = left + along * (F32(step) / 4 + 0.1) + up * pixels
       is_clay = note_for(section, view, at)?.text.starts_with("Clay") == true
       column = view.to_section(at).x
-      if 99.6 < column < 119.4 { expect is_clay }
+      if 99.6 < column < 119.4 and start <= step < end { expect is_clay }
       if not 99 < column < 120 { expect not is_clay }
     }
   }

@@ -57,21 +57,22 @@ pub fn draw_seams(edit pass: RenderPass, strata: Strata, lines: Ribbons, view: V
     :alpha,
     (corner, k) => lines.seam_corner(numbers.items()[k], corner),
     (_, spot, k) => {
+      ribbon = numbers.items()[k]
       (first, last) = seam.columns_at(spot.place.x, view)
       var thickness: F32 = 0
-      for x in first..=last {
-        thickness = max(thickness, lines.thickness(numbers.items()[k], x))
-      }
-
+      for x in first..=last { thickness = max(thickness, lines.clay(ribbon, x).thickness) }
       if thickness == 0 { return none }
 
       // The seam gives way to the bed itself, once that's thick enough to show its own color.
-      need = smoothstep(2, 1.3, thickness / (spot.roof - spot.floor))
+      offset = seam.offset_of(spot.place, view, x => lines.clay(ribbon, x))
+      width = seam.pixels(view)
+      need = smoothstep(2, 1.3, thickness * offset.squash / width)
 
       // Clay is about as dark as the sea, so it has a pale rim where it stands out of the ground.
-      in_rim = view.coverage(spot.width() / 4 - spot.under_roof())
+      under_roof = width - offset.over_floor
+      in_rim = view.coverage(width / 4 - under_roof)
       is_buried = spot.place.y < lines.ground(spot.place.x)
-      edges = view.coverage(min(spot.under_roof(), spot.over_floor()))
+      edges = view.coverage(min(under_roof, offset.over_floor))
       if is_buried { return seam_color.with_alpha(need * edges * (1 - in_rim)) }
       seam_color.mix(rim_color, in_rim).with_alpha(need * edges)
     },

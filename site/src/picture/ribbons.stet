@@ -3,8 +3,8 @@
 import gpu
 import shading { Rgb, Rgba, Vec2, Vec4, saturate, sqrt, vec2 }
 import ../meadow { Meadow }
-import ../measures { columns }
-import ../seam
+import ../measures { X, columns }
+import ../seam { Clay }
 import ../section { Section }
 import ../view { View, meters }
 
@@ -38,7 +38,10 @@ pub fn Ribbons.new(section: Section, meadow: Meadow, view: View) -> Ribbons {
     // The turf has to show over any seam that stands above the ground.
     ground = heights[heights.size - columns]
     clay = section.strata.stacks[x].layers.find_last_where(layer => layer.is_seal())
-    hidden = max((clay.map(bed => seam.roof_of(section, x, bed, view)) else ground) - ground, 0)
+    hidden = clay.map(bed => {
+      seam.height_over(vec2(F32(x), ground), view, near => clay_of(heights, first_bed + bed, near))
+    }) else 0
+
     heights.push(ground + saturate(meadow.growth[x] * 3) * (hidden + turf_pixels / view.scale.y))
   }
 
@@ -49,11 +52,14 @@ fn Ribbons.height(self, line: Int, x: Int) -> F32 {
   @heights.items()[line * columns + x.clamp(0, columns - 1)]
 }
 
-// These two are in meters.
+// In meters.
 pub fn Ribbons.ground(self, column: F32) -> F32 { value_at(@heights, column, row: @turf) }
 
-pub fn Ribbons.thickness(self, ribbon: Int, x: Int) -> F32 {
-  @height(ribbon + 1, x) - @height(ribbon, x)
+pub fn Ribbons.clay(self, ribbon: Int, x: X) -> Clay { clay_of(@heights.items(), ribbon, x) }
+
+fn clay_of(heights: [F32], ribbon: Int, x: X) -> Clay {
+  floor = heights[ribbon * columns + x]
+  Clay { floor, thickness: heights[(ribbon + 1) * columns + x] - floor }
 }
 
 // Each ribbon reaches a little past its lines, to leave room for a smooth edge. So draw them from
@@ -66,12 +72,16 @@ pub fn Ribbons.corner(self, ribbon: Int, corner: Size) -> (Vec4, Spot) {
   @corner_between(floor, roof, @view.scale.y / sqrt(1 + slope * slope), corner)
 }
 
-// The same for the seam that stands on a ribbon's floor.
+// The same for a strip that has room for the seam on a ribbon's floor, however steep that is.
 pub fn Ribbons.seam_corner(self, ribbon: Int, corner: Size) -> (Vec4, Spot) {
   x = corner / 2
-  floor = @height(ribbon, x)
-  height = seam.height(@height(ribbon, x - 1), floor, @height(ribbon, x + 1), @view)
-  @corner_between(floor, floor + height, seam.pixels(@view) / height, corner)
+  reach = seam.reach(@view).to_int_clamped(0, columns) + 2
+  var low = @height(ribbon, x), high = low
+  for near in x - reach..=x + reach {
+    (low, high) = (min(low, @height(ribbon, near)), max(high, @height(ribbon, near)))
+  }
+
+  @corner_between(low, high + seam.pixels(@view) / @view.scale.y, @view.scale.y, corner)
 }
 
 fn Ribbons.corner_between(self, floor: F32, roof: F32, squash: F32, corner: Size) -> (Vec4, Spot) {
