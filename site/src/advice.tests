@@ -2,6 +2,10 @@
 import shading { vec2 }
 import test_tabs { BrowserTab, css, wait }
 import ./mapping { figures_in, open_with_traps, point_at, use_at }
+import ./measures { X, columns, meter }
+import ./survey { Survey }
+import ./tool { Tool, advice_for, tools }
+import ./world { hold, level_world, run }
 
 const full = "The section is full, so the rivers have stopped."
 const pour_advice = "Press and hold to pour. The salt creeps out from under the load."
@@ -62,4 +66,54 @@ test "a dig that makes room starts the rivers again, until the section is full" 
   tab.click("Sand")
   run_fast(tab, 1m)
   expect depth_of_hole(tab) < 100 and advice(tab).starts_with(full)
+}
+
+test "only pouring and Dig say that it's full, with Rivers on and nothing else to say"
+    with test_tabs {
+  set_time_limit(8m)
+  tab = open_full()
+  for has_rivers in [true, false] {
+    for tool in tools {
+      tab.click(tool.label())
+      if has_rivers and tool is :pour(_) | :dig {
+        expect advice(tab).starts_with(full)
+      } else {
+        expect advice(tab) == advice_for(tool, :clay)
+      }
+    }
+
+    tab.click("Rivers")
+  }
+
+  // She changes every bed in the deepest basin into sand, which leaves no trap.
+  for button in ["Traps", "Sand"] { tab.click(button) }
+  for y in 200..600 by 8 { use_at(tab, "Change", vec2(810, F32(y)), 70ms) }
+  use_at(tab, "Change", vec2(810, 100), 140ms)
+  expect advice(tab).starts_with("There's no rock to change")
+  tab.click("Dig")
+  expect advice(tab).starts_with("There's no trap here.")
+}
+
+data Gesture { digs: Bool, x: X, held: Few, rest: Few, is_paused: Bool, has_rivers: Bool }
+type Few = Int where 0 <= it <= 8
+
+test "the section is called full just while its ground averages 1,660 m, even on Pause" (
+  gestures: [Gesture; 4],
+  extra: i8,
+) {
+  // The salt is 540 meters thick.
+  var world = level_world([:sand], thickness: 1120 * meter + Int(extra) * 4)
+  for it in gestures {
+    pace = if it.is_paused { 0 } else { 1 }
+    tool = if it.digs { Tool.dig } else { :pour(:sand) }
+    hold(edit world, tool, vec2(F32(it.x), 0), it.held, has_rivers: it.has_rivers, pace: pace)
+    run(edit world, it.rest * 8, has_rivers: it.has_rivers, pace: pace)
+    is_full = List.filled_by(columns, x => world.section.surface(x)).sum() >= 1660 * meter * columns
+    expect Survey(world, world.view(vec2(1280, 720)), none).is_full == is_full
+
+    // And that's just when the rivers would stop.
+    var sea = copy world.sea, section = copy world.section
+    sea.step(edit section)
+    expect sea.is_settling == not is_full
+  }
 }

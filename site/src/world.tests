@@ -186,12 +186,12 @@ pub fn soaked_world(landscape: Landscape) -> World {
   world
 }
 
-// Level salt under beds of these rocks, from the bottom up, which are each 100 meters thick.
-pub fn level_world(rocks: [Rock]) -> World {
+// Level salt under beds of these rocks, from the bottom up, which are all as thick.
+pub fn level_world(rocks: [Rock], thickness: Size = 100 * meter) -> World {
   var world = World(:bare, 1)
   for rock in rocks {
     world.section.strata.lay(rock)
-    for x in 0..columns { world.section.strata.deposit(x, 100 * meter) }
+    for x in 0..columns { world.section.strata.deposit(x, thickness) }
   }
 
   world
