@@ -11,7 +11,7 @@ Should a bed that holds oil be able to become clay? For now Change refuses, even
 
 ## What you can do
 - **Pour** sand, red sand, limestone, heavy ironstone or sealing clay, and watch the salt creep out from under it. What you pour keeps its rock and its color until it has landed, whatever you choose or pour in the meantime. Where two rocks fall on one spot together, either may end up underneath. Rock that later slides onto a younger bed may mix into that bed. What lands on ground that's 2,600 m high blows away.
-- **Dig,** which lets the salt rise, and can break a trap open. The rivers wait across the whole section while you dig, and fill the hole once you let go. Their switch stays as you set it.
+- **Dig,** which lets the salt rise, and can break a trap open. The rivers wait across the whole section while you dig, and go back to filling the hole once you let go, unless the section is full. Their switch stays as you set it.
 - **Release oil** into a layer. It seeps upward, and pools under arched clay or against the salt. If nothing stops it, it spurts out of the ground. Even the thinnest clay seals.
 - **Drill a well** into a pool, and pump it dry.
 - **Change** a whole bed into another rock, to see what would happen if it were clay, or if a lid were sand.
@@ -29,6 +29,8 @@ The world isn't saved, so a reload loses it, and a new landscape begins without 
 The salt, the sediment and the oil are kept in whole millimeters, in 320 columns.
 
 The sea has no weight, and a column's load is shared with its neighbors.
+
+The section is *full* while the ground averages 1,660 m or more, whatever raised it, and the rivers stop for as long as it is. So they only bring back as much as takes it to that height, and a hole may stay open. While it's full and Rivers is on, even on Pause, the advice for pouring and for Dig begins "The section is full, so the rivers have stopped." A refusal and "There's no trap here" come before that.
 
 Porous beds that touch are one reservoir, whatever their rocks, their order or their thickness.
 - A pool at rest has one level underside, to within 5 m, and fills all the porous rock above that level that it can reach without going below it. It's the same pool whichever bed the oil was released in.
@@ -128,7 +130,7 @@ Of the labels (labels.stet), given the room that each takes up:
 - Which layer a press puts a spring or a well in, how much those give and take, and that a spring inside a pool sends its oil to the pool's nearer edge.
 - That basins collect sediment and sink to the bedrock, that domes grow, and that heaps slump and lose no rock.
 - That what's poured lands as the rock that was poured, and near the pointer, however deep the sea is.
-- When the rivers wait, and how much they bring.
+- When the rivers wait or stop, how much they bring, and when the advice says that the section is full.
 - The size of the bowl, and that a dig cuts as deep with the rivers on as off.
 - Finding the domes, the pools that are labeled "Oil trap" and the places where the salt has run out. A pool has one label, however many beds it fills, and while it's drained.
 - That no trap is missed, that each reaches all the way down to its spill point, where that point is, and when two traps are one. spilling.tests compares them with plain flood fills, in drawn rock and in real landscapes.

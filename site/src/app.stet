@@ -18,6 +18,7 @@ import ./world { World }
 
 const tick_ms = 1000.0 / 60.0
 const no_trap = "There's no trap here. A trap needs porous rock under clay."
+const full = "The section is full, so the rivers have stopped."
 
 var screen: HTMLCanvasElement? = none
 var has_gpu: Bool? = none
@@ -89,8 +90,10 @@ live advice: Text = if @has_gpu == false {
   "{no_trap} {advice_for(controls.tool, controls.rock)}"
 } else if @survey.lacks_traps {
   no_trap
-} else if @survey.is_full and controls.tool is :pour(_) {
-  "The rivers have filled the basins. Try releasing oil into a deep layer, or go on pouring."
+} else if @survey.is_full and controls.has_rivers and controls.tool is :pour(_) {
+  "{full} Try releasing oil into a deep layer, or go on pouring."
+} else if @survey.is_full and controls.has_rivers and controls.tool == :dig {
+  "{full} Hold to dig. They'll run again once you've made room."
 } else {
   advice_for(controls.tool, controls.rock)
 }

@@ -39,9 +39,13 @@ view Help() {
       "salt beneath it runs out. The salt that it drives away rises in domes."
     </p>
     <p>
+      "The rivers stop while the ground averages 1,660 m or more, whatever raised it. The section is "
+      "then full, and a hole stays open unless digging it has made room."
+    </p>
+    <p>
       "Oil floats up through every rock but clay and salt. It gathers where a dome has arched the "
       "clay, or where its bed ends against clay or salt. Even the thinnest clay seals, so it's always "
-      "drawn thick enough to see."
+      "drawn thick enough to see, as a line that keeps close to its own bed."
     </p>
     <p>
       "A new spring or well replaces any that's within 400 m in the same bed, so traps that lie one "

@@ -9,7 +9,7 @@ const steps_per_season = 920
 // What the rivers bring in each step, for each column.
 const supply = 78
 
-// They stop once the ground is this high on average.
+// The section is full while the ground is this high on average.
 pub const brim = 1660 * meter
 
 // Each season lays one bed. Every sand has a clay somewhere above it, to make traps for oil.
@@ -36,6 +36,9 @@ fn mean_surface(section: Section) -> Int {
   sum / columns
 }
 
+// The rivers stop while this is so, whatever raised the ground.
+pub fn is_full(section: Section) -> Bool { mean_surface(section) >= brim }
+
 // How far above the mean ground the water stands. Clay settles in deep water, and so drapes the
 // hills as well, while sand only reaches the basins.
 table depth_for(rock: Rock) -> Int {
@@ -49,7 +52,7 @@ pub fn Sea.step(edit self, edit section: Section, has_rivers: Bool = true) {
   claim section.strata.has_weathered_from(old section.strata)
 
   ground = mean_surface(section)
-  @is_spent = ground >= brim
+  @is_spent = is_full(section)
 
   // In the end the sea draws back, and leaves lakes between the hills.
   goal = ground + (if @is_spent { -8 * meter } else { depth_for(@rock()) })

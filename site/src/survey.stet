@@ -3,6 +3,7 @@ import shading { Vec2, vec2 }
 import ./labels { Marker }
 import ./landmarks { Kind }
 import ./measures { column_width, meter, million_barrels }
+import ./sea
 import ./seam
 import ./section { Body, Section }
 import ./traps { Trap }
@@ -31,7 +32,7 @@ pub fn Survey.new(world: World, view: View, pointer: Vec2?, traps: List<Trap>? =
     figures: figures(world),
     markers: markers(world, view, traps),
     note: note_for(world.section, view, pointer),
-    is_full: world.sea.is_spent,
+    is_full: sea.is_full(world.section),
   }
 
   if traps is some(shown) {
