@@ -48,7 +48,7 @@ pub fn figures_in(text: Str) -> List<F64> {
   text.words().list().filter_map(word => word.to_float())
 }
 
-fn is_inside(tab: BrowserTab, selector: Str, width: Int, height: Int) -> Bool {
+pub fn is_inside(tab: BrowserTab, selector: Str, width: Int, height: Int) -> Bool {
   tab.bounding_boxes(css(selector)).all(box => {
     box.x >= 0
       and box.y >= 0
@@ -85,7 +85,7 @@ test "every button fits a narrow window, and no switch's name runs over its butt
 }
 
 // Every button is in the window, with its name inside it and clear of the next one's.
-fn expect_readable_tools(tab: BrowserTab, width: Int, height: Int) {
+pub fn expect_readable_tools(tab: BrowserTab, width: Int, height: Int) {
   expect is_inside(tab, "button", width, height)
   (buttons, names) =
     (tab.bounding_boxes(css(".tools button")), tab.bounding_boxes(css(".tools span")))
@@ -97,7 +97,7 @@ fn expect_readable_tools(tab: BrowserTab, width: Int, height: Int) {
   }
 }
 
-fn expect_clear_advice(tab: BrowserTab) {
+pub fn expect_clear_advice(tab: BrowserTab) {
   expect not tab.bounding_box(css(".title")).overlaps(tab.bounding_box(css(".figures")))
 }
 
