@@ -1,14 +1,15 @@
 // The title, the figures and the tools keep clear of the section.
+import random
 import shading { vec2 }
 import test_tabs { BoundingBox, BrowserTab, css, wait }
-import ./changing { upper_sand }
+import ./changing { lower_clay, upper_clay, upper_sand }
 import ./mapping { expect_clear_advice, expect_readable_tools, is_inside, open_with_traps, use_at }
-import ./measures { columns }
+import ./measures { columns, meter }
 import ./reservoir { km_3_3, red_sand, second }
 import ./section { Site }
 import ./tool { tools }
 import ./view { meters }
-import ./world { World, run }
+import ./world { World, level_world, run }
 
 with test_tabs
 
@@ -70,5 +71,53 @@ test "on a phone held sideways, nothing covers the salt, the beds or the labels"
     wait(1s)
     run(edit world, second, has_rivers: true, pace: 5)
     expect_clear(tab, tab.bounding_boxes(css(".label")) + columns_of(world, width, height))
+  }
+}
+
+// The page with the longest advice and the widest five figures that it has.
+fn open_crowded() -> BrowserTab {
+  tab = open_with_traps()
+  world = World(:pillows, 1)
+  press_layer(tab, "Oil", world, Site { x: km_8_1, bed: upper_sand }, 1280, 720)
+  press_layer(tab, "Well", world, Site { x: km_8_1, bed: upper_sand }, 1280, 720)
+  while tab.count(css("dd")) < 5 { wait(70ms) }
+  for button in ["Pause", "Limestone"] { tab.click(button) }
+  for bed in [lower_clay, upper_clay] {
+    press_layer(tab, "Change", world, Site { x: km_3_3, bed }, 1280, 720)
+  }
+
+  wait(70ms)
+  expect tab.has_text(css(".title"), "no trap") and tab.has_text(css(".figures"), "under 1 million")
+  tab
+}
+
+test "in any window from 568 by 320 up, the panels keep clear of any ground and its labels" {
+  set_time_limit(8m)
+  var windows = List<(Int, Int)>(), rng = random.new(1)
+  for width in [568, 759, 760, 900, 1280, 2560] {
+    for height in [320, 499, 500, 719, 720, 1200] { windows.push((width, height)) }
+  }
+
+  for _ in 0..30 { windows.push((568 + rng.below(900), 320 + rng.below(600))) }
+
+  // The last has risen faster than the window could follow.
+  var full = World(:walls, 1)
+  run(edit full, 10 * second, has_rivers: true, pace: 5)
+  worlds = [World(:bare, 1), full, level_world([:sand], thickness: 2400 * meter)]
+  tab = open_crowded()
+  for (width, height) in windows {
+    tab.resize(width, height)
+    expect_clear_advice(tab)
+    expect_readable_tools(tab, width, height)
+    expect is_inside(tab, ".panel", width, height)
+    expect not tab.overflows_horizontally(css(".figures"))
+
+    // A label reaches up to 20 pixels over the ground, or under the salt. From 1280 by 720 up, the
+    // window doesn't make way for ground that only a heap could have raised.
+    for world in worlds[..if width >= 1280 and height >= 720 { 2 } else { 3 }] {
+      expect_clear(tab, columns_of(world, width, height).map(box => {
+        BoundingBox { ..box, y: box.y - 20, height: box.height + 40 }
+      }))
+    }
   }
 }
