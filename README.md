@@ -23,6 +23,8 @@ Domes, oil traps and places where the salt has run out are labeled. Where two la
 
 In a window down to 280 pixels wide, all nine tools fit with their names apart, and the advice never overlaps the figures.
 
+In any window of at least 568 by 320, the title, the advice, the figures and the tools keep clear of the salt, the beds and the labels, and the section doesn't shift when the advice or the figures change. In a low window, as on a phone held sideways, they're smaller and make one row at the top and one at the bottom. From 1280 by 720 up, the window makes no more room for them than its sky gives, so they may cover ground that's over about 2,250 m, or its label. Only pouring raises any so high.
+
 The world isn't saved, so a reload loses it, and a new landscape begins without asking.
 
 ## The rules
@@ -115,7 +117,7 @@ Of each trap that's found (traps.stet and enclosure.stet):
 
 Of the labels (labels.stet), given the room that each takes up:
 - No two that are shown overlap. One is only left out if it would overlap one that's shown and comes before it.
-- Each is inside the window, if it could fit there. It may still lie under the figures or the tools.
+- Each is inside the window, if it could fit there. That it's clear of the figures and the tools is only tested.
 
 ### Where the proofs stop
 - The rule of greater pressure toward less is about each creep. A pressure can turn round between two of a step's five, and rock can land between a picture and the next creep.
@@ -141,6 +143,7 @@ Of the labels (labels.stet), given the room that each takes up:
 - That what's laid on a changed bed begins another, and that springs and wells are idle in clay.
 - How much room a label takes up, which the page measures, and that an empty trap's hangs under its crest.
 - That the tools can be read and the advice is clear of the figures, in windows from 280 to 1,280 pixels wide.
+- That the panels keep clear of the section and its labels, in 66 windows from 568 by 320 up. The room for them is fixed, so much larger fonts than the page asks for could overrun it.
 - That the keys do what the mouse does, that a held shortcut acts once, and that a second finger is ignored.
 - That the readings become the right colors and arrows. The arrows are compared with the salt's real flow.
 - That all clay can be seen and pointed at. The picture is read in windows from 280 to 1,280 pixels wide, and the note is tried in drawn windows, and on drawn slopes and cliffs. Those also check that it's only named within 8 pixels of its bed, and the picture is read beside one deep hole.

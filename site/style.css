@@ -57,7 +57,8 @@ canvas { position: fixed; inset: 0; width: 100%; height: 100%; touch-action: non
   .toolbar .panel > button { font-size: 10.5px; }
 }
 
-@media (width < 760px) {
+/* `margins` in view.stet leaves room for each layout below. It sees the window in whole pixels. */
+@media (width < 759.5px) {
   /* The figures come under the advice, however long that is. */
   main { display: flex; flex-direction: column; gap: 6px; padding: 8px; }
   .title, .figures { position: relative; inset: auto; width: auto; }
@@ -65,6 +66,25 @@ canvas { position: fixed; inset: 0; width: 100%; height: 100%; touch-action: non
   .label, .specimen { font-size: 10px; }
   .toolbar { flex-direction: column; }
   .toolbar .panel > button { flex: 1 1 auto; width: auto; }
+}
+
+/* In a low window, such as a phone's held sideways, the panels make one small row at each edge. */
+@media (width >= 568px) and (height < 500px), (568px <= width < 759.5px) and (height < 720px) {
+  main { display: flex; flex-direction: row; justify-content: space-between; align-items: start; gap: 4px; padding: 4px; }
+  .panel { border-radius: 10px; }
+  .title, .figures { position: relative; inset: auto; box-sizing: border-box; }
+  .title { flex: 0 1 min(60vw, 520px); padding: 1px 4px 4px 9px; }
+  .title h1 { font-size: 16px; }
+  .title button { width: 28px; height: 26px; min-height: 0; }
+  .title p { margin: 0; font-size: 12px; line-height: 15px; }
+  .figures { flex: none; align-self: start; padding: 3px 8px; }
+  .figures dl { gap: 0 8px; font-size: 11px; line-height: 14px; }
+  .figures dt { font-size: inherit; }
+  .note { z-index: 1; }
+  .toolbar { inset: auto 4px 3px; flex-direction: row; gap: 4px; }
+  .toolbar .panel { flex: 1 1 auto; gap: 0; max-width: 600px; padding: 2px; }
+  .toolbar .panel > button { flex: 1 1 auto; gap: 1px; width: auto; padding: 3px 3px 4px; border-radius: 8px; font-size: clamp(10px, 1.4vw, 12px); line-height: 12px; }
+  .toolbar .panel > button svg { width: 20px; height: 20px; }
 }
 
 /* The five rocks have a row to themselves. The buttons are lower, so they still lie over the bedrock. */

@@ -11,13 +11,30 @@ pub data View { size: Vec2, base: F32, scale: Vec2, pixel: F32 }
 // meter for each pixel to a column.
 const most_stretch = 0.11
 
-// Shows every column, from the bedrock up to a height of `top` meters.
-pub fn View.new(size: Vec2, top: F32, pixel: F32 = 1) -> View {
+// Shows every column, from the bedrock up to a height of `top` meters. It shows more sky than that
+// if it has to, to keep ground that's `peak` meters high clear of the title and the figures.
+pub fn View.new(size: Vec2, top: F32, peak: F32 = 0, pixel: F32 = 1) -> View {
   across = size.x / F32(columns - 1)
+  (over, under) = margins(size)
+  base = size.y - min(under, size.y * 0.3)
+  shown = max(top, peak * base / max(base - over, base / 2))
+  View { size, base, scale: vec2(across, min(base / shown, across * most_stretch)), pixel }
+}
 
-  // The tools lie over the bedrock, and need two rows in a narrow window.
-  base = size.y - min(if size.x < 760 { 190 } else { 110 }, size.y * 0.3)
-  View { size, base, scale: vec2(across, min(base / top, across * most_stretch)), pixel }
+// The pixels to keep over the ground and under the salt, for the panels of style.css and a label.
+// They allow for the longest advice and all five figures, so that those never shift the section.
+fn margins(size: Vec2) -> (F32, F32) {
+  if size.x < 568 {
+    (0, 190)
+  } else if size.y < 500 or (size.x < 760 and size.y < 720) {
+    (102, 68)  // The panels are small.
+  } else if size.x < 760 {
+    (255, 190)  // The figures are under the title, and the tools take two rows.
+  } else if size.x < 1280 or size.y < 720 {
+    (160, 110)
+  } else {
+    (0, 110)  // The sky is deep enough already.
+  }
 }
 
 pub fn View.camera(self) -> Camera2d { Camera2d { top_left: Vec2.zero(), size: @size } }

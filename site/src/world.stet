@@ -51,17 +51,21 @@ pub fn World.new(landscape: Landscape, seed: Int) -> World {
   section = landscape.first_bed(seed)
   var world = World { sea: Sea(section), section }
   for _ in 0..landscape.head_start { world.step() }
-  world.top = height_to_show(world.section)
+  world.top = peak_of(world.section) + headroom
   world
 }
 
-fn height_to_show(section: Section) -> F32 {
+// The height of the highest ground, or else of the least that the window makes room for.
+fn peak_of(section: Section) -> F32 {
   var highest = 1300 * meter
   for x in 0..columns { highest = max(highest, section.surface(x)) }
-  meters(highest) + headroom
+  meters(highest)
 }
 
-pub fn World.view(self, size: Vec2, pixel: F32 = 1) -> View { View(size, @top, pixel) }
+// `top` follows the ground smoothly, so ground that's rising may be ahead of it.
+pub fn World.view(self, size: Vec2, pixel: F32 = 1) -> View {
+  View(size, @top, peak: max(@top - headroom, peak_of(@section)), pixel: pixel)
+}
 
 // One step of geological time, which the student can stop or hurry.
 pub fn World.step(edit self, has_rivers: Bool = true) {
@@ -123,7 +127,7 @@ pub fn World.tick(edit self) {
   @pour.step(edit @section, @sea.level)
   @section.slump()
   @spray.tick(@section)
-  @top = mix(@top, height_to_show(@section), 0.01)
+  @top = mix(@top, peak_of(@section) + headroom, 0.01)
 }
 
 // The page calls this before each tick for which the pointer is down. Each press has a number
