@@ -6,9 +6,6 @@ A cross-section through 12.8 km of the earth, drawn by WebGPU. A sea lays colore
     stet prove   # proves the rules
     stet test    # runs the tests, some of them in Chromium
 
-## An open question
-Should a bed that holds oil be able to become clay? For now Change refuses, even for a trace. Clay never holds oil, and oil that was driven out or lost wouldn't return when she changed the bed back. So a bed that looks dry can be refused, for a trace that's far off or too thin to see.
-
 ## What you can do
 - **Pour** sand, red sand, limestone, heavy ironstone or sealing clay, and watch the salt creep out from under it. What you pour keeps its rock and its color until it has landed, whatever you choose or pour in the meantime. Where two rocks fall on one spot together, either may end up underneath. Rock that later slides onto a younger bed may mix into that bed. What lands on ground that's 2,600 m high blows away.
 - **Dig,** which lets the salt rise, and can break a trap open. The rivers wait across the whole section while you dig, and go back to filling the hole once you let go, unless the section is full. Their switch stays as you set it.
@@ -54,6 +51,7 @@ With Change, or 9, a press on a bed turns that whole bed, across the section, in
 - On Pause, changing a bed and then changing it back leaves the world as it was.
 - Springs and wells stay where they are, but give and take nothing while their bed is clay.
 - Nothing happens on the salt, the bedrock, the sea or the sky, on a bed that's already that rock, or where a bed with any oil in it would become clay. The advice then says why, in place of any other, until your next press on the section or choice of tool.
+- Even a trace of oil counts. When Change is refused for oil, a red mark shows the middle of that bed where it has the most oil, or the leftmost such place, and the advice mentions it. The mark follows the oil, and stays when you choose a tool. It goes at your next press on the section, with a new landscape, or once the bed is dry.
 
 ### Traps
 A *trap* is the porous rock that oil would fill under one crest, in all the beds that touch, down to its *spill point*, where oil would first get out toward another crest or the open. Clay, salt and the section's edges are walls. A crest that's open to the sea or the air is no trap, and a trap with no way out has no spill point.
@@ -107,6 +105,7 @@ Of changing a bed (world.stet, strata.stet and pour.stet), given which bed was p
 - That bed is of the new rock all the way across, and weighs as that rock does. No other bed changes its rock, every layer keeps its thickness and its oil, and no salt moves.
 - A bed is refused just when it's that rock already, or has oil in it and would become clay. Whatever isn't a bed is refused too, and a refusal changes nothing.
 - Changing a bed and at once changing it back leaves the whole world exactly as it was. That this holds with a wait on Pause in between is only tested.
+- A bed has a place for the mark just while it has oil. No column of that bed has more, and none further left has as much (mark.stet).
 - A falling grain is always bound for a bed of its own rock when it lands, even if the bed that it was poured into has been changed. That it's then added to that bed is only tested.
 
 Of each trap that's found (traps.stet and enclosure.stet):
@@ -140,6 +139,7 @@ Of the labels (labels.stet), given the room that each takes up:
 - Which traps have labels, what those and the note say, and which trap is pointed at.
 - That the world goes the same with Traps on or off. The code that finds and draws traps can only read the world, and a test runs two pages side by side for 70 million years.
 - That Change takes the bed that the note names and the rock that you last chose, that it acts once for each press, and what the advice says.
+- When the mark comes and goes, and where it's drawn.
 - That what's laid on a changed bed begins another, and that springs and wells are idle in clay.
 - How much room a label takes up, which the page measures, and that an empty trap's hangs under its crest.
 - That the tools can be read and the advice is clear of the figures, in windows from 280 to 1,280 pixels wide.

@@ -5,6 +5,7 @@ html, body { margin: 0; height: 100%; overflow: hidden; background: #1d1828; }
 main { color: #fbf4ee; user-select: none; -webkit-user-select: none; }
 canvas { position: fixed; inset: 0; width: 100%; height: 100%; touch-action: none; cursor: crosshair; outline: none; }
 .crosshair { position: fixed; width: 18px; height: 18px; translate: -50% -50%; border: 2px solid white; border-radius: 50%; box-shadow: 0 0 0 2px #1d1828, inset 0 0 0 2px #1d1828; pointer-events: none; }
+.mark { position: fixed; box-sizing: border-box; width: 20px; height: 20px; translate: -50% -50%; border: 3px solid #ff2d2d; border-radius: 50%; background: radial-gradient(circle, #ff2d2d 2px, white 2.5px 3.5px, transparent 4px); box-shadow: 0 0 0 1.5px white, 0 0 0 2.5px #1d1828; pointer-events: none; }
 
 .panel { border-radius: 14px; background: rgb(20 18 38 / 0.62); }
 

@@ -7,6 +7,7 @@ import widgets/tooltips
 import ./commands
 import ./controls
 import ./header { Header }
+import ./mark
 import ./picture/scene
 import ./readout { Figures, Labels }
 import ./survey { Survey, named_at }
@@ -62,7 +63,7 @@ task play {
     }
 
     mapped = if controls.shows_traps { traps.find(world.section) } else { none }
-    @survey = Survey(world, view, controls.hover, traps: mapped)
+    @survey = Survey(world, view, controls.hover, traps: mapped, marked: controls.marked)
     time = F32((now - opened_at) / 1000.0)
     scene.draw(canvas, world, view, time, controls.shows_pressure, mapped else [], @survey.pointed)
   }
@@ -72,20 +73,26 @@ fn tick(edit world: World, view: View) {
   if controls.take_press() is some(at) { use_tool(edit world, view.to_section(at), view) }
   world.tick()
   for _ in 0..controls.pace.steps_per_tick { world.step(has_rivers: controls.has_rivers) }
+  if controls.marked is some(site) { mark_oil(world, site.bed) }
 }
 
 fn use_tool(edit world: World, place: Vec2, view: View) {
   if controls.tool == :change {
-    controls.report(world.change(named_at(world.section, place, view), controls.rock))
+    body = named_at(world.section, place, view)
+    refusal = world.change(body, controls.rock)
+    controls.report(refusal)
+    if refusal == :has_oil and body is :bed(bed) { mark_oil(world, bed) }
   } else {
     world.press(controls.tool, place, controls.press_number)
   }
 }
 
+fn mark_oil(world: World, bed: Size) { controls.move_mark(mark.site_in(world.section.strata, bed)) }
+
 live advice: Text = if @has_gpu == false {
   "This page needs WebGPU."
 } else if controls.refusal is some(refusal) {
-  refusal.advice(controls.rock)
+  refusal.advice(controls.rock, is_marked: controls.marked is not none)
 } else if @survey.lacks_traps and controls.tool == :change {
   "{no_trap} {advice_for(controls.tool, controls.rock)}"
 } else if @survey.lacks_traps {

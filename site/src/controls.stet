@@ -2,6 +2,7 @@
 import shading { Vec2, clamp, vec2 }
 import ./landscape { Landscape }
 import ./rock { Rock }
+import ./section { Site }
 import ./tool { Refusal, Tool }
 
 pub table Pace | label: Str | steps_per_tick: Int {
@@ -22,6 +23,9 @@ pub var rock = Rock.red_sand
 
 // Why her last press changed nothing, until her next press or choice of tool.
 pub var refusal: Refusal? = none
+
+// The layer that's marked for its oil, until her next press or a new landscape.
+pub var marked: Site? = none
 
 // This waits here until the next frame makes it.
 var next_landscape: Landscape? = none
@@ -57,6 +61,7 @@ pub fn choose_tool(tool_to_use: Tool) {
 }
 
 pub fn report(outcome: Refusal?) { @refusal = outcome }
+pub fn move_mark(to: Site?) { @marked = to }
 pub fn choose_pace(new_pace: Pace) { @pace = new_pace }
 pub fn toggle_rivers() { @has_rivers = not @has_rivers }
 pub fn toggle_pressure() { @shows_pressure = not @shows_pressure }
@@ -67,7 +72,10 @@ pub fn begin(landscape: Landscape) {
   (@next_landscape, @has_rivers, @pace) = (landscape, landscape.has_rivers, :steady)
 }
 
-pub fn take_landscape() -> Landscape? { @next_landscape.take() }
+pub fn take_landscape() -> Landscape? {
+  if @next_landscape is not none { @marked = none }
+  @next_landscape.take()
+}
 
 fn is_free_for(user: Holder) -> Bool { @holder is none or @holder == user }
 
@@ -137,7 +145,7 @@ fn steer(by: Vec2) {
 // Where the tool should be used in this tick, if anywhere.
 pub fn take_press() -> Vec2? {
   if @unused_press is some(at) {
-    @unused_press = none
+    (@unused_press, @marked) = (none, none)
     @press_number += 1
     return at
   }

@@ -61,7 +61,8 @@ view Help() {
     <p>
       "Change asks “what if this bed were another rock?” Choose a rock, then Change, and press on a "
       "bed. All of it becomes that rock, and keeps its shape and its place. On Pause, changing it back "
-      "leaves the world as it was. A bed with oil in it can't become clay."
+      "leaves the world as it was. A bed with even a trace of oil in it can't become clay. A red mark "
+      "then shows where it has the most, so that you can drill there."
     </p>
     <p>
       "The sea's weight is left out, so only rock presses on the salt. Rock is stiff, and spreads its "

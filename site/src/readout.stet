@@ -43,6 +43,15 @@ pub view Labels(survey: Survey) {
       </span>
     }
   }
+  if survey.mark is some(at) {
+    <span
+      class="mark"
+      role="img"
+      aria-label="Drill here"
+      style.left="{at.x}px"
+      style.top="{at.y}px"
+    ></span>
+  }
   if survey.note is some(note) {
     <span
       class="note"

@@ -5,7 +5,7 @@ import ./landmarks { Kind }
 import ./measures { column_width, meter, million_barrels }
 import ./sea
 import ./seam
-import ./section { Body, Section }
+import ./section { Body, Section, Site }
 import ./traps { Trap }
 import ./view { View, meters, nearest_column }
 import ./world { World }
@@ -16,22 +16,31 @@ const most_empty_labels = 5
 // `at` is a place in the picture.
 pub data Note { text: Text, at: Vec2, second_line: Text? = none }
 
-// `pointed` is the number of the trap that she's pointing inside.
+// `pointed` is the number of the trap that she's pointing inside. `mark` is a place in the
+// picture.
 pub data Survey {
   figures: List<(Text, Text)> = [],
   markers: List<Marker> = [],
   note: Note? = none,
   pointed: Size? = none,
+  mark: Vec2? = none,
   is_full: Bool = false,
   lacks_traps: Bool = false,
 }
 
 // `traps` is none unless they're being shown.
-pub fn Survey.new(world: World, view: View, pointer: Vec2?, traps: List<Trap>? = none) -> Survey {
+pub fn Survey.new(
+  world: World,
+  view: View,
+  pointer: Vec2?,
+  traps: List<Trap>? = none,
+  marked: Site? = none,
+) -> Survey {
   var survey = Survey {
     figures: figures(world),
     markers: markers(world, view, traps),
     note: note_for(world.section, view, pointer),
+    mark: marked.map(site => view.to_picture(world.section.middle_of(site))),
     is_full: sea.is_full(world.section),
   }
 

@@ -32,15 +32,16 @@ pub fn advice_for(tool: Tool, rock: Rock) -> Text {
   }
 }
 
-pub fn Refusal.advice(self, rock: Rock) -> Text {
+// The mark goes before the refusal does, if its bed runs dry or there's a new landscape.
+pub fn Refusal.advice(self, rock: Rock, is_marked: Bool = false) -> Text {
   reason = match self {
     :salt => "The salt can't be changed."
     :bedrock => "The bedrock can't be changed."
     :open => "There's no rock to change in the sea or the sky."
     :same_rock =>
       return "That bed is {name_of(rock)} already. Choose another rock, and then Change."
-    :has_oil =>
-      return "That bed has oil in it, so it can't become clay. Clay can't hold even a trace."
+    :has_oil if is_marked => return "That bed has oil in it, so it can't become clay. Even a trace counts, so drill at the mark."
+    :has_oil => return "That bed had oil in it, so it couldn't become clay. Even a trace counts."
   }
 
   "{reason} Press on a bed to change it into {name_of(rock)}."

@@ -1,0 +1,97 @@
+import shading { Vec2, vec2 }
+import test_tabs { BrowserTab, css, wait }
+import ./mapping { open_with_traps, point_at, use_at }
+import ./measures { meter }
+import ./rock { Rock }
+
+test "the mark is where its own bed has the most oil, and the leftmost of two alike" {
+  var strata = Strata(:sand)
+  for rock in [Rock.sand, :limestone] {
+    strata.lay(rock)
+    for x in 0..columns { strata.deposit(x, meter) }
+  }
+
+  _ = strata.release_oil(50, 1, 900)
+  expect site_in(strata, 0) is none
+  for (x, oil) in [(10, 1), (319, 2), (200, 2)] { _ = strata.release_oil(x, 0, oil) }
+  expect site_in(strata, 0) == Site { x: 200, bed: 0 }
+}
+
+const in_lowest_sand = vec2(810, 560)
+
+fn mark_in(tab: BrowserTab) -> Vec2? {
+  if tab.count(css(".mark")) == 0 { return none }
+  box = tab.bounding_box(css(".mark"))
+  vec2(F32(box.x + box.width / 2), F32(box.y + box.height / 2))
+}
+
+fn change_to_clay(tab: BrowserTab, at: Vec2) {
+  tab.click("Clay")
+  use_at(tab, "Change", at, 140ms)
+}
+
+fn note_at(tab: BrowserTab, at: Vec2) -> Text {
+  point_at(tab, at)
+  tab.texts(css(".note"))[0]
+}
+
+test "a mark shows where to drill for the trace that keeps a bed from becoming clay"
+    with test_tabs {
+  set_time_limit(8m)
+  tab = open_with_traps()
+  tab.click("Traps")
+  use_at(tab, "Oil", vec2(628, 334), 0s)
+  wait(15s)
+  use_at(tab, "Well", vec2(628, 334), 0s)
+  wait(1m)
+  expect tab.texts(css("dd"))[2] == "under 1 million barrels" and mark_in(tab) is none
+
+  change_to_clay(tab, in_lowest_sand)
+  expect tab.has_text(css(".title"), "can't become clay")
+    and tab.has_text(css(".title"), "the mark")
+  tab.click("Well")
+  mark = mark_in(tab) else panic("it stays")
+  expect (mark.x - 620).abs() <= 4 and note_at(tab, mark).starts_with("Sand")
+
+  use_at(tab, "Well", mark, 140ms)
+  expect mark_in(tab) is none
+  wait(10s)
+  expect tab.texts(css("dd"))[2] == "0 million barrels"
+  use_at(tab, "Change", in_lowest_sand, 140ms)
+  expect note_at(tab, in_lowest_sand).starts_with("Clay") and mark_in(tab) is none
+}
+
+test "the mark follows the oil, until any press or a new landscape" with test_tabs {
+  set_time_limit(8m)
+  tab = open_with_traps()
+  use_at(tab, "Oil", vec2(780, 540), 500ms)
+  change_to_clay(tab, in_lowest_sand)
+  expect (mark_in(tab) else panic("it's refused")).x > 720
+  wait(10s)
+  expect (mark_in(tab) else panic("it stays")).x < 660
+
+  // Another refusal is a press too.
+  use_at(tab, "Change", vec2(640, 100), 140ms)
+  expect mark_in(tab) is none
+
+  change_to_clay(tab, in_lowest_sand)
+  expect mark_in(tab) is not none
+  for button in ["Traps", "New landscape", "The first sands"] { tab.click(button) }
+  wait(140ms)
+  expect mark_in(tab) is none and not tab.has_text(css(".title"), "mark")
+}
+
+test "the mark goes once its bed is dry, and the advice stops speaking of it" with test_tabs {
+  set_time_limit(8m)
+  tab = open_with_traps()
+
+  // The upper sand has no clay over it, so its oil soon leaks.
+  in_upper_sand = vec2(810, 338)
+  use_at(tab, "Oil", in_upper_sand, 500ms)
+  change_to_clay(tab, in_upper_sand)
+  expect mark_in(tab) is not none
+  wait(8s)
+  expect mark_in(tab) is none
+  expect tab.texts(css(".title p"))[0].starts_with("That bed had oil in it")
+  expect not tab.has_text(css(".title"), "mark")
+}
