@@ -52,6 +52,7 @@ With Change, or 9, a press on a bed turns that whole bed, across the section, in
 - Springs and wells stay where they are, but give and take nothing while their bed is clay.
 - Nothing happens on the salt, the bedrock, the sea or the sky, on a bed that's already that rock, or where a bed with any oil in it would become clay. The advice then says why, in place of any other, until your next press on the section or choice of tool.
 - Even a trace of oil counts. When Change is refused for oil, a red mark shows the middle of that bed where it has the most oil, or the leftmost such place, and the advice mentions it. The mark follows the oil, and stays when you choose a tool. It goes at your next press on the section, with a new landscape, or once the bed is dry.
+- A press of Well anywhere on the mark drills at its very middle, since a trace may drain from no other column.
 
 ### Traps
 A *trap* is the porous rock that oil would fill under one crest, in all the beds that touch, down to its *spill point*, where oil would first get out toward another crest or the open. Clay, salt and the section's edges are walls. A crest that's open to the sea or the air is no trap, and a trap with no way out has no spill point.
@@ -139,7 +140,7 @@ Of the labels (labels.stet), given the room that each takes up:
 - Which traps have labels, what those and the note say, and which trap is pointed at.
 - That the world goes the same with Traps on or off. The code that finds and draws traps can only read the world, and a test runs two pages side by side for 70 million years.
 - That Change takes the bed that the note names and the rock that you last chose, that it acts once for each press, and what the advice says.
-- When the mark comes and goes, and where it's drawn.
+- When the mark comes and goes, where it's drawn, and that Well drills at its middle.
 - That what's laid on a changed bed begins another, and that springs and wells are idle in clay.
 - How much room a label takes up, which the page measures, and that an empty trap's hangs under its crest.
 - That the tools can be read and the advice is clear of the figures, in windows from 280 to 1,280 pixels wide.

@@ -82,6 +82,9 @@ fn use_tool(edit world: World, place: Vec2, view: View) {
     refusal = world.change(body, controls.rock)
     controls.report(refusal)
     if refusal == :has_oil and body is :bed(bed) { mark_oil(world, bed) }
+  } else if controls.tool == :well {
+    aimed = mark.aimed(place, controls.last_marked, world.section, view)
+    world.press(:well, aimed, controls.press_number)
   } else {
     world.press(controls.tool, place, controls.press_number)
   }

@@ -27,6 +27,9 @@ pub var refusal: Refusal? = none
 // The layer that's marked for its oil, until her next press or a new landscape.
 pub var marked: Site? = none
 
+// The mark that her latest press took away, which it may have been aimed at.
+pub var last_marked: Site? = none
+
 // This waits here until the next frame makes it.
 var next_landscape: Landscape? = none
 
@@ -73,7 +76,7 @@ pub fn begin(landscape: Landscape) {
 }
 
 pub fn take_landscape() -> Landscape? {
-  if @next_landscape is not none { @marked = none }
+  if @next_landscape is not none { (@marked, @last_marked) = (none, none) }
   @next_landscape.take()
 }
 
@@ -145,7 +148,8 @@ fn steer(by: Vec2) {
 // Where the tool should be used in this tick, if anywhere.
 pub fn take_press() -> Vec2? {
   if @unused_press is some(at) {
-    (@unused_press, @marked) = (none, none)
+    @unused_press = none
+    @last_marked = @marked.take()
     @press_number += 1
     return at
   }

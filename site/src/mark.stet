@@ -1,7 +1,12 @@
 // The mark shows her where to drill for the oil that kept a bed from becoming clay.
+import shading { Vec2 }
 import ./measures { X, columns }
-import ./section { Site }
+import ./section { Section, Site }
 import ./strata { Strata }
+import ./view { View }
+
+// In pixels, out to the edge that style.css gives it.
+const radius: F32 = 12.5
 
 // The layer of a bed that has the most oil.
 pub fn site_in(strata: Strata, bed: Size) -> Site? {
@@ -24,4 +29,11 @@ pub fn site_in(strata: Strata, bed: Size) -> Site? {
   }
 
   if strata.layer(fullest, bed).oil == 0 { none } else { Site { x: fullest, bed } }
+}
+
+// A trace may only drain from the very column that's marked, which is too narrow to hit by hand. So
+// a place anywhere on the mark counts as its middle.
+pub fn aimed(place: Vec2, marked: Site?, section: Section, view: View) -> Vec2 {
+  middle = section.middle_of(marked else return place)
+  if ((place - middle) * view.scale).length() <= radius { middle } else { place }
 }

@@ -1,4 +1,4 @@
-import shading { Vec2, vec2 }
+import shading { vec2 }
 import test_tabs { BrowserTab, css, wait }
 import ./mapping { open_with_traps, point_at, use_at }
 import ./measures { meter }
@@ -15,6 +15,30 @@ test "the mark is where its own bed has the most oil, and the leftmost of two al
   expect site_in(strata, 0) is none
   for (x, oil) in [(10, 1), (319, 2), (200, 2)] { _ = strata.release_oil(x, 0, oil) }
   expect site_in(strata, 0) == Site { x: 200, bed: 0 }
+}
+
+type Off = Int where -30 <= it <= 30
+
+test "a well that's aimed anywhere on the mark ends in the marked layer, however thin that is" (
+  thicknesses: [u16; 3],
+  right: Off,
+  down: Off,
+) {
+  var section = Section(List.filled(columns, 1500 * meter), :sand)
+  for bed, rock in [Rock.sand, :limestone, :red_sand] {
+    section.strata.lay(rock)
+    for x in 0..columns { section.strata.deposit(x, Int(thicknesses[bed]) + 1) }
+  }
+
+  (site, view) = (Site { x: 100, bed: 1 }, View(vec2(667, 375), 3000))
+  off = vec2(F32(right), F32(down)) / 2.1
+  place = view.to_section(view.to_picture(section.middle_of(site)) + off)
+  if off.length() < 12.4 {
+    expect section.porous_site_near(aimed(place, site, section, view)) == site
+  }
+
+  if off.length() > 12.6 { expect aimed(place, site, section, view) == place }
+  expect aimed(place, none, section, view) == place
 }
 
 const in_lowest_sand = vec2(810, 560)
@@ -53,7 +77,8 @@ test "a mark shows where to drill for the trace that keeps a bed from becoming c
   mark = mark_in(tab) else panic("it stays")
   expect (mark.x - 620).abs() <= 4 and note_at(tab, mark).starts_with("Sand")
 
-  use_at(tab, "Well", mark, 140ms)
+  // Two columns from the mark's middle, a well would get none of it.
+  use_at(tab, "Well", mark + vec2(-8, 4), 140ms)
   expect mark_in(tab) is none
   wait(10s)
   expect tab.texts(css("dd"))[2] == "0 million barrels"

@@ -60,7 +60,8 @@ pub fn Section.body_at(self, place: Vec2) -> Body {
   :open
 }
 
-// The layer that could hold oil which is nearest to a place, straight above or below it.
+// The layer that could hold oil which is nearest to a place, straight above or below it. That goes
+// by tenths of a millimeter, so that the middle of the thinnest layer is still nearest to itself.
 pub fn Section.porous_site_near(self, place: Vec2) -> Site? {
   x = nearest_column(place.x)
   List
@@ -68,7 +69,8 @@ pub fn Section.porous_site_near(self, place: Vec2) -> Site? {
     .filter(site => @strata.layer(x, site.bed).holds_oil())
     .min_by(site => {
       from_middle = (@middle_of(site).y - place.y).abs()
-      (from_middle - meters(@strata.layer(x, site.bed).thickness) / 2).to_int_clamped()
+      outside = from_middle - meters(@strata.layer(x, site.bed).thickness) / 2
+      (outside * F32(10 * meter)).to_int_clamped()
     })
 }
 
