@@ -39,6 +39,7 @@ Porous beds that touch are one reservoir, whatever their rocks, their order or t
 
 A new spring or well replaces any that's within 400 m and in the same bed, and no other. Dig removes every well within 400 m, in any bed.
 - A press has one spring or well, and carries it along as it's dragged, however fast, and from bed to bed. It's a new one at each place on the way, so it replaces those that it passes in their own beds.
+- Wells in one column share a derrick, and each has a collar where its pipe ends.
 
 Any clay at all is drawn at least two pixels thick, in any window, and pointing at it says that it's clay. The line stands on the clay's floor, so it hides a little of what's over it, and it has a pale rim where it stands out of the ground. Where there's no clay, there's no line, and on any slope it keeps within 8 pixels of its own bed, whatever lies over it.
 

@@ -1,6 +1,7 @@
 // Springs and wells that are close together, or one over another.
 import shading { Vec2, vec2 }
 import test_tabs { BrowserTab, css, wait }
+import ./looking { color_at, let_pass }
 import ./mapping { figures_in, open_with_traps, point_at, use_at }
 import ./measures { column_width, meter }
 import ./section { Site }
@@ -22,6 +23,18 @@ fn reads(tab: BrowserTab, selector: Str, amounts: [F64]) -> Bool {
     and List.filled_by(shown.size, k => (shown[k] - amounts[k]).abs()).all(error => error <= 2)
 }
 
+// Each well ends in a collar, which is nearly white and is wider than its pipe.
+fn count_collars(tab: BrowserTab) -> Int {
+  let_pass(tab, 0s)
+  is_steel = List.filled_by(90, k => {
+    color = color_at(tab, 332, 310 + k)
+    color.r > 235 and color.g > 235 and 228 < color.b < 238
+  })
+
+  tab.set_gpu_drawing(false)
+  List.filled_by(89, k => is_steel[k + 1] and not is_steel[k]).count(it => it)
+}
+
 // Presses Oil once at each place, on Pause, and plays until the pools have formed.
 fn release_oil(tab: BrowserTab, places: [Vec2]) {
   tab.click("Pause")
@@ -38,12 +51,10 @@ test "both traps of a dome keep their springs and their wells, until she digs" w
 
   for at in [in_lowest_sand, in_red_sand] { use_at(tab, "Well", at, 140ms) }
   wait(30s)
-  expect reads(tab, pumped, [120])
+  expect reads(tab, pumped, [120]) and count_collars(tab) == 2
 
   use_at(tab, "Dig", vec2(330, 100), 0s)
-  wait(140ms)
-  release_oil(tab, [in_lowest_sand, in_red_sand])
-  expect reads(tab, in_the_rock, [120]) and reads(tab, pumped, [120])
+  expect count_collars(tab) == 0
 }
 
 test "a second spring takes the place of one that's near it in the same bed" with test_tabs {

@@ -41,12 +41,17 @@ pub fn draw(edit pass: RenderPass, world: World, view: View, time: F32) {
   )
 }
 
-// Slugs of oil run up the pipe while the well is pumping.
+// Slugs of oil run up the pipe while the well is pumping. It ends in a collar, so that two wells in
+// one column can be told apart.
 fn Derrick.pipe(self, at: Vec2, length: F32, time: F32) -> Rgba {
+  if at.y > length - 3 {
+    return steel.with_alpha(line(at.x, 5.5) * smoothstep(1, 0, at.y - length))
+  }
+
   slug =
     smoothstep(0.35, 0.3, abs(fract(at.y / 14 + time * 2.5) - 0.5)) * smoothstep(0.05, 0.3, @flow)
   color = steel.mix(crude, max(slug, smoothstep(1.1, 1.9, abs(at.x))))
-  color.with_alpha(line(at.x, 2.2) * smoothstep(1, 0, at.y - length))
+  color.with_alpha(line(at.x, 2.2))
 }
 
 // Here and below, `at` is measured upward.
