@@ -24,6 +24,12 @@ In any window of at least 568 by 320, the title, the advice, the figures and the
 
 The world isn't saved, so a reload loses it, and a new landscape begins without asking.
 
+## Limits
+- **The ring after a window shrinks.** It stays where it was, which may be outside the window, and Space or Enter still uses the tool there. An arrow key brings it back.
+- **Sliding rock may become clay.** Rock that slides onto a younger bed mixes into it, so a dab of clay on the side of a heap can grow to many times what was poured.
+- **Changing a thin clay back.** Only clay is drawn thicker than it is. So once a thin clay is another rock, it may be too thin to point at, and a press there changes the bed next to it or is refused.
+- **A finger gets no note.** A touch always uses the tool, so without a mouse or keys you can't point at a rock or a trap.
+
 ## The rules
 The salt, the sediment and the oil are kept in whole millimeters, in 320 columns.
 
@@ -41,11 +47,11 @@ A new spring or well replaces any that's within 400 m and in the same bed, and n
 - A press has one spring or well, and carries it along as it's dragged, however fast, and from bed to bed. It's a new one at each place on the way, so it replaces those that it passes in their own beds.
 - Wells in one column share a derrick, and each has a collar where its pipe ends.
 
-Any clay at all is drawn at least two pixels thick, in any window, and pointing at it says that it's clay. The line stands on the clay's floor, so it hides a little of what's over it, and it has a pale rim where it stands out of the ground. Where there's no clay, there's no line, and on any slope it keeps within 8 pixels of its own bed, whatever lies over it.
+Any clay at all is drawn at least two pixels thick, in any window, and pointing at it says that it's clay. The line stands on the clay's floor, so it hides a little of what's over it, and it has a pale rim where it stands out of the ground. Where there's no clay, there's no line, and on any slope it keeps within 8 pixels of its own bed, whatever lies over it. In a browser that's zoomed out below 100%, those are the screen's own pixels.
 
 ### Changing a bed
 With Change, or 9, a press on a bed turns that whole bed, across the section, into the rock that you last chose for pouring, which is red sand at first. The button shows that rock's color, and the advice names it.
-- The bed is the one that the note names at that place, even a thin clay. Only clay is drawn thicker than it is, so once a thin clay is another rock, it may be too thin to point at again.
+- The bed is the one that the note names at that place, even a thin clay.
 - One press changes one bed, however long it's held and wherever it's dragged. It works at any pace and on Pause, by mouse, finger or ring.
 - A change moves no rock, no salt and no oil, and no other bed changes its rock. From then on the bed looks, weighs and seals as its new rock does, and the notes and traps follow at once.
 - It stays a bed of its own, even next to one of the same rock. So what the rivers bring or you pour on a changed bed begins another, and so does any of its old rock that's still falling.
@@ -98,7 +104,7 @@ Of the oil in the whole world (world.stet, oilfield.stet and pocket.stet), with 
 
 Of springs and wells (oilfield.stet), given the layer and which press it is:
 - A press of Oil or Well leaves just one spring or well of its own, in that layer, and no other within 400 m in that bed.
-- It leaves every other press's as it was, if that's in another bed or further off. Oil never touches a well, nor Well a spring.
+- It leaves every other press's as it was, if that's in another bed or further off. A new spring changes no well, and a new well no spring.
 
 Of digging (world.stet):
 - A scoop takes no salt. It takes the same bowl out of the rock however many beds that cuts through, or all the rock where there's less.
@@ -156,6 +162,6 @@ session.tests plays drawn sessions from every landscape, at any pace and with th
 A well is a pipe, and takes oil straight out of its layer whatever lies above. Sediment isn't conserved, since rivers and the student bring it and take it away. Columns only move up and down, so a dome never overhangs. Where the only way up out of a pool is through the end of a bed a few centimeters thick, the oil takes minutes to get through.
 
 ## The code
-It's all in site/src. Start with world.stet, which steps everything, and section.stet, which joins the salt to the strata. pool.stet finds the pools that strata.stet levels, and traps.stet finds the traps that picture/trap_map.stet draws. picture/scene.stet draws it from back to front, seam.stet gives thin clay its shape, and app.stet is the page. pocket.stet, enclosure.stet and load.stet never run, and only define the words that the claims use.
+It's all in site/src. Start with world.stet, which steps everything, and section.stet, which joins the salt to the strata. pool.stet finds the pools that strata.stet levels, and traps.stet finds the traps that picture/trap_map.stet draws. picture/scene.stet draws it from back to front, seam.stet gives thin clay its shape, view.stet fits the section between the panels, and app.stet is the page. pocket.stet, enclosure.stet and load.stet never run, and only define the words that the claims use.
 
 The page uses Stet's look, icons, menus, dialog, tooltips and shortcuts. The figures are a few names and values, and not a table, and the view always shows the whole section, so there's nothing to sort, pan or zoom.

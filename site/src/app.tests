@@ -312,6 +312,14 @@ test "the help says what has weight, how it's spread, and what seals" {
   }
 }
 
+test "the help says which wells are replaced, when the rivers stop, and what the mark is" {
+  tab = open_tab("/")
+  tab.click("Help")
+  for words in ["within 400 m in the same bed", "averages 1,660 m or more", "A red mark"] {
+    expect tab.has_text(css(".help"), words)
+  }
+}
+
 test "the world stays paused if she's slow to let go of P" {
   tab = open_tab("/")
   tab.key_down("p")

@@ -62,7 +62,7 @@ view Help() {
       "Change asks “what if this bed were another rock?” Choose a rock, then Change, and press on a "
       "bed. All of it becomes that rock, and keeps its shape and its place. On Pause, changing it back "
       "leaves the world as it was. A bed with even a trace of oil in it can't become clay. A red mark "
-      "then shows where it has the most, so that you can drill there."
+      "then shows where it has the most, until your next press. Press on it with Well to drill there."
     </p>
     <p>
       "The sea's weight is left out, so only rock presses on the salt. Rock is stiff, and spreads its "
