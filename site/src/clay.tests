@@ -138,6 +138,7 @@ test "thin clay shows under a heap and under grass, and none shows on the heap's
     tab.click(rock)
     hold_at(tab, 120, 130, time)
     tab.pointer_up()
+    tab.set_gpu_drawing(false)
     wait(3s)
   }
 
