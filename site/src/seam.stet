@@ -1,7 +1,7 @@
 // Any clay at all is a seal, so clay that's too thin to see is shown as a seam: a line that stands
 // on the clay's floor, and hides a little of what's over it. The picture and the note both go by
 // this, and the rules don't.
-import shading { Vec2, clamp, floor, saturate, vec2 }
+import shading { Vec2, clamp, floor, vec2 }
 import ./measures { X, columns }
 import ./section { Section }
 import ./view { View, meters, nearest_column }
@@ -46,7 +46,11 @@ pub fn offset_of(place: Vec2, view: View, clay_in: fn(X) -> Clay) -> Offset {
     if right.thickness == 0 { to.y = clamp(to.y, from.y - most_drop, from.y + most_drop) }
     along = to - from
     if from.x <= 0 <= to.x { is_under = from.y * to.x > to.y * from.x }
-    away = (from + along * saturate(-from.dot(along) / along.dot(along))).length()
+
+    // Clay that's only in one of the two ends halfway.
+    start: F32 = if left.thickness == 0 { 0.5 } else { 0 }
+    end: F32 = if right.thickness == 0 { 0.5 } else { 1 }
+    away = (from + along * clamp(-from.dot(along) / along.dot(along), start, end)).length()
     if away < distance {
       (distance, squash) = (away, view.scale.y * along.x / along.length())
     }

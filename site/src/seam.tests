@@ -1,4 +1,4 @@
-import shading { saturate, vec2 }
+import shading { saturate }
 import ./measures { meter }
 import ./rock { Rock }
 import ./survey { named_at }
@@ -58,6 +58,15 @@ test "however rough the ground, all clay can be pointed at, and only within 8 pi
   width: Width,
   height: Height,
 ) {
+  check_clay(cores, steepness, width, height)
+}
+
+test "clay on top of a cliff leaves no speck in the sky over clay at its foot" {
+  top = Core { sand: 58226, clay: :thick(0), cover: :nothing }
+  check_clay([top, Core { ..top, sand: 0, clay: :nothing }, Core { ..top, sand: 0 }], 4, 1997, 1290)
+}
+
+fn check_clay(cores: [Core], steepness: Int, width: Int, height: Int) {
   section = section_of(cores, steepness)
   view = View(vec2(F32(width), F32(height)), 2000)
   filled = List.filled_by(cores.size, k => first + k)
