@@ -1,11 +1,12 @@
 // What the advice says about the rivers.
 import shading { vec2 }
 import test_tabs { BrowserTab, css, wait }
+import ./helpers/worlds { hold, run }
 import ./mapping { figures_in, open_with_traps, point_at, use_at }
 import ./measures { X, columns, meter }
 import ./survey { Survey }
 import ./tool { Tool, advice_for, tools }
-import ./world { hold, level_world, run }
+import ./world { level_world }
 
 const full = "The section is full, so the rivers have stopped."
 const pour_advice = "Press and hold to pour. The salt creeps out from under the load."

@@ -1,12 +1,14 @@
 // The Change tool, as she uses it on the page.
 import shading { Vec2, vec2 }
 import test_tabs { BrowserTab, css, open_blank_tab, open_tab, wait }
-import ./changing { lower_clay, lowest_sand, top_limestone, upper_clay, upper_sand }
-import ./clay { open_with_new_clay, pixel_at, stuff_around, world_with_new_clay }
+import ./clay { open_with_new_clay, pixel_at, stuff_around }
+import ./helpers/amounts { is_about }
+import ./helpers/opening {
+  limestone, lower_clay, lowest_sand, red_sand, top_limestone, upper_clay, upper_sand,
+}
+import ./helpers/worlds { world_with_new_clay }
 import ./looking { let_pass, stuff_of, visit_world }
 import ./mapping { figures_in, open_with_traps, point_at, use_at }
-import ./reservoir { limestone, red_sand }
-import ./traps { is_about }
 
 with test_tabs
 

@@ -1,21 +1,19 @@
 // What changing a bed does to the world.
 import shading { vec2 }
-import ./clay { world_with_new_clay }
+import ./helpers/amounts { in_millions, is_about, rock_per_grain, second }
+import ./helpers/opening {
+  km_10, km_3_3, km_8_1, lower_clay, lowest_sand, new_clay, red_sand, top_limestone, upper_clay,
+  upper_sand,
+}
+import ./helpers/worlds {
+  after_a_press, amount_of, hold, next_press, run, the_trap_at, use, world_with_new_clay,
+}
 import ./measures { columns, meter }
-import ./reservoir { after_a_press, km_3_3, red_sand, second, use }
 import ./rock { Rock }
 import ./section { Site }
 import ./tool { Tool }
-import ./traps { is_about, millions, the_trap_at }
-import ./world { World, amount_of, hold, next_press, run }
-
-pub const lowest_sand = 0
-pub const lower_clay = 1
-pub const upper_clay = 4
-pub const upper_sand = 5
-pub const top_limestone = 6
-const km_8_1 = 202
-const km_10 = 250
+import ./traps
+import ./world { World }
 
 fn change(edit world: World, bed: Size, rock: Rock) { expect world.change(:bed(bed), rock) is none }
 
@@ -28,7 +26,7 @@ fn rocks_of(world: World) -> List<Rock> {
 
 fn has_trap(world: World, km: F64, bed: Size, oil: F64, room: F64) -> Bool {
   trap = the_trap_at(world, km, bed)
-  is_about(millions(trap.oil), oil) and is_about(millions(trap.room), room)
+  is_about(in_millions(trap.oil), oil) and is_about(in_millions(trap.room), room)
 }
 
 test "a top bed of clay makes two more traps, and changing it back leaves the world as it was" {
@@ -61,7 +59,7 @@ test "a pool leaks away once its lid is sand" {
   change(edit world, upper_clay, :sand)
   expect traps.find(world.section).map(it => it.crest.site.bed) == List.filled(5, lowest_sand)
   run(edit world, 15 * second)
-  expect is_about(millions(world.section.strata.escaped), 60)
+  expect is_about(in_millions(world.section.strata.escaped), 60)
 }
 
 test "a pool rises to the next lid once its own is limestone" {
@@ -78,7 +76,7 @@ test "once a meter of new clay is sand, the only traps are under the two older c
   var world = world_with_new_clay(0)
   before = traps.find(world.section)
   expect has_trap(world, 3.2, top_limestone, oil: 0, room: 20)
-  change(edit world, top_limestone + 1, :sand)
+  change(edit world, new_clay, :sand)
   expect rocks_of(world)[top_limestone..] == [:limestone, :sand]
   expect traps.find(world.section) == before.filter(it => it.crest.site.bed < upper_clay)
 }
@@ -156,7 +154,7 @@ test "a bed that's been changed back goes on growing as it would have" {
 test "sand that's still falling lands as sand, though its heap has been changed" {
   var world = World(:bare, 1)
   hold(edit world, :pour(:sand), vec2(80, 1500), 2 * second, pace: 0)
-  (landed, falling) = (amount_of(world, :sand), world.pour.grains.size * 2250)
+  (landed, falling) = (amount_of(world, :sand), world.pour.grains.size * rock_per_grain)
   expect landed > 0 and falling > 0
   change(edit world, 0, :ironstone)
 

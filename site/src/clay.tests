@@ -1,18 +1,16 @@
 // Any clay at all is a seal, so any clay at all has to be seen.
 import shading { Vec2, vec2 }
 import test_tabs { BrowserTab, css, open_blank_tab, wait }
+import ./helpers/opening { km_3_3, new_clay, top_limestone }
+import ./helpers/worlds { world_with_new_clay }
 import ./looking { Stuff, hold_at, let_pass, open_world, stuff_of, visit_world }
 import ./mapping { open_with_traps, use_at }
 import ./measures { X, columns }
 import ./section { Site }
 import ./view { meters }
-import ./world { World, run }
+import ./world { World }
 
 with test_tabs
-
-const km_3_3 = 82
-const top_limestone = 6
-const new_clay = 7
 
 // The page, with the rivers stopped a third of a second after the next clay has begun to settle.
 pub fn open_with_new_clay(width: Int, height: Int) -> BrowserTab {
@@ -23,14 +21,6 @@ pub fn open_with_new_clay(width: Int, height: Int) -> BrowserTab {
   wait(333ms)
   tab.click("Rivers")
   tab
-}
-
-// The same world some seconds later, give or take a frame. It says where to look.
-pub fn world_with_new_clay(seconds: Int) -> World {
-  var world = World(:pillows, 1)
-  run(edit world, 760, has_rivers: true)
-  run(edit world, 60 * seconds)
-  world
 }
 
 pub fn pixel_at(world: World, place: Vec2, width: Int, height: Int) -> (Int, Int) {

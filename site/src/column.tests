@@ -1,6 +1,6 @@
 import ./rock { Rock }
 
-pub fn column_of(layers: [(Rock, Size)]) -> Column {
+fn column_of(layers: [(Rock, Size)]) -> Column {
   var column = Column()
   for (rock, thickness) in layers {
     column.begin_bed(rock)

@@ -1,6 +1,7 @@
+import ./helpers/worlds { hold, run }
 import ./rock { Rock }
 import ./section { Site }
-import ./world { World, hold, run }
+import ./world { World }
 
 fn columns_of(kind: Kind, world: World) -> List<Int> {
   find(world.section)

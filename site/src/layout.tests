@@ -2,18 +2,17 @@
 import random
 import shading { vec2 }
 import test_tabs { BoundingBox, BrowserTab, css, wait }
-import ./changing { lower_clay, upper_clay, upper_sand }
+import ./helpers/amounts { second }
+import ./helpers/opening { km_3_3, km_8_1, lower_clay, red_sand, upper_clay, upper_sand }
+import ./helpers/worlds { run }
 import ./mapping { expect_clear_advice, expect_readable_tools, is_inside, open_with_traps, use_at }
 import ./measures { columns, meter }
-import ./reservoir { km_3_3, red_sand, second }
 import ./section { Site }
 import ./tool { tools }
 import ./view { meters }
-import ./world { World, level_world, run }
+import ./world { World, level_world }
 
 with test_tabs
-
-const km_8_1 = 202
 
 fn panels(tab: BrowserTab) -> List<BoundingBox> { tab.bounding_boxes(css(".panel")) }
 

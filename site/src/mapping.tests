@@ -2,15 +2,17 @@
 import shading { Vec2, vec2 }
 import test_tabs { BoundingBox, BrowserTab, TestColor, css, open_blank_tab, open_tab, wait }
 import ./app { has_overlapping_labels, million_years }
-import ./clay { open_with_new_clay, pixel_at, stuff_around, world_with_new_clay }
+import ./clay { open_with_new_clay, pixel_at, stuff_around }
+import ./helpers/amounts { is_about, second }
+import ./helpers/opening { km_3_3, km_6_3, limestone, red_sand }
+import ./helpers/worlds { after_a_press, run, the_trap_at, use, world_with_new_clay }
 import ./looking { color_at, let_pass, stuff_of, visit_world }
 import ./measures { columns }
-import ./reservoir { after_a_press, km_3_3, km_6_3, limestone, red_sand, second, use }
 import ./section { Site }
 import ./tool { tools }
-import ./traps { Trap, is_about, the_trap_at }
+import ./traps { Trap }
 import ./view { meters }
-import ./world { World, run }
+import ./world { World }
 
 with test_tabs
 

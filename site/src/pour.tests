@@ -1,3 +1,4 @@
+import ./helpers/amounts { rock_per_tick }
 import ./measures { X }
 
 type Meters = Int where 0 <= it <= 2000
@@ -15,5 +16,5 @@ test "from any height, and through any depth of water, a pour lands within 1.2 k
   while not pour.grains.is_empty() { pour.step(edit section, ground + depth * meter) }
 
   nearby = section.strata.stacks[max(x - 30, 0)..min(x + 31, columns)]
-  expect nearby.sum(stack => stack.thickness) == 5 * 16 * 2250
+  expect nearby.sum(stack => stack.thickness) == 5 * rock_per_tick
 }

@@ -1,41 +1,22 @@
 // Porous beds that touch are one reservoir. The working is plain, and shares nothing with the code
 // that levels a pool.
 import shading { vec2 }
+import ./helpers/amounts { in_millions, second }
+import ./helpers/opening { km_3_3, km_6_3, limestone, red_sand }
+import ./helpers/sections { lay_bed, seep_for, touching_above }
+import ./helpers/worlds { after_a_press, hold, run, use }
 import ./measures { X, columns, meter }
 import ./oilfield { Oilfield }
 import ./rock { Rock }
 import ./section { Section, Site }
 import ./spray { Spray }
 import ./survey { Survey }
-import ./tool { Tool }
-import ./world { World, hold, run }
+import ./world { World }
 
 // ## The opening landscape
 
-// The first two are beds. The others are columns, named for how far they are from the left edge.
-pub const limestone = 2
-pub const red_sand = 3
-pub const km_3_3 = 82
-pub const km_6_3 = 157
-
-pub const second = 60
-
-pub fn use(edit world: World, tool: Tool, x: X, bed: Size, ticks: Int, has_rivers: Bool = false) {
-  hold(edit world, tool, world.section.middle_of(Site { x, bed }), ticks, has_rivers: has_rivers)
-}
-
-// The world 15 seconds after one press of Oil.
-pub fn after_a_press(x: X, bed: Size, has_rivers: Bool = false) -> World {
-  var world = World(:pillows, 1)
-  use(edit world, :oil, x, bed, 1, has_rivers: has_rivers)
-  run(edit world, 15 * second, has_rivers: has_rivers)
-  world
-}
-
-fn million_barrels(oil: Int) -> F64 { F64(oil) * 50 / 1e6 }
-
-fn million_barrels_in(world: World, bed: Size) -> F64 {
-  million_barrels(world.section.strata.stacks.sum(stack => stack.layers[bed].oil))
+fn millions_in_bed(world: World, bed: Size) -> F64 {
+  in_millions(world.section.strata.stacks.sum(stack => stack.layers[bed].oil))
 }
 
 // The least and the greatest height at which oil meets water within a layer, at 6.3 km.
@@ -56,8 +37,8 @@ fn trap_count(world: World) -> Int {
 
 test "a pool fills the red sand and the limestone to one level, whichever it was released in" {
   world = after_a_press(km_6_3, each(red_sand, limestone))
-  expect million_barrels(world.section.strata.oil()) == 60
-  expect 33 <= million_barrels_in(world, limestone) <= 39
+  expect in_millions(world.section.strata.oil()) == 60
+  expect 33 <= millions_in_bed(world, limestone) <= 39
   expect trap_count(world) == 1
 
   (lowest, highest) = undersides(world.section)
@@ -68,18 +49,18 @@ test "a pool fills the red sand and the limestone to one level, whichever it was
 test "a pool in two beds stays level while the rivers keep the dome rising" {
   world = after_a_press(km_6_3, red_sand, has_rivers: true)
   (lowest, highest) = undersides(world.section)
-  expect highest - lowest <= 5 * meter and million_barrels_in(world, limestone) > 33
+  expect highest - lowest <= 5 * meter and millions_in_bed(world, limestone) > 33
 }
 
 test "a well in the limestone pumps the oil that was released in the red sand" {
   var world = after_a_press(km_6_3, red_sand)
   use(edit world, :well, km_6_3, limestone, 1)
   run(edit world, 30 * second)
-  expect million_barrels(world.section.strata.pumped) > 50
+  expect in_millions(world.section.strata.pumped) > 50
 }
 
 test "a pool that only just reaches the limestone leaves it nearly dry" {
-  expect million_barrels_in(after_a_press(km_3_3, red_sand), limestone) < 1
+  expect millions_in_bed(after_a_press(km_3_3, red_sand), limestone) < 1
 }
 
 test "a trap fills in both of its beds before it spills" {
@@ -87,8 +68,8 @@ test "a trap fills in both of its beds before it spills" {
   use(edit world, :oil, km_3_3, red_sand, 12 * second)
   run(edit world, 30 * second, pace: 5)
   strata = world.section.strata
-  expect million_barrels(strata.released).round() == 240 and strata.escaped == 0
-  expect 140 <= million_barrels(strata.stacks[km_3_3 - 35..=km_3_3 + 35].sum(it => it.oil)) <= 160
+  expect in_millions(strata.released).round() == 240 and strata.escaped == 0
+  expect 140 <= in_millions(strata.stacks[km_3_3 - 35..=km_3_3 + 35].sum(it => it.oil)) <= 160
 }
 
 test "sand that stands far above a pool's underside stays dry, since there's clay between them" {
@@ -101,24 +82,6 @@ test "sand that stands far above a pool's underside stays dry, since there's cla
 }
 
 // ## Drawn reservoirs
-
-// The porous layers that touch one, and whose roofs are higher than `level`.
-pub fn touching_above(section: Section, site: Site, level: Int) -> List<Site> {
-  layers = section.strata.stacks[site.x].layers
-  var sites = [site.x - 1, site.x + 1].filter_map(x => Site { x: try X.of(x), bed: site.bed })
-  if layers[..site.bed].find_last_where(it => it.thickness > 0) is some(bed) {
-    sites.push(Site { x: site.x, bed })
-  }
-
-  if layers[site.bed + 1..].find_where(it => it.thickness > 0) is some(gap) {
-    sites.push(Site { x: site.x, bed: site.bed + 1 + gap })
-  }
-
-  sites.filter(it => {
-    layer = section.strata.layer(it.x, it.bed)
-    layer.thickness > 0 and layer.rock != :clay and section.roof(it.x, it.bed) > level
-  })
-}
 
 // A layer with dry rock that some oil could reach, while staying 5 meters above its own underside.
 // There's none where every pool is level, and fills all that it should.
@@ -151,15 +114,6 @@ fn two_arches() -> Section {
     List.filled_by(columns, x => 10 * meter * max(-(x - 100).abs(), 20 - (x - 150).abs())),
     :clay,
   )
-}
-
-pub fn lay_bed(edit section: Section, rock: Rock, thickness: fn(X) -> Size) {
-  section.strata.lay(rock)
-  for x in 0..columns { section.strata.deposit(x, thickness(x)) }
-}
-
-pub fn seep_for(edit section: Section, steps: Int) {
-  for _ in 0..steps { _ = section.seep() }
 }
 
 // Thicknesses of beds, from a millimeter to 60 meters.
@@ -314,7 +268,7 @@ test "a spring in the thin limestone that she poured under her clay gives all of
 
   use(edit world, :oil, 160, 1, 1)
   run(edit world, 5 * second)
-  expect million_barrels(world.section.strata.oil()) == 60
+  expect in_millions(world.section.strata.oil()) == 60
 }
 
 fn run_field(edit field: Oilfield, edit section: Section, steps: Int) {
@@ -362,7 +316,7 @@ test "a spring in a short bed fills the reservoir that it touches, though all ar
 test "as a well drains a pool, the level rises in both of its beds together" {
   var world = after_a_press(km_6_3, red_sand)
   use(edit world, :well, km_6_3 + each(0, -7), each(limestone, red_sand), 1)
-  while million_barrels_in(world, limestone) > 5 {
+  while millions_in_bed(world, limestone) > 5 {
     run(edit world, 10)
     (lowest, highest) = undersides(world.section)
     expect highest - lowest <= 5 * meter and trap_count(world) == 1
@@ -391,7 +345,7 @@ test "a pool keeps its one label while a well or a hole in its side drains it" (
   before = world.section.strata.oil()
   for _ in 0..100 {
     run(edit world, 12)
-    if million_barrels(world.section.strata.oil()) < 25 { break }
+    if in_millions(world.section.strata.oil()) < 25 { break }
 
     // The salt rises under a hole, and the trap is broken if that brings its top into the open.
     top = List.filled_by(41, k => crest - 20 + k).max_by(it => world.section.roof(it, red_sand))

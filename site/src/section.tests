@@ -1,5 +1,5 @@
 // Level salt under 200 meters of sand.
-pub fn level_section() -> Section {
+fn level_section() -> Section {
   var section = Section(List.filled(columns, 0), :sand)
   for x in 0..columns { section.strata.deposit(x, 200 * meter) }
   section

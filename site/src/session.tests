@@ -1,13 +1,15 @@
 // Plays whole sessions as the page does, and judges each press, tick and step. The working is
 // plain, and uses none of the claims' words, so it doesn't share a slip in those.
 import shading { vec2 }
+import ./helpers/amounts { rock_per_grain }
+import ./helpers/worlds { next_press }
 import ./landscape { Landscape }
 import ./measures { X, columns, meter }
 import ./rock { Rock }
 import ./section { Section, Site }
 import ./strata { Strata }
 import ./tool { Tool }
-import ./world { World, next_press, soaked_world }
+import ./world { World, soaked_world }
 
 // ## Oil
 
@@ -187,7 +189,7 @@ fn checked_tick(edit world: World) {
   world.tick()
   check_that_time_stood_still(before, world)
   expect rock_in(world) - rock_in(before)
-    == 2250 * (before.pour.grains.size - world.pour.grains.size)
+    == rock_per_grain * (before.pour.grains.size - world.pour.grains.size)
   expect world.pour.grains.all(grain => world.section.strata.rock_of(grain.bed) == grain.rock)
 }
 

@@ -1,14 +1,16 @@
 // Judges the traps in drawn rock and in real landscapes, by plain flood fills and by the oil
 // itself. The working shares nothing with the code that finds them.
+import ./helpers/amounts { second }
+import ./helpers/sections { lay_bed, seep_for, touching_above }
+import ./helpers/worlds { run }
 import ./landscape { Landscape }
 import ./measures { X, columns, meter }
 import ./oilfield { Oilfield }
-import ./reservoir { lay_bed, second, seep_for, touching_above }
 import ./rock { Rock }
 import ./section { Section, Site }
 import ./spray { Spray }
 import ./traps { Trap }
-import ./world { World, run, soaked_world }
+import ./world { World, soaked_world }
 
 const million = 20 * meter
 

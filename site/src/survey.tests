@@ -1,8 +1,7 @@
 import shading { vec2 }
+import ./helpers/opening { km_3_3, limestone, red_sand }
+import ./helpers/worlds { after_a_press, hold, run, the_trap_at, world_with_pool }
 import ./measures { columns }
-import ./reservoir { after_a_press, km_3_3, limestone, red_sand }
-import ./traps { the_trap_at }
-import ./world { hold, run, world_with_pool }
 
 test "the figures give the age, the salt, and where the oil has gone" {
   expect figures(World(:pillows, 1)) == [("Age", "22.8 million years"), ("Salt", "6.912 km³")]

@@ -1,33 +1,16 @@
 import shading { vec2 }
+import ./helpers/amounts { in_millions, is_about, is_at, second }
+import ./helpers/opening { km_3_3, km_6_3, limestone, lowest_sand, red_sand, top_limestone }
+import ./helpers/sections { lay_bed }
+import ./helpers/worlds { after_a_press, hold, run, the_trap_at, use }
 import ./measures { meter }
-import ./reservoir { after_a_press, km_3_3, km_6_3, lay_bed, limestone, red_sand, second, use }
 import ./rock { Rock }
-import ./world { World, hold, run }
+import ./world { World }
 
 // ## The opening landscape
 
-const lowest_sand = 0
-const top_limestone = 6
-
-fn is_at(x: Int?, km: F64) -> Bool { x is some(column) and (F64(column) * 0.04 - km).abs() <= 0.2 }
-
-// This is to within 5%, or 2 where that's more.
-pub fn is_about(figure: F64, expected: F64) -> Bool {
-  (figure - expected).abs() <= max(expected * 0.05, 2)
-}
-
-pub fn millions(oil: Int) -> F64 { F64(oil) * 50 / 1e6 }
-
 fn Trap.has(self, oil: F64, of: F64) -> Bool {
-  is_about(millions(@oil), oil) and is_about(millions(@room), of)
-}
-
-fn trap_at(world: World, km: F64, bed: Size) -> Trap? {
-  find(world.section).first_where(it => is_at(it.crest.site.x, km) and it.crest.site.bed == bed)
-}
-
-pub fn the_trap_at(world: World, km: F64, bed: Size) -> Trap {
-  trap_at(world, km, bed) else panic("there's a trap there")
+  is_about(in_millions(@oil), oil) and is_about(in_millions(@room), of)
 }
 
 test "the opening landscape has ten empty traps, under five crests" {
@@ -51,7 +34,7 @@ test "a full trap and the one that it spills into are two, while that one has ro
   run(edit world, 30 * second, pace: 5)
   (full, next) = (the_trap_at(world, 3.3, red_sand), the_trap_at(world, 6.2, red_sand))
   expect full.has(145, of: 145) and is_at(full.spill, 4.5) and next.spill == full.spill
-  expect 80 <= millions(next.oil) <= 95 and is_about(millions(next.room), 200)
+  expect 80 <= in_millions(next.oil) <= 95 and is_about(in_millions(next.room), 200)
 }
 
 test "two full traps are one, until a well drains one of them" {
@@ -69,7 +52,7 @@ test "two full traps are one, until a well drains one of them" {
   run(edit world, 20 * second, pace: 5)
   drained = the_trap_at(world, 6.2, red_sand)
   expect find(world.section).size == 10 and the_trap_at(world, 3.3, red_sand).has(145, of: 145)
-  expect millions(drained.oil) < 15 and is_about(millions(drained.room), 200)
+  expect in_millions(drained.oil) < 15 and is_about(in_millions(drained.room), 200)
 }
 
 test "a trap that's dug open is gone, and those under it and beside it aren't" {
@@ -77,7 +60,7 @@ test "a trap that's dug open is gone, and those under it and beside it aren't" {
   use(edit world, :dig, km_6_3, red_sand, second / 2)
   run(edit world, 15 * second)
   expect find(world.section).count(it => is_at(it.crest.site.x, 6.2)) == 1
-  expect millions(world.section.strata.escaped) > 55
+  expect in_millions(world.section.strata.escaped) > 55
   expect the_trap_at(world, 6.2, lowest_sand).has(0, of: 233)
   expect the_trap_at(world, 3.3, red_sand).has(0, of: 153)
 }
@@ -98,7 +81,7 @@ test "a meter of new clay makes a trap of the top limestone" {
   run(edit world, 760, has_rivers: true)
   run(edit world, 15 * second)
   trap = the_trap_at(world, 3.2, top_limestone)
-  expect 10 <= millions(trap.room) <= 20 and is_at(trap.spill, 4.4)
+  expect 10 <= in_millions(trap.room) <= 20 and is_at(trap.spill, 4.4)
 }
 
 test "at 70 million years there are traps over a weld, and where a bed thins out" {

@@ -1,40 +1,30 @@
 import shading { vec2 }
+import ./helpers/amounts { rock_per_tick }
+import ./helpers/worlds { amount_of, hold, next_press, run, world_with_pool }
 import ./rock { Rock }
 import ./section { Site }
 
-// `pace` is the steps to a tick, which is 0 at Pause, 1 at Play and 5 at Fast.
-pub fn run(edit world: World, ticks: Int, has_rivers: Bool = false, pace: Int = 1) {
-  for _ in 0..ticks {
-    world.tick()
-    for _ in 0..pace { world.step(has_rivers: has_rivers) }
+// A world whose porous beds are full of oil in patches, so that there's oil beside most barriers.
+pub fn soaked_world(landscape: Landscape) -> World {
+  var world = World(landscape, 1)
+  for x in 0..columns {
+    for bed in 0..world.section.strata.bed_count() {
+      if (x / 30 + bed) % 3 != 0 { _ = world.section.strata.release_oil(x, bed, 1000 * meter) }
+    }
   }
+
+  world
 }
 
-// A number for a new press, which no spring or well has.
-pub fn next_press(world: World) -> Int {
-  field = world.oilfield
-  1 + ((field.springs.map(it => it.press) + field.wells.map(it => it.press)).max() else 0)
-}
-
-pub fn hold(
-  edit world: World,
-  tool: Tool,
-  place: Vec2,
-  ticks: Int,
-  has_rivers: Bool = false,
-  pace: Int = 1,
-) {
-  number = next_press(world)
-  for _ in 0..ticks {
-    world.press(tool, place, number)
-    run(edit world, 1, has_rivers: has_rivers, pace: pace)
+// Level salt under beds of these rocks, from the bottom up, which are all as thick.
+pub fn level_world(rocks: [Rock], thickness: Size = 100 * meter) -> World {
+  var world = World(:bare, 1)
+  for rock in rocks {
+    world.section.strata.lay(rock)
+    for x in 0..columns { world.section.strata.deposit(x, thickness) }
   }
-}
 
-pub fn amount_of(world: World, rock: Rock, from: Int = 0, to: Int = columns) -> Int {
-  world.section.strata.stacks[from..to].sum(stack => {
-    stack.layers.sum(layer => if layer.rock == rock { layer.thickness } else { 0 })
-  })
+  world
 }
 
 test "all that's poured lands, even at an end or from underground" {
@@ -47,7 +37,7 @@ test "all that's poured lands, even at an end or from underground" {
   for _ in 0..150 {
     run(edit world, 1, has_rivers: has_rivers)
     if world.sea.is_settling { break }
-    if world.pour.grains.is_empty() { expect amount_of(world, :ironstone) == 10 * 16 * 2250 }
+    if world.pour.grains.is_empty() { expect amount_of(world, :ironstone) == 10 * rock_per_tick }
   }
 
   expect world.pour.grains.is_empty() and world.sea.is_settling == has_rivers
@@ -59,8 +49,9 @@ test "sand that's still falling lands as sand, though she has begun to pour clay
   run(edit world, 30, pace: 0)
   hold(edit world, :pour(:clay), vec2(240, 1500), 60, pace: 0)
   run(edit world, 300, pace: 0)
-  expect [Rock.sand, :clay].map(rock => amount_of(world, rock, to: 160)) == [60 * 16 * 2250, 0]
-  expect [Rock.sand, :clay].map(rock => amount_of(world, rock, from: 160)) == [0, 60 * 16 * 2250]
+  expect [Rock.sand, :clay].map(rock => amount_of(world, rock, to: 160)) == [60 * rock_per_tick, 0]
+  expect [Rock.sand, :clay].map(rock => amount_of(world, rock, from: 160))
+    == [0, 60 * rock_per_tick]
 }
 
 test "changing the rock halfway through a pour lands as much of each, in one bed each" {
@@ -69,7 +60,7 @@ test "changing the rock halfway through a pour lands as much of each, in one bed
   hold(edit world, :pour(:clay), vec2(160, 1500), 60, pace: 0)
   run(edit world, 300, pace: 0)
   (sand, clay) = (amount_of(world, :sand), amount_of(world, :clay))
-  expect sand + clay == 120 * 16 * 2250 and (sand - clay).abs() <= clay / 20
+  expect sand + clay == 120 * rock_per_tick and (sand - clay).abs() <= clay / 20
   expect world.section.strata.bed_count() == 2
 }
 
@@ -85,7 +76,7 @@ test "once her heaps have deepened the sea, what she pours into it still lands w
 
   hold(edit world, :pour(:ironstone), vec2(240, 1500), 20)
   run(edit world, 300)
-  expect amount_of(world, :ironstone, from: 210, to: 271) == 20 * 16 * 2250
+  expect amount_of(world, :ironstone, from: 210, to: 271) == 20 * rock_per_tick
 }
 
 test "the salt leaves the columns that are poured on" {
@@ -164,37 +155,6 @@ test "a drop stays above the salt and below the uppermost clay" {
       expect at.y >= meters(min(world.section.salt.top(x), world.section.salt.top(x + 1)))
     }
   }
-}
-
-// A world with a pool in its lowest bed, over the dome at column 157.
-pub fn world_with_pool(has_rivers: Bool = false) -> World {
-  var world = World(:pillows, 1)
-  hold(edit world, :oil, vec2(157, 900), 1, has_rivers: has_rivers)
-  run(edit world, 400, has_rivers: has_rivers)
-  world
-}
-
-// A world whose porous beds are full of oil in patches, so that there's oil beside most barriers.
-pub fn soaked_world(landscape: Landscape) -> World {
-  var world = World(landscape, 1)
-  for x in 0..columns {
-    for bed in 0..world.section.strata.bed_count() {
-      if (x / 30 + bed) % 3 != 0 { _ = world.section.strata.release_oil(x, bed, 1000 * meter) }
-    }
-  }
-
-  world
-}
-
-// Level salt under beds of these rocks, from the bottom up, which are all as thick.
-pub fn level_world(rocks: [Rock], thickness: Size = 100 * meter) -> World {
-  var world = World(:bare, 1)
-  for rock in rocks {
-    world.section.strata.lay(rock)
-    for x in 0..columns { world.section.strata.deposit(x, thickness) }
-  }
-
-  world
 }
 
 test "a well drains the pool that it ends in, and not one that it stops short of" {
@@ -365,7 +325,7 @@ test "however her pours overlap, each rock lands in the amount that she poured" 
   while not world.pour.grains.is_empty() { world.pour.step(edit world.section, world.sea.level) }
   for rock in Rock.all {
     ticks = helpings.sum(helping => if helping.rock == rock { Int(helping.ticks) } else { 0 })
-    expect amount_of(world, rock) == ticks * 16 * 2250
+    expect amount_of(world, rock) == ticks * rock_per_tick
   }
 
   // Every bed costs time in every frame, so a pour mustn't make more than one.

@@ -1,6 +1,7 @@
+import ../helpers/worlds { run }
 import ../landscape { Landscape }
 import ../measures { meter }
-import ../world { World, run }
+import ../world { World }
 
 // How much salt crosses into column x from its left.
 fn flow_into(x: Int, before: Salt, after: Salt) -> Int {
