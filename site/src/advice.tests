@@ -1,8 +1,8 @@
 // What the advice says about the rivers.
 import shading { vec2 }
 import test_tabs { BrowserTab, css, wait }
+import ./helpers/page { advice_in, note_at, numbers_in, open_page, press_at, two_frames }
 import ./helpers/worlds { hold, run }
-import ./mapping { figures_in, open_with_traps, point_at, use_at }
 import ./measures { X, columns, meter }
 import ./survey { Survey }
 import ./tool { Tool, advice_for, tools }
@@ -11,8 +11,6 @@ import ./world { level_world }
 const full = "The section is full, so the rivers have stopped."
 const pour_advice = "Press and hold to pour. The salt creeps out from under the load."
 
-fn advice(tab: BrowserTab) -> Text { tab.texts(css(".title p"))[0] }
-
 fn run_fast(tab: BrowserTab, time: Duration) {
   tab.click("Fast")
   wait(time)
@@ -20,8 +18,7 @@ fn run_fast(tab: BrowserTab, time: Duration) {
 }
 
 fn open_full() -> BrowserTab {
-  tab = open_with_traps()
-  for button in ["Rivers", "Traps"] { tab.click(button) }
+  tab = open_page([])
   run_fast(tab, 30s)
   tab
 }
@@ -31,8 +28,7 @@ fn ground_at(tab: BrowserTab, x: F32) -> F32 {
   var sky: F32 = 100, rock: F32 = 500
   while rock - sky > 1 {
     middle = ((sky + rock) / 2).round()
-    point_at(tab, vec2(x, middle))
-    if tab.count(css(".note")) == 0 { sky = middle } else { rock = middle }
+    if note_at(tab, vec2(x, middle)) == "" { sky = middle } else { rock = middle }
   }
 
   rock
@@ -40,33 +36,33 @@ fn ground_at(tab: BrowserTab, x: F32) -> F32 {
 
 // The hole is at 8.1 km. Its rim is 600 meters away, where the note gives the depth of its floor.
 fn depth_of_hole(tab: BrowserTab) -> F64 {
-  point_at(tab, vec2(750, ground_at(tab, 810)))
-  figures_in(tab.texts(css(".note")).first() else "0")[0]
+  note = note_at(tab, vec2(750, ground_at(tab, 810)))
+  if note == "" { 0 } else { numbers_in(note)[0] }
 }
 
 test "a hole in a full section stays open, and the advice says why while Rivers is on"
     with test_tabs {
   set_time_limit(8m)
   tab = open_full()
-  use_at(tab, "Red sand", vec2(300, 100), 3s)
+  press_at(tab, vec2(300, 100), tool: "Red sand", held: 3s)
   wait(3s)
-  use_at(tab, "Dig", vec2(810, 100), 2s)
-  expect advice(tab).starts_with(full)
+  press_at(tab, vec2(810, 100), tool: "Dig", held: 2s)
+  expect advice_in(tab).starts_with(full)
   tab.click("Sand")
   run_fast(tab, 1m)
-  expect 250 <= depth_of_hole(tab) <= 330 and advice(tab).starts_with(full)
+  expect 250 <= depth_of_hole(tab) <= 330 and advice_in(tab).starts_with(full)
   tab.click("Rivers")
-  expect advice(tab) == pour_advice
+  expect advice_in(tab) == pour_advice
 }
 
 test "a dig that makes room starts the rivers again, until the section is full" with test_tabs {
   set_time_limit(8m)
   tab = open_full()
-  use_at(tab, "Dig", vec2(810, 100), 2s)
-  expect advice(tab).starts_with("Hold to dig.")
+  press_at(tab, vec2(810, 100), tool: "Dig", held: 2s)
+  expect advice_in(tab).starts_with("Hold to dig.")
   tab.click("Sand")
   run_fast(tab, 1m)
-  expect depth_of_hole(tab) < 100 and advice(tab).starts_with(full)
+  expect depth_of_hole(tab) < 100 and advice_in(tab).starts_with(full)
 }
 
 test "only pouring and Dig say that it's full, with Rivers on and nothing else to say"
@@ -77,9 +73,9 @@ test "only pouring and Dig say that it's full, with Rivers on and nothing else t
     for tool in tools {
       tab.click(tool.label())
       if has_rivers and tool is :pour(_) | :dig {
-        expect advice(tab).starts_with(full)
+        expect advice_in(tab).starts_with(full)
       } else {
-        expect advice(tab) == advice_for(tool, :clay)
+        expect advice_in(tab) == advice_for(tool, :clay)
       }
     }
 
@@ -88,11 +84,11 @@ test "only pouring and Dig say that it's full, with Rivers on and nothing else t
 
   // She changes every bed in the deepest basin into sand, which leaves no trap.
   for button in ["Traps", "Sand"] { tab.click(button) }
-  for y in 200..600 by 8 { use_at(tab, "Change", vec2(810, F32(y)), 70ms) }
-  use_at(tab, "Change", vec2(810, 100), 140ms)
-  expect advice(tab).starts_with("There's no rock to change")
+  for y in 200..600 by 8 { press_at(tab, vec2(810, F32(y)), tool: "Change", held: 70ms) }
+  press_at(tab, vec2(810, 100), tool: "Change", held: two_frames)
+  expect advice_in(tab).starts_with("There's no rock to change")
   tab.click("Dig")
-  expect advice(tab).starts_with("There's no trap here.")
+  expect advice_in(tab).starts_with("There's no trap here.")
 }
 
 data Gesture { digs: Bool, x: X, held: Few, rest: Few, is_paused: Bool, has_rivers: Bool }

@@ -1,21 +1,24 @@
+import shading { vec2 }
 import test_tabs { BrowserTab, css, open_blank_tab, open_tab, wait }
-import ./looking {
-  color_at, core_sample, count_in, hold_at, let_pass, open_world, stuff_at, visit_world,
+import ./helpers/page {
+  begin_landscape, begin_press, buttons_on, figure, has_overlapping_labels, press_at, two_frames,
+  visit_world,
 }
+import ./helpers/pixels { color_at, core_sample, count_in, let_pass, open_drawn, stuff_at }
 import ./tool
 
 with test_tabs
 
 test "a basin shows its beds in the order they were laid, over salt and bedrock" {
   set_time_limit(8m)
-  tab = open_world()
+  tab = open_drawn()
   expect core_sample(tab, 345, 520, 238)
     == [:bedrock, :salt, :sand, :clay, :limestone, :red_sand, :clay, :sand]
 }
 
 test "the sea fills the deepest basin, and woods grow on the hill over a dome" {
   set_time_limit(8m)
-  tab = open_world()
+  tab = open_drawn()
   expect stuff_at(tab, 605, 233) == :water
   expect count_in(tab, :plant, 715, 216, 775, 217) > 4
   expect count_in(tab, :plant, 575, 216, 635, 217) == 0
@@ -26,7 +29,7 @@ test "the sea fills the deepest basin, and woods grow on the hill over a dome" {
 
 test "a dome rises and a basin sinks as the viewer watches" {
   set_time_limit(8m)
-  tab = open_world()
+  tab = open_drawn()
   expect stuff_at(tab, 740, 262) != :salt and stuff_at(tab, 605, 477) == :salt
   tab.click("Fast")
   let_pass(tab, 4s)
@@ -35,7 +38,7 @@ test "a dome rises and a basin sinks as the viewer watches" {
 
 test "the picture comes back after the GPU has been lost" {
   set_time_limit(8m)
-  tab = open_world()
+  tab = open_drawn()
   tab.lose_gpu(missing_for: 3s)
   wait(2500ms)
   expect tab.is_visible("This page needs WebGPU.")
@@ -46,10 +49,11 @@ test "the picture comes back after the GPU has been lost" {
 
 test "poured rock falls from the pointer, and makes a heap even while time is stopped" {
   set_time_limit(8m)
-  tab = open_world()
+  tab = open_drawn()
   tab.click("Pause")
   tab.click("Ironstone")
-  hold_at(tab, 250, 130, 1500ms)
+  begin_press(tab, vec2(250, 130))
+  let_pass(tab, 1500ms)
   expect stuff_at(tab, 250, 145) == :ironstone and stuff_at(tab, 290, 145) != :ironstone
   tab.pointer_up()
   let_pass(tab, 1s)
@@ -64,16 +68,14 @@ test "poured rock falls from the pointer, and makes a heap even while time is st
 
 test "falling sand keeps its color, and makes a heap of sand, while she pours clay" {
   set_time_limit(8m)
-  tab = open_world()
-  tab.click("New landscape")
-  tab.click("Bare salt, all yours")
+  tab = open_drawn()
+  begin_landscape(tab, "Bare salt, all yours")
   tab.click("Pause")
-  tab.click("Sand")
-  hold_at(tab, 240, 140, 860ms)
-  tab.pointer_up()
+  press_at(tab, vec2(240, 140), tool: "Sand", held: 1s)
   tab.press("5")
   let_pass(tab, 360ms)
-  hold_at(tab, 720, 140, 0s)
+  begin_press(tab, vec2(720, 140))
+  let_pass(tab, 0s)
   expect count_in(tab, :sand, 225, 200, 255, 290) > 10
   expect count_in(tab, :clay, 225, 200, 255, 290) == 0
   expect count_in(tab, :clay, 714, 141, 727, 150) > 0
@@ -86,7 +88,7 @@ test "falling sand keeps its color, and makes a heap of sand, while she pours cl
 
 test "the sea lays nothing while the rivers are off" {
   set_time_limit(8m)
-  tab = open_world()
+  tab = open_drawn()
   tab.click("Fast")
   tab.click("Rivers")
   let_pass(tab, 2s)
@@ -98,11 +100,12 @@ test "the sea lays nothing while the rivers are off" {
 
 test "oil rises in drops from a deep layer, and pools over the dome beside it" {
   set_time_limit(8m)
-  tab = open_world()
+  tab = open_drawn()
   tab.click("Rivers")
   tab.click("Oil")
   expect stuff_at(tab, 470, 267) == :sand
-  hold_at(tab, 590, 440, 1s)
+  begin_press(tab, vec2(590, 440))
+  let_pass(tab, 1s)
   tab.pointer_up()
   expect count_in(tab, :oil, 585, 420, 597, 430) > 0
   expect count_in(tab, :spring, 591, 425, 592, 450) > 0
@@ -115,35 +118,39 @@ test "oil rises in drops from a deep layer, and pools over the dome beside it" {
 
 test "oil that has no clay over it spurts out of the ground" {
   set_time_limit(8m)
-  tab = open_world()
+  tab = open_drawn()
   tab.click("Oil")
   expect count_in(tab, :oil, 121, 208, 140, 222) == 0
-  hold_at(tab, 130, 255, 1500ms)
+  begin_press(tab, vec2(130, 255))
+  let_pass(tab, 1500ms)
   expect count_in(tab, :oil, 121, 208, 140, 222) > 2
 }
 
 test "a well has a pipe and a derrick, and its flare only burns once it finds oil" {
   set_time_limit(8m)
-  tab = open_world()
+  tab = open_drawn()
   tab.click("Rivers")
   tab.click("Well")
-  hold_at(tab, 252, 318, 2s)
+  begin_press(tab, vec2(252, 318))
+  let_pass(tab, 2s)
   tab.pointer_up()
   expect color_at(tab, 252, 292).g > 215 and stuff_at(tab, 258, 292) != :other
   expect color_at(tab, 259, 222).r > 190 and color_at(tab, 259, 222).g < 90
   expect color_at(tab, 252, 187).r < 200
   tab.click("Oil")
-  hold_at(tab, 252, 318, 2s)
+  begin_press(tab, vec2(252, 318))
+  let_pass(tab, 2s)
   expect color_at(tab, 252, 187).r > 235
 }
 
 test "digging throws up spoil, and uncovers the salt" {
   set_time_limit(8m)
-  tab = open_world()
+  tab = open_drawn()
   tab.click("Pause")
   tab.click("Dig")
   expect count_in(tab, :clay, 720, 190, 770, 205) == 0
-  hold_at(tab, 745, 200, 150ms)
+  begin_press(tab, vec2(745, 200))
+  let_pass(tab, 150ms)
   expect count_in(tab, :clay, 720, 190, 770, 205) > 0
   let_pass(tab, 3s)
   tab.pointer_up()
@@ -153,14 +160,15 @@ test "digging throws up spoil, and uncovers the salt" {
 
 test "digging bares the salt under the sea, and the rivers stay on and fill the hole" {
   set_time_limit(8m)
-  tab = open_world()
+  tab = open_drawn()
   tab.click("Dig")
-  hold_at(tab, 246, 300, 6s)
+  begin_press(tab, vec2(246, 300))
+  let_pass(tab, 6s)
   expect core_sample(tab, 246, 400, 235) == [:salt, :water]
   expect tab.texts(css("dd"))[1] == "6.912 km³"
   tab.pointer_up()
   let_pass(tab, 5s)
-  expect tab.texts(css("[aria-pressed=true]")) == ["Dig", "Play", "Rivers"]
+  expect buttons_on(tab) == ["Dig", "Play", "Rivers"]
   expect core_sample(tab, 246, 400, 235)[..2] == [:salt, :limestone]
 }
 
@@ -173,10 +181,9 @@ fn tail_side(tab: BrowserTab, x: Int, y: Int) -> Int {
 
 test "the pressure shows warm under a heap and cool in a dome, with arrows that lead away" {
   set_time_limit(8m)
-  tab = open_world()
+  tab = open_drawn()
   tab.click("Pause")
-  hold_at(tab, 250, 130, 1500ms)
-  tab.pointer_up()
+  press_at(tab, vec2(250, 130), held: 1640ms)
   tab.click("Pressure")
   let_pass(tab, 1s)
   (under_heap, in_dome) = (color_at(tab, 250, 425), color_at(tab, 745, 365))
@@ -186,7 +193,7 @@ test "the pressure shows warm under a heap and cool in a dome, with arrows that 
 
 test "the figures, the labels and the note under the pointer can be read" {
   set_time_limit(8m)
-  tab = open_world()
+  tab = open_drawn()
   expect tab.texts(css("dt")) == ["Age", "Salt"]
   expect tab.texts(css("dd")) == ["22.9 million years", "6.912 km³"]
   expect tab.texts(css(".label")) == ["Salt dome", "Salt dome"]
@@ -199,9 +206,7 @@ test "the figures, the labels and the note under the pointer can be read" {
   let_pass(tab, 0s)
   expect tab.texts(css(".note"))[0].starts_with("Red sand, 45")
 
-  tab.click("Oil")
-  hold_at(tab, 470, 267, 0s)
-  tab.pointer_up()
+  press_at(tab, vec2(470, 267), tool: "Oil", held: two_frames)
   tab.click("Fast")
   let_pass(tab, 4s)
   expect tab.texts(css("dd"))[1..] == ["6.912 km³", "62 million barrels"]
@@ -209,30 +214,17 @@ test "the figures, the labels and the note under the pointer can be read" {
     == ["Oil trap", "Salt dome", "Salt dome", "Salt has run out"]
 }
 
-pub fn has_overlapping_labels(tab: BrowserTab) -> Bool {
-  boxes = tab.bounding_boxes(css(".label"))
-  for k, box in boxes {
-    if boxes[..k].any(other => other.overlaps(box)) { return true }
-  }
-
-  false
-}
-
-pub fn million_years(tab: BrowserTab) -> F64 {
-  tab.texts(css("dd"))[0].cut(' ').0.to_float() else panic("the age is a number")
-}
-
 test "no labels overlap in 60 million years, and the basin at the right edge keeps one" {
   set_time_limit(8m)
   (width, height) = each((1280, 720), (390, 800))
-  tab = open_world()
+  tab = open_drawn()
   tab.set_gpu_drawing(false)
   tab.resize(width, height)
   tab.click("Fast")
-  while million_years(tab) < 60 {
+  while figure(tab, "Age") < 60 {
     wait(200ms)
     expect not has_overlapping_labels(tab)
-    if 54.5 < million_years(tab) < 55.5 {
+    if 54.5 < figure(tab, "Age") < 55.5 {
       welds = tab.bounding_boxes(css(".label", text: "Salt has run out"))
       expect welds.count(box => box.x + box.width > F64(width) * 0.95) == 1
     }
@@ -241,49 +233,47 @@ test "no labels overlap in 60 million years, and the basin at the right edge kee
 
 test "no labels of any kinds overlap in any window, even while the GPU is away" {
   set_time_limit(8m)
-  tab = open_world()
+  tab = open_drawn()
   tab.click("Oil")
-  for (x, y) in [(470, 267), (470, 240), (745, 262), (246, 330)] {
-    hold_at(tab, x, y, 0s)
-    tab.pointer_up()
+  for at in [vec2(470, 267), vec2(470, 240), vec2(745, 262), vec2(246, 330)] {
+    press_at(tab, at, held: two_frames)
   }
 
-  tab.set_gpu_drawing(false)
   tab.click("Fast")
-  while million_years(tab) < 54 { wait(500ms) }
+  while figure(tab, "Age") < 54 { wait(500ms) }
   tab.click("Pause")
   for kind in [".trap", ".dome", ".weld"] { expect tab.count(css(".label{kind}")) >= 2 }
 
   // On a phone these labels come close, but none is in another's way.
   with_room = tab.texts(css(".label"))
   tab.resize(390, 800)
-  wait(140ms)
+  wait(two_frames)
   expect tab.texts(css(".label")) == with_room
 
   for width in [200, 320, 390, 759, 760, 1280, 2560] {
     for height in [90, 150, 240, 400, 800] {
       tab.resize(width, height)
-      wait(140ms)
+      wait(two_frames)
       expect not has_overlapping_labels(tab)
     }
   }
 
   tab.lose_gpu(missing_for: 1m)
   tab.resize(800, 800)
-  wait(140ms)
+  wait(two_frames)
   expect not has_overlapping_labels(tab)
 }
 
 test "on bare salt, nothing happens until the student pours" {
   set_time_limit(8m)
-  tab = open_world()
-  tab.click("New landscape")
-  tab.click("Bare salt, all yours")
+  tab = open_drawn()
+  begin_landscape(tab, "Bare salt, all yours")
   let_pass(tab, 1s)
   expect core_sample(tab, 605, 520, 350) == [:bedrock, :salt] and stuff_at(tab, 605, 359) == :water
   expect tab.texts(css("dd")) == ["0.3 million years", "6.912 km³"]
   expect tab.count(css(".label")) == 0
-  hold_at(tab, 605, 200, 3s)
+  begin_press(tab, vec2(605, 200))
+  let_pass(tab, 3s)
   expect stuff_at(tab, 605, 385) == :red_sand
 }
 
@@ -292,7 +282,7 @@ test "the keys choose tools and open the help" {
   tab.press("7")
   tab.press("p")
   tab.press("r")
-  expect tab.texts(css("[aria-pressed=true]")) == ["Oil", "Pause"]
+  expect buttons_on(tab) == ["Oil", "Pause"]
   tab.resize(800, 400)
   tab.press("?")
   expect tab.is_visible("How it works") and tab.bounding_box(css("h2")).y > 0
@@ -325,7 +315,7 @@ test "the world stays paused if she's slow to let go of P" {
   tab.key_down("p")
   tab.key_repeat("p")
   tab.key_up("p")
-  expect tab.texts(css("[aria-pressed=true]")) == ["Red sand", "Pause", "Rivers"]
+  expect buttons_on(tab) == ["Red sand", "Pause", "Rivers"]
 }
 
 test "every shortcut acts once, however long its key is held" {
@@ -347,7 +337,7 @@ test "every shortcut acts once, however long its key is held" {
 
 test "with only a keyboard, she can find out what a rock is, and release oil into it" {
   set_time_limit(8m)
-  tab = open_world()
+  tab = open_drawn()
   tab.set_gpu_drawing(false)
   tab.press("7")
   tab.press("tab")
@@ -355,11 +345,11 @@ test "with only a keyboard, she can find out what a rock is, and release oil int
     for _ in 0..3 { tab.press(key) }
   }
 
-  wait(140ms)
+  wait(two_frames)
   expect tab.texts(css(".note")).any(note => note.starts_with("Sand, "))
   tab.press("space")
   wait(5s)
-  expect million_barrels(tab) == 60
+  expect figure(tab, "Oil in the rock") == 60
 }
 
 test "every tool does the same from the keys as from the mouse" {
@@ -390,19 +380,19 @@ test "every tool does the same from the keys as from the mouse" {
 
 test "a tool that's held by a key is let go when the focus leaves the section" {
   set_time_limit(8m)
-  tab = open_world()
+  tab = open_drawn()
   tab.set_gpu_drawing(false)
   for key in ["7", "tab", "up", "up", "up"] { tab.press(key) }
   tab.key_down("space")
   wait(1s)
   tab.press("tab")
   wait(6s)
-  expect 73 <= million_barrels(tab) <= 77
+  expect 73 <= figure(tab, "Oil in the rock") <= 77
 }
 
 test "after the mouse has been used, a key first shows the ring, which stays in the window" {
   set_time_limit(8m)
-  tab = open_world()
+  tab = open_drawn()
   tab.set_gpu_drawing(false)
   tab.click("Oil")
   tab.focus(css("canvas"))
@@ -434,7 +424,8 @@ test "on a phone, the tools fit and a finger pours" {
   expect count_in(tab, :red_sand, 97, 384, 104, 400) > 3
 }
 
-// Oil is chosen, and (590, 440) is in the lowest sand.
+// Oil is chosen, and (590, 440) is in the lowest sand. A spring there gives 15 million barrels a
+// second while it's held, and for four seconds afterward.
 fn open_touch_screen() -> BrowserTab {
   tab = open_blank_tab()
   tab.add_touch_screen()
@@ -444,11 +435,6 @@ fn open_touch_screen() -> BrowserTab {
   tab
 }
 
-// A spring gives 15 million barrels a second while it's held, and for four seconds afterward.
-fn million_barrels(tab: BrowserTab) -> Int {
-  tab.texts(css("dd"))[2].cut(' ').0.to_int() else panic("the oil is a number")
-}
-
 test "a finger goes on using its tool when another brushes the screen" {
   set_time_limit(8m)
   tab = open_touch_screen()
@@ -456,7 +442,7 @@ test "a finger goes on using its tool when another brushes the screen" {
   tab.finger_down(css("canvas"), 595, 440, finger: 2)
   tab.finger_up(finger: 2)
   wait(6s)
-  expect 88 <= million_barrels(tab) <= 92
+  expect 88 <= figure(tab, "Oil in the rock") <= 92
 }
 
 test "the tool follows the first finger alone, whether a second rests, moves or lifts" {
@@ -473,15 +459,14 @@ test "the tool follows the first finger alone, whether a second rests, moves or 
   tab.finger_up()
   wait(5s)
   expect tab.texts(css("dt")) == ["Age", "Salt", "Oil in the rock"]
-  expect 73 <= million_barrels(tab) <= 77
+  expect 73 <= figure(tab, "Oil in the rock") <= 77
 }
 
 test "once the basins are full, the page suggests releasing oil" {
   set_time_limit(8m)
-  tab = open_world()
+  tab = open_drawn()
   expect tab.has_text(css(".title"), "Press and hold to pour.")
-  tab.click("New landscape")
-  tab.click("Old salt walls")
+  begin_landscape(tab, "Old salt walls")
   tab.click("Fast")
   let_pass(tab, 2s)
   expect tab.has_text(css(".title"), "Try releasing oil")

@@ -4,8 +4,9 @@ import shading { vec2 }
 import test_tabs { BoundingBox, BrowserTab, css, wait }
 import ./helpers/amounts { second }
 import ./helpers/opening { km_3_3, km_8_1, lower_clay, red_sand, upper_clay, upper_sand }
+import ./helpers/page { expect_clear_advice, expect_readable_tools, is_inside, open_page, press_at }
+import ./helpers/pixels { Spot, pixel_of }
 import ./helpers/worlds { run }
-import ./mapping { expect_clear_advice, expect_readable_tools, is_inside, open_with_traps, use_at }
 import ./measures { columns, meter }
 import ./section { Site }
 import ./tool { tools }
@@ -30,26 +31,21 @@ fn expect_clear(tab: BrowserTab, boxes: [BoundingBox]) {
   for panel in panels(tab) { expect not boxes.any(box => box.overlaps(panel)) }
 }
 
-fn press_layer(tab: BrowserTab, tool: Str, world: World, site: Site, width: Int, height: Int) {
-  at = world.view(vec2(F32(width), F32(height))).to_picture(world.section.middle_of(site))
-  use_at(tab, tool, at, 70ms)
-}
-
 test "on a phone held sideways, nothing covers the salt, the beds or the labels" {
   set_time_limit(8m)
   (width, height) = each((667, 375), (568, 320), (844, 390))
-  tab = open_with_traps(width: width, height: height)
+  tab = open_page(["Rivers", "Traps"], width: width, height: height)
 
   // This keeps up with the page's world, give or take a few frames.
   var world = World(:pillows, 1)
-  pool = Site { x: km_3_3, bed: red_sand }
-  for site in [pool, Site { x: km_8_1, bed: upper_sand }] {
-    press_layer(tab, "Oil", world, site, width, height)
+  pool = Spot.layer(km_3_3, red_sand)
+  for spot in [pool, :layer(km_8_1, upper_sand)] {
+    press_at(tab, pixel_of(world, spot, width, height), tool: "Oil", held: 70ms)
   }
 
   wait(15s)
   run(edit world, 15 * second)
-  press_layer(tab, "Well", world, pool, width, height)
+  press_at(tab, pixel_of(world, pool, width, height), tool: "Well", held: 70ms)
   wait(5s)
   run(edit world, 5 * second)
   expect tab.count(css("dd")) == 5 and is_inside(tab, "dt, dd", width, height)
@@ -75,14 +71,16 @@ test "on a phone held sideways, nothing covers the salt, the beds or the labels"
 
 // The page with the longest advice and the widest five figures that it has.
 fn open_crowded() -> BrowserTab {
-  tab = open_with_traps()
+  tab = open_page(["Rivers", "Traps"])
   world = World(:pillows, 1)
-  press_layer(tab, "Oil", world, Site { x: km_8_1, bed: upper_sand }, 1280, 720)
-  press_layer(tab, "Well", world, Site { x: km_8_1, bed: upper_sand }, 1280, 720)
+  for tool in ["Oil", "Well"] {
+    press_at(tab, pixel_of(world, :layer(km_8_1, upper_sand)), tool: tool, held: 70ms)
+  }
+
   while tab.count(css("dd")) < 5 { wait(70ms) }
   for button in ["Pause", "Limestone"] { tab.click(button) }
   for bed in [lower_clay, upper_clay] {
-    press_layer(tab, "Change", world, Site { x: km_3_3, bed }, 1280, 720)
+    press_at(tab, pixel_of(world, :layer(km_3_3, bed)), tool: "Change", held: 70ms)
   }
 
   wait(70ms)

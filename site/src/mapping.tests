@@ -1,12 +1,15 @@
 // The Traps switch, and what the page shows while it's on.
-import shading { Vec2, vec2 }
+import shading { Vec2, floor, vec2 }
 import test_tabs { BoundingBox, BrowserTab, TestColor, css, open_blank_tab, open_tab, wait }
-import ./app { has_overlapping_labels, million_years }
-import ./clay { open_with_new_clay, pixel_at, stuff_around }
 import ./helpers/amounts { is_about, second }
 import ./helpers/opening { km_3_3, km_6_3, limestone, red_sand }
+import ./helpers/page {
+  begin_landscape, buttons_on, expect_clear_advice, expect_readable_tools, figure,
+  has_overlapping_labels, is_inside, numbers_in, open_page, open_with_new_clay, point_at, press_at,
+  two_frames, visit_world,
+}
+import ./helpers/pixels { color_at, let_pass, pixel_of, stuff_around, stuff_of }
 import ./helpers/worlds { after_a_press, run, the_trap_at, use, world_with_new_clay }
-import ./looking { color_at, let_pass, stuff_of, visit_world }
 import ./measures { columns }
 import ./section { Site }
 import ./tool { tools }
@@ -16,58 +19,14 @@ import ./world { World }
 
 with test_tabs
 
-// A new page, with Rivers turned off and Traps turned on at once.
-pub fn open_with_traps(width: Int = 1280, height: Int = 720) -> BrowserTab {
-  tab = open_blank_tab()
-  visit_world(tab)
-  tab.resize(width, height)
-  tab.click("Rivers")
-  tab.click("Traps")
-  wait(140ms)
-  tab
-}
-
-pub fn point_at(tab: BrowserTab, at: Vec2) {
-  tab.point_at(css("canvas"), F64(at.x), F64(at.y))
-  wait(140ms)
-}
-
-pub fn use_at(tab: BrowserTab, tool: Str, at: Vec2, time: Duration) {
-  tab.click(tool)
-  tab.point_at(css("canvas"), F64(at.x), F64(at.y))
-  tab.pointer_down()
-  wait(time)
-  tab.pointer_up()
-}
-
-// Where the middle of a layer is in the opening picture.
-fn place_of(x: Int, bed: Size) -> Vec2 {
-  world = World(:pillows, 1)
-  world.view(vec2(1280, 720)).to_picture(world.section.middle_of(Site { x, bed }))
-}
-
-pub fn figures_in(text: Str) -> List<F64> {
-  text.words().list().filter_map(word => word.to_float())
-}
-
-pub fn is_inside(tab: BrowserTab, selector: Str, width: Int, height: Int) -> Bool {
-  tab.bounding_boxes(css(selector)).all(box => {
-    box.x >= 0
-      and box.y >= 0
-      and box.x + box.width <= F64(width)
-      and box.y + box.height <= F64(height)
-  })
-}
-
 test "Traps starts off, has the key T, and leaves the other switches and the tool alone" {
   tab = open_tab("/")
   expect tab.attribute("Traps", "aria-pressed") == "false"
   tab.press("s")
   tab.press("t")
-  expect tab.texts(css("[aria-pressed=true]"))
-    == ["Red sand", "Play", "Rivers", "Pressure", "Traps"]
+  expect buttons_on(tab) == ["Red sand", "Play", "Rivers", "Pressure", "Traps"]
   tab.click("Traps")
-  expect tab.texts(css("[aria-pressed=true]")) == ["Red sand", "Play", "Rivers", "Pressure"]
+  expect buttons_on(tab) == ["Red sand", "Play", "Rivers", "Pressure"]
 }
 
 test "the help explains traps and spill points, and gives the key" {
@@ -86,26 +45,9 @@ test "every button fits a narrow window, and no switch's name runs over its butt
   }
 }
 
-// Every button is in the window, with its name inside it and clear of the next one's.
-pub fn expect_readable_tools(tab: BrowserTab, width: Int, height: Int) {
-  expect is_inside(tab, "button", width, height)
-  (buttons, names) =
-    (tab.bounding_boxes(css(".tools button")), tab.bounding_boxes(css(".tools span")))
-  expect names.size == 9
-  for k, name in names {
-    expect buttons[k].x <= name.x and name.x + name.width <= buttons[k].x + buttons[k].width
-    spaced = BoundingBox { ..name, x: name.x - 5, width: name.width + 10 }
-    expect not names[..k].any(other => other.overlaps(spaced))
-  }
-}
-
-pub fn expect_clear_advice(tab: BrowserTab) {
-  expect not tab.bounding_box(css(".title")).overlaps(tab.bounding_box(css(".figures")))
-}
-
 test "the nine tools can be read in any window, and no tool's advice overlaps the figures" {
   set_time_limit(8m)
-  tab = open_with_traps()
+  tab = open_page(["Rivers", "Traps"])
   for width in [280, 320, 419, 420, 759, 760, 899, 900, 1280] {
     tab.resize(width, 600)
     for key in 1..=9 {
@@ -118,9 +60,8 @@ test "the nine tools can be read in any window, and no tool's advice overlaps th
 
   // This is the longest advice. The tools still lie over the bedrock, which is the last 180 pixels.
   tab.resize(280, 600)
-  tab.click("New landscape")
-  tab.click("Bare salt, all yours")
-  wait(140ms)
+  begin_landscape(tab, "Bare salt, all yours")
+  wait(two_frames)
   expect tab.has_text(css(".title"), "no trap")
   expect_clear_advice(tab)
   expect tab.bounding_box(css(".tools")).y >= 440
@@ -128,34 +69,33 @@ test "the nine tools can be read in any window, and no tool's advice overlaps th
 
 test "the note tells of a trap under the mouse or the ring, and only while Traps is on" {
   set_time_limit(8m)
-  tab = open_with_traps()
-  use_at(tab, "Oil", place_of(km_3_3, red_sand), 0s)
+  tab = open_page(["Rivers", "Traps"])
+  press_at(tab, pixel_of(World(:pillows, 1), :layer(km_3_3, red_sand)), tool: "Oil")
   wait(15s)
   expect tab.texts(css(".note span")) == ["Trap: 60 of 146 million barrels, 88 m tall"]
 
   // The ring begins in the middle of the window, which is in the salt.
   for key in ["right", "left"] { tab.press_in(css("canvas"), key) }
-  wait(140ms)
+  wait(two_frames)
   expect tab.count(css(".note")) == 1 and tab.count(css(".note span")) == 0
   for _ in 0..5 { tab.press("up") }
-  wait(140ms)
+  wait(two_frames)
   expect tab.texts(css(".note span")).any(line => line.starts_with("Trap: 0 of 20"))
   tab.press("t")
-  wait(140ms)
+  wait(two_frames)
   expect tab.count(css(".note")) == 1 and tab.count(css(".note span")) == 0
 }
 
 test "on bare salt the advice says that there's no trap, until she seals some sand" {
   set_time_limit(8m)
-  tab = open_with_traps()
+  tab = open_page(["Rivers", "Traps"])
   expect not tab.has_text(css(".title"), "no trap")
-  tab.click("New landscape")
-  tab.click("Bare salt, all yours")
+  begin_landscape(tab, "Bare salt, all yours")
   tab.click("Pause")
   for (rock, time) in [("Sand", 2s), ("Clay", 6s)] {
-    wait(140ms)
+    wait(two_frames)
     expect tab.has_text(css(".title"), "There's no trap here. A trap needs porous rock under clay.")
-    use_at(tab, rock, vec2(640, 300), time)
+    press_at(tab, vec2(640, 300), tool: rock, held: time)
     wait(4s)
   }
 
@@ -165,7 +105,7 @@ test "on bare salt the advice says that there's no trap, until she seals some sa
   expect line.starts_with("Trap: 0 of ") and line.ends_with(" m tall, sealed all round")
 
   // The pour may be a frame short of its two seconds.
-  expect is_about(figures_in(line)[1], 216)
+  expect is_about(numbers_in(line)[1], 216)
 
   tab.resize(280, 500)
   point_at(tab, vec2(140, 293))
@@ -178,7 +118,7 @@ test "on bare salt the advice says that there's no trap, until she seals some sa
 fn labels_of(tab: BrowserTab, kind: Str) -> List<List<F64>> {
   boxes = tab.bounding_boxes(css(".label.{kind}"))
   List.filled_by(boxes.size, k => {
-    figures_in(tab.texts(css(".label.{kind}"))[k]) + [(boxes[k].x + boxes[k].width / 2) / 100]
+    numbers_in(tab.texts(css(".label.{kind}"))[k]) + [(boxes[k].x + boxes[k].width / 2) / 100]
   })
 }
 
@@ -190,7 +130,7 @@ fn reads(label: [F64], figures: [F64], km: F64) -> Bool {
 
 test "of the ten empty traps that the page opens with, the five largest have labels" {
   set_time_limit(8m)
-  tab = open_with_traps()
+  tab = open_page(["Rivers", "Traps"])
   tab.click("Pause")
   shown = labels_of(tab, "empty_trap")
   expect shown.size == 5 and tab.count(css(".label")) == 7
@@ -201,25 +141,25 @@ test "of the ten empty traps that the page opens with, the five largest have lab
 
 test "a trap's figures take the place of its old label, until she presses T" {
   set_time_limit(8m)
-  tab = open_with_traps()
-  use_at(tab, "Oil", place_of(km_3_3, red_sand), 0s)
+  tab = open_page(["Rivers", "Traps"])
+  press_at(tab, pixel_of(World(:pillows, 1), :layer(km_3_3, red_sand)), tool: "Oil")
   wait(15s)
   expect tab.texts(css(".label.oily_trap")) == ["60 of 146 million barrels"]
   expect reads(labels_of(tab, "oily_trap")[0], [60, 146], 3.3)
   expect not tab.texts(css(".label")).has("Oil trap")
   tab.press("t")
-  wait(140ms)
+  wait(two_frames)
   expect tab.texts(css(".label")).sorted() == ["Oil trap", "Salt dome", "Salt dome"]
 }
 
 test "two full traps have one label, and two again once a well has drained one" {
   set_time_limit(8m)
-  tab = open_with_traps()
-  use_at(tab, "Oil", place_of(km_6_3, red_sand), 22s)
+  tab = open_page(["Rivers", "Traps"])
+  press_at(tab, pixel_of(World(:pillows, 1), :layer(km_6_3, red_sand)), tool: "Oil", held: 22s)
   tab.click("Fast")
   wait(30s)
   expect labels_of(tab, "oily_trap") is [both] and reads(both, [390, 430], 6.2)
-  use_at(tab, "Well", place_of(km_6_3, limestone), 0s)
+  press_at(tab, pixel_of(World(:pillows, 1), :layer(km_6_3, limestone)), tool: "Well")
   wait(20s)
   expect labels_of(tab, "oily_trap") is [full, drained]
     and reads(full, [145, 145], 3.3)
@@ -233,12 +173,12 @@ test "an empty trap's label hangs under its crest, clear of the oil in the trap 
   use(edit world, :oil, km_6_3, red_sand, 22 * second)
   run(edit world, 30 * second, pace: 5)
   (empty, full) = (the_trap_at(world, 6.2, 0), the_trap_at(world, 6.2, red_sand))
-  crest = picture_of(world, empty.crest.site.x, empty.crest.roof)
-  top = picture_of(world, full.crest.site.x, full.crest.roof)
-  under_the_oil = picture_of(world, km_6_3, world.section.roof(km_6_3, limestone - 1))
+  crest = pixel_of(world, :height(empty.crest.site.x, empty.crest.roof))
+  top = pixel_of(world, :height(full.crest.site.x, full.crest.roof))
+  under_the_oil = pixel_of(world, :height(km_6_3, world.section.roof(km_6_3, limestone - 1)))
 
-  tab = open_with_traps()
-  use_at(tab, "Oil", place_of(km_6_3, red_sand), 22s)
+  tab = open_page(["Rivers", "Traps"])
+  press_at(tab, pixel_of(World(:pillows, 1), :layer(km_6_3, red_sand)), tool: "Oil", held: 22s)
   tab.click("Fast")
   wait(30s)
   tab.click("Pause")
@@ -268,10 +208,9 @@ test "an empty trap's label hangs under its crest, clear of the oil in the trap 
 test "in 70 million years, no labels overlap or leave the window" {
   set_time_limit(8m)
   (width, height) = each((1280, 720), (390, 800))
-  tab = open_with_traps(width: width, height: height)
-  tab.click("Rivers")
+  tab = open_page(["Traps"], width: width, height: height)
   tab.click("Fast")
-  while million_years(tab) < 70 {
+  while figure(tab, "Age") < 70 {
     wait(200ms)
     expect not has_overlapping_labels(tab) and is_inside(tab, ".label", width, height)
     expect tab.count(css(".label.empty_trap")) > 0
@@ -280,10 +219,11 @@ test "in 70 million years, no labels overlap or leave the window" {
 
 test "the labels of traps with oil stay apart and inside any window, even at its edges" {
   set_time_limit(8m)
-  tab = open_with_traps()
+  tab = open_page(["Rivers", "Traps"])
+  opening = World(:pillows, 1)
   for x in [1, km_3_3, km_6_3, columns - 2] {
     for bed in [0, red_sand] {
-      use_at(tab, "Oil", place_of(x, bed), 0s)
+      press_at(tab, pixel_of(opening, :layer(x, bed)), tool: "Oil")
       wait(500ms)
     }
   }
@@ -293,7 +233,7 @@ test "the labels of traps with oil stay apart and inside any window, even at its
   for width in [200, 280, 759, 760, 2560] {
     for height in [100, 240, 800] {
       tab.resize(width, height)
-      wait(140ms)
+      wait(two_frames)
       expect not has_overlapping_labels(tab) and is_inside(tab, ".label", width, height)
     }
   }
@@ -301,12 +241,8 @@ test "the labels of traps with oil stay apart and inside any window, even at its
 
 // ## The picture
 
-fn picture_of(world: World, x: Int, height: Int) -> Vec2 {
-  world.view(vec2(1280, 720)).to_picture(vec2(F32(x), meters(height)))
-}
-
 fn mark_of(world: World, trap: Trap) -> Vec2 {
-  picture_of(world, trap.spill else panic("it spills"), trap.bottom)
+  pixel_of(world, :height(trap.spill else panic("it spills"), trap.bottom))
 }
 
 // A row of eight pixels, which crosses one stripe of a tint.
@@ -321,15 +257,16 @@ fn blue_in(row: [TestColor]) -> Int { row.sum(color => Int(color.b)) / row.size 
 
 test "every trap is tinted down to its line and has a mark, and nothing else is tinted" {
   set_time_limit(8m)
-  tab = open_with_traps()
+  tab = open_page(["Rivers", "Traps"])
   tab.click("Pause")
   world = World(:pillows, 1)
   found = traps.find(world.section)
-  inside = found.map(it => picture_of(world, it.crest.site.x.clamp(2, 317), it.crest.roof - 9000))
+  inside =
+    found.map(it => pixel_of(world, :height(it.crest.site.x.clamp(2, 317), it.crest.roof - 9000)))
 
   // These are below a line, in clay, and in rock that's open to the sea.
   outside = [(113, 0), (113, limestone), (113, red_sand), (km_3_3, 1), (km_3_3, 5)].map(
-    ((x, bed)) => place_of(x, bed)
+    ((x, bed)) => pixel_of(world, :layer(x, bed))
   )
   let_pass(tab, 0s)
   (tinted, untinted) = (inside.map(at => row_at(tab, at)), outside.map(at => row_at(tab, at)))
@@ -338,7 +275,7 @@ test "every trap is tinted down to its line and has a mark, and nothing else is 
   }
 
   // This is on the far side of a trap from its mark.
-  line = picture_of(world, 60, the_trap_at(world, 3.3, 0).bottom)
+  line = pixel_of(world, :height(60, the_trap_at(world, 3.3, 0).bottom))
   expect [F32(-1), 0, 1].any(down => blue_in(row_at(tab, line + vec2(0, down))) > 190)
 
   tab.press("t")
@@ -350,16 +287,16 @@ test "every trap is tinted down to its line and has a mark, and nothing else is 
 
 test "the trap that she points at stands out with its mark, and its oil is still dark" {
   set_time_limit(8m)
-  tab = open_with_traps()
-  use_at(tab, "Oil", place_of(km_3_3, red_sand), 0s)
+  tab = open_page(["Rivers", "Traps"])
+  press_at(tab, pixel_of(World(:pillows, 1), :layer(km_3_3, red_sand)), tool: "Oil")
   wait(15s)
   world = after_a_press(km_3_3, red_sand)
   trap = the_trap_at(world, 3.3, red_sand)
   (oil, dry) = (
-    picture_of(world, km_3_3, trap.crest.roof - 25_000),
-    picture_of(world, 98, trap.bottom + 15_000),
+    pixel_of(world, :height(km_3_3, trap.crest.roof - 25_000)),
+    pixel_of(world, :height(98, trap.bottom + 15_000)),
   )
-  below = picture_of(world, km_3_3, the_trap_at(world, 3.3, 0).crest.roof - 30_000)
+  below = pixel_of(world, :height(km_3_3, the_trap_at(world, 3.3, 0).crest.roof - 30_000))
   for is_pointed in [false, true] {
     point_at(tab, if is_pointed { oil } else { vec2(640, 100) })
     let_pass(tab, 0s)
@@ -372,12 +309,12 @@ test "the trap that she points at stands out with its mark, and its oil is still
 
 test "a tint keeps up with a dig on Pause" {
   set_time_limit(8m)
-  tab = open_with_traps()
+  tab = open_page(["Rivers", "Traps"])
   tab.click("Pause")
-  flank = place_of(170, red_sand)
+  flank = pixel_of(World(:pillows, 1), :layer(170, red_sand))
   let_pass(tab, 0s)
   tinted = blue_in(row_at(tab, flank))
-  use_at(tab, "Dig", place_of(km_6_3, red_sand), 500ms)
+  press_at(tab, pixel_of(World(:pillows, 1), :layer(km_6_3, red_sand)), tool: "Dig", held: 500ms)
   point_at(tab, vec2(640, 100))
   let_pass(tab, 0s)
   expect blue_in(row_at(tab, flank)) < tinted - 10
@@ -388,11 +325,10 @@ test "a meter of clay can still be seen over the trap that it makes" {
   tab = open_with_new_clay(1280, 720)
   tab.click("Traps")
   let_pass(tab, 15s)
-  world = world_with_new_clay(15)
-  (x, ground) = pixel_at(world, world.section.ground(80), 1280, 720)
-  expect stuff_around(tab, x, ground, 5).count(it => it == :clay) >= 2
-  point_at(tab, vec2(F32(x), F32(ground + 2)))
-  expect figures_in(tab.texts(css(".note span"))[0]) is [_, room, _] and 10 <= room <= 20
+  ground = pixel_of(world_with_new_clay(15), :ground(80)).map(floor)
+  expect stuff_around(tab, ground, 5).count(it => it == :clay) >= 2
+  point_at(tab, ground + vec2(0, 2))
+  expect numbers_in(tab.texts(css(".note span"))[0]) is [_, room, _] and 10 <= room <= 20
 }
 
 // ## Looking changes nothing
@@ -411,11 +347,11 @@ test "the world goes the same with Traps on as off, for 70 million years" {
   for tab in tabs { tab.pointer_down() }
   wait(5s)
   for tab in tabs { tab.pointer_up() }
-  while million_years(tabs[0]) < 70 { wait(1s) }
+  while figure(tabs[0], "Age") < 70 { wait(1s) }
   for tab in tabs { tab.click("Pause") }
   tabs[0].press("t")
   for tab in tabs { tab.set_gpu_drawing(true) }
-  wait(140ms)
+  wait(two_frames)
   expect tabs[0].texts(css("dd, .label, .note")) == tabs[1].texts(css("dd, .label, .note"))
   for y in 150..500 by 11 {
     for x in 5..950 by 105 { expect color_at(tabs[0], x, y) == color_at(tabs[1], x, y) }

@@ -1,6 +1,8 @@
 import shading { vec2 }
 import test_tabs { BrowserTab, css, wait }
-import ./mapping { open_with_traps, point_at, use_at }
+import ./helpers/page {
+  advice_in, begin_landscape, change_bed, note_at, open_page, press_at, two_frames,
+}
 import ./measures { meter }
 import ./rock { Rock }
 
@@ -49,28 +51,17 @@ fn mark_in(tab: BrowserTab) -> Vec2? {
   vec2(F32(box.x + box.width / 2), F32(box.y + box.height / 2))
 }
 
-fn change_to_clay(tab: BrowserTab, at: Vec2) {
-  tab.click("Clay")
-  use_at(tab, "Change", at, 140ms)
-}
-
-fn note_at(tab: BrowserTab, at: Vec2) -> Text {
-  point_at(tab, at)
-  tab.texts(css(".note"))[0]
-}
-
 test "a mark shows where to drill for the trace that keeps a bed from becoming clay"
     with test_tabs {
   set_time_limit(8m)
-  tab = open_with_traps()
-  tab.click("Traps")
-  use_at(tab, "Oil", vec2(628, 334), 0s)
+  tab = open_page(["Rivers"])
+  press_at(tab, vec2(628, 334), tool: "Oil")
   wait(15s)
-  use_at(tab, "Well", vec2(628, 334), 0s)
+  press_at(tab, vec2(628, 334), tool: "Well")
   wait(1m)
   expect tab.texts(css("dd"))[2] == "under 1 million barrels" and mark_in(tab) is none
 
-  change_to_clay(tab, in_lowest_sand)
+  change_bed(tab, in_lowest_sand, into: "Clay")
   expect tab.has_text(css(".title"), "can't become clay")
     and tab.has_text(css(".title"), "the mark")
   tab.click("Well")
@@ -78,45 +69,46 @@ test "a mark shows where to drill for the trace that keeps a bed from becoming c
   expect (mark.x - 620).abs() <= 4 and note_at(tab, mark).starts_with("Sand")
 
   // Two columns from the mark's middle, a well would get none of it.
-  use_at(tab, "Well", mark + vec2(-8, 4), 140ms)
+  press_at(tab, mark + vec2(-8, 4), tool: "Well", held: two_frames)
   expect mark_in(tab) is none
   wait(10s)
   expect tab.texts(css("dd"))[2] == "0 million barrels"
-  use_at(tab, "Change", in_lowest_sand, 140ms)
+  press_at(tab, in_lowest_sand, tool: "Change", held: two_frames)
   expect note_at(tab, in_lowest_sand).starts_with("Clay") and mark_in(tab) is none
 }
 
 test "the mark follows the oil, until any press or a new landscape" with test_tabs {
   set_time_limit(8m)
-  tab = open_with_traps()
-  use_at(tab, "Oil", vec2(780, 540), 500ms)
-  change_to_clay(tab, in_lowest_sand)
+  tab = open_page(["Rivers", "Traps"])
+  press_at(tab, vec2(780, 540), tool: "Oil", held: 500ms)
+  change_bed(tab, in_lowest_sand, into: "Clay")
   expect (mark_in(tab) else panic("it's refused")).x > 720
   wait(10s)
   expect (mark_in(tab) else panic("it stays")).x < 660
 
   // Another refusal is a press too.
-  use_at(tab, "Change", vec2(640, 100), 140ms)
+  press_at(tab, vec2(640, 100), tool: "Change", held: two_frames)
   expect mark_in(tab) is none
 
-  change_to_clay(tab, in_lowest_sand)
+  change_bed(tab, in_lowest_sand, into: "Clay")
   expect mark_in(tab) is not none
-  for button in ["Traps", "New landscape", "The first sands"] { tab.click(button) }
-  wait(140ms)
+  tab.click("Traps")
+  begin_landscape(tab, "The first sands")
+  wait(two_frames)
   expect mark_in(tab) is none and not tab.has_text(css(".title"), "mark")
 }
 
 test "the mark goes once its bed is dry, and the advice stops speaking of it" with test_tabs {
   set_time_limit(8m)
-  tab = open_with_traps()
+  tab = open_page(["Rivers", "Traps"])
 
   // The upper sand has no clay over it, so its oil soon leaks.
   in_upper_sand = vec2(810, 338)
-  use_at(tab, "Oil", in_upper_sand, 500ms)
-  change_to_clay(tab, in_upper_sand)
+  press_at(tab, in_upper_sand, tool: "Oil", held: 500ms)
+  change_bed(tab, in_upper_sand, into: "Clay")
   expect mark_in(tab) is not none
   wait(8s)
   expect mark_in(tab) is none
-  expect tab.texts(css(".title p"))[0].starts_with("That bed had oil in it")
+  expect advice_in(tab).starts_with("That bed had oil in it")
   expect not tab.has_text(css(".title"), "mark")
 }

@@ -1,16 +1,13 @@
 // Springs and wells that are close together, or one over another.
 import shading { Vec2, vec2 }
 import test_tabs { BrowserTab, css, wait }
-import ./looking { color_at, let_pass }
-import ./mapping { figures_in, open_with_traps, point_at, use_at }
+import ./helpers/opening { in_lower_trap, in_upper_trap }
+import ./helpers/page { numbers_in, open_page, point_at, press_at, two_frames }
+import ./helpers/pixels { color_at, let_pass }
 import ./measures { column_width, meter }
 import ./section { Site }
 import ./tool { Tool }
 import ./world { level_world }
-
-// The two traps of the dome at 3.3 km.
-const in_lowest_sand = vec2(330, 392)
-const in_red_sand = vec2(330, 332)
 
 const in_the_rock = ".figures dd:nth-of-type(3)"
 const pumped = ".figures dd:nth-of-type(4)"
@@ -18,7 +15,7 @@ const in_traps = ".label.oily_trap"
 
 // Each match begins with one of these amounts, to within 2 million barrels.
 fn reads(tab: BrowserTab, selector: Str, amounts: [F64]) -> Bool {
-  shown = tab.texts(css(selector)).map(text => figures_in(text)[0]).sorted()
+  shown = tab.texts(css(selector)).map(text => numbers_in(text)[0]).sorted()
   shown.size == amounts.size
     and List.filled_by(shown.size, k => (shown[k] - amounts[k]).abs()).all(error => error <= 2)
 }
@@ -38,39 +35,39 @@ fn count_collars(tab: BrowserTab) -> Int {
 // Presses Oil once at each place, on Pause, and plays until the pools have formed.
 fn release_oil(tab: BrowserTab, places: [Vec2]) {
   tab.click("Pause")
-  for at in places { use_at(tab, "Oil", at, 140ms) }
+  for at in places { press_at(tab, at, tool: "Oil", held: two_frames) }
   tab.click("Play")
   wait(15s)
 }
 
 test "both traps of a dome keep their springs and their wells, until she digs" with test_tabs {
   set_time_limit(8m)
-  tab = open_with_traps()
-  release_oil(tab, [in_lowest_sand, in_red_sand])
+  tab = open_page(["Rivers", "Traps"])
+  release_oil(tab, [in_lower_trap, in_upper_trap])
   expect reads(tab, in_the_rock, [120]) and reads(tab, in_traps, [60, 60])
 
-  for at in [in_lowest_sand, in_red_sand] { use_at(tab, "Well", at, 140ms) }
+  for at in [in_lower_trap, in_upper_trap] { press_at(tab, at, tool: "Well", held: two_frames) }
   wait(30s)
   expect reads(tab, pumped, [120]) and count_collars(tab) == 2
 
-  use_at(tab, "Dig", vec2(330, 100), 0s)
+  press_at(tab, vec2(330, 100), tool: "Dig")
   expect count_collars(tab) == 0
 }
 
 test "a second spring takes the place of one that's near it in the same bed" with test_tabs {
   set_time_limit(8m)
-  tab = open_with_traps()
-  release_oil(tab, [in_lowest_sand, vec2(350, 392)])
+  tab = open_page(["Rivers", "Traps"])
+  release_oil(tab, [in_lower_trap, vec2(350, 392)])
   expect reads(tab, in_the_rock, [60])
 }
 
 fn drag_up_the_dome(tab: BrowserTab, tool: Str) {
   tab.click("Pause")
   tab.click(tool)
-  point_at(tab, in_lowest_sand)
+  point_at(tab, in_lower_trap)
   tab.pointer_down()
   for step in 0..=4 {
-    point_at(tab, in_lowest_sand.mix(in_red_sand, F32(step) / 4))
+    point_at(tab, in_lower_trap.mix(in_upper_trap, F32(step) / 4))
   }
 
   tab.pointer_up()
@@ -79,14 +76,14 @@ fn drag_up_the_dome(tab: BrowserTab, tool: Str) {
 
 test "a press that's dragged from bed to bed carries its spring or its well along" with test_tabs {
   set_time_limit(8m)
-  tab = open_with_traps()
+  tab = open_page(["Rivers", "Traps"])
   drag_up_the_dome(tab, "Oil")
   wait(15s)
   expect reads(tab, in_the_rock, [60])
   expect tab.texts(css(in_traps)) == ["60 of 146 million barrels"]
 
   // No well is left in the lowest sand to pump this.
-  release_oil(tab, [in_lowest_sand])
+  release_oil(tab, [in_lower_trap])
   drag_up_the_dome(tab, "Well")
   wait(20s)
   expect reads(tab, pumped, [60]) and tab.texts(css(in_traps)).has("60 of 228 million barrels")

@@ -1,4 +1,5 @@
 // Names for the parts of the landscape that the page opens with.
+import shading { vec2 }
 
 // Its beds, from the bottom up. The last is the one that the rivers lay next.
 pub const lowest_sand = 0
@@ -16,3 +17,7 @@ pub const km_3_3 = 82
 pub const km_6_3 = 157
 pub const km_8_1 = 202
 pub const km_10 = 250
+
+// Pixels in a window of 1280 by 720. The first two are in the two traps of the dome at 3.3 km.
+pub const in_lower_trap = vec2(330, 392)
+pub const in_upper_trap = vec2(330, 332)

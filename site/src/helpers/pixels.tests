@@ -1,16 +1,16 @@
-// Helpers for the tests that look at the picture.
+// Helpers for the tests that find things in the picture, and look at them.
+import shading { Vec2, floor, vec2 }
 import test_tabs { BrowserTab, TestColor, css, open_blank_tab, wait }
+import ../measures { X }
+import ../section { Site }
+import ../view { meters }
+import ../world { World }
+import ./page { two_frames, visit_world }
 
-// In a window this wide, column x is 3x pixels from the left.
-pub fn visit_world(tab: BrowserTab) {
-  tab.add_gpu()
-  tab.resize(957, 600)
-  tab.set_frame_rate(15)
-  tab.set_gpu_drawing(false)
-  tab.visit("/")
-}
+// ## Drawing
 
-pub fn open_world() -> BrowserTab {
+// A new page, whose picture is ready to look at.
+pub fn open_drawn() -> BrowserTab {
   tab = open_blank_tab()
   visit_world(tab)
   let_pass(tab, 100ms)
@@ -22,15 +22,26 @@ pub fn let_pass(tab: BrowserTab, time: Duration) {
   tab.set_gpu_drawing(false)
   wait(time)
   tab.set_gpu_drawing(true)
-  wait(140ms)
+  wait(two_frames)
 }
 
-// Holds the pointer down at a place in the picture.
-pub fn hold_at(tab: BrowserTab, x: Int, y: Int, time: Duration) {
-  tab.point_at(css("canvas"), F64(x), F64(y))
-  tab.pointer_down()
-  let_pass(tab, time)
+// ## Where to look
+
+// The middle of a bed in a column, the ground there, or a height in millimeters.
+pub type Spot = layer(X, Size) | ground(X) | height(X, Int)
+
+// A test can't reach the page's own world, so it passes one that has gone the same way.
+pub fn pixel_of(world: World, spot: Spot, width: Int = 1280, height: Int = 720) -> Vec2 {
+  place = match spot {
+    :layer(x, bed) => world.section.middle_of(Site { x, bed })
+    :ground(x) => world.section.ground(x)
+    :height(x, up) => vec2(F32(x), meters(up))
+  }
+
+  world.view(vec2(F32(width), F32(height))).to_picture(place)
 }
+
+// ## What's there
 
 pub fn color_at(tab: BrowserTab, x: Int, y: Int) -> TestColor {
   tab.color_at(css("canvas"), F64(x), F64(y))
@@ -68,6 +79,13 @@ pub fn stuff_of(color: TestColor) -> Stuff {
 }
 
 pub fn stuff_at(tab: BrowserTab, x: Int, y: Int) -> Stuff { stuff_of(color_at(tab, x, y)) }
+
+// What each pixel shows, from `reach` over one down to `reach` under it.
+pub fn stuff_around(tab: BrowserTab, at: Vec2, reach: Int) -> List<Stuff> {
+  // A pixel's corner may be rounded into the next one, so this reads the middle.
+  (x, y) = (F64(floor(at.x)) + 0.5, F64(floor(at.y)) + 0.5)
+  List.filled_by(2 * reach + 1, k => stuff_of(tab.color_at(css("canvas"), x, y + F64(k - reach))))
+}
 
 // How many of a rectangle's pixels show something, trying one in every nine.
 pub fn count_in(
