@@ -65,6 +65,20 @@ test "a dig that makes room starts the rivers again, until the section is full" 
   expect depth_of_hole(tab) < 100 and advice_in(tab).starts_with(full)
 }
 
+test "on Pause, the advice follows a dig that makes room and a pour that fills it" with test_tabs {
+  set_time_limit(8m)
+  tab = open_full()
+  for button in ["Pause", "Dig"] { tab.click(button) }
+  expect advice_in(tab) == "{full} Hold to dig. They'll run again once you've made room."
+  press_at(tab, vec2(810, 100), held: 2s)
+  tab.click("Clay")
+  expect advice_in(tab)
+    == "Hold to pour clay. Oil can't get through it, so it makes the lid of a trap."
+  press_at(tab, vec2(300, 100), tool: "Ironstone", held: 3s)
+  wait(3s)
+  expect advice_in(tab) == "{full} Try releasing oil into a deep layer, or go on pouring."
+}
+
 test "only pouring and Dig say that it's full, with Rivers on and nothing else to say"
     with test_tabs {
   set_time_limit(8m)

@@ -3,7 +3,7 @@ import shading { Vec2, floor, vec2 }
 import test_tabs { BrowserTab, css, open_blank_tab, wait }
 import ./helpers/opening { km_3_3, new_clay, top_limestone }
 import ./helpers/page { change_bed, note_at, open_page, open_with_new_clay, press_at, two_frames }
-import ./helpers/pixels { Stuff, color_at, let_pass, pixel_of, stuff_around }
+import ./helpers/pixels { Stuff, let_pass, pixel_of, stuff_around }
 import ./helpers/worlds { world_with_new_clay }
 import ./measures { X, columns }
 import ./section { Site }

@@ -1,7 +1,9 @@
 import shading { vec2 }
 import test_tabs { BrowserTab, css, wait }
+import ./helpers/opening { in_lower_trap, in_upper_trap }
 import ./helpers/page {
-  advice_in, begin_landscape, change_bed, note_at, open_page, press_at, two_frames,
+  advice_in, begin_landscape, change_bed, figure, note_at, open_page, open_with_pool, press_at,
+  two_frames,
 }
 import ./measures { meter }
 import ./rock { Rock }
@@ -111,4 +113,44 @@ test "the mark goes once its bed is dry, and the advice stops speaking of it" wi
   expect mark_in(tab) is none
   expect advice_in(tab).starts_with("That bed had oil in it")
   expect not tab.has_text(css(".title"), "mark")
+}
+
+const in_dry_red_sand = vec2(810, 440)
+
+fn has_mark_near(tab: BrowserTab, at: Vec2) -> Bool {
+  mark_in(tab) is some(mark) and (mark - at).max_abs_component() <= 4
+}
+
+test "the mark keeps its place through a new window or tool, and goes when its bed is changed"
+    with test_tabs {
+  set_time_limit(8m)
+  tab = open_with_pool()
+  tab.click("Pause")
+  change_bed(tab, in_dry_red_sand, into: "Clay")
+  expect has_mark_near(tab, vec2(329, 331))
+  tab.resize(667, 375)
+  wait(two_frames)
+  expect has_mark_near(tab, vec2(171, 166))
+  tab.resize(1280, 720)
+  tab.click("Ironstone")
+  wait(two_frames)
+  expect has_mark_near(tab, vec2(329, 331))
+  expect advice_in(tab)
+    == "Hold to pour ironstone. It's the heaviest, and drives the salt out fastest."
+
+  press_at(tab, in_dry_red_sand, tool: "Change", held: two_frames)
+  expect mark_in(tab) is none and 58 <= figure(tab, "Oil in the rock") <= 62
+  expect note_at(tab, in_upper_trap).starts_with("Ironstone with oil")
+}
+
+test "a press of Well that's off the mark takes it away, and drills where she pressed"
+    with test_tabs {
+  set_time_limit(8m)
+  tab = open_with_pool()
+  change_bed(tab, in_dry_red_sand, into: "Clay")
+  expect has_mark_near(tab, vec2(329, 331))
+  press_at(tab, in_lower_trap, tool: "Well", held: two_frames)
+  expect mark_in(tab) is none
+  wait(10s)
+  expect tab.texts(css("dt")) == ["Age", "Salt", "Oil in the rock"]
 }

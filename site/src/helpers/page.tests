@@ -2,6 +2,7 @@
 // pixels.tests.
 import shading { Vec2 }
 import test_tabs { BoundingBox, BrowserTab, css, open_blank_tab, wait }
+import ./opening { in_upper_trap }
 
 // This is long enough for the page to show what has just been done.
 pub const two_frames = 140ms
@@ -25,6 +26,14 @@ pub fn open_page(clicks: [Str], width: Int = 1280, height: Int = 720) -> Browser
   tab.resize(width, height)
   for button in clicks { tab.click(button) }
   wait(two_frames)
+  tab
+}
+
+// The page with Rivers off, 15 seconds after one press of Oil in the upper trap at 3.3 km.
+pub fn open_with_pool() -> BrowserTab {
+  tab = open_page(["Rivers"])
+  press_at(tab, in_upper_trap, tool: "Oil")
+  wait(15s)
   tab
 }
 
