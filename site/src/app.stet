@@ -2,16 +2,16 @@
 import browser
 import gpu
 import graphics
-import shading { Vec2, vec2 }
+import shading { vec2 }
 import widgets/tooltips
 import ./commands
 import ./controls
 import ./header { Header }
-import ./mark
+import ./mark { Mark }
 import ./picture/scene
 import ./readout { Figures, Labels }
-import ./survey { Survey, named_at }
-import ./tool { advice_for }
+import ./survey { Survey }
+import ./tool { advice_for, advice_on }
 import ./toolbar { Toolbar }
 import ./traps
 import ./view { View }
@@ -41,7 +41,7 @@ task find_gpu {
 task play {
   run while @screen is some(canvas)
 
-  var world = World(:pillows, 1)
+  var world = World(:pillows, 1), mark = Mark()
   opened_at = await Window.next_frame()
   var last_frame = opened_at, unspent = tick_ms / 4.0
   loop {
@@ -53,49 +53,42 @@ task play {
 
     // The world waits for a GPU that's been lost, and then goes on from where it was.
     if @has_gpu != true { continue }
-    if controls.take_landscape() is some(landscape) { world = World(landscape, Random.below(1000)) }
+    if controls.take_landscape() is some(landscape) {
+      (world, mark) = (World(landscape, Random.below(1000)), Mark())
+    }
+
     graphics.resize_to_display(canvas)
     size = vec2(F32(max(canvas.client_width, 1)), F32(max(canvas.client_height, 1)))
     view = world.view(size, pixel: size.x / F32(canvas.width))
     while unspent >= tick_ms {
-      tick(edit world, view)
+      tick(edit world, edit mark, view)
       unspent -= tick_ms
     }
 
     mapped = if controls.shows_traps { traps.find(world.section) } else { none }
-    @survey = Survey(world, view, controls.hover, traps: mapped, marked: controls.marked)
+    @survey = Survey(world, view, controls.hover, traps: mapped, marked: mark.site)
     time = F32((now - opened_at) / 1000.0)
     scene.draw(canvas, world, view, time, controls.shows_pressure, mapped else [], @survey.pointed)
   }
 }
 
-fn tick(edit world: World, view: View) {
-  if controls.take_press() is some(at) { use_tool(edit world, view.to_section(at), view) }
+fn tick(edit world: World, edit mark: Mark, view: View) {
+  if controls.take_press(view) is some(press) {
+    refusal = press.apply(edit world, edit mark, view)
+
+    // A refusal stands until her next press, however long this one is held.
+    if press.is_new { controls.report(refusal) }
+  }
+
   world.tick()
   for _ in 0..controls.pace.steps_per_tick { world.step(has_rivers: controls.has_rivers) }
-  if controls.marked is some(site) { mark_oil(world, site.bed) }
+  mark.follow_oil(world.section.strata)
 }
-
-fn use_tool(edit world: World, place: Vec2, view: View) {
-  if controls.tool == :change {
-    body = named_at(world.section, place, view)
-    refusal = world.change(body, controls.rock)
-    controls.report(refusal)
-    if refusal == :has_oil and body is :bed(bed) { mark_oil(world, bed) }
-  } else if controls.tool == :well {
-    aimed = mark.aimed(place, controls.last_marked, world.section, view)
-    world.press(:well, aimed, controls.press_number)
-  } else {
-    world.press(controls.tool, place, controls.press_number)
-  }
-}
-
-fn mark_oil(world: World, bed: Size) { controls.move_mark(mark.site_in(world.section.strata, bed)) }
 
 live advice: Text = if @has_gpu == false {
   "This page needs WebGPU."
 } else if controls.refusal is some(refusal) {
-  refusal.advice(controls.rock, is_marked: controls.marked is not none)
+  advice_on(refusal, controls.rock, is_marked: @survey.mark is not none)
 } else if @survey.lacks_traps and controls.tool == :change {
   "{no_trap} {advice_for(controls.tool, controls.rock)}"
 } else if @survey.lacks_traps {

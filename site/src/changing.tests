@@ -6,7 +6,8 @@ import ./helpers/opening {
   upper_sand,
 }
 import ./helpers/worlds {
-  after_a_press, amount_of, hold, next_press, run, the_trap_at, use, world_with_new_clay,
+  after_a_press, amount_of, apply_held, hold, next_press, run, the_trap_at, use,
+  world_with_new_clay,
 }
 import ./measures { columns, meter }
 import ./rock { Rock }
@@ -98,7 +99,8 @@ test "a bed that's turned to ironstone drives out the last of the salt under it"
 test "a spring and a well do nothing while their bed is clay, and go on once it's porous again" {
   var world = World(:pillows, 1)
   for tool in [Tool.oil, :well] {
-    world.press(tool, world.section.middle_of(Site { x: km_3_3, bed: red_sand }), next_press(world))
+    place = world.section.middle_of(Site { x: km_3_3, bed: red_sand })
+    apply_held(edit world, tool, place, next_press(world))
   }
 
   change(edit world, red_sand, :clay)

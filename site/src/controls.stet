@@ -2,8 +2,9 @@
 import shading { Vec2, clamp, vec2 }
 import ./landscape { Landscape }
 import ./rock { Rock }
-import ./section { Site }
-import ./tool { Refusal, Tool }
+import ./tool { Press, Tool }
+import ./view { View }
+import ./world { Refusal }
 
 pub table Pace | label: Str | steps_per_tick: Int {
   paused       | "Pause"    | 0
@@ -23,12 +24,6 @@ pub var rock = Rock.red_sand
 
 // Why her last press changed nothing, until her next press or choice of tool.
 pub var refusal: Refusal? = none
-
-// The layer that's marked for its oil, until her next press or a new landscape.
-pub var marked: Site? = none
-
-// The mark that her latest press took away, which it may have been aimed at.
-pub var last_marked: Site? = none
 
 // This waits here until the next frame makes it.
 var next_landscape: Landscape? = none
@@ -52,8 +47,8 @@ var holder: Holder? = none
 // A press is remembered until it's been used, since a quick one can fall between two frames.
 var unused_press: Vec2? = none
 
-// The number of the latest press that's been used.
-pub var press_number = 0
+// The number of the latest press.
+var press_number = 0
 
 // Where the pointer rests, unless it's using a tool.
 pub live hover = if @holder is none { @aim } else { none }
@@ -64,7 +59,6 @@ pub fn choose_tool(tool_to_use: Tool) {
 }
 
 pub fn report(outcome: Refusal?) { @refusal = outcome }
-pub fn move_mark(to: Site?) { @marked = to }
 pub fn choose_pace(new_pace: Pace) { @pace = new_pace }
 pub fn toggle_rivers() { @has_rivers = not @has_rivers }
 pub fn toggle_pressure() { @shows_pressure = not @shows_pressure }
@@ -75,12 +69,14 @@ pub fn begin(landscape: Landscape) {
   (@next_landscape, @has_rivers, @pace) = (landscape, landscape.has_rivers, :steady)
 }
 
-pub fn take_landscape() -> Landscape? {
-  if @next_landscape is not none { (@marked, @last_marked) = (none, none) }
-  @next_landscape.take()
-}
+pub fn take_landscape() -> Landscape? { @next_landscape.take() }
 
 fn is_free_for(user: Holder) -> Bool { @holder is none or @holder == user }
+
+fn begin_press(user: Holder) {
+  (@holder, @unused_press) = (user, @aim)
+  @press_number += 1
+}
 
 fn let_go(user: Holder) {
   if @holder == user { @holder = none }
@@ -94,7 +90,7 @@ pub fn move_pointer(event: PointerEvent) {
 pub fn press_pointer(event: PointerEvent) {
   if event.button != 0 or not is_free_for(:pointer(event.id)) { return }
   move_pointer(event)
-  (@holder, @unused_press) = (Holder.pointer(event.id), @pointer)
+  begin_press(:pointer(event.id))
 }
 
 pub fn lift_pointer(event: PointerEvent) { let_go(:pointer(event.id)) }
@@ -115,7 +111,7 @@ pub fn press_key(event: KeyEvent) {
     "ArrowDown" => steer(vec2(0, stride))
     " " | "Enter" => {
       // The tool is never used at a place that she hasn't been shown.
-      if @is_steered and not event.repeat { (@holder, @unused_press) = (Holder.keys, @keys_place) }
+      if @is_steered and not event.repeat { begin_press(:keys) }
       steer(Vec2.zero())
     }
     else => return
@@ -145,15 +141,10 @@ fn steer(by: Vec2) {
   (@keys_place, @is_steered) = (vec2(clamp(to.x, 0, size.x), clamp(to.y, 0, size.y)), true)
 }
 
-// Where the tool should be used in this tick, if anywhere.
-pub fn take_press() -> Vec2? {
-  if @unused_press is some(at) {
-    @unused_press = none
-    @last_marked = @marked.take()
-    @press_number += 1
-    return at
-  }
-
-  // Change acts once for each press, however long that's held.
-  if @holder is none or @tool == :change { none } else { @aim }
+// The press that this tick should act on: one that hasn't been used yet, or else one that's held.
+pub fn take_press(view: View) -> Press? {
+  is_new = @unused_press is not none
+  if not is_new and @holder is none { return none }
+  at = try (if is_new { @unused_press.take() } else { @aim })
+  Press { number: @press_number, is_new, place: view.to_section(at), tool: @tool, rock: @rock }
 }

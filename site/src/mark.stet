@@ -1,4 +1,5 @@
-// The mark shows her where to drill for the oil that kept a bed from becoming clay.
+// The mark shows her where to drill for the oil that kept a bed from becoming clay. It's shown
+// when Change is refused for that, and follows the oil until the bed is dry or she presses again.
 import shading { Vec2 }
 import ./measures { X, columns }
 import ./section { Section, Site }
@@ -8,8 +9,29 @@ import ./view { View }
 // In pixels, out to the edge that style.css gives it.
 const radius: F32 = 12.5
 
+// `site` is the layer that's marked now. `last_site` is the one that was when her latest press
+// began, which that press may be aimed at. A Mark belongs to one world, since it names a bed.
+pub type Mark { pub readonly site: Site? = none, last_site: Site? = none }
+
+pub fn Mark.new() -> Mark { Mark {} }
+
+pub fn Mark.show_in(edit self, bed: Size, strata: Strata) { @site = site_in(strata, bed) }
+
+pub fn Mark.follow_oil(edit self, strata: Strata) {
+  if @site is some(site) { @show_in(site.bed, strata) }
+}
+
+pub fn Mark.take_away(edit self) { @last_site = @site.take() }
+
+// A trace may only drain from the very column that's marked, which is too narrow to hit by hand. So
+// a place anywhere on the mark that her press took away counts as its middle.
+pub fn Mark.aim(self, place: Vec2, section: Section, view: View) -> Vec2 {
+  middle = section.middle_of(@last_site else return place)
+  if ((place - middle) * view.scale).length() <= radius { middle } else { place }
+}
+
 // The layer of a bed that has the most oil.
-pub fn site_in(strata: Strata, bed: Size) -> Site? {
+fn site_in(strata: Strata, bed: Size) -> Site? {
   require bed < strata.bed_count()
 
   // There's one just while the bed has any oil at all.
@@ -29,11 +51,4 @@ pub fn site_in(strata: Strata, bed: Size) -> Site? {
   }
 
   if strata.layer(fullest, bed).oil == 0 { none } else { Site { x: fullest, bed } }
-}
-
-// A trace may only drain from the very column that's marked, which is too narrow to hit by hand. So
-// a place anywhere on the mark counts as its middle.
-pub fn aimed(place: Vec2, marked: Site?, section: Section, view: View) -> Vec2 {
-  middle = section.middle_of(marked else return place)
-  if ((place - middle) * view.scale).length() <= radius { middle } else { place }
 }

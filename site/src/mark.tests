@@ -35,14 +35,15 @@ test "a well that's aimed anywhere on the mark ends in the marked layer, however
   }
 
   (site, view) = (Site { x: 100, bed: 1 }, View(vec2(667, 375), 3000))
+  pressed = Mark { last_site: site }
   off = vec2(F32(right), F32(down)) / 2.1
   place = view.to_section(view.to_picture(section.middle_of(site)) + off)
   if off.length() < 12.4 {
-    expect section.porous_site_near(aimed(place, site, section, view)) == site
+    expect section.porous_site_near(pressed.aim(place, section, view)) == site
   }
 
-  if off.length() > 12.6 { expect aimed(place, site, section, view) == place }
-  expect aimed(place, none, section, view) == place
+  if off.length() > 12.6 { expect pressed.aim(place, section, view) == place }
+  expect Mark().aim(place, section, view) == place
 }
 
 const in_lowest_sand = vec2(810, 560)

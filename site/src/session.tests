@@ -2,7 +2,7 @@
 // plain, and uses none of the claims' words, so it doesn't share a slip in those.
 import shading { vec2 }
 import ./helpers/amounts { rock_per_grain }
-import ./helpers/worlds { next_press }
+import ./helpers/worlds { apply_held, next_press }
 import ./landscape { Landscape }
 import ./measures { X, columns, meter }
 import ./rock { Rock }
@@ -151,7 +151,7 @@ fn check_that_time_stood_still(before: World, after: World) {
 
 fn checked_press(edit world: World, tool: Tool, x: Int, height: Int, number: Int) {
   before = copy world
-  world.press(tool, vec2(F32(x), F32(height)), number)
+  apply_held(edit world, tool, vec2(F32(x), F32(height)), number)
   check_that_time_stood_still(before, world)
   expect rock_in(world) == rock_in(before) or (tool == :dig and rock_in(world) < rock_in(before))
 }

@@ -4,6 +4,7 @@ import test_tabs { BrowserTab, css, wait }
 import ./helpers/opening { in_lower_trap, in_upper_trap }
 import ./helpers/page { numbers_in, open_page, point_at, press_at, two_frames }
 import ./helpers/pixels { color_at, let_pass }
+import ./helpers/worlds { apply_held }
 import ./measures { column_width, meter }
 import ./section { Site }
 import ./tool { Tool }
@@ -113,14 +114,11 @@ test "a press leaves one spring or well, and only takes others from near it in i
     for k, stop in drag.path[..drag.length] {
       site = Site { x: stop.x, bed: [0, 2, 3][stop.bed] }
       if drag.tool == :dig {
-        world.press(:dig, world.section.middle_of(site), number)
+        apply_held(edit world, :dig, world.section.middle_of(site), number)
         wells.retain(other => not is_within_400_m(other, site))
       } else {
-        world.press(
-          if drag.tool == :oil { Tool.oil } else { :well },
-          world.section.middle_of(site),
-          number,
-        )
+        tool = if drag.tool == :oil { Tool.oil } else { :well }
+        apply_held(edit world, tool, world.section.middle_of(site), number)
         edit made = if drag.tool == :oil { springs } else { wells }
         if k > 0 { _ = made.pop() }
         made.retain(other => other.bed != site.bed or not is_within_400_m(other, site))

@@ -10,7 +10,6 @@ import ./rock { Rock }
 import ./sea { Sea }
 import ./section { Body, Section }
 import ./spray { Spray }
-import ./tool { Refusal, Tool }
 import ./view { View, meters, nearest_column }
 
 // The window keeps this many meters of sky above the highest ground.
@@ -130,24 +129,24 @@ pub fn World.tick(edit self) {
   @top = mix(@top, peak_of(@section) + headroom, 0.01)
 }
 
-// The page calls this before each tick for which the pointer is down. Each press has a number
-// of its own, which it keeps as it's dragged.
-pub fn World.press(edit self, tool: Tool, place: Vec2, number: Int) {
-  match tool {
-    :pour(rock) => {
-      @pour.release(rock, spout_for(place, @section), edit @section)
-      @meadow.disturb(nearest_column(place.x))
-    }
-    :dig => @dig(nearest_column(place.x))
-    :well => if @section.porous_site_near(place) is some(site) { @oilfield.drill(site, number) }
-    :oil => if @section.porous_site_near(place) is some(site) {
-      @oilfield.open_spring(site, number)
-    }
+// ## What the tools do
 
-    // This one isn't held down. The page calls `change` instead, once for each press.
-    :change => {}
-  }
+pub fn World.pour_rock(edit self, rock: Rock, place: Vec2) {
+  @pour.release(rock, spout_for(place, @section), edit @section)
+  @meadow.disturb(nearest_column(place.x))
 }
+
+// `press` is the number of the press, which has just one spring or well however far it's dragged.
+pub fn World.open_spring(edit self, place: Vec2, press: Int) {
+  if @section.porous_site_near(place) is some(site) { @oilfield.open_spring(site, press) }
+}
+
+pub fn World.drill(edit self, place: Vec2, press: Int) {
+  if @section.porous_site_near(place) is some(site) { @oilfield.drill(site, press) }
+}
+
+// Why a change did nothing.
+pub type Refusal = not_a_bed(Body) | same_rock | has_oil
 
 // Turns a whole bed into another rock, or else says why not.
 pub fn World.change(edit self, body: Body, rock: Rock) -> Refusal? {
@@ -176,13 +175,7 @@ pub fn World.change(edit self, body: Body, rock: Rock) -> Refusal? {
       and (rock != :clay
         or every stack in (old @section).strata.stacks { stack.layers[bed].oil == 0 }))
 
-  bed = match body {
-    :bed(number) => number
-    :salt => return :salt
-    :bedrock => return :bedrock
-    :open => return :open
-  }
-
+  :bed(bed) = body else return :not_a_bed(body)
   if @section.strata.rock_of(bed) == rock { return :same_rock }
 
   // Oil that was driven out of the bed wouldn't return when she changed it back.
@@ -206,7 +199,7 @@ pub proof fn changing_back_undoes_a_change(world: World, bed: Size, rock: Rock) 
 }
 
 // Scoops out a bowl. Salt is never dug, since its amount mustn't change.
-fn World.dig(edit self, center: X) {
+pub fn World.dig(edit self, center: X) {
   claim @section.salt == old @section.salt
 
   // Each column loses the bowl's whole depth, or all that it has, however many beds that takes.

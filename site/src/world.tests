@@ -1,8 +1,9 @@
 import shading { vec2 }
 import ./helpers/amounts { rock_per_tick }
-import ./helpers/worlds { amount_of, hold, next_press, run, world_with_pool }
+import ./helpers/worlds { amount_of, apply_held, hold, next_press, run, world_with_pool }
 import ./rock { Rock }
 import ./section { Site }
+import ./tool { Tool }
 
 // A world whose porous beds are full of oil in patches, so that there's oil beside most barriers.
 pub fn soaked_world(landscape: Landscape) -> World {
@@ -267,7 +268,7 @@ test "a spring that's held open fills its own side of a bare dome, and never the
   var world = World(:pillows, 1)
   hold(edit world, :dig, vec2(157, 900), 400, has_rivers: has_rivers)
   for _ in 0..1500 {
-    world.press(:dig, vec2(157, 900), next_press(world))
+    apply_held(edit world, :dig, vec2(157, 900), next_press(world))
     hold(edit world, :oil, vec2(175, 0), 1, has_rivers: has_rivers)
   }
 
@@ -317,7 +318,10 @@ test "however her pours overlap, each rock lands in the amount that she poured" 
   for helping in helpings {
     place = vec2(F32(helping.across) + 32, F32(helping.up) * 10)
     for tick in 0..helping.ticks + helping.gap {
-      if tick < helping.ticks { world.press(:pour(helping.rock), place, next_press(world)) }
+      if tick < helping.ticks {
+        apply_held(edit world, :pour(helping.rock), place, next_press(world))
+      }
+
       world.pour.step(edit world.section, world.sea.level)
     }
   }

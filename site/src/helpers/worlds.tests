@@ -1,10 +1,11 @@
 // Helpers for the tests that play a world without the page. `level_world` and `soaked_world` are in
 // world.tests, since only that may reach inside a World.
 import shading { Vec2, vec2 }
+import ../mark { Mark }
 import ../measures { X, columns }
 import ../rock { Rock }
 import ../section { Site }
-import ../tool { Tool }
+import ../tool { Press, Tool }
 import ../traps { Trap }
 import ../world { World }
 import ./amounts { is_at, second }
@@ -25,6 +26,13 @@ pub fn next_press(world: World) -> Int {
   1 + ((field.springs.map(it => it.press) + field.wells.map(it => it.press)).max() else 0)
 }
 
+// One tick's use of a tool that's being held, in which Change does nothing.
+pub fn apply_held(edit world: World, tool: Tool, place: Vec2, number: Int) {
+  var mark = Mark()
+  press = Press { number, is_new: false, place, tool, rock: :red_sand }
+  _ = press.apply(edit world, edit mark, world.view(vec2(1280, 720)))
+}
+
 pub fn hold(
   edit world: World,
   tool: Tool,
@@ -35,7 +43,7 @@ pub fn hold(
 ) {
   number = next_press(world)
   for _ in 0..ticks {
-    world.press(tool, place, number)
+    apply_held(edit world, tool, place, number)
     run(edit world, 1, has_rivers: has_rivers, pace: pace)
   }
 }
