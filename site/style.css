@@ -31,7 +31,7 @@ canvas { position: fixed; inset: 0; width: 100%; height: 100%; touch-action: non
 .label, .specimen { --margin: 3em; font: italic 13px/1.3 Georgia, "Iowan Old Style", serif; animation: appear 1s; }
 .dome { translate: -50% -50%; color: #6d2c52; }
 .weld { --margin: 4em; translate: -50% 2px; color: #e6d5ea; }
-.trap, .oily_trap, .empty_trap { translate: -50% calc(-100% - 3px); padding: 0 6px; border-radius: 8px; color: #3a1d08; background: rgb(255 244 226 / 0.88); }
+.pool, .oily_trap, .empty_trap { translate: -50% calc(-100% - 3px); padding: 0 6px; border-radius: 8px; color: #3a1d08; background: rgb(255 244 226 / 0.88); }
 /* Over its crest, this one could lie on the oil of the trap above, and seem to be about that. */
 .empty_trap { translate: -50% 3px; color: #0d3f3d; background: rgb(214 250 244 / 0.82); }
 /* Digits vary in width, so a label with figures is made to fill just the room that it was given. */

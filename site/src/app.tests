@@ -242,7 +242,7 @@ test "no labels of any kinds overlap in any window, even while the GPU is away" 
   tab.click("Fast")
   while figure(tab, "Age") < 54 { wait(500ms) }
   tab.click("Pause")
-  for kind in [".trap", ".dome", ".weld"] { expect tab.count(css(".label{kind}")) >= 2 }
+  for kind in [".pool", ".dome", ".weld"] { expect tab.count(css(".label{kind}")) >= 2 }
 
   // On a phone these labels come close, but none is in another's way.
   with_room = tab.texts(css(".label"))

@@ -1,15 +1,31 @@
-// Chooses which labels to show, so that none covers another. Everything here is in CSS pixels.
-import ./landmarks { Kind }
+// What each label says, and which to show so that none covers another. Places and sizes are in CSS
+// pixels.
+import ./barrels { barrels, barrels_of }
+
+// The last two take the place of `pool` while Traps is on.
+pub type Kind = dome | weld | pool | oily_trap | empty_trap
+
+// With no oil and no room, this is the specimen that the page measures for each kind.
+pub fn Kind.wording(self, oil: Int = 0, room: Int = 0) -> Text {
+  match self {
+    :dome => "Salt dome"
+    :weld => "Salt has run out"
+    :pool => "Oil trap"
+    :oily_trap => barrels_of(oil, room)
+    :empty_trap => "Room for {barrels(room)}"
+  }
+}
 
 // The right and the bottom are just outside it.
 pub data Frame { left: Int, top: Int, right: Int, bottom: Int }
 
-// (`x`, `y`) is the place that a label points out. `amount` is a trap's oil, or an empty one's
-// room.
-pub data Marker { kind: Kind, text: Text, x: Int, y: Int, amount: Int = 0 }
+// A label before it has been fitted into the window. (`x`, `y`) is the place that it points out.
+// `amount` is a trap's oil, or an empty one's room.
+pub data Caption { kind: Kind, text: Text, x: Int, y: Int, amount: Int = 0 }
 
-// `y` is its marker's, unless that would put it out of the window. `frame` is the room it takes up.
-pub data Label { marker: Marker, y: Int, frame: Frame }
+// `y` is its caption's, unless that would put it out of the window. `frame` is the room it takes
+// up.
+pub data Label { caption: Caption, y: Int, frame: Frame }
 
 // How the page draws one kind of label. Its middle is kept `margin` from the window's sides, and
 // its `top` and `bottom` are measured down from its place.
@@ -22,19 +38,27 @@ pub data Shape {
   window_height: Int,
 }
 
-// A label is wider than its kind's shape by `digit_width` for each digit more that its figures
-// have.
-pub fn Label.new(marker: Marker, shape: Shape, digit_width: Int = 0) -> Label {
+// `shape` is a specimen's, whose numbers have one digit each. So a label is wider than that by
+// `digit_width` for each digit that follows another.
+pub fn Label.new(caption: Caption, shape: Shape, digit_width: Int = 0) -> Label {
   // It's inside any window that it could fit in.
   claim if fits(result.frame, shape) { is_in_window(result.frame, shape) }
 
-  digits = max(marker.text.size - marker.kind.label.size, 0)
-  half_width = shape.half_width + (digits * digit_width).ceil_div(2)
+  half_width = shape.half_width + (further_digits(caption.text) * digit_width).ceil_div(2)
   margin = max(shape.margin, half_width)
-  middle = max(margin, min(marker.x, shape.window_width - margin))
-  y = max(-shape.top, min(marker.y, shape.window_height - shape.bottom))
+  middle = max(margin, min(caption.x, shape.window_width - margin))
+  y = max(-shape.top, min(caption.y, shape.window_height - shape.bottom))
   (left, right) = (middle - half_width, middle + half_width)
-  Label { marker, y, frame: Frame { left, top: y + shape.top, right, bottom: y + shape.bottom } }
+  Label { caption, y, frame: Frame { left, top: y + shape.top, right, bottom: y + shape.bottom } }
+}
+
+fn further_digits(text: Str) -> Size {
+  var count: Size = 0
+  for k in 1..text.size {
+    if text[k - 1].is_digit() and text[k].is_digit() { count += 1 }
+  }
+
+  count
 }
 
 spec fn fits(frame: Frame, shape: Shape) -> Bool {
@@ -53,19 +77,19 @@ spec fn are_apart(a: Frame, b: Frame) -> Bool {
   a.right <= b.left or b.right <= a.left or a.bottom <= b.top or b.bottom <= a.top
 }
 
-// A trap with oil comes before a dome, a dome before a weld, and a weld before an empty trap. Of
-// two alike, the greater amount comes first, and then the one on the left.
-spec fn may_hide(a: Marker, b: Marker) -> Bool {
+// A pool or an oily trap comes before a dome, a dome before a weld, and a weld before an empty
+// trap. Of two alike, the greater amount comes first, and then the one on the left.
+spec fn may_hide(a: Caption, b: Caption) -> Bool {
   if a.kind == b.kind {
     a.amount > b.amount or (a.amount == b.amount and a.x <= b.x)
   } else {
-    a.kind is :trap | :oily_trap or b.kind == :empty_trap or (a.kind == :dome and b.kind == :weld)
+    a.kind is :pool | :oily_trap or b.kind == :empty_trap or (a.kind == :dome and b.kind == :weld)
   }
 }
 
 spec fn is_hidden_by(shown: [Label], label: Label) -> Bool {
   any other in shown {
-    not are_apart(other.frame, label.frame) and may_hide(other.marker, label.marker)
+    not are_apart(other.frame, label.frame) and may_hide(other.caption, label.caption)
   }
 }
 
@@ -80,7 +104,7 @@ pub fn to_show(labels: [Label]) -> List<Label> {
   claim every label in result { labels.has(label) }
   claim every label in labels { result.has(label) or is_hidden_by(result, label) }
 
-  ranked = labels.sorted_by(it => (rank(it.marker.kind), -it.marker.amount, it.marker.x))
+  ranked = labels.sorted_by(it => (rank(it.caption.kind), -it.caption.amount, it.caption.x))
   var shown = List<Label>()
   for k, label in ranked {
     invariant every other in shown { ranked[..k].has(other) }
@@ -93,7 +117,7 @@ pub fn to_show(labels: [Label]) -> List<Label> {
 }
 
 table rank(kind: Kind) -> Int {
-  :trap       => 1
+  :pool       => 1
   :oily_trap  => 2
   :dome       => 3
   :weld       => 4

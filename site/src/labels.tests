@@ -9,16 +9,16 @@ const plain = Shape {
 }
 
 fn label_at(kind: Kind, x: Int, y: Int, amount: Int = 0) -> Label {
-  Label(Marker { kind, text: kind.label, x, y, amount }, plain)
+  Label(Caption { kind, text: kind.wording(), x, y, amount }, plain)
 }
 
 fn shown_of(places: [(Kind, Int, Int)]) -> List<(Kind, Int, Int)> {
   to_show(places.map(((kind, x, y)) => label_at(kind, x, y)))
-    .map(it => (it.marker.kind, it.marker.x, it.marker.y))
+    .map(it => (it.caption.kind, it.caption.x, it.caption.y))
 }
 
-test "a trap is shown before a dome, and a dome before a weld, even from the right" {
-  expect shown_of([(:weld, 100, 50), (:dome, 110, 50), (:trap, 120, 50)]) == [(:trap, 120, 50)]
+test "a pool is shown before a dome, and a dome before a weld, even from the right" {
+  expect shown_of([(:weld, 100, 50), (:dome, 110, 50), (:pool, 120, 50)]) == [(:pool, 120, 50)]
   expect shown_of([(:weld, 100, 50), (:dome, 110, 50)]) == [(:dome, 110, 50)]
 }
 
@@ -33,8 +33,8 @@ test "a label that's left out hides no other" {
 }
 
 test "labels that only touch are all shown, and one of two in the same place is" {
-  expect shown_of([(:trap, 100, 50), (:trap, 160, 50), (:trap, 100, 66)]).size == 3
-  expect shown_of([(:trap, 100, 50), (:trap, 100, 50)]) == [(:trap, 100, 50)]
+  expect shown_of([(:pool, 100, 50), (:pool, 160, 50), (:pool, 100, 66)]).size == 3
+  expect shown_of([(:pool, 100, 50), (:pool, 100, 50)]) == [(:pool, 100, 50)]
 }
 
 test "traps go by their oil before domes, and by their room after welds, with ties to the left" {
@@ -52,9 +52,9 @@ test "traps go by their oil before domes, and by their room after welds, with ti
 }
 
 test "a label grows with its figures, and stays inside the window" {
-  marker = Marker { kind: :oily_trap, text: "390 of 1430 million barrels", x: 0, y: 0 }
-  expect Label(marker, plain, digit_width: 8).frame
+  caption = Caption { kind: :oily_trap, text: "390 of 1430 million barrels", x: 0, y: 0 }
+  expect Label(caption, plain, digit_width: 8).frame
     == Frame { left: 0, top: 0, right: 100, bottom: 16 }
-  expect Label(Marker { ..marker, x: 400, y: 300 }, plain, digit_width: 8).frame
+  expect Label(Caption { ..caption, x: 400, y: 300 }, plain, digit_width: 8).frame
     == Frame { left: 300, top: 284, right: 400, bottom: 300 }
 }

@@ -241,7 +241,7 @@ test "the labels of traps with oil stay apart and inside any window, even at its
 
 // ## The picture
 
-fn mark_of(world: World, trap: Trap) -> Vec2 {
+fn diamond_of(world: World, trap: Trap) -> Vec2 {
   pixel_of(world, :height(trap.spill else panic("it spills"), trap.bottom))
 }
 
@@ -255,7 +255,7 @@ fn is_gold(color: TestColor) -> Bool { color.r > 240 and color.g > 225 and color
 
 fn blue_in(row: [TestColor]) -> Int { row.sum(color => Int(color.b)) / row.size }
 
-test "every trap is tinted down to its line and has a mark, and nothing else is tinted" {
+test "every trap is tinted down to its line and has a diamond, and nothing else is tinted" {
   set_time_limit(8m)
   tab = open_page(["Rivers", "Traps"])
   tab.click("Pause")
@@ -271,10 +271,10 @@ test "every trap is tinted down to its line and has a mark, and nothing else is 
   let_pass(tab, 0s)
   (tinted, untinted) = (inside.map(at => row_at(tab, at)), outside.map(at => row_at(tab, at)))
   for trap in found {
-    expect row_at(tab, mark_of(world, trap)).count(is_white) >= 3
+    expect row_at(tab, diamond_of(world, trap)).count(is_white) >= 3
   }
 
-  // This is on the far side of a trap from its mark.
+  // This is on the far side of a trap from its diamond.
   line = pixel_of(world, :height(60, the_trap_at(world, 3.3, 0).bottom))
   expect [F32(-1), 0, 1].any(down => blue_in(row_at(tab, line + vec2(0, down))) > 190)
 
@@ -282,10 +282,12 @@ test "every trap is tinted down to its line and has a mark, and nothing else is 
   let_pass(tab, 0s)
   for k, at in inside { expect blue_in(tinted[k]) > blue_in(row_at(tab, at)) + 10 }
   expect outside.map(at => row_at(tab, at)) == untinted
-  for trap in found { expect not row_at(tab, mark_of(world, trap)).any(is_white) }
+  for trap in found {
+    expect not row_at(tab, diamond_of(world, trap)).any(is_white)
+  }
 }
 
-test "the trap that she points at stands out with its mark, and its oil is still dark" {
+test "the trap that she points at stands out with its diamond, and its oil is still dark" {
   set_time_limit(8m)
   tab = open_page(["Rivers", "Traps"])
   press_at(tab, pixel_of(World(:pillows, 1), :layer(km_3_3, red_sand)), tool: "Oil")
@@ -302,7 +304,7 @@ test "the trap that she points at stands out with its mark, and its oil is still
     let_pass(tab, 0s)
     expect row_at(tab, oil).count(color => stuff_of(color) == :oil) >= 4
     expect row_at(tab, dry).any(is_gold) == is_pointed
-    expect row_at(tab, mark_of(world, trap)).all(is_gold) == is_pointed
+    expect row_at(tab, diamond_of(world, trap)).all(is_gold) == is_pointed
     expect not row_at(tab, below).any(is_gold)
   }
 }

@@ -1,7 +1,6 @@
 // The words that lie over the picture.
 import browser
-import ./labels { Label, Shape }
-import ./landmarks { Kind }
+import ./labels { Kind, Label, Shape }
 import ./survey { Survey }
 
 pub view Figures(survey: Survey) {
@@ -13,8 +12,8 @@ pub view Figures(survey: Survey) {
 pub view Labels(survey: Survey) {
   var shapes = Map<Kind, Shape>()
   var digit_width = 0
-  live shown = labels.to_show(survey.markers.filter_map(marker => {
-    Label(marker, try @shapes.get(marker.kind), digit_width: @digit_width)
+  live shown = labels.to_show(survey.captions.filter_map(caption => {
+    Label(caption, try @shapes.get(caption.kind), digit_width: @digit_width)
   }))
 
   // A label's size depends on the window and on the reader's fonts, so a hidden one is measured.
@@ -30,8 +29,8 @@ pub view Labels(survey: Survey) {
 
   <span class="specimen" on.mount={measure_digit(element)}>"0"</span>
   for kind in Kind.all {
-    <span class="specimen {kind.name}" on.mount={measure(kind, element)}>{kind.label}</span>
-    for k, label in @shown.filter(it => it.marker.kind == kind) key k {
+    <span class="specimen {kind.name}" on.mount={measure(kind, element)}>{kind.wording()}</span>
+    for k, label in @shown.filter(it => it.caption.kind == kind) key k {
       frame = label.frame
       <span
         class="label {kind.name}"
@@ -39,7 +38,7 @@ pub view Labels(survey: Survey) {
         style.--width="{frame.right - frame.left}px"
         style.top="{label.y}px"
       >
-        {label.marker.text}
+        {label.caption.text}
       </span>
     }
   }

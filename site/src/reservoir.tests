@@ -31,15 +31,15 @@ fn undersides(section: Section) -> (Int, Int) {
   (heights.min() else panic("there's a pool"), heights.max() else panic("there's a pool"))
 }
 
-fn trap_count(world: World) -> Int {
-  Survey(world, world.view(vec2(1280, 720)), none).markers.count(it => it.kind == :trap)
+fn pool_labels(world: World) -> Int {
+  Survey(world, world.view(vec2(1280, 720)), none).captions.count(it => it.kind == :pool)
 }
 
 test "a pool fills the red sand and the limestone to one level, whichever it was released in" {
   world = after_a_press(km_6_3, each(red_sand, limestone))
   expect in_millions(world.section.strata.oil()) == 60
   expect 33 <= millions_in_bed(world, limestone) <= 39
-  expect trap_count(world) == 1
+  expect pool_labels(world) == 1
 
   (lowest, highest) = undersides(world.section)
   crest = List.filled_by(40, k => world.section.roof(140 + k, red_sand)).max() else 0
@@ -319,7 +319,7 @@ test "as a well drains a pool, the level rises in both of its beds together" {
   while millions_in_bed(world, limestone) > 5 {
     run(edit world, 10)
     (lowest, highest) = undersides(world.section)
-    expect highest - lowest <= 5 * meter and trap_count(world) == 1
+    expect highest - lowest <= 5 * meter and pool_labels(world) == 1
   }
 }
 
@@ -350,7 +350,7 @@ test "a pool keeps its one label while a well or a hole in its side drains it" (
     // The salt rises under a hole, and the trap is broken if that brings its top into the open.
     top = List.filled_by(41, k => crest - 20 + k).max_by(it => world.section.roof(it, red_sand))
     has_lid = world.section.strata.layer(top else crest, red_sand + 1).thickness > 0
-    expect trap_count(world) == (if has_lid { 1 } else { 0 })
+    expect pool_labels(world) == (if has_lid { 1 } else { 0 })
   }
 
   // An outlet only gets the oil that lies below it, which is little at the very edge.

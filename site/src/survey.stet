@@ -1,7 +1,8 @@
 // The figures and the words that the page shows about the world.
 import shading { Vec2, vec2 }
-import ./labels { Marker }
-import ./landmarks { Kind }
+import ./barrels { barrels, barrels_of }
+import ./features
+import ./labels { Caption, Kind }
 import ./measures { column_width, meter, million_barrels }
 import ./sea
 import ./seam
@@ -20,7 +21,7 @@ pub data Note { text: Text, at: Vec2, second_line: Text? = none }
 // picture.
 pub data Survey {
   figures: List<(Text, Text)> = [],
-  markers: List<Marker> = [],
+  captions: List<Caption> = [],
   note: Note? = none,
   pointed: Size? = none,
   mark: Vec2? = none,
@@ -38,7 +39,7 @@ pub fn Survey.new(
 ) -> Survey {
   var survey = Survey {
     figures: figures(world),
-    markers: markers(world, view, traps),
+    captions: captions(world, view, traps),
     note: note_for(world.section, view, pointer),
     mark: marked.map(site => view.to_picture(world.section.middle_of(site))),
     is_full: sea.is_full(world.section),
@@ -55,25 +56,27 @@ pub fn Survey.new(
   survey
 }
 
-fn markers(world: World, view: View, traps: List<Trap>?) -> List<Marker> {
-  found = match traps {
-    some(_) => landmarks.in_salt(world.section)
-    none => landmarks.find(world.section, world.oilfield.wells)
+fn captions(world: World, view: View, traps: List<Trap>?) -> List<Caption> {
+  section = world.section
+  of_oil = match traps {
+    some(shown) => trap_captions(shown, view)
+    none =>
+      features.pools_at_rest(section, world.oilfield.wells).map(it => caption_at(it, view, :pool))
   }
 
-  found.map(it => marker_at(it.place, view, it.kind, it.kind.label))
-    + trap_markers(traps else [], view)
+  features.domes(section).map(it => caption_at(it, view, :dome))
+    + features.welds(section).map(it => caption_at(it, view, :weld))
+    + of_oil
 }
 
-fn trap_markers(traps: [Trap], view: View) -> List<Marker> {
-  var oily = List<Marker>(), empty = List<Marker>()
+fn trap_captions(traps: [Trap], view: View) -> List<Caption> {
+  var oily = List<Caption>(), empty = List<Caption>()
   for trap in traps {
     crest = vec2(F32(trap.crest.site.x), meters(trap.crest.roof))
     if trap.oil >= million_barrels {
-      oily.push(marker_at(crest, view, :oily_trap, contents(trap), amount: trap.oil))
+      oily.push(caption_at(crest, view, :oily_trap, oil: trap.oil, room: trap.room))
     } else {
-      text = "Room for {barrels(trap.room)}"
-      empty.push(marker_at(crest, view, :empty_trap, text, amount: trap.room))
+      empty.push(caption_at(crest, view, :empty_trap, room: trap.room))
     }
   }
 
@@ -82,9 +85,15 @@ fn trap_markers(traps: [Trap], view: View) -> List<Marker> {
   oily + empty
 }
 
-fn marker_at(place: Vec2, view: View, kind: Kind, text: Str, amount: Int = 0) -> Marker {
+fn caption_at(place: Vec2, view: View, kind: Kind, oil: Int = 0, room: Int = 0) -> Caption {
   at = view.to_picture(place)
-  Marker { kind, text, x: at.x.round().to_int_clamped(), y: at.y.round().to_int_clamped(), amount }
+  Caption {
+    kind,
+    text: kind.wording(oil, room),
+    x: at.x.round().to_int_clamped(),
+    y: at.y.round().to_int_clamped(),
+    amount: if kind == :empty_trap { room } else { oil },
+  }
 }
 
 // The salt is added up afresh each time, so that the student can see that it doesn't change.
@@ -101,14 +110,6 @@ fn figures(world: World) -> List<(Text, Text)> {
   if strata.pumped > 0 { rows.push(("Pumped", barrels(strata.pumped))) }
   rows
 }
-
-fn barrels(oil: Int) -> Text {
-  if oil > 0 and millions(oil) == 0 { return "under 1 million barrels" }
-  "{millions(oil)} million barrels"
-}
-
-// The nearest whole number of millions of barrels.
-fn millions(oil: Int) -> Int { (oil + million_barrels / 2) / million_barrels }
 
 fn note_for(section: Section, view: View, pointer: Vec2?) -> Note? {
   at = try pointer
@@ -136,11 +137,7 @@ fn trap_under(pointer: Vec2?, traps: [Trap], section: Section, view: View) -> Si
 fn describe_trap(trap: Trap) -> Text {
   height = (trap.height() + meter / 2) / meter
   ending = if trap.spill is none { ", sealed all round" } else { "" }
-  "Trap: {contents(trap)}, {height.with_commas()} m tall{ending}"
-}
-
-fn contents(trap: Trap) -> Text {
-  "{millions(trap.oil)} of {millions(trap.room)} million barrels"
+  "Trap: {barrels_of(trap.oil, trap.room)}, {height.with_commas()} m tall{ending}"
 }
 
 // A seam is drawn thicker than it is, so this gives the depth of the nearest of its real clay.

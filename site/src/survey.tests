@@ -16,16 +16,6 @@ test "the figures give the age, the salt, and where the oil has gone" {
   ]
 }
 
-// A millimeter is 50 barrels.
-test barrels {
-  0      => "0 million barrels"
-  1      => "under 1 million barrels"
-  9999   => "under 1 million barrels"
-  10_000 => "1 million barrels"
-  29_999 => "1 million barrels"
-  50_000 => "3 million barrels"
-}
-
 test "the first trace of a leak isn't given as 0" {
   var world = World(:pillows, 1)
   while world.section.strata.escaped == 0 { hold(edit world, :oil, vec2(43, 1500), 1) }
@@ -146,7 +136,7 @@ test "traps with a million barrels have labels, and so do the five others with t
   found = [
     (19_999, 9), (20_000, 5), (0, 8), (0, 7), (0, 12), (0, 7), (0, 10), (1_190_000, 146),
   ].map(((oil, room)) => Trap { ..model, oil, room: room * million_barrels - 1 })
-  expect trap_markers(found, View(vec2(1280, 720), 2000)).map(it => it.text) == [
+  expect trap_captions(found, View(vec2(1280, 720), 2000)).map(it => it.text) == [
     "1 of 5 million barrels",
     "60 of 146 million barrels",
     "Room for 12 million barrels",

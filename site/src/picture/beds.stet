@@ -92,12 +92,12 @@ fn Bed.color_at(self, spot: Spot, view: View) -> Rgb {
   // The pattern is measured from the middle of the bed, so it bends and sinks with the bed.
   on_bed = vec2(spot.at.x, (spot.place.y - (spot.floor + spot.roof) / 2) * view.scale.y)
   streaks = noise(vec2(on_bed.x * 0.012, spot.fraction() * 7 + @color.g * 90))
-  marks = pattern(@rock, on_bed / view.zoom()) * smoothstep(0.25, 0.6, spot.squash / view.scale.y)
+  texture = pattern(@rock, on_bed / view.zoom()) * smoothstep(0.25, 0.6, spot.squash / view.scale.y)
 
   // Each bed is paler toward its roof, and a dark line parts it from the one below.
   grading = 0.8 + 0.26 * spot.fraction()
   parting = smoothstep(1.4, 0.2, spot.over_floor())
-  @color * (grading * (0.9 + 0.2 * streaks) * (1 - 0.3 * marks) * (1 - 0.45 * parting))
+  @color * (grading * (0.9 + 0.2 * streaks) * (1 - 0.3 * texture) * (1 - 0.45 * parting))
 }
 
 // How much ink there is at a point, from 0.0 to 1.0.

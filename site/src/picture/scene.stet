@@ -46,7 +46,7 @@ pub fn draw(
     bedrock.draw(edit pass, lines, view)
     trap_map.draw_dashes(edit pass, spills, view)
     beds.draw_seams(edit pass, world.section.strata, lines, view)
-    trap_map.draw_marks(edit pass, spills, view)
+    trap_map.draw_diamonds(edit pass, spills, view)
     derricks.draw(edit pass, world, view, time)
     oil.draw_springs(edit pass, world.oilfield, world.section, view, time)
   })

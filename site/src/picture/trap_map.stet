@@ -1,5 +1,5 @@
-// What Traps shows: a tint on each trap's rock, a line at the height where it spills, and a mark at
-// that point.
+// What Traps shows: a tint on each trap's rock, a line at the height where it spills, and a diamond
+// at that point.
 import gpu
 import graphics { RenderPass }
 import shading { Quad, Rgb, Rgba, Vec2, abs, fract, mix, smoothstep, srgb, vec2, white }
@@ -106,7 +106,7 @@ pub fn draw_dashes(edit pass: RenderPass, spills: gpu.Buffer<Spill>, view: View)
   )
 }
 
-pub fn draw_marks(edit pass: RenderPass, spills: gpu.Buffer<Spill>, view: View) {
+pub fn draw_diamonds(edit pass: RenderPass, spills: gpu.Buffer<Spill>, view: View) {
   pass.draw_quads(
     spills,
     :alpha,

@@ -1,4 +1,5 @@
-// Finds the things that a geologist would label on the section.
+// Finds the things that a geologist would label on the section, and gives the place of each. A pool
+// is a body of oil, and isn't to be confused with a trap, which is rock that could hold one.
 import shading { Vec2, vec2 }
 import ./column { Column }
 import ./measures { X, columns, meter }
@@ -7,17 +8,6 @@ import ./section { Section }
 import ./strata { Strata }
 import ./view { meters }
 import ./well { Well }
-
-// The last two take the place of `trap` while Traps is on, and have real figures for their zeros.
-pub table Kind | label: Str {
-  dome         | "Salt dome"
-  weld         | "Salt has run out"
-  trap         | "Oil trap"
-  oily_trap    | "0 of 0 million barrels"
-  empty_trap   | "Room for 0 million barrels"
-}
-
-pub data Landmark { kind: Kind, place: Vec2 }
 
 // A dome is thicker than all the salt that's within this many columns of it.
 const dome_reach = 15
@@ -35,38 +25,29 @@ data Stretch { from: X, to: Int }
 // The part of a pool that's in one column, with the first and last of the beds that it's in.
 data Portion { x: X, lowest: Size, highest: Size, oil: Int }
 
-pub fn find(section: Section, wells: [Well] = []) -> List<Landmark> {
-  in_salt(section) + traps(section, wells)
-}
-
-pub fn in_salt(section: Section) -> List<Landmark> { domes(section) + welds(section) }
-
-fn domes(section: Section) -> List<Landmark> {
+pub fn domes(section: Section) -> List<Vec2> {
   thickness = section.salt.thickness
-  var found = List<Landmark>()
+  var found = List<Vec2>()
   for x, here in thickness {
     if here < starting_thickness * 3 / 2 { continue }
     (left, right) =
       (thickness[max(x - dome_reach, 0)..x], thickness[x..min(x + dome_reach, columns)])
     if left.any(other => other >= here) or right.any(other => other > here) { continue }
-    found.push(Landmark {
-      kind: :dome,
-      place: vec2(F32(x), meters(section.salt.bedrock[x] + here / 2)),
-    })
+    found.push(vec2(F32(x), meters(section.salt.bedrock[x] + here / 2)))
   }
 
   found
 }
 
-fn welds(section: Section) -> List<Landmark> {
+// A weld is where the salt has run out.
+pub fn welds(section: Section) -> List<Vec2> {
   stretches(x => section.salt.thickness[x] < meter)
     .filter(weld => weld.to - weld.from >= least_weld)
-    .map(weld => Landmark { kind: :weld, place: weld.middle(section) })
+    .map(weld => weld.middle(section))
 }
 
-fn traps(section: Section, wells: [Well]) -> List<Landmark> {
-  pools(section.strata)
-    .filter_map(pool => Landmark { kind: :trap, place: try trap_at(pool, section, wells) })
+pub fn pools_at_rest(section: Section, wells: [Well]) -> List<Vec2> {
+  pools(section.strata).filter_map(pool => top_if_at_rest(pool, section, wells))
 }
 
 // Each body of oil, whichever beds it's in.
@@ -113,7 +94,7 @@ fn Portion.shares_a_bed(self, other: Portion) -> Bool {
 }
 
 // The top of a pool, if there's enough of it and it has come to rest under clay.
-fn trap_at(pool: [Portion], section: Section, wells: [Well]) -> Vec2? {
+fn top_if_at_rest(pool: [Portion], section: Section, wells: [Well]) -> Vec2? {
   if pool.sum(portion => portion.oil) < least_pool { return none }
   crest = try pool.max_by(portion => section.roof(portion.x, portion.highest))
   lid = try section.strata.stacks[crest.x].bed_above(crest.highest)

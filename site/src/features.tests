@@ -3,28 +3,28 @@ import ./rock { Rock }
 import ./section { Site }
 import ./world { World }
 
-fn columns_of(kind: Kind, world: World) -> List<Int> {
-  find(world.section)
-    .filter(it => it.kind == kind)
-    .map(it => (it.place.x / 10).round().to_int_clamped() * 10)
+// To the nearest ten.
+fn columns_of(places: [Vec2]) -> List<Int> {
+  places.map(place => (place.x / 10).round().to_int_clamped() * 10)
 }
 
 test "the two tall domes are labeled, and the basin between them once it has grounded" {
   var world = World(:pillows, 1)
-  expect columns_of(:dome, world) == [160, 250] and columns_of(:weld, world) == []
+  expect columns_of(domes(world.section)) == [160, 250] and columns_of(welds(world.section)) == []
   run(edit world, 1200, has_rivers: true)
-  expect columns_of(:weld, world) == [200]
+  expect columns_of(welds(world.section)) == [200]
 }
 
-test "oil is only called a trap once it has come to rest" {
+test "a pool is only labeled once it has come to rest" {
   var world = World(:pillows, 1)
   hold(edit world, :oil, vec2(195, 200), 100)
-  expect world.section.strata.oil() > 400 * meter and columns_of(:trap, world) == []
+  expect world.section.strata.oil() > 400 * meter
+    and columns_of(pools_at_rest(world.section, [])) == []
   run(edit world, 2000)
-  expect columns_of(:trap, world) == [160]
+  expect columns_of(pools_at_rest(world.section, [])) == [160]
 }
 
-test "a trap is labeled though she poured a little limestone between its sand and its clay" {
+test "a pool is labeled though she poured a little limestone between its sand and its clay" {
   var world = World(:bare, 1)
   for (rock, ticks) in [(Rock.sand, 240), (:limestone, 2), (:clay, 240)] {
     hold(edit world, :pour(rock), vec2(160, 900), ticks)
@@ -33,7 +33,8 @@ test "a trap is labeled though she poured a little limestone between its sand an
 
   hold(edit world, :oil, world.section.middle_of(Site { x: 160, bed: 0 }), 1)
   run(edit world, 1500)
-  expect world.section.strata.oil() == 1200 * meter and columns_of(:trap, world) == [160]
+  expect world.section.strata.oil() == 1200 * meter
+    and columns_of(pools_at_rest(world.section, [])) == [160]
 }
 
 // Porous beds of these thicknesses, from the bottom up, under a lid. They arch over column 100 and
@@ -65,7 +66,7 @@ test "a pool under clay has one label, at its top, however its rock is divided i
   thicknesses = [Size(50 * meter)] + upper_beds.map(thickness => Size(thickness))
   section = arch_with_pool(thicknesses, if is_sealed { :clay } else { :ironstone }, depth)
   top = vec2(100, meters(starting_thickness + thicknesses.sum()))
-  expect traps(section, []).map(it => it.place) == (if is_sealed { [top] } else { [] })
+  expect pools_at_rest(section, []) == (if is_sealed { [top] } else { [] })
 }
 
 test "stretches are found at both ends" {
