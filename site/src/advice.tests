@@ -5,10 +5,10 @@ import ./helpers/page { advice_in, note_at, numbers_in, open_page, press_at, two
 import ./helpers/worlds { hold, run }
 import ./measures { X, columns, meter }
 import ./survey { Survey }
-import ./tool { Tool, advice_for, tools }
+import ./tool { tools }
 import ./world { level_world }
 
-const full = "The section is full, so the rivers have stopped."
+const says_full = "The section is full, so the rivers have stopped."
 const pour_advice = "Press and hold to pour. The salt creeps out from under the load."
 
 fn run_fast(tab: BrowserTab, time: Duration) {
@@ -47,10 +47,10 @@ test "a hole in a full section stays open, and the advice says why while Rivers 
   press_at(tab, vec2(300, 100), tool: "Red sand", held: 3s)
   wait(3s)
   press_at(tab, vec2(810, 100), tool: "Dig", held: 2s)
-  expect advice_in(tab).starts_with(full)
+  expect advice_in(tab).starts_with(says_full)
   tab.click("Sand")
   run_fast(tab, 1m)
-  expect 250 <= depth_of_hole(tab) <= 330 and advice_in(tab).starts_with(full)
+  expect 250 <= depth_of_hole(tab) <= 330 and advice_in(tab).starts_with(says_full)
   tab.click("Rivers")
   expect advice_in(tab) == pour_advice
 }
@@ -62,21 +62,21 @@ test "a dig that makes room starts the rivers again, until the section is full" 
   expect advice_in(tab).starts_with("Hold to dig.")
   tab.click("Sand")
   run_fast(tab, 1m)
-  expect depth_of_hole(tab) < 100 and advice_in(tab).starts_with(full)
+  expect depth_of_hole(tab) < 100 and advice_in(tab).starts_with(says_full)
 }
 
 test "on Pause, the advice follows a dig that makes room and a pour that fills it" with test_tabs {
   set_time_limit(8m)
   tab = open_full()
   for button in ["Pause", "Dig"] { tab.click(button) }
-  expect advice_in(tab) == "{full} Hold to dig. They'll run again once you've made room."
+  expect advice_in(tab) == "{says_full} Hold to dig. They'll run again once you've made room."
   press_at(tab, vec2(810, 100), held: 2s)
   tab.click("Clay")
   expect advice_in(tab)
     == "Hold to pour clay. Oil can't get through it, so it makes the lid of a trap."
   press_at(tab, vec2(300, 100), tool: "Ironstone", held: 3s)
   wait(3s)
-  expect advice_in(tab) == "{full} Try releasing oil into a deep layer, or go on pouring."
+  expect advice_in(tab) == "{says_full} Try releasing oil into a deep layer, or go on pouring."
 }
 
 test "only pouring and Dig say that it's full, with Rivers on and nothing else to say"
@@ -87,9 +87,9 @@ test "only pouring and Dig say that it's full, with Rivers on and nothing else t
     for tool in tools {
       tab.click(tool.label())
       if has_rivers and tool is :pour(_) | :dig {
-        expect advice_in(tab).starts_with(full)
+        expect advice_in(tab).starts_with(says_full)
       } else {
-        expect advice_in(tab) == advice_for(tool, :clay)
+        expect advice_in(tab) == how_to_use(tool, :clay)
       }
     }
 

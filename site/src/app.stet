@@ -4,6 +4,7 @@ import gpu
 import graphics
 import shading { vec2 }
 import widgets/tooltips
+import ./advice { Situation }
 import ./commands
 import ./controls
 import ./header { Header }
@@ -11,15 +12,12 @@ import ./mark { Mark }
 import ./picture/scene
 import ./readout { Figures, Labels }
 import ./survey { Survey }
-import ./tool { advice_for, advice_on }
 import ./toolbar { Toolbar }
 import ./traps
 import ./view { View }
 import ./world { World }
 
 const tick_ms = 1000.0 / 60.0
-const no_trap = "There's no trap here. A trap needs porous rock under clay."
-const full = "The section is full, so the rivers have stopped."
 
 var screen: HTMLCanvasElement? = none
 var has_gpu: Bool? = none
@@ -85,20 +83,15 @@ fn tick(edit world: World, edit mark: Mark, view: View) {
   mark.follow_oil(world.section.strata)
 }
 
-live advice: Text = if @has_gpu == false {
-  "This page needs WebGPU."
-} else if controls.refusal is some(refusal) {
-  advice_on(refusal, controls.rock, is_marked: @survey.mark is not none)
-} else if @survey.lacks_traps and controls.tool == :change {
-  "{no_trap} {advice_for(controls.tool, controls.rock)}"
-} else if @survey.lacks_traps {
-  no_trap
-} else if @survey.is_full and controls.has_rivers and controls.tool is :pour(_) {
-  "{full} Try releasing oil into a deep layer, or go on pouring."
-} else if @survey.is_full and controls.has_rivers and controls.tool == :dig {
-  "{full} Hold to dig. They'll run again once you've made room."
-} else {
-  advice_for(controls.tool, controls.rock)
+live situation = Situation {
+  tool: controls.tool,
+  rock: controls.rock,
+  refusal: controls.refusal,
+  has_rivers: controls.has_rivers,
+  lacks_gpu: @has_gpu == false,
+  lacks_traps: @survey.lacks_traps,
+  is_full: @survey.is_full,
+  is_marked: @survey.mark is not none,
 }
 
 view Page() {
@@ -121,7 +114,7 @@ view Page() {
       <span class="crosshair" style.left="{at.x}px" style.top="{at.y}px"></span>
     }
     <Labels survey={@survey}/>
-    <Header advice={@advice}/>
+    <Header advice={@situation.advice()}/>
     <aside class="panel figures"><Figures survey={@survey}/></aside>
     <Toolbar/>
     <tooltips.Tooltips/>

@@ -18,12 +18,7 @@ const seasons: [Rock; _] = [
 ]
 
 // `steps` only counts the time for which the rivers have run.
-pub type Sea {
-  pub readonly level: Int,
-  steps: Size = 0,
-  pub readonly is_spent: Bool = false,
-  pub readonly is_settling: Bool = false,
-}
+pub type Sea { pub readonly level: Int, steps: Size = 0, pub readonly is_settling: Bool = false }
 
 pub fn Sea.new(section: Section) -> Sea { Sea { level: mean_surface(section) + 40 * meter } }
 
@@ -52,12 +47,12 @@ pub fn Sea.step(edit self, edit section: Section, has_rivers: Bool = true) {
   claim section.strata.has_weathered_from(old section.strata)
 
   ground = mean_surface(section)
-  @is_spent = is_full(section)
+  was_full = is_full(section)
 
   // In the end the sea draws back, and leaves lakes between the hills.
-  goal = ground + (if @is_spent { -8 * meter } else { depth_for(@rock()) })
+  goal = ground + (if was_full { -8 * meter } else { depth_for(@rock()) })
   @level += (goal - @level) / 90
-  @is_settling = has_rivers and not @is_spent
+  @is_settling = has_rivers and not was_full
   if not @is_settling { return }
 
   section.strata.lay(@rock())

@@ -37,6 +37,6 @@ test "once the section is full, the sea draws back and lays nothing more" {
   for x in 0..columns { section.strata.deposit(x, brim) }
   before = section.strata
   for _ in 0..1000 { sea.step(edit section) }
-  expect sea.is_spent and section.strata == before
+  expect is_full(section) and not sea.is_settling and section.strata == before
   expect section.surface(10) < sea.level < mean_surface(section) < section.surface(310)
 }

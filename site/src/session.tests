@@ -6,6 +6,7 @@ import ./helpers/worlds { apply_held, next_press }
 import ./landscape { Landscape }
 import ./measures { X, columns, meter }
 import ./rock { Rock }
+import ./sea { is_full }
 import ./section { Section, Site }
 import ./strata { Strata }
 import ./tool { Tool }
@@ -196,11 +197,11 @@ fn checked_tick(edit world: World) {
 fn checked_step(edit world: World, has_rivers: Bool, should_wait: Bool) {
   before = copy world
   world.step(has_rivers: has_rivers)
-  expect world.sea.is_settling == (has_rivers and not should_wait and not world.sea.is_spent)
+  expect world.sea.is_settling == (has_rivers and not should_wait and not is_full(before.section))
 
   // The rivers bring at most 78 millimeters for each column, and nothing else adds or takes rock.
-  var laid = copy before.section, sea = copy before.sea
-  sea.step(edit laid, has_rivers: world.sea.is_settling)
+  var laid = copy before.section, rivers = copy before.sea
+  rivers.step(edit laid, has_rivers: world.sea.is_settling)
   expect laid.salt == before.section.salt
   expect rock_in(world) == laid.strata.stacks.sum(stack => stack.thickness)
   expect if world.sea.is_settling {

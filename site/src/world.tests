@@ -341,6 +341,7 @@ test "left alone, an old landscape has domes and welds, and comes to rest" {
   var world = World(:walls, each(0, 7, 999))
   run(edit world, 2500, has_rivers: true)
   thickness = world.section.salt.thickness
-  expect world.sea.is_spent and world.section.strata.bed_count() < 20
+  expect sea.is_full(world.section) and not world.sea.is_settling
+  expect world.section.strata.bed_count() < 20
   expect thickness.count(it => it == 0) > 20 and thickness.any(it => it > 2 * 540 * meter)
 }
