@@ -3,7 +3,7 @@
 // this, and the rules don't.
 import shading { Vec2, clamp, floor, vec2 }
 import ./measures { X, columns }
-import ./section { Section }
+import ./section { Body, Section }
 import ./view { View, meters, nearest_column }
 
 // Where the clay ends, its seam rises or falls by no more than this many pixels toward the next
@@ -72,8 +72,14 @@ pub fn height_over(ground: Vec2, view: View, clay_in: fn(X) -> Clay) -> F32 {
   height
 }
 
+// What she sees at a place, where a seam hides whatever is really there. The note names this, and
+// Change takes it.
+pub fn body_seen_at(section: Section, place: Vec2, view: View) -> Body {
+  if bed_at(section, place, view) is some(bed) { :bed(bed) } else { section.body_at(place) }
+}
+
 // The bed whose seam is drawn at a place.
-pub fn bed_at(section: Section, place: Vec2, view: View) -> Size? {
+fn bed_at(section: Section, place: Vec2, view: View) -> Size? {
   (first, last) = columns_at(place.x, view)
   for bed in reverse 0..section.strata.bed_count() {
     if not section.strata.stacks[first..=last].any(stack => stack.layers[bed].is_seal()) {

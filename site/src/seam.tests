@@ -1,7 +1,6 @@
 import shading { saturate }
 import ./measures { meter }
 import ./rock { Rock }
-import ./survey { named_at }
 
 // One column, with sand, clay and limestone from the bottom up. Two may differ by over 600 meters.
 data Core { sand: u16, clay: Amount, cover: Amount }
@@ -73,14 +72,14 @@ fn check_clay(cores: [Core], steepness: Int, width: Int, height: Int) {
   for x in filled.filter(it => has_clay(section, it)) {
     for up in [F32(0.1), 1, 2] {
       at = floor_in_picture(section, x, view) - vec2(0, up)
-      expect named_at(section, view.to_section(at), view) == :bed(clay)
+      expect body_seen_at(section, view.to_section(at), view) == :bed(clay)
     }
   }
 
   for quarter in -6..4 * cores.size + 2 {
     for height_there in 500..1500 by 7 {
       place = vec2(F32(first) + F32(quarter) / 4 + 0.1, F32(height_there))
-      if named_at(section, place, view) != :bed(clay) { continue }
+      if body_seen_at(section, place, view) != :bed(clay) { continue }
       expect filled.any(x => is_within_8_pixels(view.to_picture(place), section, x, view))
     }
   }

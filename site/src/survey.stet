@@ -5,7 +5,7 @@ import ./features
 import ./labels { Caption, Kind }
 import ./measures { column_width, meter, million_barrels }
 import ./sea
-import ./seam
+import ./seam { body_seen_at }
 import ./section { Body, Section, Site }
 import ./traps { Trap }
 import ./view { View, meters, nearest_column }
@@ -37,24 +37,19 @@ pub fn Survey.new(
   traps: List<Trap>? = none,
   marked: Site? = none,
 ) -> Survey {
-  var survey = Survey {
+  (note, pointed) = look_at(pointer, world.section, view, traps else [])
+  Survey {
     figures: figures(world),
     captions: captions(world, view, traps),
-    note: note_for(world.section, view, pointer),
+    note,
+    pointed,
     mark: marked.map(site => view.to_picture(world.section.middle_of(site))),
     is_full: sea.is_full(world.section),
+    lacks_traps: traps is some(shown) and shown.is_empty(),
   }
-
-  if traps is some(shown) {
-    survey.lacks_traps = shown.is_empty()
-    survey.pointed = trap_under(pointer, shown, world.section, view)
-    if survey.pointed is some(number) and edit survey.note is some(note) {
-      note.second_line = describe_trap(shown[number])
-    }
-  }
-
-  survey
 }
+
+// ## The labels
 
 fn captions(world: World, view: View, traps: List<Trap>?) -> List<Caption> {
   section = world.section
@@ -96,6 +91,8 @@ fn caption_at(place: Vec2, view: View, kind: Kind, oil: Int = 0, room: Int = 0) 
   }
 }
 
+// ## The figures
+
 // The salt is added up afresh each time, so that the student can see that it doesn't change.
 fn figures(world: World) -> List<(Text, Text)> {
   strata = world.section.strata
@@ -111,53 +108,42 @@ fn figures(world: World) -> List<(Text, Text)> {
   rows
 }
 
-fn note_for(section: Section, view: View, pointer: Vec2?) -> Note? {
-  at = try pointer
+// ## What's under the pointer
+
+// Returns the note, and the number of the trap that she's pointing inside.
+fn look_at(pointer: Vec2?, section: Section, view: View, traps: [Trap]) -> (Note?, Size?) {
+  at = pointer else return (none, none)
   place = view.to_section(at)
-  Note { text: try (describe_seam(section, place, view) else describe(section, place)), at }
+  body = body_seen_at(section, place, view)
+  text = describe(body, place, section) else return (none, none)
+  pointed = traps.find_where(trap => is_in_trap(body, place, trap))
+  (Note { text, at, second_line: pointed.map(number => describe_trap(traps[number])) }, pointed)
 }
 
-// What the note names at a place.
-pub fn named_at(section: Section, place: Vec2, view: View) -> Body {
-  if seam.bed_at(section, place, view) is some(bed) { :bed(bed) } else { section.body_at(place) }
+fn is_in_trap(body: Body, place: Vec2, trap: Trap) -> Bool {
+  :bed(bed) = body else return false
+  site = Site { x: nearest_column(place.x), bed }
+  place.y >= meters(trap.bottom) and trap.pieces.any(piece => piece.site == site)
 }
 
-// A seam of clay hides the rock behind it, and is never part of a trap.
-fn trap_under(pointer: Vec2?, traps: [Trap], section: Section, view: View) -> Size? {
-  place = view.to_section(try pointer)
-  if seam.bed_at(section, place, view) is not none { return none }
+// Only the salt and the sediment have a note.
+fn describe(body: Body, place: Vec2, section: Section) -> Text? {
   x = nearest_column(place.x)
-  traps.find_where(trap => {
-    place.y >= meters(trap.bottom) and trap.pieces.any(piece => {
-      piece.site.x == x and meters(piece.floor()) <= place.y < meters(piece.roof)
-    })
-  })
+  match body {
+    :bedrock | :open => none
+    :salt => "Salt, {(section.salt.thickness[x] / meter).with_commas()} m thick"
+    :bed(bed) => {
+      // A seam is drawn thicker than it is, so this goes by the nearest of its real clay.
+      height = min(place.y, meters(section.roof(x, bed)))
+      depth = (meters(section.surface(x)) - height).to_int_clamped()
+      soaked = if height > meters(section.underside(x, bed)) { " with oil" } else { "" }
+      "{section.strata.rock_of(bed).label}{soaked}, {depth.with_commas()} m down"
+    }
+  }
 }
 
 fn describe_trap(trap: Trap) -> Text {
   height = (trap.height() + meter / 2) / meter
   ending = if trap.spill is none { ", sealed all round" } else { "" }
   "Trap: {barrels_of(trap.oil, trap.room)}, {height.with_commas()} m tall{ending}"
-}
-
-// A seam is drawn thicker than it is, so this gives the depth of the nearest of its real clay.
-fn describe_seam(section: Section, place: Vec2, view: View) -> Text? {
-  bed = try seam.bed_at(section, place, view)
-  x = nearest_column(place.x)
-  depth = meters(section.surface(x)) - min(place.y, meters(section.roof(x, bed)))
-  "{section.strata.rock_of(bed).label}, {depth.to_int_clamped().with_commas()} m down"
-}
-
-// What's at a place, if it's in the salt or the sediment.
-fn describe(section: Section, place: Vec2) -> Text? {
-  x = nearest_column(place.x)
-  match section.body_at(place) {
-    :bedrock | :open => none
-    :salt => "Salt, {(section.salt.thickness[x] / meter).with_commas()} m thick"
-    :bed(bed) => {
-      depth = (meters(section.surface(x)) - place.y).to_int_clamped()
-      soaked = if place.y > meters(section.underside(x, bed)) { " with oil" } else { "" }
-      "{section.strata.rock_of(bed).label}{soaked}, {depth.with_commas()} m down"
-    }
-  }
 }

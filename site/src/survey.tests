@@ -28,17 +28,15 @@ test "a place is described by what's there" {
   section.strata.lay(:clay)
   section.strata.deposit(7, 1000 * meter)
   _ = section.strata.release_oil(7, 0, 50 * meter)
-  expect [90, 630, 780, 800, 850, 1850].map(
-    height => describe(section, vec2(7, F32(height))) else ""
-  )
-    == [
-      "",
-      "Salt, 540 m thick",
-      "Sand, 1,060 m down",
-      "Sand with oil, 1,040 m down",
-      "Clay, 990 m down",
-      "",
-    ]
+  places = [F32(90), 630, 780, 800, 850, 1850].map(height => vec2(7, height))
+  expect places.map(place => describe(section.body_at(place), place, section) else "") == [
+    "",
+    "Salt, 540 m thick",
+    "Sand, 1,060 m down",
+    "Sand with oil, 1,040 m down",
+    "Clay, 990 m down",
+    "",
+  ]
 }
 
 type Width = Int where 200 <= it <= 3000
@@ -70,7 +68,7 @@ test "in any window and on any slope, the two pixels over the floor of any clay 
   for step in -40..120 {
     for pixels in [F32(0.1), 1, 2] {
       at = left + along * (F32(step) / 4 + 0.1) + up * pixels
-      is_clay = note_for(section, view, at)?.text.starts_with("Clay") == true
+      is_clay = look_at(at, section, view, []).0?.text.starts_with("Clay") == true
       column = view.to_section(at).x
       if 99.6 < column < 119.4 and start <= step < end { expect is_clay }
       if not 99 < column < 120 { expect not is_clay }

@@ -2,7 +2,7 @@
 import shading { Vec2 }
 import ./mark { Mark }
 import ./rock { Rock }
-import ./survey { named_at }
+import ./seam { body_seen_at }
 import ./view { View, nearest_column }
 import ./world { Refusal, World }
 
@@ -36,7 +36,7 @@ pub fn Press.apply(self, edit world: World, edit mark: Mark, view: View) -> Refu
 
     // Change acts once for each press, however long that's held.
     :change => if @is_new {
-      body = named_at(world.section, @place, view)
+      body = body_seen_at(world.section, @place, view)
       refusal = world.change(body, @rock)
       if refusal == :has_oil and body is :bed(bed) { mark.show_in(bed, world.section.strata) }
       return refusal
