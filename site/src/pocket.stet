@@ -43,6 +43,10 @@ pub spec fn Pocket.oil(self, stacks: [Column]) -> Int {
 // Clay is shut to oil, and so is the place where a bed has pinched out or salt has cut through it.
 pub spec fn is_open(layer: Layer) -> Bool { layer.rock != :clay and layer.thickness > 0 }
 
+pub spec fn is_open_at(strata: Strata, site: Site) -> Bool {
+  site.bed < strata.bed_count() and is_open(strata.stacks[site.x].layers[site.bed])
+}
+
 // Oil could go either way between column x and the one on its left.
 pub spec fn leads_across(strata: Strata, x: Int, bed: Int) -> Bool {
   require 0 < x < columns and 0 <= bed < strata.bed_count()
@@ -56,6 +60,17 @@ pub spec fn leads_up(stack: Column, lower: Int, upper: Int) -> Bool {
   is_open(stack.layers[lower])
     and is_open(stack.layers[upper])
     and every between in lower + 1..upper { stack.layers[between].thickness == 0 }
+}
+
+// Two porous layers are side by side in one bed, or one lies directly on the other.
+pub spec fn do_touch(strata: Strata, a: Site, b: Site) -> Bool {
+  is_open_at(strata, a)
+    and is_open_at(strata, b)
+    and if a.bed == b.bed {
+      a.x == b.x + 1 or b.x == a.x + 1
+    } else {
+      a.x == b.x and leads_up(strata.stacks[a.x], min(a.bed, b.bed), max(a.bed, b.bed))
+    }
 }
 
 // The layer is full of oil when the step begins, or when it ends.
@@ -162,6 +177,29 @@ pub spec fn Pocket.stayed_buried(self, before: [Column], after: [Column]) -> Boo
   every x in 0..columns {
     every bed, layer in before[x].layers {
       not (@has(x, bed) and layer.oil > 0 and after[x].is_worn_down_to(bed, before[x]))
+    }
+  }
+}
+
+// Oil could go either way between two layers, by ways that are open now. So there's no clay or wall
+// between them.
+pub spec fn are_joined(strata: Strata, a: Site, b: Site) -> Bool {
+  (every pocket: Pocket {
+    if pocket.has_whole_pools(strata, strata) { pocket.has(a.x, a.bed) == pocket.has(b.x, b.bed) }
+  })
+    and (every bed in 0..strata.bed_count() {
+      if strata.is_unbroken_clay(bed) { (a.bed < bed) == (b.bed < bed) }
+    })
+    and (every x in 0..columns {
+      if strata.is_wall(x) { (a.x < x) == (b.x < x) }
+    })
+}
+
+// No layer has more oil in `less` than in `more`.
+pub spec fn has_no_more_oil(less: Strata, more: Strata) -> Bool {
+  less.bed_count() == more.bed_count() and every x in 0..columns {
+    every bed in 0..less.bed_count() {
+      less.stacks[x].layers[bed].oil <= more.stacks[x].layers[bed].oil
     }
   }
 }

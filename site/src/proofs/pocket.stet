@@ -1,4 +1,5 @@
-// Lemmas about pockets, which a reader of the rules can skip.
+// Lemmas about pockets, which a reader of the rules can skip. A word that a rule uses belongs in
+// pocket.stet, and those here are only for the steps of a proof.
 part of pocket
 
 pub proof fn changed_in_one_column(pocket: Pocket, before: [Column], after: [Column], x: Int) {
@@ -66,43 +67,6 @@ pub proof fn no_more_ways(start: Strata, end: Strata, before: Strata, after: Str
   prove every pocket: Pocket {
     if pocket.splits_no_pool(before, after) { pocket.splits_no_pool(start, end) }
   }
-}
-
-// Oil could go either way between two layers, by ways that are open now. So there's no clay or wall
-// between them.
-pub spec fn are_joined(strata: Strata, a: Site, b: Site) -> Bool {
-  (every pocket: Pocket {
-    if pocket.has_whole_pools(strata, strata) { pocket.has(a.x, a.bed) == pocket.has(b.x, b.bed) }
-  })
-    and (every bed in 0..strata.bed_count() {
-      if strata.is_unbroken_clay(bed) { (a.bed < bed) == (b.bed < bed) }
-    })
-    and (every x in 0..columns {
-      if strata.is_wall(x) { (a.x < x) == (b.x < x) }
-    })
-}
-
-pub spec fn is_open_at(strata: Strata, site: Site) -> Bool {
-  site.bed < strata.bed_count() and is_open(strata.stacks[site.x].layers[site.bed])
-}
-
-// No layer has more oil in `less` than in `more`.
-pub spec fn has_no_more_oil(less: Strata, more: Strata) -> Bool {
-  less.bed_count() == more.bed_count() and every x in 0..columns {
-    every bed in 0..less.bed_count() {
-      less.stacks[x].layers[bed].oil <= more.stacks[x].layers[bed].oil
-    }
-  }
-}
-
-pub spec fn do_touch(strata: Strata, a: Site, b: Site) -> Bool {
-  is_open_at(strata, a)
-    and is_open_at(strata, b)
-    and if a.bed == b.bed {
-      a.x == b.x + 1 or b.x == a.x + 1
-    } else {
-      a.x == b.x and leads_up(strata.stacks[a.x], min(a.bed, b.bed), max(a.bed, b.bed))
-    }
 }
 
 proof fn same_ways_for(pocket: Pocket, a: Strata, b: Strata) {
