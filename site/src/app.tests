@@ -1,8 +1,9 @@
 import shading { vec2 }
 import test_tabs { BrowserTab, css, open_blank_tab, open_tab, wait }
+import ./helpers/amounts { is_about }
 import ./helpers/page {
-  begin_landscape, begin_press, buttons_on, figure, has_overlapping_labels, press_at, two_frames,
-  visit_world,
+  begin_landscape, begin_press, buttons_on, figure, has_overlapping_labels, numbers_in, open_page,
+  press_at, two_frames, visit_world,
 }
 import ./helpers/pixels { color_at, core_sample, count_in, let_pass, open_drawn, stuff_at }
 import ./tool
@@ -275,6 +276,28 @@ test "on bare salt, nothing happens until the student pours" {
   begin_press(tab, vec2(605, 200))
   let_pass(tab, 3s)
   expect stuff_at(tab, 605, 385) == :red_sand
+}
+
+test "README.md's first try goes as it says" {
+  set_time_limit(8m)
+  tab = open_page([])
+  begin_landscape(tab, "Bare salt, all yours")
+  for (rock, time) in [("Sand", 3s), ("Clay", 8s)] {
+    press_at(tab, vec2(640, 300), tool: rock, held: time)
+    wait(5s)
+    expect tab.texts(css("dd"))[1] == "6.912 km³"
+  }
+
+  expect tab.texts(css(".label")) == ["Salt has run out"]
+  tab.click("Traps")
+  press_at(tab, vec2(640, 590), tool: "Oil")
+  wait(15s)
+
+  // The room depends on the very frame in which each pour ends.
+  expect tab.texts(css(".label")) is ["Salt has run out", trap]
+    and numbers_in(trap) is [oil, room]
+    and oil == 60
+    and is_about(room, 320)
 }
 
 test "the keys choose tools and open the help" {
