@@ -1,6 +1,6 @@
 // What the advice says about the rivers.
 import shading { vec2 }
-import test_tabs { BrowserTab, css, wait }
+import test_tabs { BrowserTab, wait }
 import ./helpers/page { advice_in, note_at, numbers_in, open_page, press_at, two_frames }
 import ./helpers/worlds { hold, run }
 import ./measures { X, columns, meter }

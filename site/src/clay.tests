@@ -1,13 +1,11 @@
 // Any clay at all is a seal, so any clay at all has to be seen.
 import shading { Vec2, floor, vec2 }
-import test_tabs { BrowserTab, css, open_blank_tab, wait }
+import test_tabs { BrowserTab, css, wait }
 import ./helpers/opening { km_3_3, new_clay, top_limestone }
 import ./helpers/page { change_bed, note_at, open_page, open_with_new_clay, press_at, two_frames }
 import ./helpers/pixels { Stuff, let_pass, pixel_of, stuff_around }
 import ./helpers/worlds { world_with_new_clay }
 import ./measures { X, columns }
-import ./section { Site }
-import ./view { meters }
 import ./world { World }
 
 with test_tabs

@@ -8,7 +8,6 @@ import ./helpers/page { expect_clear_advice, expect_readable_tools, is_inside, o
 import ./helpers/pixels { Spot, pixel_of }
 import ./helpers/worlds { run }
 import ./measures { columns, meter }
-import ./section { Site }
 import ./tool { tools }
 import ./view { meters }
 import ./world { World, level_world }

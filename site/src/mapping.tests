@@ -11,10 +11,8 @@ import ./helpers/page {
 import ./helpers/pixels { color_at, let_pass, pixel_of, stuff_around, stuff_of }
 import ./helpers/worlds { after_a_press, run, the_trap_at, use, world_with_new_clay }
 import ./measures { columns }
-import ./section { Site }
 import ./tool { tools }
 import ./traps { Trap }
-import ./view { meters }
 import ./world { World }
 
 with test_tabs

@@ -4,7 +4,7 @@ import shading { vec2 }
 import ./helpers/amounts { rock_per_grain }
 import ./helpers/worlds { apply_held, next_press }
 import ./landscape { Landscape }
-import ./measures { X, columns, meter }
+import ./measures { columns, meter }
 import ./rock { Rock }
 import ./sea { is_full }
 import ./section { Section, Site }

@@ -1,6 +1,5 @@
 import ../helpers/worlds { run }
 import ../landscape { Landscape }
-import ../measures { meter }
 import ../world { World }
 
 // How much salt crosses into column x from its left.
